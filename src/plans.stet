@@ -1,0 +1,81 @@
+// The commission plan: its quarter, its rates, and how much of a contract counts as sales.
+import json { Json }
+import time { Date }
+import ./money { Amount, Money, Percent, Percentage, whole }
+import ./rates { Level, Rates }
+
+pub data Plan {
+  first_day: Date,
+  last_day: Date,
+  opening_sales: Amount,
+  later_years_percent: Percent,
+  rates: Rates,
+}
+
+pub fn Plan.covers(self, date: Date) -> Bool { @first_day <= date and date <= @last_day }
+
+// A contract's length. A century keeps the product in `credit` within 128 bits.
+pub type Months = Int where 1 <= it <= 1200
+
+// What a contract worth `amount` in all adds to one person's sales. Its first twelve months count
+// in full, and the rest at `later_years_percent`.
+pub fn credit(
+  amount: Amount,
+  months: Months,
+  share: Percent,
+  later_years_percent: Percent,
+) -> Money {
+  // Nobody is credited with more than the contract is worth.
+  claim min(amount.units, 0) <= result.units <= max(amount.units, 0)
+
+  counted_months = min(months, 12) * whole + max(months - 12, 0) * later_years_percent.units
+  exact = i128(amount.units) * (share.units * counted_months)
+  Money.units(Int(exact.div_round(months * whole * whole, :half_up) else never))
+}
+
+type Quota = Amount where it > 0, "must be above 0"
+type QuotaPercent = Percentage where it > 0, "must be above 0"
+
+data LevelJson { quota_percent: QuotaPercent, rate: Percent }
+
+data PlanJson {
+  first_day: Date,
+  last_day: Date,
+  quota: Quota,
+  base_rate: Percent,
+  levels: List<LevelJson>,
+  later_years_percent: Percent = 0,
+  opening_sales: Amount = 0,
+}
+
+PlanJson is Json
+
+pub table Problem     | message: Str {
+  ends_before_start   | "last_day is before first_day"
+  level_too_large     | "a level is too large"
+  levels_out_of_order | "each level must be above the one before it"
+  rate_falls          | "a level's rate is lower than the one before it"
+}
+
+pub fn parse(text: Str) -> Plan {
+  written = json.decode_strict<PlanJson>(text)
+  if written.last_day < written.first_day { fail Problem.ends_before_start }
+
+  var levels = List<Level>(), previous = Level { sales: 0, rate: written.base_rate }
+  for level in written.levels {
+    exact = written.quota.mul_div(level.quota_percent.units, whole, :half_up)
+    sales = exact else fail Problem.level_too_large
+    if sales <= previous.sales { fail Problem.levels_out_of_order }
+    if level.rate < previous.rate { fail Problem.rate_falls }
+    previous = Level { sales, rate: level.rate }
+    levels.push(previous)
+  }
+
+  Plan {
+    first_day: written.first_day,
+    last_day: written.last_day,
+    opening_sales: written.opening_sales,
+    later_years_percent: written.later_years_percent,
+    rates: Rates { base_rate: written.base_rate, levels },
+  }
+}
