@@ -1,0 +1,130 @@
+// Reads the two CSV files: the salesperson's deal list and the company's statement.
+import csv
+import time { Date }
+import unicode
+import ./money { Amount, Money, Percent, Percentage }
+import ./plans { Months }
+
+// What identifies a row in either file. `row` is its line number there.
+pub data Label { row: Int, date: Date, customer: Text, reference: Text? = none }
+
+// A row of the deal list. `amount` is the whole contract's value, before any sharing.
+pub data Deal { label: Label, amount: Amount, months: Months = 12, share: Percent = 100 }
+
+// A row of the statement. `credit` is what the company counted as this person's sales.
+pub data Line { label: Label, credit: Amount, commission: Amount }
+
+pub fn Deal.credit(self, plan: plans.Plan) -> Money {
+  plans.credit(@amount, @months, @share, plan.later_years_percent)
+}
+
+pub table Expected | description: Str {
+  date             | "a date such as 2026-10-31"
+  name             | "a name"
+  amount           | "an amount such as 1,234.50"
+  months           | "a whole number from 1 to 1200"
+  share            | "a percentage such as 50%"
+}
+
+pub type Problem =
+  | missing_column(Text)
+  | bad_cell(row: Int, column: Text, Expected)
+  | too_large(row: Int)
+
+pub fn Problem.message(self) -> Text {
+  match self {
+    :missing_column(column) => "there's no column named {column}"
+    :bad_cell(row, column, expected) => "line {row}: {column} must be {expected.description}"
+    :too_large(row) => "line {row}: the amounts add up to more than {money.show(money.max_total)}"
+  }
+}
+
+fn parse_months(text: Str) -> Months? {
+  if text.is_empty() { 12 } else { Months.of(try text.to_int()) }
+}
+
+// A bare 0.5 or 1 is refused, since it's as likely to be a fraction as a percentage.
+fn parse_share(text: Str) -> Percent? {
+  if text.is_empty() { return 100 }
+  number = try Percentage.read(text.trim_suffix("%").trim())
+  if 0 < number <= 1 and not text.ends_with("%") { return none }
+  Percent.of(number)
+}
+
+fn parse_name(text: Str) -> Text? {
+  if text.is_empty() { none } else { text }
+}
+
+fn cell<T: Owned>(reader: csv.Reader, column: Str, expected: Expected, parse: fn(Str) -> T?) -> T {
+  text = reader.get(column) else panic("the columns were checked")
+  parse(unicode.trim(text)) else fail Problem.bad_cell(reader.line, column, expected)
+}
+
+// Reads an amount, and adds its size to the file's `total`.
+fn amount_cell(reader: csv.Reader, column: Str, edit total: Money) -> Amount {
+  amount = cell(reader, column, :amount, money.parse_amount)
+  total += max(amount, -amount)
+  if total > money.max_total { fail Problem.too_large(reader.line) }
+  amount
+}
+
+fn read_label(reader: csv.Reader) -> Label {
+  Label {
+    row: reader.line,
+    date: cell(reader, "date", :date, text => Date.read(text)),
+    customer: cell(reader, "customer", :name, parse_name),
+    reference: if reader.get("ref") is some(text) { parse_name(unicode.trim(text)) } else { none },
+  }
+}
+
+fn open_sheet(text: Str, columns: [Str]) -> csv.Reader {
+  from text
+
+  var reader = csv.named_reader(text, ',')
+  reader.rename_columns(name => name.trim().lower_ascii())
+  for column in columns {
+    if not reader.names.any(name => name == column) { fail Problem.missing_column(column) }
+  }
+
+  reader
+}
+
+// Skips the rows of empty cells that spreadsheets often leave.
+fn next_row(edit reader: csv.Reader) -> Bool {
+  while reader.next() {
+    if not reader.row.all(text => text.is_blank()) { return true }
+  }
+
+  false
+}
+
+// The months and share columns are required, though their cells may be empty. If they were
+// optional, a misspelled heading would silently give every deal its full value.
+pub fn parse_deals(text: Str) -> List<Deal> {
+  var reader = open_sheet(text, ["date", "customer", "amount", "months", "share"])
+  var deals = List<Deal>(), total: Money = 0
+  while next_row(edit reader) {
+    deals.push(Deal {
+      label: read_label(reader),
+      amount: amount_cell(reader, "amount", edit total),
+      months: cell(reader, "months", :months, parse_months),
+      share: cell(reader, "share", :share, parse_share),
+    })
+  }
+
+  deals
+}
+
+pub fn parse_statement(text: Str) -> List<Line> {
+  var reader = open_sheet(text, ["date", "customer", "credit", "commission"])
+  var lines = List<Line>(), total: Money = 0
+  while next_row(edit reader) {
+    lines.push(Line {
+      label: read_label(reader),
+      credit: amount_cell(reader, "credit", edit total),
+      commission: amount_cell(reader, "commission", edit total),
+    })
+  }
+
+  lines
+}

@@ -1,0 +1,45 @@
+const header = "date,customer,amount,months,share\n"
+const date = Date { year: 2026, month: 10, day: 5 }
+
+test "columns are found in any order and case, and others are ignored" {
+  text = "\u{feff}Share,Notes, Ref ,Months,Amount,Customer,Date\r\n"
+    + `50%,call back,SO-1,36,"$90,000.00","Acme, Inc.",2026-10-05`
+  label = Label { row: 2, date, customer: "Acme, Inc.", reference: "SO-1" }
+  expect parse_deals(text) == [Deal { label, amount: 90_000, months: 36, share: 50 }]
+}
+
+test "empty cells mean one year and full credit, and empty rows are skipped" {
+  expect parse_deals("{header},,,,\n2026-10-05, Acme ,10,,\n") == [
+    Deal { label: Label { row: 3, date, customer: "Acme" }, amount: 10, months: 12, share: 100 },
+  ]
+}
+
+test "a statement may have a chargeback" {
+  expect parse_statement("date,customer,credit,commission\n2026-10-05,Acme,(100),-5\n")
+    == [Line { label: Label { row: 2, date, customer: "Acme" }, credit: -100, commission: -5 }]
+}
+
+test "a missing column is reported even if there are no rows" {
+  expect parse_deals("date,customer,amount,months,split\n") fails Problem.missing_column("share")
+  expect parse_statement(header) fails Problem.missing_column("credit")
+  expect parse_statement("") fails Problem.missing_column("date")
+}
+
+test "a bad cell is reported with its line and column" {
+  expect parse_deals("{header}10/5/26,A,1,,") fails Problem.bad_cell(2, "date", :date)
+  expect parse_deals("{header}2026-10-05, ,1,,") fails Problem.bad_cell(2, "customer", :name)
+  expect parse_deals("{header}2026-10-05,A,,,") fails Problem.bad_cell(2, "amount", :amount)
+  expect parse_deals("{header}2026-10-05,A,1,0,") fails Problem.bad_cell(2, "months", :months)
+  expect parse_deals("{header}2026-10-05,A,1,,101") fails Problem.bad_cell(2, "share", :share)
+}
+
+test "a share that could be a fraction needs its percent sign" {
+  expect parse_share(each("0.5", "1")) is none
+  expect parse_share("0.5%") == 0.5
+  expect parse_share(each("50", "50%", "50 %")) == 50
+}
+
+test "amounts that are too large together are refused" {
+  rows = "2026-10-05,A,600000000000000,,\n2026-10-05,A,-600000000000000,,\n"
+  expect parse_deals(header + rows) fails Problem.too_large(3)
+}
