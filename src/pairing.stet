@@ -1,0 +1,112 @@
+// Chooses which deal goes with which statement line, and refuses to guess between equals.
+
+// A deal and a line that could be the same sale, each by its position in its list.
+pub data Candidate { deal: Size, line: Size, plausibility: Int }
+
+pub type Status =
+  | paired(Candidate)
+  | unresolved  // It's in a tie, or its best partner is.
+  | alone       // Nothing that could be its partner is left.
+
+pub data Pairing { deals: List<Status>, lines: List<Status> }
+
+fn Status.beats(self, candidate: Candidate) -> Bool {
+  self is :paired(chosen) and chosen.plausibility > candidate.plausibility
+}
+
+// Leaves both sides of a candidate unresolved.
+fn Pairing.suspend(edit self, candidate: Candidate) {
+  @deals[candidate.deal] = :unresolved
+  @lines[candidate.line] = :unresolved
+}
+
+// Candidates have to arrive from the most plausible down. So a pair that doesn't beat this one is
+// tied with it, and is undone.
+fn Pairing.consider(edit self, candidate: Candidate) {
+  proved require @is_mutual()
+  claim @is_mutual() and @accounts_for(candidate)
+  claim @deals.size == old @deals.size and @lines.size == old @lines.size
+  claim every other: Candidate {
+    if other.plausibility >= candidate.plausibility and (old self).accounts_for(other) {
+      @accounts_for(other)
+    }
+  }
+
+  deal = @deals[candidate.deal]
+  line = @lines[candidate.line]
+  if deal.beats(candidate) or line.beats(candidate) { return }
+  if deal is :alone and line is :alone {
+    @deals[candidate.deal] = :paired(candidate)
+    @lines[candidate.line] = :paired(candidate)
+    return
+  }
+
+  if deal is :paired(rival) { @suspend(rival) }
+  if line is :paired(rival) { @suspend(rival) }
+  @suspend(candidate)
+}
+
+pub spec fn Pairing.has_pair(self, pair: Candidate) -> Bool {
+  @deals.get(pair.deal) == Status.paired(pair) and @lines.get(pair.line) == Status.paired(pair)
+}
+
+// Partners name each other, so no two deals share a line, and no two lines share a deal.
+pub spec fn Pairing.is_mutual(self) -> Bool {
+  (every at, status in @deals {
+    if status is :paired(pair) { pair.deal == at and @has_pair(pair) }
+  })
+    and every at, status in @lines {
+      if status is :paired(pair) { pair.line == at and @has_pair(pair) }
+    }
+}
+
+// One side of the candidate has a partner that's strictly more plausible.
+pub spec fn Pairing.rules_out(self, candidate: Candidate) -> Bool {
+  (@deals.get(candidate.deal) is some(:paired(pair)) and pair.plausibility > candidate.plausibility)
+    or (@lines.get(candidate.line) is some(:paired(pair))
+      and pair.plausibility > candidate.plausibility)
+}
+
+// The candidate was chosen, or lost to a better pair, or has left both of its sides unresolved.
+pub spec fn Pairing.accounts_for(self, candidate: Candidate) -> Bool {
+  @has_pair(candidate)
+    or @rules_out(candidate)
+    or (@deals.get(candidate.deal) == Status.unresolved
+      and @lines.get(candidate.line) == Status.unresolved)
+}
+
+pub fn pair_up(deal_count: Size, line_count: Size, candidates: [Candidate]) -> Pairing {
+  claim result.deals.size == deal_count and result.lines.size == line_count
+  claim result.is_mutual()
+  claim every candidate in candidates { result.accounts_for(candidate) }
+
+  // A deal with two equally plausible partners stays unresolved, and so do two deals that are
+  // equally plausible for one line.
+  claim every a in candidates {
+    every b in candidates {
+      if a != b and (a.deal == b.deal or a.line == b.line) and a.plausibility == b.plausibility {
+        result.deals[a.deal] is :unresolved or result.rules_out(a) or result.rules_out(b)
+      }
+    }
+  }
+
+  // A deal isn't taken to be missing while a line that could be its partner is free.
+  claim every candidate in candidates {
+    if result.deals[candidate.deal] is :alone { result.lines[candidate.line] is :paired(_) }
+  }
+
+  var pairing = Pairing {
+    deals: List.filled(deal_count, Status.alone),
+    lines: List.filled(line_count, Status.alone),
+  }
+
+  ranked = candidates.sorted_by(candidate => candidate.plausibility)
+  for at, candidate in reverse ranked {
+    invariant pairing.is_mutual()
+    invariant every done in at..ranked.size { pairing.accounts_for(ranked[done]) }
+
+    pairing.consider(candidate)
+  }
+
+  pairing
+}
