@@ -1,0 +1,132 @@
+// Judges how plausible it is that a deal and a statement line are the same sale.
+import time
+import unicode
+import ./money { Money }
+import ./names { Likeness, Name }
+import ./pairing { Candidate }
+import ./plans { Plan }
+import ./sheets { Deal, Label, Line }
+
+// The ways that a statement may have credited a deal: by the plan, or by a common mistake.
+pub table Reading     | description: Str {
+  by_plan             | "credited by the plan"
+  unshared            | "shared deal credited in full"
+  first_year          | "later years not credited"
+  all_years           | "later years credited in full"
+  halved              | "only half credited"
+  unshared_first_year | "share ignored, and later years not credited"
+  unshared_all_years  | "share ignored, and later years credited in full"
+}
+
+fn Reading.credit(self, deal: Deal, plan: Plan) -> Money {
+  later = plan.later_years_percent
+  match self {
+    :by_plan => deal.credit(plan)
+    :unshared => plans.credit(deal.amount, deal.months, 100, later)
+    :first_year => plans.credit(deal.amount, deal.months, deal.share, 0)
+    :all_years => plans.credit(deal.amount, deal.months, deal.share, 100)
+    :halved => deal.credit(plan).div(2, :half_up)
+    :unshared_first_year => plans.credit(deal.amount, deal.months, 100, 0)
+    :unshared_all_years => plans.credit(deal.amount, deal.months, 100, 100)
+  }
+}
+
+// A deal's credit under each reading, in the order of `Reading.all`.
+fn possible_credits(deal: Deal, plan: Plan) -> List<Money> {
+  Reading.all.map(reading => reading.credit(deal, plan))
+}
+
+// A cent's difference is allowed, since the company may round the other way.
+fn find_reading(possible: [Money], credit: Money) -> Reading? {
+  Reading.all[try possible.find_where(expected => (expected - credit).abs() <= 0.01)]
+}
+
+// Returns the first reading of the deal that gives the line's credit.
+pub fn explain_credit(deal: Deal, line: Line, plan: Plan) -> Reading? {
+  find_reading(possible_credits(deal, plan), line.credit)
+}
+
+// The grounds for a pair, from the weakest to the strongest, and how many days apart each allows.
+table Grounds                     | max_days: Int? {
+  misread_credit_only             | 3
+  similar_name_only               | 31
+  credit_only                     | 3
+  same_name_only                  | 31
+  similar_name_and_misread_credit | 92
+  same_name_and_misread_credit    | 92
+  similar_name_and_credit         | 92
+  same_name_and_credit            | 92
+  same_reference                  | none
+}
+
+table grounds_from(likeness: Likeness, reading: Reading?) -> Grounds? {
+  :same      | some(:by_plan) => :same_name_and_credit
+  :same      | some(_)        => :same_name_and_misread_credit
+  :same      | none           => :same_name_only
+  :similar   | some(:by_plan) => :similar_name_and_credit
+  :similar   | some(_)        => :similar_name_and_misread_credit
+  :similar   | none           => :similar_name_only
+  :unrelated | some(:by_plan) => :credit_only
+  :unrelated | some(_)        => :misread_credit_only
+  :unrelated | none           => none
+}
+
+// A label in the form that's compared. It's worked out once, since every deal meets every line.
+type Identity { name: Name, reference: Text?, date: time.Date }
+
+fn Identity.new(label: Label) -> Identity {
+  Identity {
+    name: Name(label.customer),
+    reference: label.reference.map(text => unicode.name_key(text)),
+    date: label.date,
+  }
+}
+
+// More days than lie between any two dates, so that a nearer date never outweighs better grounds.
+const points_per_grade = 10_000_000
+
+// Returns none if the two can't be the same sale. A deal from another quarter was probably paid
+// then, so its customer's name alone doesn't bring it into this one.
+fn plausibility(deal: Identity, line: Identity, reading: Reading?, is_in_quarter: Bool) -> Int? {
+  days = time.days_between(deal.date, line.date).abs()
+  grounds = if deal.reference is some(ours) and line.reference is some(theirs) {
+    if ours != theirs { return none }
+    Grounds.same_reference
+  } else {
+    if reading is none and not is_in_quarter { return none }
+    try grounds_from(names.compare(deal.name, line.name), reading)
+  }
+
+  if grounds.max_days is some(limit) and days > limit { return none }
+
+  // An order's items may share its reference, and then their credits tell them apart.
+  bonus = if grounds is :same_reference { credit_grade(reading) } else { 0 }
+  (Int(grounds) + bonus) * points_per_grade - days
+}
+
+table credit_grade(reading: Reading?) -> Int {
+  some(:by_plan) => 2
+  some(_)        => 1
+  none           => 0
+}
+
+fn have_opposite_signs(a: Money, b: Money) -> Bool { min(a, b) < 0 and max(a, b) > 0 }
+
+pub fn find_candidates(deals: [Deal], lines: [Line], plan: Plan) -> List<Candidate> {
+  line_identities = lines.map(line => Identity(line.label))
+  var candidates = List<Candidate>()
+  for deal_at, deal in deals {
+    identity = Identity(deal.label)
+    possible = possible_credits(deal, plan)
+    is_in_quarter = plan.covers(deal.label.date)
+    for line_at, line in lines {
+      if have_opposite_signs(deal.amount, line.credit) { continue }
+      reading = find_reading(possible, line.credit)
+      points =
+        plausibility(identity, line_identities[line_at], reading, is_in_quarter) else continue
+      candidates.push(Candidate { deal: deal_at, line: line_at, plausibility: points })
+    }
+  }
+
+  candidates
+}

@@ -1,0 +1,56 @@
+import ./samples { paid, sold }
+
+fn points(deal: Deal, line: Line) -> Int? {
+  find_candidates([deal], [line], samples.plan).first()?.plausibility
+}
+
+test "a statement's credit is traced to the share or to the later years" {
+  deal = sold(0, "Acme", 90_000, months: 36, share: 40)
+  credits: List<money.Amount> = [18_000.01, 45_000, 12_000, 36_000, 9_000, 30_000, 90_000]
+  for at, credit in credits {
+    expect explain_credit(deal, paid(0, "Acme", credit), samples.plan) == Reading.all[at]
+  }
+
+  expect explain_credit(deal, paid(0, "Acme", 18_000.02), samples.plan) is none
+}
+
+test "partners are ranked by their grounds, and only then by their dates" {
+  best_first = [
+    paid(400, "Zenith#so-1", 500),
+    paid(10, "Zenith#SO-1", 1000),
+    paid(10, "Zenith#SO-1", 7),
+    paid(10, "Acme Inc", 500),
+    paid(11, "Acme Inc", 500),
+    paid(102, "Acme Inc", 500),
+    paid(10, "Acme Europe", 500),
+    paid(10, "Acme Inc", 1000),
+    paid(10, "Acme Europe", 1000),
+    paid(41, "Acme Inc", 7),
+    paid(13, "Zenith", 500),
+    paid(41, "Acme Europe", 7),
+    paid(7, "Zenith", 1000),
+  ]
+  found = find_candidates([sold(10, "Acme#SO-1", 1000, share: 50)], best_first, samples.plan)
+  expect found.size == best_first.size
+  for at in 1..found.size { expect found[at - 1].plausibility > found[at].plausibility }
+}
+
+test "a day early is as plausible as a day late" {
+  deal = sold(10, "Acme", 500)
+  expect points(deal, paid(9, "Acme", 500)) == points(deal, paid(11, "ACME Ltd", 500))
+}
+
+test "a line that's too far off isn't a candidate" {
+  deal = sold(10, "Acme#1", 500)
+  expect points(deal, paid(103, "Acme", 500)) is none
+  expect points(deal, paid(42, each("Acme", "Acme Europe"), 7)) is none
+  expect points(deal, paid(14, "Zenith", each(500, 250))) is none
+  expect points(deal, paid(10, "Zenith", 7)) is none
+  expect points(deal, paid(10, "Acme#2", 500)) is none
+  expect points(deal, paid(10, "Acme#1", -500)) is none
+}
+
+test "a deal from another quarter needs more than its name" {
+  expect points(sold(-1, "Acme", 500), paid(1, "Acme", 7)) is none
+  expect points(sold(-1, "Acme", 500), paid(1, "Acme", 500)) is not none
+}
