@@ -72,14 +72,19 @@ table grounds_from(likeness: Likeness, reading: Reading?) -> Grounds? {
 }
 
 // A label in the form that's compared. It's worked out once, since every deal meets every line.
-type Identity { name: Name, reference: Text?, date: time.Date }
+pub type Identity { name: Name, reference: Text?, date: time.Date }
 
-fn Identity.new(label: Label) -> Identity {
+pub fn Identity.new(label: Label) -> Identity {
   Identity {
     name: Name(label.customer),
     reference: label.reference.map(text => unicode.name_key(text)),
     date: label.date,
   }
+}
+
+pub fn Identity.may_share_customer(self, other: Identity) -> Bool {
+  (@reference is not none and @reference == other.reference)
+    or names.compare(@name, other.name) is not :unrelated
 }
 
 // More days than lie between any two dates, so that a nearer date never outweighs better grounds.

@@ -1,0 +1,106 @@
+// Merges the deal list and the statement into one list in date order, and decides which of its
+// items may be corrected.
+import ./evidence { Identity }
+import ./money { Money }
+import ./pairing { Candidate, Pairing, Status }
+import ./plans { Plan }
+import ./sheets { Deal, Label, Line }
+
+pub type Source = both(Deal, Line) | deal_only(Deal) | line_only(Line)
+
+// A pair goes by the statement's date, since that's when the company booked it.
+pub fn Source.label(self) -> read Label {
+  match self {
+    :both(_, line) | :line_only(line) => line.label
+    :deal_only(deal) => deal.label
+  }
+}
+
+// The credit that the deal list supports.
+pub fn Source.listed_credit(self, plan: Plan) -> Money {
+  match self {
+    :both(deal, _) | :deal_only(deal) => deal.credit(plan)
+    :line_only(_) => 0
+  }
+}
+
+// Why an item gets no correction.
+pub type Hold = unresolved | outside_quarter | adjustment
+
+// For an unresolved deal, `possible_rows` has the statement lines that it could be, best first.
+pub data Item { source: Source, hold: Hold?, possible_rows: List<Int> = [] }
+
+fn deal_hold(status: Status, is_in_quarter: Bool) -> Hold? {
+  claim (result is some(:unresolved)) == (status is :unresolved)
+
+  if status is :unresolved { :unresolved } else if is_in_quarter { none } else { :outside_quarter }
+}
+
+// A deal list isn't expected to have chargebacks or bonuses, so leaving one out doesn't undo it.
+fn line_hold(status: Status, credit: Money) -> Hold? {
+  claim (result is some(:unresolved)) == (status is :unresolved)
+
+  match status {
+    :paired(_) => none
+    :unresolved => :unresolved
+    :alone => if credit <= 0 { :adjustment } else { none }
+  }
+}
+
+// Whether a chargeback may already have taken back a line's extra credit. Correcting the line too
+// would take it twice.
+fn may_be_charged_back(line: Line, listed_credit: Money, chargebacks: [Identity]) -> Bool {
+  if listed_credit >= line.credit { return false }
+  identity = Identity(line.label)
+  chargebacks.any(chargeback => chargeback.may_share_customer(identity))
+}
+
+fn possible_rows(candidates: [Candidate], pairs: Pairing, lines: [Line]) -> List<List<Int>> {
+  var open = candidates.filter(candidate => {
+    pairs.deals[candidate.deal] is :unresolved and pairs.lines[candidate.line] is :unresolved
+  })
+
+  open.sort_by_int(candidate => -candidate.plausibility)
+
+  var rows = List.filled(pairs.deals.size, List<Int>())
+  for candidate in open { rows[candidate.deal].push(lines[candidate.line].label.row) }
+  rows
+}
+
+// Within a day, the statement's lines keep their order, and deals that it lacks come after them.
+pub fn build(deals: [Deal], lines: [Line], plan: Plan) -> List<Item> {
+  candidates = evidence.find_candidates(deals, lines, plan)
+  pairs = pairing.pair_up(deals.size, lines.size, candidates)
+
+  var chargebacks = List<Identity>()
+  for at, line in lines {
+    if pairs.lines[at] is :alone and line.credit < 0 { chargebacks.push(Identity(line.label)) }
+  }
+
+  var items = List<Item>()
+  for at, line in lines {
+    status = pairs.lines[at]
+    source: Source = if status is :paired(pair) {
+      :both(deals[pair.deal], line)
+    } else {
+      :line_only(line)
+    }
+
+    var hold = line_hold(status, line.credit)
+    if hold is none and may_be_charged_back(line, source.listed_credit(plan), chargebacks) {
+      hold = :adjustment
+    }
+
+    items.push(Item { source, hold })
+  }
+
+  rows = possible_rows(candidates, pairs, lines)
+  for at, deal in deals {
+    if pairs.deals[at] is :paired(_) { continue }
+    hold = deal_hold(pairs.deals[at], plan.covers(deal.label.date))
+    items.push(Item { source: :deal_only(deal), hold, possible_rows: rows[at] })
+  }
+
+  items.sort_by(item => item.source.label().date)
+  items
+}

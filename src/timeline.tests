@@ -1,0 +1,56 @@
+import ./samples { paid, sold }
+
+fn outline(deals: [Deal], lines: [Line]) -> Text {
+  build(deals, lines, samples.plan)
+    .map(item => {
+      sides = match item.source {
+        :both(deal, line) => "{deal.label.customer}={line.label.customer}"
+        :deal_only(deal) => "{deal.label.customer}="
+        :line_only(line) => "={line.label.customer}"
+      }
+
+      if item.hold is some(hold) { "{sides} {hold.name}" } else { sides }
+    })
+    .join(", ")
+}
+
+test "items are in the order of the statement's dates, with missing deals last in their day" {
+  deals = [sold(5, "A", 10), sold(0, "B", 70), sold(2, "C", 30)]
+  lines = [paid(9, "B", 70), paid(5, "E", 40), paid(5, "D", 50)]
+  expect outline(deals, lines) == "C=, =E, =D, A=, B=B"
+}
+
+test "of a customer's monthly deals, the one with no line nearby is missing" {
+  deals = [sold(0, "A", 10), sold(31, "a", 10), sold(62, "A", 10)]
+  expect outline(deals, [paid(1, "A", 10), paid(61, "A", 10)]) == "A=A, a=, A=A"
+}
+
+test "a tie is held until a reference settles it" {
+  lines = [paid(4, "A#1", 10), paid(6, "a", 10)]
+  expect outline([sold(5, "A", 10)], lines) == "=A unresolved, A= unresolved, =a unresolved"
+  expect outline([sold(5, "A#1", 10)], lines) == "A=A, =a"
+}
+
+test "a deal that's listed twice and paid once isn't missing" {
+  expect outline([sold(5, "A", 10), sold(5, "A", 10)], [paid(5, "A", 10)])
+    == "=A unresolved, A= unresolved, A= unresolved"
+}
+
+test "a deal outside the quarter counts only if the statement has it" {
+  deals = [sold(-1, "A", 10), sold(-1, "B", 70), sold(92, "C", 30)]
+  expect outline(deals, [paid(1, "A", 10)]) == "B= outside_quarter, A=A, C= outside_quarter"
+}
+
+test "a chargeback or a bonus that the deal list leaves out stands" {
+  expect outline([], [paid(1, "A", -10), paid(2, "Bonus", 0, 500), paid(3, "B", 10)])
+    == "=A adjustment, =Bonus adjustment, =B"
+}
+
+test "credit that a chargeback took back isn't taken again" {
+  expect outline([], [paid(1, "A#1", 10), paid(9, "Reversal#1", -10)])
+    == "=A adjustment, =Reversal adjustment"
+
+  lines = [paid(1, "A", 10), paid(9, "A", -2)]
+  expect outline([sold(1, "A", 8)], lines) == "A=A adjustment, =A adjustment"
+  expect outline([sold(1, "A", 10)], lines) == "A=A, =A adjustment"
+}
