@@ -1,0 +1,95 @@
+import ./samples { paid, sold }
+import ./sheets { Deal, Line }
+
+fn findings_of(deals: [Deal], lines: [Line], complaint: Amount? = none) -> Findings {
+  analyze(timeline.build(deals, lines, samples.plan), samples.plan, complaint)
+}
+
+test "a missing deal explains the shortfall, and no more of a larger complaint" {
+  deals = [sold(40, "C", 40_000), sold(20, "B", 30_000), sold(0, "A", 55_000)]
+  lines = [paid(40, "C", 40_000, 2_000), paid(0, "A", 55_000, 2_750)]
+  found = findings_of(deals, lines)
+  expect found.corrections.size == 1
+  expect found.corrections[0].direct() == 1_500 and found.corrections[0].on_later_deals() == 750
+  expect found.paid == 4_750 and found.disputed == 2_250 and found.unexplained() == 0
+  expect findings_of(deals, lines, 3_000).unexplained() == 750
+  expect findings_of(deals, lines, 1_500).unexplained() == -750
+}
+
+test "an unresolved deal's value stays unexplained" {
+  found = findings_of([sold(5, "A", 9_000)], [paid(4, "A", 1_000, 1), paid(6, "A", 2_000, 100)])
+  expect found.corrections.is_empty()
+  expect found.disputed == 349 and found.unexplained() == 349
+}
+
+test "opening sales count toward the levels" {
+  plan = Plan { ..samples.plan, opening_sales: 95_000 }
+  expect analyze(timeline.build([sold(0, "A", 10_000)], [], plan), plan, none).disputed == 650
+}
+
+test "there's nothing to dispute in two empty files" { expect findings_of([], []).disputed == 0 }
+
+// There are few choices, so that rows often pair and tie. The amounts are whole dollars under every
+// reading, so that the model needn't round.
+type Choice = Int where 0 <= it < 5
+data Drawn { day: Choice, customer: Choice, amount: Choice, extra: Choice }
+
+const days = [-1, 0, 1, 2, 50]
+const customers = ["Acme", "Acme Europe", "Globex", "Globex#1", "Hooli#1"]
+const amounts: List<Amount> = [-30_000, 0, 30_000, 60_000, 120_000]
+
+fn Drawn.deal(self) -> Deal {
+  months = if @extra >= 3 { 36 } else { 12 }
+  share: money.Percent = if @extra is 2 | 3 { 50 } else { 100 }
+  sold(days[@day], customers[@customer], amounts[@amount], months, share)
+}
+
+fn Drawn.line(self) -> Line {
+  paid(days[@day], customers[@customer], amounts[@amount], Money(1_500 * @extra))
+}
+
+// What the sample plan pays on a deal list, worked out from its total alone.
+fn model_commission(deals: [Deal]) -> Money {
+  var dollars = 0
+  for deal in deals {
+    var credit = deal.amount.units / 100
+    if deal.months == 36 { credit = credit / 3 + credit * 2 / 3 / 4 }
+    dollars += if deal.share == 50 { credit / 2 } else { credit }
+  }
+
+  Money.units(5 * dollars + 3 * max(dollars - 100_000, 0) + 4 * max(dollars - 150_000, 0))
+}
+
+test "the disputed amount is the deal list's commission less the statement's" (
+  listed: List<Drawn>,
+  stated: List<Drawn>,
+) {
+  deals = listed.map(drawn => drawn.deal())
+  lines = stated.map(drawn => drawn.line())
+  found = findings_of(deals, lines)
+  expect found.disputed == model_commission(deals) - lines.sum(line => line.commission)
+  expect total(found.corrections) + found.unexplained() == found.disputed
+  expect found.corrections.map(effect => found.items[effect.at].source.label().date).is_sorted()
+}
+
+test "the deal list's order doesn't change what's owed" (listed: List<Drawn>, stated: List<Drawn>) {
+  deals = listed.map(drawn => drawn.deal())
+  lines = stated.map(drawn => drawn.line())
+  expect total(findings_of(deals, lines).corrections)
+    == total(findings_of(deals.reversed(), lines).corrections)
+}
+
+test "a statement that was reissued with its missing deals needs no more corrections" (
+  listed: List<Drawn>,
+) {
+  deals = listed.map(drawn => drawn.deal()).filter(deal => samples.plan.covers(deal.label.date))
+  found = findings_of(deals, [])
+  reissued = found.corrections.map(effect => Line {
+    label: found.items[effect.at].source.label(),
+    credit: effect.now.credit,
+    commission: effect.now.commission,
+  })
+
+  expect findings_of(deals, reissued).corrections.is_empty()
+  expect findings_of(deals, reissued).disputed == 0
+}
