@@ -1,0 +1,69 @@
+// These tests run the real main on a simulated machine.
+import server/scenarios { CommandResult, run_command, write_file }
+
+const deals: [u8] = embed "../example/deals.csv"
+const statement: [u8] = embed "../example/statement.csv"
+const plan: [u8] = embed "../example/plan.json"
+const inputs = "--deals d --statement s --plan p"
+
+fn with_example(scene: fn()) {
+  scenarios.run(main, autostart: false, files: [("d", deals), ("s", statement), ("p", plan)], scene)
+}
+
+fn refusal(message: Str) -> CommandResult {
+  CommandResult { exit_code: 1, stderr: "dispute: {message}\n" }
+}
+
+// The corrections raise sales from 264,000 to 354,000, which adds 36,000 at 8% and 54,000 at 12%.
+// The direct part of that is 45,000 at 5%, 25,000 at 8% and 20,000 at 12%.
+test "the example's corrections explain 9,360.00 of a complaint" with scenarios {
+  with_example(() => {
+    ran = run_command("{inputs} --disputed 10,000")
+    expect ran.exit_code == 0 and ran.stderr == ""
+    expect ran.stdout.lines()[2..6] == [
+      "  Direct value of corrections   6,650.00",
+      "  Effect on later deals         2,710.00",
+      "  Unexplained                     640.00",
+      "  Disputed amount              10,000.00",
+    ]
+  })
+}
+
+test "a bad input is named, and no report is printed" with scenarios {
+  with_example(() => {
+    expect run_command("--deals x --statement s --plan p") == refusal("x: no such file or folder")
+    write_file("s", "date,customer,credit,commission\n2026-10-01,A,1,000,50\n")
+    expect run_command(inputs)
+      == refusal("s: a row has a different number of cells than the header, on line 2")
+    write_file("d", "date,customer,amount,months,share\n2026-10-01,A,lots,,\n")
+    expect run_command(inputs) == refusal("d: line 2: amount must be an amount such as 1,234.50")
+    write_file("p", plan.replace("200000", "0"))
+    expect run_command(inputs) == refusal(`p: "quota": must be above 0`)
+    write_file("p", plan.replace("150", "50"))
+    expect run_command(inputs) == refusal("p: each level must be above the one before it")
+  })
+}
+
+test "a wrong command line exits with 2" with scenarios {
+  with_example(() => {
+    expect run_command("--deals d").exit_code == 2
+    expect run_command("{inputs} --disputed 1.005").exit_code == 2
+    expect run_command("--help").stdout.contains("--disputed AMOUNT")
+  })
+}
+
+test "a damaged file gets a report or a refusal" (position: u16, new_byte: u8?) with scenarios {
+  (name, original) = each(("d", deals), ("s", statement), ("p", plan))
+  var damaged = copy original
+  at = Int(position) % damaged.size
+  if new_byte is some(byte) { damaged[at] = byte } else { damaged.truncate(at) }
+  with_example(() => {
+    write_file(name, damaged)
+    ran = run_command(inputs)
+    if ran.stdout.is_empty() {
+      expect ran.exit_code == 1 and ran.stderr.starts_with("dispute: {name}: ")
+    } else {
+      expect ran.exit_code == 0 and ran.stderr == ""
+    }
+  })
+}
