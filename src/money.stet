@@ -40,7 +40,7 @@ fn parse_signed(text: Str) -> Money? {
     return -(try parse_unsigned(try rest.strip_suffix(")")))
   }
 
-  parse_unsigned(text)
+  parse_unsigned(text.trim_prefix("+"))
 }
 
 // Reads an amount such as 1234.5, $1,234.50, -20 or (20.00). It never rounds.

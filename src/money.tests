@@ -1,5 +1,5 @@
 test "amounts are read as spreadsheets write them" {
-  expect parse_amount(each("1234.5", "1,234.50", "$1,234.50", "1234.500")) == 1234.50
+  expect parse_amount(each("1234.5", "1,234.50", "$1,234.50", "+1,234.50", "1234.500")) == 1234.50
   expect parse_amount(each("-20", "-$20", "(20.00)", "($20)")) == -20
 }
 

@@ -7,7 +7,8 @@ import ./ledgers { Effect }
 import ./money { Money, show, show_change }
 import ./plans { Plan }
 import ./rates { Rates }
-import ./timeline { Item, Source }
+import ./sheets { Label }
+import ./timeline { Hold, Item, Source }
 
 fn indented(text: Str, depth: Size) -> Text {
   text.lines().map(line => "{" ".repeat(depth)}{line}\n").join("")
@@ -91,6 +92,70 @@ fn corrections(findings: Findings, plan: Plan) -> Text {
   text
 }
 
+table hold_title(hold: Hold) -> Str {
+  :unresolved      => "Unresolved between equally plausible partners (a shared ref settles a pair)"
+  :outside_quarter => "Listed deals dated outside the quarter"
+  :adjustment      => "Chargebacks and bonuses that only the statement has, and lines they may offset"
+}
+
+fn credits(source: Source, plan: Plan) -> Text {
+  match source {
+    :both(deal, line) => "listed {show(deal.credit(plan))}, credited {show(line.credit)}"
+    :deal_only(deal) => "listed {show(deal.credit(plan))}"
+    :line_only(line) => "credited {show(line.credit)}, paid {show(line.commission)}"
+  }
+}
+
+const max_partners_shown = 5
+
+fn possible_partners(rows: [Int]) -> Text {
+  shown = rows.first_items(max_partners_shown).map(row => "{row}")
+  more = if rows.size > shown.size { " or {rows.size - shown.size} more" } else { "" }
+  "could be statement line {shown.join(" or ")}{more}"
+}
+
+fn held_group(hold: Hold, findings: Findings, plan: Plan) -> Text {
+  items = findings.items.filter(item => item.hold == hold)
+  if items.is_empty() { return "" }
+
+  effects = findings.withheld.filter(effect => findings.items[effect.at].hold == hold)
+  var text = "\n{hold_title(hold)}: {show_change(disputes.total(effects))}\n"
+  for item in items {
+    text += "  {heading(item.source)} ({location(item.source)}): {credits(item.source, plan)}\n"
+    if not item.possible_rows.is_empty() { text += "    {possible_partners(item.possible_rows)}\n" }
+  }
+
+  text
+}
+
+fn unexplained(findings: Findings, plan: Plan) -> Text {
+  var text = Hold.all.map(hold => held_group(hold, findings, plan)).join("")
+  if findings.unsupported != 0 {
+    direction = if findings.unsupported > 0 { "more" } else { "less" }
+    text += "\nThe complaint asks for {direction} than the deal list implies: "
+    text += "{show_change(findings.unsupported)}\n"
+  }
+
+  if text.is_empty() { "" } else { "\nUNEXPLAINED, with no correction made\n{text}" }
+}
+
+// Every pair is listed, so that a reader can catch one that's wrong.
+fn pairs(items: [Item]) -> Text {
+  var rows: List<List<Text>> = [["Line", "Deal list", "Date", "Line", "Statement", "Date"]]
+  for item in items {
+    :both(deal, line) = item.source else continue
+    rows.push(label_cells(deal.label) + label_cells(line.label))
+  }
+
+  if rows.size == 1 { return "" }
+  "\nPAIRS\n\n{indented(unicode.format_table(rows, [:right, :left, :left, :right]), 2)}"
+}
+
+fn label_cells(label: Label) -> List<Text> { ["{label.row}", label.customer, "{label.date}"] }
+
 pub fn write(findings: Findings, plan: Plan) -> Text {
-  summary(findings, plan) + corrections(findings, plan)
+  summary(findings, plan)
+    + corrections(findings, plan)
+    + unexplained(findings, plan)
+    + pairs(findings.items)
 }

@@ -1,7 +1,13 @@
 import ./samples { paid, sold }
 import ./sheets { Deal, Line }
 
-fn report_of(deals: [Deal], lines: [Line], complaint: money.Amount? = none) -> Text {
+fn report_of(
+  take deals: List<Deal>,
+  take lines: List<Line>,
+  complaint: money.Amount? = none,
+) -> Text {
+  for at in 0..deals.size { deals[at].label.row = at + 2 }
+  for at in 0..lines.size { lines[at].label.row = at + 2 }
   plan = samples.plan
   write(disputes.analyze(timeline.build(deals, lines, plan), plan, complaint), plan)
 }
@@ -49,3 +55,79 @@ test "a customer's name can't forge a line or control the terminal" {
 }
 
 expect division(samples.plan.rates, 100_010, -30) == "-(20.00 at 5% + 10.00 at 8%)"
+
+expect possible_partners([2, 3, 4, 5, 6, 7, 8])
+  == "could be statement line 2 or 3 or 4 or 5 or 6 or 2 more"
+
+test "the remainder is broken down by its reasons" {
+  deals = [sold(-1, "Old", 1_000), sold(5, "A", 200)]
+  lines = [paid(4, "A", 200, 10), paid(6, "A", 200, 10), paid(9, "Bonus", 0, 75)]
+  expect report_of(deals, lines, 100) == """
+    For 2026-10-01 to 2026-12-31, the statement paid 95.00.
+
+      Direct value of corrections    0.00
+      Effect on later deals          0.00
+      Unexplained                  100.00
+      Disputed amount              100.00
+
+    There are no corrections.
+
+    UNEXPLAINED, with no correction made
+
+    Unresolved between equally plausible partners (a shared ref settles a pair): -10.00
+      2026-10-05 A (statement line 2): credited 200.00, paid 10.00
+      2026-10-06 A (deal list line 3): listed 200.00
+        could be statement line 2 or 3
+      2026-10-07 A (statement line 3): credited 200.00, paid 10.00
+
+    Listed deals dated outside the quarter: +50.00
+      2026-09-30 Old (deal list line 2): listed 1,000.00
+
+    Chargebacks and bonuses that only the statement has, and lines they may offset: -75.00
+      2026-10-10 Bonus (statement line 4): credited 0.00, paid 75.00
+
+    The complaint asks for more than the deal list implies: +135.00
+
+    """
+}
+
+// Adds up the amounts that end the lines that begin with any of `starts`.
+fn printed_sum(report: Str, starts: [Str]) -> Money {
+  var sum: Money = 0
+  for line in report.lines() {
+    if not starts.any(start => line.starts_with(start)) { continue }
+    figure = line.words().last() else panic("it has words")
+    sum += (Money.read(figure.replace(",", "")) else panic("it's an amount"))
+  }
+
+  sum
+}
+
+type Few = Int where 0 <= it < 4
+
+test "the printed figures add up to the disputed amount" (
+  listed: List<(Few, Few, i8)>,
+  stated: List<(Few, Few, i8, i32)>,
+  complaint: money.Amount?,
+) {
+  deals = listed.map(
+    ((day, name, size)) => sold(day - 1, "{name}", Money.units(Int(size) * 1_234_567), 17, 33.3333)
+  )
+  lines = stated.map(
+    ((day, name, size, cents)) => paid(
+      day,
+      "{name}",
+      Money.units(Int(size) * 765_433),
+      Money.units(cents),
+    )
+  )
+  report = report_of(deals, lines, complaint)
+  direct = printed_sum(report, ["   Direct value"])
+  later = printed_sum(report, ["     2026-"])
+  remainder = printed_sum(report, ["Unresolved", "Listed deals", "Chargebacks", "The complaint"])
+  expect direct + later + remainder == printed_sum(report, ["  Disputed amount"])
+  expect direct == printed_sum(report, ["  Direct value of corrections"])
+  expect later == printed_sum(report, ["   Later deals"])
+  expect later == printed_sum(report, ["  Effect on later deals"])
+  expect remainder == printed_sum(report, ["  Unexplained"])
+}
