@@ -1,0 +1,25 @@
+#!/bin/sh
+# Runs the built program, $PROGRAM, on the example and on a very large quarter.
+set -e
+example=$(dirname "$0")/../example
+
+"$PROGRAM" --deals "$example/deals.csv" --statement "$example/statement.csv" \
+  --plan "$example/plan.json" --disputed 10,000 > report
+diff "$example/report.txt" report
+
+# The list has 5,000 deals of 100.00. The statement has every other one, and pays them all at 5%.
+awk 'BEGIN {
+  print "date,customer,amount,months,share" > "deals.csv"
+  print "date,customer,credit,commission" > "statement.csv"
+  for (i = 0; i < 5000; i++) {
+    date = sprintf("2026-%d-%02d", 10 + i % 3, 1 + i % 29)
+    print date ",Customer " i ",100,," > "deals.csv"
+    if (i % 2) print date ",CUSTOMER " i " LLC,100,5" > "statement.csv"
+  }
+}'
+"$PROGRAM" --deals deals.csv --statement statement.csv --plan "$example/plan.json" > report
+
+# The plan pays 10,000 + 8,000 + 24,000 on 500,000, and the statement paid 12,500.
+grep -q '^  Disputed amount  *29,500.00$' report
+grep -q '^  Unexplained  *0.00$' report
+[ "$(grep -c 'missing from the statement' report)" = 2500 ]
