@@ -18,3 +18,23 @@ SPEC.md doesn't settle these. Each says what the program does today.
    line that could be its partner is still free.
 5. Corrections are made in date order, and none changes what an earlier deal earns.
 6. A corrected deal earns just what the plan pays for it.
+
+## Other rules
+- A deal's credit and its commission are each rounded once, with half a cent going away from zero.
+  Credits a cent apart agree for pairing, and the cent is then corrected.
+- A paired deal keeps the statement's date. Within a day, the statement's lines keep their order,
+  and missing deals come after them.
+- A line that wasn't paid at the plan's rates is corrected, even if its credit is right.
+- A deal that's dated outside the quarter counts only if it pairs by its ref or its credit. Otherwise
+  its value is unexplained. Every statement line counts, whatever its date.
+- A chargeback or a bonus that only the statement has stands, and is shown as unexplained. That
+  chargeback's customer has no line lowered either, since the same credit could be taken twice.
+- A positive amount never pairs with a negative one.
+- Rows that share a ref are told apart by their credits, and then by their dates.
+- A row whose best remaining partner is unresolved is unresolved too.
+- Each unexplained group's figure is what taking the deal list at its word would add, after all the
+  corrections. So it's negative if the statement has more than the list.
+- A share of 1 or less, other than 0, needs its % sign, since 0.5 might mean a half.
+- A plan is refused if its levels don't rise, or its rates fall or are outside 0 to 100%.
+- So that the arithmetic is exact, a contract lasts at most 1,200 months, and a file's amounts add up
+  to at most 10^15, ignoring their signs.
