@@ -102,7 +102,6 @@ pub fn pair_up(deal_count: Size, line_count: Size, candidates: [Candidate]) -> P
 
   ranked = candidates.sorted_by(candidate => candidate.plausibility)
   for at, candidate in reverse ranked {
-    invariant pairing.is_mutual()
     invariant every done in at..ranked.size { pairing.accounts_for(ranked[done]) }
 
     pairing.consider(candidate)

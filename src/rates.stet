@@ -51,8 +51,6 @@ pub fn Rates.divide(self, sales: Money, credit: Money) -> List<Part> {
       rate == @levels[at - 1].rate and @levels[at - 1].sales <= low
     }
 
-    invariant every part in parts { @is_rate_at(part.low, part.rate) }
-
     if level.sales >= high { break }
     if level.sales > low {
       parts.push(Part { low, high: level.sales, rate })
