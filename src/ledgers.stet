@@ -1,4 +1,6 @@
 // Corrects a quarter's sales one at a time, and traces what each correction does to the later ones.
+part proofs/ledgers
+
 import ./money { Money }
 import ./rates { Rates }
 
@@ -35,7 +37,70 @@ pub fn Ledger.commission(self) -> Money {
   @entries.sum(entry => entry.commission)
 }
 
+// The total of sales before the entry at `at`, in cents.
+pub spec fn Ledger.sales_at(self, at: Int) -> Int {
+  require 0 <= at <= @entries.size
+
+  @opening_sales.units + @entries[..at].sum(entry => entry.credit.units)
+}
+
+// What the plan pays for the entry at `at`, if corrections add `moved` cents of sales before it.
+pub spec fn Ledger.pay_at(self, at: Int, moved: Int) -> Int {
+  require 0 <= at < @entries.size
+
+  @rates.pay(@sales_at(at) + moved, @entries[at].credit.units)
+}
+
+// The entry's commission after such corrections, which still has any error of its own.
+pub spec fn Ledger.commission_at(self, at: Int, moved: Int) -> Int {
+  require 0 <= at < @entries.size
+
+  @entries[at].commission.units + @pay_at(at, moved) - @pay_at(at, 0)
+}
+
+// Whether `shifts` has just those entries from `first` on whose pay changes when `added` cents go
+// before them on top of `moved`, each once and with that change.
+pub spec fn Ledger.has_shifts(self, shifts: [Shift], first: Size, moved: Int, added: Int) -> Bool {
+  (every i in 1..shifts.size { shifts[i - 1].at < shifts[i].at })
+    and (every shift in shifts {
+      first <= shift.at < @entries.size
+        and shift.sales.units == @sales_at(shift.at) + moved
+        and shift.credit == @entries[shift.at].credit
+        and shift.change.units == @pay_at(shift.at, moved + added) - @pay_at(shift.at, moved)
+        and shift.change != 0
+    })
+    and every at in first..@entries.size {
+      if @pay_at(at, moved + added) != @pay_at(at, moved) {
+        any shift in shifts { shift.at == at }
+      }
+    }
+}
+
+// Whether every figure in `effect` is right, after earlier corrections have added `moved` cents.
+pub spec fn Ledger.has_effect(self, effect: Effect, moved: Int) -> Bool {
+  added = effect.now.credit.units - effect.was.credit.units
+  effect.at < @entries.size
+    and effect.sales.units == @sales_at(effect.at) + moved
+    and effect.was.credit == @entries[effect.at].credit
+    and effect.was.commission.units == @commission_at(effect.at, moved)
+    and effect.now.commission.units == @rates.pay(effect.sales.units, effect.now.credit.units)
+    and @has_shifts(effect.shifts, effect.at + 1, moved, added)
+}
+
+// Whether the entries from `first` on are those of `start`, with `moved` more cents before them.
+spec fn Ledger.is_moved(self, start: Ledger, first: Size, moved: Int) -> Bool {
+  @rates == start.rates
+    and @entries.size == start.entries.size
+    and every at in first..@entries.size {
+      @entries[at].credit == start.entries[at].credit
+        and @sales_at(at) == start.sales_at(at) + moved
+        and @entries[at].commission.units == start.commission_at(at, moved)
+    }
+}
+
 pub fn Ledger.sales_before(self, at: Size) -> Money {
+  claim result.units == @sales_at(at)
+
   @opening_sales + @entries[..at].sum(entry => entry.credit)
 }
 
@@ -44,16 +109,44 @@ pub fn Ledger.sales_before(self, at: Size) -> Money {
 // own correction.
 fn Ledger.shift(edit self, first: Size, sales: Money, added_sales: Money) -> List<Shift> {
   require first <= @entries.size
+  proved require sales.units == @sales_at(first)
   claim @cents() == (old self).cents() + result.sum(shift => shift.change.units)
   claim @rates == old @rates and @opening_sales == old @opening_sales
   claim @entries.size == old @entries.size and @entries[..first] == (old @entries)[..first]
   claim every at, entry in @entries { entry.credit == (old @entries)[at].credit }
   claim every shift in result { shift.at >= first }
   claim if added_sales == 0 { result.is_empty() }
+  claim (old self).has_shifts(result, first, 0, added_sales.units)
+  claim every at in first..@entries.size {
+    @entries[at].commission.units == (old self).commission_at(at, added_sales.units)
+  }
 
   var shifts = List<Shift>(), reached = sales
   if added_sales == 0 { return shifts }
+  spec start = self
+  spec added = added_sales.units
   for at in first..@entries.size {
+    invariant reached.units == start.sales_at(at)
+    invariant @entries.size == start.entries.size and @entries[at..] == start.entries[at..]
+    invariant every done in first..at {
+      @entries[done].commission.units == start.commission_at(done, added)
+    }
+
+    invariant every i in 1..shifts.size { shifts[i - 1].at < shifts[i].at }
+    invariant every shift in shifts {
+      first <= shift.at < at
+        and shift.sales.units == start.sales_at(shift.at)
+        and shift.credit == start.entries[shift.at].credit
+        and shift.change.units == start.pay_at(shift.at, added) - start.pay_at(shift.at, 0)
+        and shift.change != 0
+    }
+
+    invariant every done in first..at {
+      if start.pay_at(done, added) != start.pay_at(done, 0) {
+        any shift in shifts { shift.at == done }
+      }
+    }
+
     credit = @entries[at].credit
     change = @rates.commission(reached + added_sales, credit) - @rates.commission(reached, credit)
     if change != 0 {
@@ -74,13 +167,63 @@ fn Ledger.correct(edit self, at: Size, credit: Money) -> Effect {
   claim result.now
     == Entry { credit, commission: (old @rates).commission((old self).sales_before(at), credit) }
   claim @entries[at] == result.now
+  claim @opening_sales == old @opening_sales
+  claim result.at == at and (old self).has_effect(result, 0)
+  claim @is_moved(old self, at + 1, credit.units - (old @entries)[at].credit.units)
 
   sales = @sales_before(at)
   was = @entries[at]
   now = Entry { credit, commission: @rates.commission(sales, credit) }
-  @entries[at] = now
+  spec start = self
   shifts = @shift(at + 1, sales + was.credit, credit - was.credit)
+  @entries[at] = now
+  proof sales_move(start, self, 0, at, 0)
+  proof sales_move(start, self, at + 1, @entries.size, credit.units - was.credit.units)
   Effect { at, sales, was, now, shifts }
+}
+
+// What giving the entries before `at` these credits adds to sales, in cents.
+pub spec fn Ledger.added_before(self, at: Int, credits: [Money?]) -> Int {
+  require at <= @entries.size == credits.size
+  decreases at
+
+  if at <= 0 { return 0 }
+  stated = @entries[at - 1].credit
+  @added_before(at - 1, credits) + (credits[at - 1] else stated).units - stated.units
+}
+
+// Whether the entry at `at` is given another credit, or wasn't paid what the plan pays.
+pub spec fn Ledger.is_wrong(self, at: Int, credits: [Money?]) -> Bool {
+  require 0 <= at < @entries.size == credits.size
+
+  credits[at] is some(credit)
+    and (credit != @entries[at].credit or @entries[at].commission.units != @pay_at(at, 0))
+}
+
+// Whether the entry at `at` has `credit` and earns what the plan pays for it. With no `credit`, it
+// has to keep the credit and the error that it had in `start`.
+pub spec fn Ledger.is_corrected(self, start: Ledger, at: Int, credit: Money?) -> Bool {
+  require 0 <= at < @entries.size == start.entries.size
+
+  error = if credit is none { start.entries[at].commission.units - start.pay_at(at, 0) } else { 0 }
+  @entries[at].credit == (credit else start.entries[at].credit)
+    and @entries[at].commission.units == @pay_at(at, 0) + error
+}
+
+// Whether `effects` has each wrong entry and no other, with every figure right.
+pub spec fn Ledger.has_corrections(self, effects: [Effect], credits: [Money?]) -> Bool {
+  @entries.size == credits.size
+    and (every effect in effects {
+      effect.at < credits.size
+        and credits[effect.at] == effect.now.credit
+        and @is_wrong(effect.at, credits)
+        and @has_effect(effect, @added_before(effect.at, credits))
+    })
+    and every at in 0..credits.size {
+      if @is_wrong(at, credits) {
+        any effect in effects { effect.at == at }
+      }
+    }
 }
 
 // Corrects each entry that's given a credit, and returns the effects of those that were wrong.
@@ -97,10 +240,45 @@ pub fn Ledger.correct_in_order(edit self, credits: [Money?]) -> List<Effect> {
     every shift in effect.shifts { shift.at > effect.at }
   }
 
+  // The right deals get the money, and no discrepancy goes unlisted.
+  claim (old self).has_corrections(result, credits)
+
+  // No later correction undoes an earlier one.
+  claim @rates == old @rates and @opening_sales == old @opening_sales
+  claim every at in 0..credits.size { @is_corrected(old self, at, credits[at]) }
+
   var effects = List<Effect>()
+  spec start = self
   for at, wanted in credits {
+    invariant @entries.size == credits.size and @opening_sales == start.opening_sales
+    invariant @is_moved(start, at, start.added_before(at, credits))
+    invariant every done in 0..at { @is_corrected(start, done, credits[done]) }
+    invariant every effect in effects {
+      effect.at < at
+        and credits[effect.at] == effect.now.credit
+        and start.is_wrong(effect.at, credits)
+        and start.has_effect(effect, start.added_before(effect.at, credits))
+    }
+
+    invariant every done in 0..at {
+      if start.is_wrong(done, credits) {
+        any effect in effects { effect.at == done }
+      }
+    }
+
     credit = wanted else continue
+    spec before = self
     effect = @correct(at, credit)
+    proof effect_moves(start, before, effect, start.added_before(at, credits))
+    proof moves_add(
+      start,
+      before,
+      self,
+      at,
+      start.added_before(at, credits),
+      credit.units - before.entries[at].credit.units,
+    )
+    proof stays_corrected(start, before, self, at, credits)
     if effect.was != effect.now { effects.push(effect) }
   }
 

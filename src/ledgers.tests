@@ -45,6 +45,19 @@ test "an entry that's left alone keeps its own error" {
   expect ledger.entries[1] == Entry { credit: 10_000, commission: 301 }
 }
 
+test "a correction that's worth nothing is still listed, and a right entry isn't" {
+  var ledger = ledger_of([(100, 5), (100, 5)])
+  effects = ledger.correct_in_order([100, 100.01])
+  expect effects.map(effect => (effect.at, effect.added_sales(), effect.total())) == [(1, 0.01, 0)]
+}
+
+test "one cent of credit can change what a later deal earns" {
+  // The later deal earns 0.48 of a cent before the correction, and 0.51 after it.
+  var ledger = ledger_of([(99_999.92, 5_000), (0.09, 0)])
+  expect values(ledger.correct_in_order([99_999.93, 0.09])) == [(0, 0.01)]
+  expect values(ledger.correct_in_order([99_999.92, 0.09])) == [(0, -0.01)]
+}
+
 fn price_afresh(credits: [Money]) -> List<Money> {
   List.filled_by(
     credits.size,
