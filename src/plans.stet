@@ -14,6 +14,12 @@ pub data Plan {
 
 pub fn Plan.covers(self, date: Date) -> Bool { @first_day <= date and date <= @last_day }
 
+// Whether `cents` is the whole number nearest to `exact / scale`, with a half going away from zero.
+spec fn is_nearest(cents: Int, exact: Int, scale: Int) -> Bool {
+  twice_error = 2 * (cents * scale - exact)
+  if exact < 0 { -scale <= twice_error < scale } else { -scale < twice_error <= scale }
+}
+
 // A contract's length. A century keeps the product in `credit` within 128 bits.
 pub type Months = Int where 1 <= it <= 1200
 
@@ -27,6 +33,14 @@ pub fn credit(
 ) -> Money {
   // Nobody is credited with more than the contract is worth.
   claim min(amount.units, 0) <= result.units <= max(amount.units, 0)
+
+  // The share of the first year and of the part of the later years that counts, rounded once.
+  spec first_year = amount.units * min(months, 12) * whole
+  spec later_years = amount.units * (months - min(months, 12)) * later_years_percent.units
+  claim is_nearest(result.units, (first_year + later_years) * share.units, months * whole * whole)
+
+  // An ordinary deal counts in full.
+  claim if share == 100 and (months <= 12 or later_years_percent == 100) { result == amount }
 
   counted_months = min(months, 12) * whole + max(months - 12, 0) * later_years_percent.units
   exact = i128(amount.units) * (share.units * counted_months)
@@ -57,8 +71,32 @@ pub table Problem     | message: Str {
   rate_falls          | "a level's rate is lower than the one before it"
 }
 
-pub fn parse(text: Str) -> Plan {
-  written = json.decode_strict<PlanJson>(text)
+// Whether `level` is the written one, at the nearest cent to its percentage of the quota.
+spec fn is_level(level: Level, written: LevelJson, quota: Money) -> Bool {
+  level.rate == written.rate
+    and is_nearest(level.sales.units, quota.units * written.quota_percent.units, whole)
+}
+
+fn from_written(written: PlanJson) -> Plan {
+  claim if succeeds {
+    result.first_day == written.first_day
+      and result.last_day == written.last_day
+      and result.opening_sales == written.opening_sales
+      and result.later_years_percent == written.later_years_percent
+      and result.rates.base_rate == written.base_rate
+      and result.rates.levels.size == written.levels.size
+      and every at, level in result.rates.levels {
+        is_level(level, written.levels[at], written.quota)
+      }
+  }
+
+  // Selling more never lowers the rate.
+  claim if succeeds {
+    every at, level in result.rates.levels {
+      level.rate >= if at == 0 { result.rates.base_rate } else { result.rates.levels[at - 1].rate }
+    }
+  }
+
   if written.last_day < written.first_day { fail Problem.ends_before_start }
 
   var levels = List<Level>(), previous = Level { sales: 0, rate: written.base_rate }
@@ -79,3 +117,5 @@ pub fn parse(text: Str) -> Plan {
     rates: Rates { base_rate: written.base_rate, levels },
   }
 }
+
+pub fn parse(text: Str) -> Plan { from_written(json.decode_strict<PlanJson>(text)) }

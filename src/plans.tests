@@ -12,6 +12,26 @@ test "levels are percentages of the quota" {
   }
 }
 
+test "a level is rounded to the nearest cent" {
+  (quota, level) = each(("100.01", "125.01"), ("100.02", "125.03"), ("100.03", "125.04"))
+  expect parse(sample.replace("200000", quota)).rates.levels[1].sales.text() == level
+}
+
+test "a plan may have no levels, or a level that keeps the rate" {
+  expect parse(sample.replace("12.5", "8")).rates.levels.map(level => level.rate) == [8, 8]
+  expect parse(
+    `{"first_day": "2026-10-01", "last_day": "2026-10-01", "quota": 1, "base_rate": 0,`
+      + `"levels": []}`
+  ).rates == Rates { base_rate: 0, levels: [] }
+}
+
+test "opening sales and later years count only if they're given" {
+  expect parse(sample).opening_sales == 0 and parse(sample).later_years_percent == 0
+  plan =
+    parse(sample.replace(`"quota"`, `"opening_sales": 7.25, "later_years_percent": 40, "quota"`))
+  expect plan.opening_sales == 7.25 and plan.later_years_percent == 40
+}
+
 test "the quarter includes its first and last days" {
   plan = parse(sample)
   expect plan.covers(plan.first_day) and plan.covers(plan.last_day)
