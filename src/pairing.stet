@@ -1,4 +1,5 @@
 // Chooses which deal goes with which statement line, and refuses to guess between equals.
+part proofs/pairing
 
 // A deal and a line that could be the same sale, each by its position in its list.
 pub data Candidate { deal: Size, line: Size, plausibility: Int }
@@ -31,6 +32,9 @@ fn Pairing.consider(edit self, candidate: Candidate) {
       @accounts_for(other)
     }
   }
+
+  claim candidate.deal < @deals.size and candidate.line < @lines.size
+  claim @follows(old self, candidate)
 
   deal = @deals[candidate.deal]
   line = @lines[candidate.line]
@@ -67,16 +71,49 @@ pub spec fn Pairing.rules_out(self, candidate: Candidate) -> Bool {
       and pair.plausibility > candidate.plausibility)
 }
 
+pub spec fn Pairing.leaves_open(self, candidate: Candidate) -> Bool {
+  @deals.get(candidate.deal) == Status.unresolved
+    and @lines.get(candidate.line) == Status.unresolved
+}
+
+// Whether `rival` wants one of this candidate's sides, and is at least as plausible.
+pub spec fn Candidate.is_rivaled_by(self, rival: Candidate) -> Bool {
+  (rival.deal == @deal or rival.line == @line) and rival.plausibility >= @plausibility
+}
+
 // The candidate was chosen, or lost to a better pair, or has left both of its sides unresolved.
 pub spec fn Pairing.accounts_for(self, candidate: Candidate) -> Bool {
-  @has_pair(candidate)
-    or @rules_out(candidate)
-    or (@deals.get(candidate.deal) == Status.unresolved
-      and @lines.get(candidate.line) == Status.unresolved)
+  @has_pair(candidate) or @rules_out(candidate) or @leaves_open(candidate)
+}
+
+pub spec fn Pairing.rules_out_rivals(self, candidate: Candidate, candidates: [Candidate]) -> Bool {
+  every rival in candidates {
+    if rival != candidate and candidate.is_rivaled_by(rival) { @rules_out(rival) }
+  }
+}
+
+// Nothing is paired or left unresolved except by one of the candidates.
+pub spec fn Pairing.comes_from(self, candidates: [Candidate]) -> Bool {
+  (every at, status in @deals {
+    match status {
+      :paired(pair) => candidates.has(pair)
+      :unresolved => any open in candidates { open.deal == at and @leaves_open(open) }
+      :alone => true
+    }
+  })
+    and every at, status in @lines {
+      if status is :unresolved {
+        any open in candidates { open.line == at and @leaves_open(open) }
+      }
+    }
 }
 
 pub fn pair_up(deal_count: Size, line_count: Size, candidates: [Candidate]) -> Pairing {
   claim result.deals.size == deal_count and result.lines.size == line_count
+  claim every candidate in candidates {
+    candidate.deal < deal_count and candidate.line < line_count
+  }
+
   claim result.is_mutual()
   claim every candidate in candidates { result.accounts_for(candidate) }
 
@@ -95,6 +132,17 @@ pub fn pair_up(deal_count: Size, line_count: Size, candidates: [Candidate]) -> P
     if result.deals[candidate.deal] is :alone { result.lines[candidate.line] is :paired(_) }
   }
 
+  // Nor is a line taken to be unlisted while a deal that could be its partner is free.
+  claim every candidate in candidates {
+    if result.lines[candidate.line] is :alone { result.deals[candidate.deal] is :paired(_) }
+  }
+
+  // No pair is made up, and a candidate is chosen if all of its rivals lost to better pairs.
+  claim result.comes_from(candidates)
+  claim every a in candidates {
+    if candidates.count_of(a) == 1 and result.rules_out_rivals(a, candidates) { result.has_pair(a) }
+  }
+
   var pairing = Pairing {
     deals: List.filled(deal_count, Status.alone),
     lines: List.filled(line_count, Status.alone),
@@ -103,9 +151,17 @@ pub fn pair_up(deal_count: Size, line_count: Size, candidates: [Candidate]) -> P
   ranked = candidates.sorted_by(candidate => candidate.plausibility)
   for at, candidate in reverse ranked {
     invariant every done in at..ranked.size { pairing.accounts_for(ranked[done]) }
+    invariant every done in at..ranked.size {
+      ranked[done].deal < deal_count and ranked[done].line < line_count
+    }
 
+    invariant pairing.is_justified(ranked[at..])
+
+    spec before = pairing
     pairing.consider(candidate)
+    proof stays_justified(before, pairing, ranked, at)
   }
 
+  proof justified_in_any_order(pairing, ranked, candidates)
   pairing
 }
