@@ -28,7 +28,8 @@ SPEC.md doesn't settle these. Each says what the program does today.
 - A deal that's dated outside the quarter counts only if it pairs by its ref or its credit. Otherwise
   its value is unexplained. Every statement line counts, whatever its date.
 - A chargeback or a bonus that only the statement has stands, and is shown as unexplained. That
-  chargeback's customer has no line lowered either, since the same credit could be taken twice.
+  chargeback's customer has no line lowered and no listed refund added either, since the same credit
+  could be taken twice. The same goes for the customer of a chargeback that's unresolved.
 - A positive amount never pairs with a negative one.
 - Rows that share a ref are told apart by their credits, and then by their dates.
 - A row whose best remaining partner is unresolved is unresolved too.

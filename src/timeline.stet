@@ -24,6 +24,14 @@ pub fn Source.listed_credit(self, plan: Plan) -> Money {
   }
 }
 
+// The credit that the statement gave.
+fn Source.stated_credit(self) -> Money {
+  match self {
+    :both(_, line) | :line_only(line) => line.credit
+    :deal_only(_) => 0
+  }
+}
+
 // Why an item gets no correction.
 pub type Hold = unresolved | outside_quarter | adjustment
 
@@ -47,11 +55,22 @@ fn line_hold(status: Status, credit: Money) -> Hold? {
   }
 }
 
-// Whether a chargeback may already have taken back a line's extra credit. Correcting the line too
-// would take it twice.
-fn may_be_charged_back(line: Line, listed_credit: Money, chargebacks: [Identity]) -> Bool {
-  if listed_credit >= line.credit { return false }
-  identity = Identity(line.label)
+// The chargebacks that the deal list isn't known to have. One that's in a tie may be an extra.
+fn unpaired_chargebacks(lines: [Line], pairs: Pairing) -> List<Identity> {
+  var chargebacks = List<Identity>()
+  for at, line in lines {
+    if pairs.lines[at] is not :paired(_) and line.credit < 0 {
+      chargebacks.push(Identity(line.label))
+    }
+  }
+
+  chargebacks
+}
+
+// Whether a chargeback may already have taken back the credit that a correction would take.
+fn may_be_charged_back(source: Source, plan: Plan, chargebacks: [Identity]) -> Bool {
+  if source.listed_credit(plan) >= source.stated_credit() { return false }
+  identity = Identity(source.label())
   chargebacks.any(chargeback => chargeback.may_share_customer(identity))
 }
 
@@ -71,11 +90,7 @@ fn possible_rows(candidates: [Candidate], pairs: Pairing, lines: [Line]) -> List
 pub fn build(deals: [Deal], lines: [Line], plan: Plan) -> List<Item> {
   candidates = evidence.find_candidates(deals, lines, plan)
   pairs = pairing.pair_up(deals.size, lines.size, candidates)
-
-  var chargebacks = List<Identity>()
-  for at, line in lines {
-    if pairs.lines[at] is :alone and line.credit < 0 { chargebacks.push(Identity(line.label)) }
-  }
+  chargebacks = unpaired_chargebacks(lines, pairs)
 
   var items = List<Item>()
   for at, line in lines {
@@ -87,9 +102,7 @@ pub fn build(deals: [Deal], lines: [Line], plan: Plan) -> List<Item> {
     }
 
     var hold = line_hold(status, line.credit)
-    if hold is none and may_be_charged_back(line, source.listed_credit(plan), chargebacks) {
-      hold = :adjustment
-    }
+    if hold is none and may_be_charged_back(source, plan, chargebacks) { hold = :adjustment }
 
     items.push(Item { source, hold })
   }
@@ -97,8 +110,10 @@ pub fn build(deals: [Deal], lines: [Line], plan: Plan) -> List<Item> {
   rows = possible_rows(candidates, pairs, lines)
   for at, deal in deals {
     if pairs.deals[at] is :paired(_) { continue }
-    hold = deal_hold(pairs.deals[at], plan.covers(deal.label.date))
-    items.push(Item { source: :deal_only(deal), hold, possible_rows: rows[at] })
+    source = Source.deal_only(deal)
+    var hold = deal_hold(pairs.deals[at], plan.covers(deal.label.date))
+    if hold is none and may_be_charged_back(source, plan, chargebacks) { hold = :adjustment }
+    items.push(Item { source, hold, possible_rows: rows[at] })
   }
 
   items.sort_by(item => item.source.label().date)

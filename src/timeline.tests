@@ -54,3 +54,25 @@ test "credit that a chargeback took back isn't taken again" {
   expect outline([sold(1, "A", 8)], lines) == "A=A adjustment, =A adjustment"
   expect outline([sold(1, "A", 10)], lines) == "A=A, =A adjustment"
 }
+
+test "a chargeback that the deal list has too doesn't stop a correction" {
+  deals = [sold(1, "A", 8), sold(9, "A", -2)]
+  expect outline(deals, [paid(1, "A", 10), paid(9, "A", -2)]) == "A=A, A=A"
+}
+
+test "a chargeback that's in a tie may be one that only the statement has" {
+  lines = [paid(0, "A", 10), paid(8, "A", -10), paid(10, "A", -10)]
+  expect outline([sold(9, "A", -10)], lines)
+    == "=A adjustment, =A unresolved, A= unresolved, =A unresolved"
+}
+
+test "a listed refund isn't added on top of a chargeback that it didn't pair with" {
+  expect outline([sold(9, "A", -10)], [paid(55, "A", -9)]) == "A= adjustment, =A adjustment"
+  expect outline([sold(9, "A", 10)], [paid(55, "A", -9)]) == "A=, =A adjustment"
+}
+
+test "only a chargeback for the same customer stops a correction" {
+  expect outline([sold(9, "A", -10)], [paid(1, "A", 7), paid(55, "B", -9)])
+    == "=A, A=, =B adjustment"
+  expect outline([], [paid(1, "A", 7), paid(2, "A", 0, 500)]) == "=A, =A adjustment"
+}
