@@ -1,5 +1,7 @@
 // Merges the deal list and the statement into one list in date order, and decides which of its
 // items may be corrected.
+part proofs/timeline
+
 import ./evidence { Identity }
 import ./money { Money }
 import ./pairing { Candidate, Pairing, Status }
@@ -7,6 +9,20 @@ import ./plans { Plan }
 import ./sheets { Deal, Label, Line }
 
 pub type Source = both(Deal, Line) | deal_only(Deal) | line_only(Line)
+
+pub spec fn Source.deal(self) -> Deal? {
+  match self {
+    :both(deal, _) | :deal_only(deal) => deal
+    :line_only(_) => none
+  }
+}
+
+pub spec fn Source.line(self) -> Line? {
+  match self {
+    :both(_, line) | :line_only(line) => line
+    :deal_only(_) => none
+  }
+}
 
 // A pair goes by the statement's date, since that's when the company booked it.
 pub fn Source.label(self) -> read Label {
@@ -86,11 +102,41 @@ fn possible_rows(candidates: [Candidate], pairs: Pairing, lines: [Line]) -> List
   rows
 }
 
-// Within a day, the statement's lines keep their order, and deals that it lacks come after them.
-pub fn build(deals: [Deal], lines: [Line], plan: Plan) -> List<Item> {
-  candidates = evidence.find_candidates(deals, lines, plan)
-  pairs = pairing.pair_up(deals.size, lines.size, candidates)
-  chargebacks = unpaired_chargebacks(lines, pairs)
+// Whether `item` is the statement's line at `at`, as the pairing leaves it.
+pub spec fn Item.is_of_line(self, at: Int, deals: [Deal], lines: [Line], pairs: Pairing) -> Bool {
+  0 <= at < lines.size and @source.line() == lines[at] and match pairs.lines.get(at) {
+    some(:paired(pair)) => @source is :both(deal, _)
+      and deals.get(pair.deal) == deal
+      and @hold is none | some(:adjustment)
+    some(:unresolved) => @source is :line_only(_) and @hold is some(:unresolved)
+    some(:alone) => @source is :line_only(_)
+      and (@hold is some(:adjustment) or (@hold is none and lines[at].credit > 0))
+    none => false
+  }
+}
+
+// Whether `item` is the deal at `at`, which the pairing leaves without a line.
+pub spec fn Item.is_of_deal(self, at: Int, deals: [Deal], pairs: Pairing, plan: Plan) -> Bool {
+  @source is :deal_only(deal) and deals.get(at) == deal and match pairs.deals.get(at) {
+    some(:unresolved) => @hold is some(:unresolved)
+    some(:alone) => if plan.first_day <= deal.label.date <= plan.last_day {
+      @hold is none | some(:adjustment)
+    } else {
+      @hold is some(:outside_quarter)
+    }
+    some(:paired(_)) | none => false
+  }
+}
+
+fn line_items(
+  deals: [Deal],
+  lines: [Line],
+  pairs: Pairing,
+  chargebacks: [Identity],
+  plan: Plan,
+) -> List<Item> {
+  claim result.size == lines.size
+  claim every at, item in result { item.is_of_line(at, deals, lines, pairs) }
 
   var items = List<Item>()
   for at, line in lines {
@@ -103,12 +149,38 @@ pub fn build(deals: [Deal], lines: [Line], plan: Plan) -> List<Item> {
 
     var hold = line_hold(status, line.credit)
     if hold is none and may_be_charged_back(source, plan, chargebacks) { hold = :adjustment }
-
     items.push(Item { source, hold })
   }
 
-  rows = possible_rows(candidates, pairs, lines)
+  items
+}
+
+fn deal_items(
+  deals: [Deal],
+  pairs: Pairing,
+  rows: [List<Int>],
+  chargebacks: [Identity],
+  plan: Plan,
+) -> List<Item> {
+  claim every item in result {
+    any at in 0..deals.size { item.is_of_deal(at, deals, pairs, plan) }
+  }
+
+  claim every deal: Deal {
+    result.count(item => item.source.deal() == deal)
+      == unpaired_count(deal, deals, pairs, deals.size)
+  }
+
+  var items = List<Item>()
   for at, deal in deals {
+    invariant every item in items {
+      any done in 0..at { item.is_of_deal(done, deals, pairs, plan) }
+    }
+
+    invariant every other: Deal {
+      items.count(item => item.source.deal() == other) == unpaired_count(other, deals, pairs, at)
+    }
+
     if pairs.deals[at] is :paired(_) { continue }
     source = Source.deal_only(deal)
     var hold = deal_hold(pairs.deals[at], plan.covers(deal.label.date))
@@ -116,6 +188,54 @@ pub fn build(deals: [Deal], lines: [Line], plan: Plan) -> List<Item> {
     items.push(Item { source, hold, possible_rows: rows[at] })
   }
 
+  items
+}
+
+// Within a day, the statement's lines keep their order, and deals that it lacks come after them.
+pub fn build(deals: [Deal], lines: [Line], plan: Plan) -> List<Item> {
+  // Each row of either file appears exactly once.
+  claim every deal: Deal {
+    result.count(item => item.source.deal() == deal) == deals.count_of(deal)
+  }
+
+  claim every line: Line {
+    result.count(item => item.source.line() == line) == lines.count_of(line)
+  }
+
+  claim every j in 0..result.size {
+    every i in 0..j {
+      result[i].source.label().date <= result[j].source.label().date
+    }
+  }
+
+  // Each item has the partner that pairing chose, and is unresolved just if pairing left it so.
+  spec chosen =
+    pairing.pair_up(deals.size, lines.size, evidence.find_candidates(deals, lines, plan))
+  claim every item in result {
+    (any at in 0..lines.size { item.is_of_line(at, deals, lines, chosen) })
+      or any at in 0..deals.size { item.is_of_deal(at, deals, chosen, plan) }
+  }
+
+  candidates = evidence.find_candidates(deals, lines, plan)
+  pairs = pairing.pair_up(deals.size, lines.size, candidates)
+  chargebacks = unpaired_chargebacks(lines, pairs)
+  stated = line_items(deals, lines, pairs, chargebacks, plan)
+  unstated = deal_items(deals, pairs, possible_rows(candidates, pairs, lines), chargebacks, plan)
+  prove every deal: Deal {
+    stated.count(item => item.source.deal() == deal)
+        + unpaired_count(deal, deals, pairs, deals.size)
+      == deals.count_of(deal)
+  } by {
+    has_paired_deals(stated, deal, deals, lines, pairs, lines.size)
+  }
+
+  prove every line: Line {
+    stated.count(item => item.source.line() == line) == lines.count_of(line)
+  } by {
+    has_lines(stated, line, lines)
+  }
+
+  var items = stated + unstated
   items.sort_by(item => item.source.label().date)
   items
 }

@@ -1,0 +1,70 @@
+// Why each row of either file is in just one item.
+part of timeline
+
+// How many of the first `count` deals are `deal` and have no partner.
+spec fn unpaired_count(deal: Deal, deals: [Deal], pairs: Pairing, count: Int) -> Int {
+  range_list(0, count)
+    .count(at => deals.get(at) == deal and pairs.deals.get(at) is not some(:paired(_)))
+}
+
+// Whether the deal at `at` is `deal`, and has one of the first `count` lines as its partner.
+spec fn is_paired_before(deal: Deal, deals: [Deal], pairs: Pairing, at: Int, count: Int) -> Bool {
+  deals.get(at) == deal and pairs.deals.get(at) is some(:paired(pair)) and pair.line < count
+}
+
+proof fn has_paired_deals(
+  items: [Item],
+  deal: Deal,
+  deals: [Deal],
+  lines: [Line],
+  pairs: Pairing,
+  count: Int,
+) {
+  require 0 <= count <= items.size == lines.size,
+    pairs.lines.size == lines.size,
+    pairs.deals.size == deals.size
+  require pairs.is_mutual(), every at, item in items { item.is_of_line(at, deals, lines, pairs) }
+  claim items[..count].count(item => item.source.deal() == deal)
+    == range_list(0, deals.size).count(at => is_paired_before(deal, deals, pairs, at, count))
+  claim if count == lines.size {
+    items.count(item => item.source.deal() == deal) + unpaired_count(deal, deals, pairs, deals.size)
+      == deals.count_of(deal)
+  }
+
+  decreases count
+
+  if count > 0 {
+    has_paired_deals(items, deal, deals, lines, pairs, count - 1)
+    if pairs.lines[count - 1] is :paired(pair) {
+      count_differs_at(
+        range_list(0, deals.size),
+        pair.deal,
+        at => is_paired_before(deal, deals, pairs, at, count),
+        at => is_paired_before(deal, deals, pairs, at, count - 1),
+      )
+    } else {
+      count_same(
+        range_list(0, deals.size),
+        at => is_paired_before(deal, deals, pairs, at, count),
+        at => is_paired_before(deal, deals, pairs, at, count - 1),
+      )
+    }
+  }
+
+  is_paired_or_not(deal, deals, pairs, deals.size)
+}
+
+proof fn is_paired_or_not(deal: Deal, deals: [Deal], pairs: Pairing, count: Int) {
+  require 0 <= count <= deals.size == pairs.deals.size, pairs.is_mutual()
+  claim range_list(0, count).count(at => is_paired_before(deal, deals, pairs, at, pairs.lines.size))
+      + unpaired_count(deal, deals, pairs, count)
+    == deals[..count].count_of(deal)
+  decreases count
+
+  if count > 0 { is_paired_or_not(deal, deals, pairs, count - 1) }
+}
+
+proof fn has_lines(items: [Item], line: Line, lines: [Line]) {
+  require items.size == lines.size, every at, item in items { item.source.line() == lines[at] }
+  claim items.count(item => item.source.line() == line) == lines.count_of(line)
+}
