@@ -8,6 +8,13 @@ import ./plans { Months }
 // What identifies a row in either file. `row` is its line number there.
 pub data Label { row: Int, date: Date, customer: Text, reference: Text? = none }
 
+// Whether the labels are in the order of a file's rows, so that no two are the same.
+pub spec fn rows_rise(labels: [Label]) -> Bool {
+  every j in 0..labels.size {
+    every i in 0..j { labels[i].row < labels[j].row }
+  }
+}
+
 // A row of the deal list. `amount` is the whole contract's value, before any sharing.
 pub data Deal { label: Label, amount: Amount, months: Months = 12, share: Percent = 100 }
 

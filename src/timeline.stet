@@ -26,6 +26,8 @@ pub spec fn Source.line(self) -> Line? {
 
 // A pair goes by the statement's date, since that's when the company booked it.
 pub fn Source.label(self) -> read Label {
+  claim result == (@line()?.label else @deal()?.label)
+
   match self {
     :both(_, line) | :line_only(line) => line.label
     :deal_only(deal) => deal.label
@@ -73,6 +75,16 @@ fn line_hold(status: Status, credit: Money) -> Hold? {
 
 // The chargebacks that the deal list isn't known to have. One that's in a tie may be an extra.
 fn unpaired_chargebacks(lines: [Line], pairs: Pairing) -> List<Identity> {
+  claim every at, line in lines {
+    if pairs.lines[at] is not :paired(_) and line.credit < 0 { result.has(Identity(line.label)) }
+  }
+
+  claim every chargeback in result {
+    any at, line in lines {
+      pairs.lines[at] is not :paired(_) and line.credit < 0 and chargeback == Identity(line.label)
+    }
+  }
+
   var chargebacks = List<Identity>()
   for at, line in lines {
     if pairs.lines[at] is not :paired(_) and line.credit < 0 {
@@ -88,6 +100,22 @@ fn may_be_charged_back(source: Source, plan: Plan, chargebacks: [Identity]) -> B
   if source.listed_credit(plan) >= source.stated_credit() { return false }
   identity = Identity(source.label())
   chargebacks.any(chargeback => chargeback.may_share_customer(identity))
+}
+
+// Whether the item is held if a correction could repeat a chargeback, and isn't held as an
+// adjustment otherwise, unless it's a chargeback or a bonus itself.
+spec fn Item.respects_chargebacks(self, plan: Plan, chargebacks: [Identity]) -> Bool {
+  opaque
+
+  listed = @source.deal()?.credit(plan).units else 0
+  stated = @source.line()?.credit.units else 0
+  could_repeat = listed < stated
+    and any chargeback in chargebacks { chargeback.may_share_customer(Identity(@source.label())) }
+  match @hold {
+    none => not could_repeat
+    some(:adjustment) => could_repeat or (@source is :line_only(_) and stated <= 0)
+    some(:unresolved | :outside_quarter) => true
+  }
 }
 
 fn possible_rows(candidates: [Candidate], pairs: Pairing, lines: [Line]) -> List<List<Int>> {
@@ -136,6 +164,7 @@ fn line_items(
   plan: Plan,
 ) -> List<Item> {
   claim result.size == lines.size
+  claim every item in result { item.respects_chargebacks(plan, chargebacks) }
   claim every at, item in result { item.is_of_line(at, deals, lines, pairs) }
 
   var items = List<Item>()
@@ -162,6 +191,7 @@ fn deal_items(
   chargebacks: [Identity],
   plan: Plan,
 ) -> List<Item> {
+  claim every item in result { item.respects_chargebacks(plan, chargebacks) }
   claim every item in result {
     any at in 0..deals.size { item.is_of_deal(at, deals, pairs, plan) }
   }
@@ -191,29 +221,72 @@ fn deal_items(
   items
 }
 
+// A statement line comes only after the lines above it.
+spec fn Item.may_precede(self, later: Item) -> Bool {
+  if later.source.line() is some(second) {
+    @source.line() is some(first) and first.label.row < second.label.row
+  }
+}
+
 // Within a day, the statement's lines keep their order, and deals that it lacks come after them.
-pub fn build(deals: [Deal], lines: [Line], plan: Plan) -> List<Item> {
-  // Each row of either file appears exactly once.
-  claim every deal: Deal {
-    result.count(item => item.source.deal() == deal) == deals.count_of(deal)
-  }
+spec fn keeps_order_within_days(items: [Item]) -> Bool {
+  opaque
 
-  claim every line: Line {
-    result.count(item => item.source.line() == line) == lines.count_of(line)
-  }
-
-  claim every j in 0..result.size {
+  every j in 0..items.size {
     every i in 0..j {
-      result[i].source.label().date <= result[j].source.label().date
+      if items[i].source.label().date == items[j].source.label().date {
+        items[i].may_precede(items[j])
+      }
     }
   }
+}
 
-  // Each item has the partner that pairing chose, and is unresolved just if pairing left it so.
+pub spec fn is_by_date(items: [Item]) -> Bool {
+  opaque
+
+  every j in 0..items.size {
+    every i in 0..j { items[i].source.label().date <= items[j].source.label().date }
+  }
+}
+
+// Whether each row of either file appears exactly once.
+pub spec fn has_each_row(items: [Item], deals: [Deal], lines: [Line]) -> Bool {
+  opaque
+
+  (every deal: Deal {
+    items.count(item => item.source.deal() == deal) == deals.count_of(deal)
+  })
+    and every line: Line {
+      items.count(item => item.source.line() == line) == lines.count_of(line)
+    }
+}
+
+// Whether the item has the partner that pairing chose, and is unresolved just if pairing left it
+// so.
+pub spec fn Item.follows(self, deals: [Deal], lines: [Line], pairs: Pairing, plan: Plan) -> Bool {
+  opaque
+
+  (any at in 0..lines.size { @is_of_line(at, deals, lines, pairs) })
+    or any at in 0..deals.size { @is_of_deal(at, deals, pairs, plan) }
+}
+
+fn by_date(take items: List<Item>) -> List<Item> {
+  claim is_permutation(result, old items) and is_by_date(result)
+  claim if keeps_order_within_days(old items) { keeps_order_within_days(result) }
+
+  items.sort_by(item => item.source.label().date)
+  items
+}
+
+pub fn build(deals: [Deal], lines: [Line], plan: Plan) -> List<Item> {
   spec chosen =
     pairing.pair_up(deals.size, lines.size, evidence.find_candidates(deals, lines, plan))
+  claim has_each_row(result, deals, lines)
+  claim is_by_date(result)
+  claim if sheets.rows_rise(lines.map(line => line.label)) { keeps_order_within_days(result) }
+  claim every item in result { item.follows(deals, lines, chosen, plan) }
   claim every item in result {
-    (any at in 0..lines.size { item.is_of_line(at, deals, lines, chosen) })
-      or any at in 0..deals.size { item.is_of_deal(at, deals, chosen, plan) }
+    item.respects_chargebacks(plan, unpaired_chargebacks(lines, chosen))
   }
 
   candidates = evidence.find_candidates(deals, lines, plan)
@@ -221,21 +294,9 @@ pub fn build(deals: [Deal], lines: [Line], plan: Plan) -> List<Item> {
   chargebacks = unpaired_chargebacks(lines, pairs)
   stated = line_items(deals, lines, pairs, chargebacks, plan)
   unstated = deal_items(deals, pairs, possible_rows(candidates, pairs, lines), chargebacks, plan)
-  prove every deal: Deal {
-    stated.count(item => item.source.deal() == deal)
-        + unpaired_count(deal, deals, pairs, deals.size)
-      == deals.count_of(deal)
-  } by {
-    has_paired_deals(stated, deal, deals, lines, pairs, lines.size)
-  }
-
-  prove every line: Line {
-    stated.count(item => item.source.line() == line) == lines.count_of(line)
-  } by {
-    has_lines(stated, line, lines)
-  }
-
-  var items = stated + unstated
-  items.sort_by(item => item.source.label().date)
+  proof halves_join(stated, unstated, deals, lines, pairs, plan)
+  spec unsorted = stated + unstated
+  items = by_date(stated + unstated)
+  proof rows_survive_sorting(items, unsorted, deals, lines)
   items
 }

@@ -68,3 +68,50 @@ proof fn has_lines(items: [Item], line: Line, lines: [Line]) {
   require items.size == lines.size, every at, item in items { item.source.line() == lines[at] }
   claim items.count(item => item.source.line() == line) == lines.count_of(line)
 }
+
+proof fn halves_join(
+  stated: [Item],
+  unstated: [Item],
+  deals: [Deal],
+  lines: [Line],
+  pairs: Pairing,
+  plan: Plan,
+) {
+  require pairs.lines.size == lines.size == stated.size,
+    pairs.deals.size == deals.size,
+    pairs.is_mutual()
+  require every at, item in stated { item.is_of_line(at, deals, lines, pairs) }
+  require every item in unstated {
+    any at in 0..deals.size { item.is_of_deal(at, deals, pairs, plan) }
+  }
+
+  require every deal: Deal {
+    unstated.count(item => item.source.deal() == deal)
+      == unpaired_count(deal, deals, pairs, deals.size)
+  }
+
+  claim has_each_row(stated + unstated, deals, lines)
+  claim every item in stated + unstated { item.follows(deals, lines, pairs, plan) }
+  claim if sheets.rows_rise(lines.map(line => line.label)) {
+    keeps_order_within_days(stated + unstated)
+  }
+
+  all = stated + unstated
+  prove every item in unstated { item.source.line() is none }
+  prove every deal: Deal {
+    all.count(item => item.source.deal() == deal) == deals.count_of(deal)
+  } by {
+    has_paired_deals(stated, deal, deals, lines, pairs, lines.size)
+  }
+
+  prove every line: Line {
+    all.count(item => item.source.line() == line) == lines.count_of(line)
+  } by {
+    has_lines(stated, line, lines)
+  }
+}
+
+proof fn rows_survive_sorting(sorted: [Item], items: [Item], deals: [Deal], lines: [Line]) {
+  require is_permutation(sorted, items), has_each_row(items, deals, lines)
+  claim has_each_row(sorted, deals, lines)
+}
