@@ -1,7 +1,11 @@
 // Accounts for a disputed amount, as corrections and an unexplained remainder.
+import time { Date }
+import ./evidence
 import ./ledgers { Effect, Entry, Ledger }
 import ./money { Amount, Money }
+import ./pairing
 import ./plans { Plan }
+import ./sheets { Deal, Line }
 import ./timeline { Item, Source }
 
 // An effect's `at` is a position in `items`.
@@ -28,6 +32,12 @@ pub fn total(effects: [Effect]) -> Money {
 
 pub fn Findings.unexplained(self) -> Money { total(@withheld) + @unsupported }
 
+spec fn Findings.date_at(self, at: Int) -> Date {
+  require 0 <= at < @items.size
+
+  @items[at].source.label().date
+}
+
 fn stated_entry(source: Source) -> Entry {
   match source {
     :both(_, line) | :line_only(line) => Entry { credit: line.credit, commission: line.commission }
@@ -51,7 +61,7 @@ pub fn analyze(take items: List<Item>, plan: Plan, complaint: Amount?) -> Findin
   }
 
   claim every effect in result.corrections {
-    every shift in effect.shifts { shift.at > effect.at }
+    every shift in effect.shifts { effect.at < shift.at < result.items.size }
   }
 
   var ledger = Ledger {
@@ -73,4 +83,31 @@ pub fn analyze(take items: List<Item>, plan: Plan, complaint: Amount?) -> Findin
   shortfall = ledger.commission() - paid
   disputed: Money = complaint else shortfall
   Findings { items, paid, disputed, corrections, withheld, unsupported: disputed - shortfall }
+}
+
+// Pairs the two files' rows, and accounts for the difference between them.
+pub fn explain(deals: [Deal], lines: [Line], plan: Plan, complaint: Amount?) -> Findings {
+  spec candidates = evidence.find_candidates(deals, lines, plan)
+  spec pairs = pairing.pair_up(deals.size, lines.size, candidates)
+  spec is_numbered = sheets.are_numbered(deals, lines)
+
+  // Neither a deal with two equally plausible partners nor those partners get a correction.
+  claim every tied in candidates {
+    every effect in result.corrections {
+      if is_numbered and pairs.is_tied(tied, candidates) {
+        not result.items[effect.at].source.has_either(deals[tied.deal], lines[tied.line])
+      }
+    }
+  }
+
+  // Corrections are made in date order, and none reaches back to an earlier date.
+  claim every i in 1..result.corrections.size {
+    result.date_at(result.corrections[i - 1].at) <= result.date_at(result.corrections[i].at)
+  }
+
+  claim every effect in result.corrections {
+    every shift in effect.shifts { result.date_at(effect.at) <= result.date_at(shift.at) }
+  }
+
+  analyze(timeline.build(deals, lines, plan), plan, complaint)
 }

@@ -1,8 +1,7 @@
 import ./samples { paid, sold }
-import ./sheets { Deal, Line }
 
 fn findings_of(deals: [Deal], lines: [Line], complaint: Amount? = none) -> Findings {
-  analyze(timeline.build(deals, lines, samples.plan), samples.plan, complaint)
+  explain(deals, lines, samples.plan, complaint)
 }
 
 test "a missing deal explains the shortfall, and no more of a larger complaint" {
@@ -24,7 +23,7 @@ test "an unresolved deal's value stays unexplained" {
 
 test "opening sales count toward the levels" {
   plan = Plan { ..samples.plan, opening_sales: 95_000 }
-  expect analyze(timeline.build([sold(0, "A", 10_000)], [], plan), plan, none).disputed == 650
+  expect explain([sold(0, "A", 10_000)], [], plan, none).disputed == 650
 }
 
 test "there's nothing to dispute in two empty files" { expect findings_of([], []).disputed == 0 }

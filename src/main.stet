@@ -9,7 +9,6 @@ import ./money
 import ./plans { Plan }
 import ./report
 import ./sheets
-import ./timeline
 
 // Matches a salesperson's deal list to a commission statement, and explains the difference.
 data Options {
@@ -61,7 +60,7 @@ fn investigate(options: Options, complaint: money.Amount?) -> Text {
   plan = read_plan(options.plan)
   deals = read_sheet(options.deals, sheets.parse_deals)
   lines = read_sheet(options.statement, sheets.parse_statement)
-  report.write(disputes.analyze(timeline.build(deals, lines, plan), plan, complaint), plan)
+  report.write(disputes.explain(deals, lines, plan, complaint), plan)
 }
 
 fn Options.complaint(self) -> money.Amount? {

@@ -92,6 +92,17 @@ pub spec fn Pairing.rules_out_rivals(self, candidate: Candidate, candidates: [Ca
   }
 }
 
+// Whether an equally plausible candidate wants one of this one's sides, and no better pair has
+// settled the matter.
+pub spec fn Pairing.is_tied(self, a: Candidate, candidates: [Candidate]) -> Bool {
+  not @rules_out(a) and any b in candidates {
+    a != b
+      and (a.deal == b.deal or a.line == b.line)
+      and a.plausibility == b.plausibility
+      and not @rules_out(b)
+  }
+}
+
 // Nothing is paired or left unresolved except by one of the candidates.
 pub spec fn Pairing.comes_from(self, candidates: [Candidate]) -> Bool {
   (every at, status in @deals {
@@ -125,6 +136,10 @@ pub fn pair_up(deal_count: Size, line_count: Size, candidates: [Candidate]) -> P
         result.deals[a.deal] is :unresolved or result.rules_out(a) or result.rules_out(b)
       }
     }
+  }
+
+  claim every a in candidates {
+    if result.is_tied(a, candidates) { result.leaves_open(a) }
   }
 
   // A deal isn't taken to be missing while a line that could be its partner is free.

@@ -9,7 +9,7 @@ fn report_of(
   for at in 0..deals.size { deals[at].label.row = at + 2 }
   for at in 0..lines.size { lines[at].label.row = at + 2 }
   plan = samples.plan
-  write(disputes.analyze(timeline.build(deals, lines, plan), plan, complaint), plan)
+  write(disputes.explain(deals, lines, plan, complaint), plan)
 }
 
 test "a correction shows its direct value and each later deal that it changes" {

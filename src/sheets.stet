@@ -21,6 +21,12 @@ pub data Deal { label: Label, amount: Amount, months: Months = 12, share: Percen
 // A row of the statement. `credit` is what the company counted as this person's sales.
 pub data Line { label: Label, credit: Amount, commission: Amount }
 
+pub spec fn are_numbered(deals: [Deal], lines: [Line]) -> Bool {
+  opaque
+
+  rows_rise(deals.map(deal => deal.label)) and rows_rise(lines.map(line => line.label))
+}
+
 pub fn Deal.credit(self, plan: plans.Plan) -> Money {
   plans.credit(@amount, @months, @share, plan.later_years_percent)
 }

@@ -43,3 +43,16 @@ test "amounts that are too large together are refused" {
   rows = "2026-10-05,A,600000000000000,,\n2026-10-05,A,-600000000000000,,\n"
   expect parse_deals(header + rows) fails Problem.too_large(3)
 }
+
+// The claims about ties tell rows apart by their numbers.
+test "each row has its own number, which is its line in the file" (rows: List<(Bool, Bool)>) {
+  var text = "date,customer,amount,months,share,credit,commission\n", expected = List<Int>()
+  for (follows_blank, has_two_lines) in rows {
+    if follows_blank { text += "\n,,,,,,\n" }
+    expected.push(text.count("\n") + 1)
+    text += "2026-10-05,{if has_two_lines { "\"A\nB\"" } else { "A" }},1,,,1,1\n"
+  }
+
+  expect parse_deals(text).map(deal => deal.label.row) == expected
+  expect parse_statement(text).map(line => line.label.row) == expected
+}

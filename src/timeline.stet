@@ -24,6 +24,10 @@ pub spec fn Source.line(self) -> Line? {
   }
 }
 
+pub spec fn Source.has_either(self, deal: Deal, line: Line) -> Bool {
+  @deal() == deal or @line() == line
+}
+
 // A pair goes by the statement's date, since that's when the company booked it.
 pub fn Source.label(self) -> read Label {
   claim result == (@line()?.label else @deal()?.label)
@@ -279,14 +283,25 @@ fn by_date(take items: List<Item>) -> List<Item> {
 }
 
 pub fn build(deals: [Deal], lines: [Line], plan: Plan) -> List<Item> {
-  spec chosen =
-    pairing.pair_up(deals.size, lines.size, evidence.find_candidates(deals, lines, plan))
+  spec found = evidence.find_candidates(deals, lines, plan)
+  spec chosen = pairing.pair_up(deals.size, lines.size, found)
   claim has_each_row(result, deals, lines)
   claim is_by_date(result)
   claim if sheets.rows_rise(lines.map(line => line.label)) { keeps_order_within_days(result) }
   claim every item in result { item.follows(deals, lines, chosen, plan) }
   claim every item in result {
     item.respects_chargebacks(plan, unpaired_chargebacks(lines, chosen))
+  }
+
+  // Both rows of a candidate that's in a tie are held.
+  claim every tied in found {
+    every item in result {
+      if sheets.are_numbered(deals, lines)
+          and chosen.is_tied(tied, found)
+          and item.source.has_either(deals[tied.deal], lines[tied.line]) {
+        item.hold is some(:unresolved)
+      }
+    }
   }
 
   candidates = evidence.find_candidates(deals, lines, plan)
@@ -298,5 +313,6 @@ pub fn build(deals: [Deal], lines: [Line], plan: Plan) -> List<Item> {
   spec unsorted = stated + unstated
   items = by_date(stated + unstated)
   proof rows_survive_sorting(items, unsorted, deals, lines)
+  proof ties_are_held(items, deals, lines, candidates, pairs, plan)
   items
 }

@@ -115,3 +115,42 @@ proof fn rows_survive_sorting(sorted: [Item], items: [Item], deals: [Deal], line
   require is_permutation(sorted, items), has_each_row(items, deals, lines)
   claim has_each_row(sorted, deals, lines)
 }
+
+proof fn ties_are_held(
+  items: [Item],
+  deals: [Deal],
+  lines: [Line],
+  candidates: [Candidate],
+  pairs: Pairing,
+  plan: Plan,
+) {
+  require pairs.lines.size == lines.size, pairs.deals.size == deals.size, pairs.is_mutual()
+  require every item in items { item.follows(deals, lines, pairs, plan) }
+  require every tied in candidates {
+    if pairs.is_tied(tied, candidates) { pairs.leaves_open(tied) }
+  }
+
+  claim every tied in candidates {
+    every item in items {
+      if sheets.are_numbered(deals, lines)
+          and pairs.is_tied(tied, candidates)
+          and item.source.has_either(deals[tied.deal], lines[tied.line]) {
+        item.hold is some(:unresolved)
+      }
+    }
+  }
+
+  if sheets.are_numbered(deals, lines) {
+    prove every i in 0..deals.size {
+      every j in 0..deals.size {
+        if deals[i] == deals[j] { i == j }
+      }
+    }
+
+    prove every i in 0..lines.size {
+      every j in 0..lines.size {
+        if lines[i] == lines[j] { i == j }
+      }
+    }
+  }
+}
