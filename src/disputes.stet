@@ -1,4 +1,6 @@
 // Accounts for a disputed amount, as corrections and an unexplained remainder.
+part proofs/disputes
+
 import time { Date }
 import ./evidence
 import ./ledgers { Effect, Entry, Ledger }
@@ -45,6 +47,50 @@ fn stated_entry(source: Source) -> Entry {
   }
 }
 
+// The ledger as the statement has it. This and `listed` are kept apart from the code that they
+// check.
+spec fn as_stated(items: [Item], plan: Plan) -> Ledger {
+  require items.size <= 1 << 48
+
+  entries = items.map(item => Entry {
+    credit: item.source.line()?.credit else 0,
+    commission: item.source.line()?.commission else 0,
+  })
+
+  Ledger { rates: plan.rates, opening_sales: plan.opening_sales, entries }
+}
+
+spec fn listed(item: Item, plan: Plan) -> Money { item.source.deal()?.credit(plan) else 0 }
+
+// Each item should be given the deal list's credit, unless it's held.
+spec fn due_credits(items: [Item], plan: Plan) -> [Money?] {
+  items.map(item => if item.hold is none { some(listed(item, plan)) } else { none })
+}
+
+// What the plan pays on the whole deal list, in cents, if it's paid in the order of `items`.
+spec fn owed(items: [Item], plan: Plan) -> Int {
+  last = items.last() else return 0
+  earlier = items[..items.size - 1]
+  sales = plan.opening_sales.units + earlier.sum(item => listed(item, plan).units)
+  owed(earlier, plan) + plan.rates.pay(sales, listed(last, plan).units)
+}
+
+// Whether every wrong item that isn't held is corrected, by just the amounts that the plan gives.
+spec fn Findings.has_right_corrections(self, plan: Plan) -> Bool {
+  opaque
+
+  @items.size <= 1 << 48
+    and as_stated(@items, plan).has_corrections(@corrections, due_credits(@items, plan))
+}
+
+// Whether the dispute, less any unsupported part, is what the deal list earns less what was paid.
+spec fn Findings.has_right_shortfall(self, plan: Plan) -> Bool {
+  opaque
+
+  @paid.units == @items.sum(item => item.source.line()?.commission.units else 0)
+    and @disputed.units - @unsupported.units == owed(@items, plan) - @paid.units
+}
+
 // `complaint` is the shortfall that the salesperson named, if they named one.
 pub fn analyze(take items: List<Item>, plan: Plan, complaint: Amount?) -> Findings {
   // The listed effects and the unexplained remainder add up to the disputed amount.
@@ -64,6 +110,11 @@ pub fn analyze(take items: List<Item>, plan: Plan, complaint: Amount?) -> Findin
     every shift in effect.shifts { effect.at < shift.at < result.items.size }
   }
 
+  claim result.has_right_corrections(plan) and result.has_right_shortfall(plan)
+
+  // The remainder hides nothing that could have been corrected.
+  claim every effect in result.withheld { result.items[effect.at].hold is not none }
+
   var ledger = Ledger {
     rates: plan.rates,
     opening_sales: plan.opening_sales,
@@ -71,13 +122,30 @@ pub fn analyze(take items: List<Item>, plan: Plan, complaint: Amount?) -> Findin
   }
 
   paid = ledger.commission()
-  corrections = ledger.correct_in_order(items.map(item => {
+  due = items.map(item => {
     if item.hold is none { some(item.source.listed_credit(plan)) } else { none }
-  }))
+  })
 
-  withheld = ledger.correct_in_order(items.map(item => {
+  held = items.map(item => {
     if item.hold is not none { some(item.source.listed_credit(plan)) } else { none }
-  }))
+  })
+
+  spec stated = ledger
+  prove stated.entries == as_stated(items, plan).entries
+  prove stated == as_stated(items, plan)
+  prove due == due_credits(items, plan)
+  corrections = ledger.correct_in_order(due)
+  spec corrected = ledger
+  withheld = ledger.correct_in_order(held)
+  prove every at in 0..items.size {
+    ledger.entries[at].credit == listed(items[at], plan)
+      and ledger.entries[at].commission.units == ledger.pay_at(at, 0)
+  } by {
+    prove corrected.is_corrected(stated, at, due[at])
+    prove ledger.is_corrected(corrected, at, held[at])
+  }
+
+  proof pays_what_is_owed(ledger, items, plan, items.size)
 
   // The ledger now has just the deal list's deals, each paid by the plan.
   shortfall = ledger.commission() - paid
@@ -90,6 +158,12 @@ pub fn explain(deals: [Deal], lines: [Line], plan: Plan, complaint: Amount?) -> 
   spec candidates = evidence.find_candidates(deals, lines, plan)
   spec pairs = pairing.pair_up(deals.size, lines.size, candidates)
   spec is_numbered = sheets.are_numbered(deals, lines)
+
+  claim total(result.corrections).units + result.unexplained().units == result.disputed.units
+  claim if complaint is some(amount) { result.disputed == amount } else { result.unsupported == 0 }
+  claim timeline.has_each_row(result.items, deals, lines) and timeline.is_by_date(result.items)
+  claim every item in result.items { item.follows(deals, lines, pairs, plan) }
+  claim result.has_right_corrections(plan) and result.has_right_shortfall(plan)
 
   // Neither a deal with two equally plausible partners nor those partners get a correction.
   claim every tied in candidates {

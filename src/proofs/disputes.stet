@@ -1,0 +1,18 @@
+// Why the ledger ends with what the deal list earns.
+part of disputes
+
+proof fn pays_what_is_owed(ledger: Ledger, items: [Item], plan: Plan, count: Int) {
+  require 0 <= count <= items.size == ledger.entries.size
+  require ledger.rates == plan.rates, ledger.opening_sales == plan.opening_sales
+  require every at in 0..items.size {
+    ledger.entries[at].credit == listed(items[at], plan)
+      and ledger.entries[at].commission.units == ledger.pay_at(at, 0)
+  }
+
+  claim ledger.sales_at(count)
+    == plan.opening_sales.units + items[..count].sum(item => listed(item, plan).units)
+  claim ledger.entries[..count].sum(entry => entry.commission.units) == owed(items[..count], plan)
+  decreases count
+
+  if count > 0 { pays_what_is_owed(ledger, items, plan, count - 1) }
+}
