@@ -93,6 +93,20 @@ const points_per_grade = 10_000_000
 // Returns none if the two can't be the same sale. A deal from another quarter was probably paid
 // then, so its customer's name alone doesn't bring it into this one.
 fn plausibility(deal: Identity, line: Identity, reading: Reading?, is_in_quarter: Bool) -> Int? {
+  // Where both rows have a reference it decides, and a shared one outranks all other grounds.
+  spec best_without_reference = Int(Grounds.same_name_and_credit) * points_per_grade
+  claim if deal.reference is some(ours) and line.reference is some(theirs) {
+    if ours == theirs {
+      result is some(points) and points > best_without_reference
+    } else {
+      result is none
+    }
+  } else {
+    if result is some(points) {
+      points <= best_without_reference and (is_in_quarter or reading is not none)
+    }
+  }
+
   days = time.days_between(deal.date, line.date).abs()
   grounds = if deal.reference is some(ours) and line.reference is some(theirs) {
     if ours != theirs { return none }
@@ -117,14 +131,57 @@ table credit_grade(reading: Reading?) -> Int {
 
 fn have_opposite_signs(a: Money, b: Money) -> Bool { min(a, b) < 0 and max(a, b) > 0 }
 
+// How plausible a pair is, from its two rows alone. A positive amount never pairs with a negative.
+spec fn judged(deal: Deal, line: Line, plan: Plan) -> Int? {
+  opaque
+
+  if (deal.amount > 0 and line.credit < 0) or (deal.amount < 0 and line.credit > 0) { return none }
+  reading = explain_credit(deal, line, plan)
+  plausibility(Identity(deal.label), Identity(line.label), reading, plan.covers(deal.label.date))
+}
+
+// Whether `candidates` has every plausible pair before this deal and line, and no other.
+spec fn has_pairs_before(
+  candidates: [Candidate],
+  deals: [Deal],
+  lines: [Line],
+  plan: Plan,
+  deal_at: Int,
+  line_at: Int,
+) -> Bool {
+  (every found in candidates {
+    found.deal < deals.size
+      and found.line < lines.size
+      and (found.deal < deal_at or (found.deal == deal_at and found.line < line_at))
+      and judged(deals[found.deal], lines[found.line], plan) == found.plausibility
+      and candidates.count_of(found) == 1
+  })
+    and every d, deal in deals {
+      every l, line in lines {
+        if (d < deal_at or (d == deal_at and l < line_at))
+            and judged(deal, line, plan) is not none {
+          any found in candidates { found.deal == d and found.line == l }
+        }
+      }
+    }
+}
+
 pub fn find_candidates(deals: [Deal], lines: [Line], plan: Plan) -> List<Candidate> {
+  // No partner is overlooked, which could hide a tie, and none is listed twice, which would make
+  // one.
+  claim has_pairs_before(result, deals, lines, plan, deals.size, 0)
+
   line_identities = lines.map(line => Identity(line.label))
   var candidates = List<Candidate>()
   for deal_at, deal in deals {
+    invariant has_pairs_before(candidates, deals, lines, plan, deal_at, 0)
+
     identity = Identity(deal.label)
     possible = possible_credits(deal, plan)
     is_in_quarter = plan.covers(deal.label.date)
     for line_at, line in lines {
+      invariant has_pairs_before(candidates, deals, lines, plan, deal_at, line_at)
+
       if have_opposite_signs(deal.amount, line.credit) { continue }
       reading = find_reading(possible, line.credit)
       points =
