@@ -54,3 +54,37 @@ test "a deal from another quarter needs more than its name" {
   expect points(sold(-1, "Acme", 500), paid(1, "Acme", 7)) is none
   expect points(sold(-1, "Acme", 500), paid(1, "Acme", 500)) is not none
 }
+
+test "each ground reaches as far as README.md says, and each day further is less plausible" {
+  (customer, credit, max_days) = each(
+    ("Acme", 500, 92),
+    ("Acme Europe", 500, 92),
+    ("Acme", 1000, 92),
+    ("Acme Europe", 1000, 92),
+    ("Acme", 7, 31),
+    ("Zenith", 500, 3),
+    ("Acme Europe", 7, 31),
+    ("Zenith", 1000, 3),
+  )
+  deal = sold(10, "Acme", 1000, share: 50)
+  direction = each(-1, 1)
+  by_distance = List.filled_by(
+    max_days + 2,
+    days => points(deal, paid(10 + direction * days, customer, Money(credit))),
+  )
+  expect by_distance.last() == some(none)
+  found = by_distance.filter_map(plausibility => plausibility)
+  expect found.size == max_days + 1
+  for days in 1..found.size { expect found[days] < found[days - 1] }
+}
+
+test "a credit agrees within a cent either way" {
+  deal = sold(0, "Acme", 100.01)
+  expect explain_credit(deal, paid(0, "Acme", each(100.00, 100.02)), samples.plan) == :by_plan
+  expect explain_credit(deal, paid(0, "Acme", each(50.00, 50.02)), samples.plan) == :halved
+  expect explain_credit(deal, paid(0, "Acme", each(99.99, 49.99)), samples.plan) is none
+}
+
+test "references are compared in full" {
+  expect points(sold(0, "Acme#SO-2026-0001", 500), paid(0, "Acme#SO-2026-0002", 500)) is none
+}

@@ -5,6 +5,12 @@ table Example      | a: Str                    | b: Str                         
   linking          | "The Procter & Gamble Co" | "Procter and Gamble"                   | :same
   spacing          | "Wal-Mart"                | "Walmart"                              | :same
   apostrophe       | "Macy’s"                  | "Macys"                                | :same
+  plain_apostrophe | "L'Oreal"                 | "Loreal SA"                            | :same
+  quoted_word      | "Macy's East"             | "Macys"                                | :similar
+  linked_by_of     | "Bank of Montreal"        | "Bank Montreal"                        | :same
+  two_forms        | "Hooli Co. Ltd."          | "Hooli"                                | :same
+  same_number      | "Clinic 12"               | "Clinic 12 North"                      | :similar
+  six_letters      | "Globex"                  | "Glovex"                               | :similar
   longer           | "Globex"                  | "Globex International Holdings"        | :similar
   abbreviated      | "Stark Mfg Intl"          | "Stark Manufacturing International"    | :similar
   acronym          | "I.B.M."                  | "International Business Machines Corp" | :similar
@@ -14,6 +20,12 @@ table Example      | a: Str                    | b: Str                         
   first_word_only  | "First Solar"             | "First National Bank"                  | :unrelated
   part_of_a_word   | "Meta"                    | "Metal Works"                          | :unrelated
   short_names      | "Nike"                    | "Nile"                                 | :unrelated
+  five_letters     | "Hooli"                   | "Hoola"                                | :unrelated
+  two_letters_off  | "Northwind"               | "Northward"                            | :unrelated
+  other_initial    | "Stark West"              | "Stark Northwest"                      | :unrelated
+  extra_letter     | "Stark Mfx"               | "Stark Manufacturing"                  | :unrelated
+  third_word       | "Stark Mfg East"          | "Stark Mfg North"                      | :unrelated
+  one_initial      | "A"                       | "Acme"                                 | :unrelated
   numbered         | "Clinic 12"               | "Clinic 13"                            | :unrelated
   longer_number    | "Clinic 1"                | "Clinic 12"                            | :unrelated
   only_legal_forms | "The Limited"             | "The Company"                          | :unrelated
@@ -25,6 +37,16 @@ test "names are compared as a person would" {
   example = each(Example.all)
   expect compare(Name(example.a), Name(example.b)) == example.likeness
   expect compare(Name(example.b), Name(example.a)) == example.likeness
+}
+
+test "a legal form is ignored only at the end of a name" {
+  forms =
+    "AB AG BV Co Company Corp Corporation GmbH Inc Incorporated Limited LLC LLP LP Ltd NV PLC "
+      + "Pte Pty SA SARL SRL"
+  for form in forms.words() {
+    expect compare(Name("Acme {form}"), Name("Acme")) == :same
+    expect compare(Name("{form} Acme"), Name("Acme")) == :unrelated
+  }
 }
 
 test "any name is the same as itself, and order doesn't matter" (a: Text, b: Text) {

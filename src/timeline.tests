@@ -76,3 +76,16 @@ test "only a chargeback for the same customer stops a correction" {
     == "=A, A=, =B adjustment"
   expect outline([], [paid(1, "A", 7), paid(2, "A", 0, 500)]) == "=A, =A adjustment"
 }
+
+test "a chargeback's customer may be spelled another way" {
+  expect outline([], [paid(1, "Acme Europe", 7), paid(9, "ACME Inc", -7)])
+    == "=Acme Europe adjustment, =ACME Inc adjustment"
+}
+
+test "an unresolved deal lists the lines that are still free, best first" {
+  var lines = [paid(9, "A", 10), paid(4, "A", 10), paid(6, "A", 10), paid(20, "A", 10)]
+  for at in 0..lines.size { lines[at].label.row = at + 2 }
+  items = build([sold(20, "A", 10), sold(5, "A", 10)], lines, samples.plan)
+  rows = items.flat_map(item => item.possible_rows)
+  expect rows.sorted() == [2, 3, 4] and rows.last() == 2
+}
