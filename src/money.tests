@@ -8,6 +8,11 @@ test "a doubtful amount is refused" {
     is none
 }
 
+test "commas have to separate thousands" {
+  expect parse_amount("1,234,567") == 1_234_567
+  expect parse_amount(each("1,2345", "1,234,56", "1,", ",123")) is none
+}
+
 test "an amount that's too large to add up is refused" {
   expect parse_amount("1,000,000,000,000,000") == max_total
   expect parse_amount(each("1000000000000000.01", "-99999999999999999999")) is none
@@ -19,5 +24,6 @@ test "an amount that's shown reads back" (amount: Amount) {
 
 expect show_change(1200) == "+1,200.00"
 expect show_change(-0.05) == "-0.05"
+expect show_change(0) == "0.00"
 expect show_percent(7.5) == "7.5%"
 expect show_percent(100) == "100%"

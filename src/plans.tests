@@ -46,6 +46,12 @@ test "a plan that contradicts itself is refused" {
   expect parse(sample.replace("125", "900000000000000")) fails Problem.level_too_large
 }
 
+test "a level that rounds to nothing is refused" {
+  expect parse(
+    sample.replace(`: 100,`, `: 0.0001,`).replace("200000", "100")
+  ) fails Problem.levels_out_of_order
+}
+
 test "a misspelled name or a number out of range is refused" {
   expect parse(sample.replace(`"quota"`, `"opening_sale": 1, "quota"`)) fails json.Error { .. }
   expect parse(sample.replace("200000", "0")) fails json.Error { path: "quota", .. }

@@ -36,12 +36,34 @@ test "a bad cell is reported with its line and column" {
 test "a share that could be a fraction needs its percent sign" {
   expect parse_share(each("0.5", "1")) is none
   expect parse_share("0.5%") == 0.5
+  expect parse_share("0") == 0 and parse_share("1.01") == 1.01
   expect parse_share(each("50", "50%", "50 %")) == 50
 }
 
 test "amounts that are too large together are refused" {
   rows = "2026-10-05,A,600000000000000,,\n2026-10-05,A,-600000000000000,,\n"
   expect parse_deals(header + rows) fails Problem.too_large(3)
+}
+
+test "a statement's credits and commissions count toward one limit" {
+  first = "date,customer,credit,commission\n2026-10-05,A,500000000000000,-500000000000000\n"
+  expect parse_statement(first).size == 1
+  expect parse_statement(
+    "{first}2026-10-05,A,{each("0.01,0", "0,0.01")}\n"
+  ) fails Problem.too_large(3)
+  expect Problem.too_large(3).message()
+    == "line 3: the amounts add up to more than 1,000,000,000,000,000.00"
+}
+
+test "a row with an empty first cell isn't skipped" {
+  expect parse_deals("ref,{header},2026-10-05,A,1,,\n").size == 1
+  expect parse_deals("{header},A,1,,") fails Problem.bad_cell(2, "date", :date)
+}
+
+test "spaces of any kind around a cell are ignored, and a blank ref is no ref" {
+  space = each(" ", "\u{a0}")
+  expect parse_deals("ref,{header}{space},2026-10-05,A,{space}1{space},,\n")
+    == [Deal { label: Label { row: 2, date, customer: "A" }, amount: 1 }]
 }
 
 // The claims about ties tell rows apart by their numbers.
