@@ -29,6 +29,37 @@ test "the example's corrections explain 9,360.00 of a complaint" with scenarios 
   })
 }
 
+test "a complaint of nothing or less is taken as it's given" with scenarios {
+  amount = each("0.00", "-20.00")
+  with_example(() => {
+    ran = run_command("{inputs} --disputed {amount}")
+    expect ran.stdout.lines()[5].words().list() == ["Disputed", "amount", amount]
+  })
+}
+
+// At 100% the plan pays the deal's amount. Nothing may overflow at any corner of the limits.
+test "the largest amounts get an exact report" with scenarios {
+  most = 1_000_000_000_000_000
+  opening = each(-most, most)
+  amount = each(-most, most)
+  (credit, commission) = each((most, 0), (-most, 0), (0, most), (0, -most))
+  with_example(() => {
+    write_file("d", "date,customer,amount,months,share\n2026-10-01,A,{amount},1200,\n")
+    write_file("s", "date,customer,credit,commission\n2026-12-01,B,{credit},{commission}\n")
+    write_file(
+      "p",
+      """
+        \{"first_day": "2026-10-01", "last_day": "2026-12-31", "opening_sales": {opening},
+          "quota": {most}, "base_rate": 100, "levels": [\{"quota_percent": 100, "rate": 100}],
+          "later_years_percent": 100}
+        """,
+    )
+    expect run_command(inputs).stdout.lines()[5].words().last()
+      == "{(amount - commission).with_commas()}.00"
+    expect run_command("{inputs} --disputed {-amount}").exit_code == 0
+  })
+}
+
 test "a bad input is named, and no report is printed" with scenarios {
   with_example(() => {
     expect run_command("--deals x --statement s --plan p") == refusal("x: no such file or folder")

@@ -37,10 +37,33 @@ test "a correction shows its direct value and each later deal that it changes" {
     """)
 }
 
+test "each division starts from the sales before that deal" {
+  deals = [sold(0, "A", 90_000), sold(1, "B", 30_000), sold(2, "C", 40_000), sold(3, "D", -15_000)]
+  lines = [paid(0, "A", 90_000, 4_500), paid(1, "B", 5_000, 250), paid(2, "C", 40_000, 3_050)]
+  report = report_of(deals, lines)
+  expect report.contains("""
+       Credit        5,000.00 -> 30,000.00
+       Commission    250.00 -> 2,100.00
+       Earned as     10,000.00 at 5% + 20,000.00 at 8%
+       Direct value  +1,850.00
+       Later deals   +550.00
+         2026-10-03 C: +550.00
+           was 5,000.00 at 5% + 35,000.00 at 8%
+           now 30,000.00 at 8% + 10,000.00 at 12%
+
+    2. 2026-10-04 D: missing from the statement
+       See           deal list line 5
+       Credit        0.00 -> -15,000.00
+       Commission    0.00 -> -1,600.00
+       Earned as     -(5,000.00 at 8% + 10,000.00 at 12%)
+    """)
+}
+
 test "each kind of discrepancy is named" {
   line = paid(0, "A", 100, 5)
   expect report_of([], [line]).contains("A: not on the deal list")
   expect report_of([sold(0, "A", 130)], [line]).contains("A: the amounts differ")
+  expect report_of([sold(0, "A", 100.01)], [line]).contains("A: the amounts differ")
   expect report_of([sold(0, "A", 100, share: 30)], [line])
     .contains("A: shared deal credited in full")
   expect report_of([sold(0, "A", 300, months: 36)], [line]).contains("A: later years not credited")
@@ -89,6 +112,34 @@ test "the remainder is broken down by its reasons" {
     The complaint asks for more than the deal list implies: +135.00
 
     """
+}
+
+test "a held row shows its credits, and a held pair is still listed as a pair" {
+  deals = [sold(-1, "Old", 1_000, share: 50), sold(1, "A", 80)]
+  expect report_of(deals, [paid(1, "A", 100, 5), paid(9, "A", -20, -1)], 5).ends_with("""
+    Listed deals dated outside the quarter: +25.00
+      2026-09-30 Old (deal list line 2): listed 500.00
+
+    Chargebacks and bonuses that only the statement has, and lines they may offset: 0.00
+      2026-10-02 A (deal list line 3, statement line 2): listed 80.00, credited 100.00
+      2026-10-10 A (statement line 3): credited -20.00, paid -1.00
+
+    The complaint asks for less than the deal list implies: -20.00
+
+    PAIRS
+
+      Line  Deal list  Date        Line  Statement  Date
+         3  A          2026-10-02     2  A          2026-10-02
+
+    """)
+}
+
+test "every unresolved row is listed, however many there are" {
+  report = report_of(List.filled(9, sold(0, "A", 10)), List.filled(9, paid(0, "A", 10)))
+  for row in 2..11 {
+    expect report.count("(deal list line {row})") == 1
+    expect report.count("(statement line {row})") == 1
+  }
 }
 
 // Adds up the amounts that end the lines that begin with any of `starts`.

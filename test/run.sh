@@ -7,6 +7,15 @@ example=$(dirname "$0")/../example
   --plan "$example/plan.json" --disputed 10,000 > report
 diff "$example/report.txt" report
 
+# A report that can't be written must not look like a success.
+if [ -w /dev/full ]; then
+  code=0
+  "$PROGRAM" --deals "$example/deals.csv" --statement "$example/statement.csv" \
+    --plan "$example/plan.json" > /dev/full 2> errors || code=$?
+  [ "$code" = 3 ]
+  grep -q 'the report is incomplete' errors
+fi
+
 # The list has 5,000 deals of 100.00. The statement has every other one, and pays them all at 5%.
 awk 'BEGIN {
   print "date,customer,amount,months,share" > "deals.csv"
