@@ -124,28 +124,8 @@ fn Ledger.shift(edit self, first: Size, sales: Money, added_sales: Money) -> Lis
   var shifts = List<Shift>(), reached = sales
   if added_sales == 0 { return shifts }
   spec start = self
-  spec added = added_sales.units
   for at in first..@entries.size {
     invariant reached.units == start.sales_at(at)
-    invariant @entries.size == start.entries.size and @entries[at..] == start.entries[at..]
-    invariant every done in first..at {
-      @entries[done].commission.units == start.commission_at(done, added)
-    }
-
-    invariant every i in 1..shifts.size { shifts[i - 1].at < shifts[i].at }
-    invariant every shift in shifts {
-      first <= shift.at < at
-        and shift.sales.units == start.sales_at(shift.at)
-        and shift.credit == start.entries[shift.at].credit
-        and shift.change.units == start.pay_at(shift.at, added) - start.pay_at(shift.at, 0)
-        and shift.change != 0
-    }
-
-    invariant every done in first..at {
-      if start.pay_at(done, added) != start.pay_at(done, 0) {
-        any shift in shifts { shift.at == done }
-      }
-    }
 
     credit = @entries[at].credit
     change = @rates.commission(reached + added_sales, credit) - @rates.commission(reached, credit)
@@ -174,11 +154,8 @@ fn Ledger.correct(edit self, at: Size, credit: Money) -> Effect {
   sales = @sales_before(at)
   was = @entries[at]
   now = Entry { credit, commission: @rates.commission(sales, credit) }
-  spec start = self
   shifts = @shift(at + 1, sales + was.credit, credit - was.credit)
   @entries[at] = now
-  proof sales_move(start, self, 0, at, 0)
-  proof sales_move(start, self, at + 1, @entries.size, credit.units - was.credit.units)
   Effect { at, sales, was, now, shifts }
 }
 

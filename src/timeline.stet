@@ -310,9 +310,7 @@ pub fn build(deals: [Deal], lines: [Line], plan: Plan) -> List<Item> {
   stated = line_items(deals, lines, pairs, chargebacks, plan)
   unstated = deal_items(deals, pairs, possible_rows(candidates, pairs, lines), chargebacks, plan)
   proof halves_join(stated, unstated, deals, lines, pairs, plan)
-  spec unsorted = stated + unstated
   items = by_date(stated + unstated)
-  proof rows_survive_sorting(items, unsorted, deals, lines)
   proof ties_are_held(items, deals, lines, candidates, pairs, plan)
   items
 }

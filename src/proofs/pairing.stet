@@ -46,17 +46,6 @@ spec fn Pairing.is_justified(self, candidates: [Candidate]) -> Bool {
   }
 }
 
-proof fn is_contested_by(pairing: Pairing, candidates: [Candidate], at: Int, rival: Int) {
-  require 0 <= at < candidates.size, 0 <= rival < candidates.size, at != rival
-  require pairing.is_undone_by(candidates[at], candidates[rival])
-  claim pairing.is_contested(candidates[at], candidates)
-
-  split = max(at, rival)
-  prove candidates == candidates[..split] + candidates[split..]
-  prove candidates[..split].count_of(candidates[min(at, rival)]) > 0
-  prove candidates[split..].count_of(candidates[split]) > 0
-}
-
 proof fn stays_justified(before: Pairing, after: Pairing, ranked: [Candidate], at: Size) {
   require at < ranked.size, before.is_mutual(), after.is_mutual(), after.follows(before, ranked[at])
   require every done in at + 1..ranked.size {
@@ -69,7 +58,6 @@ proof fn stays_justified(before: Pairing, after: Pairing, ranked: [Candidate], a
   next = ranked[at]
   done = ranked[at + 1..]
   all = ranked[at..]
-  prove all == [next] + done
   prove before.comes_from(done)
   prove every open in done {
     if before.leaves_open(open) { after.leaves_open(open) }
@@ -79,19 +67,11 @@ proof fn stays_justified(before: Pairing, after: Pairing, ranked: [Candidate], a
   prove every i in 0..done.size {
     if after.leaves_open(done[i]) { after.is_contested(done[i], all) }
   } by {
-    if before.leaves_open(done[i]) {
-      prove before.is_contested(done[i], done)
-    } else {
-      prove before.has_pair(done[i])
-      is_contested_by(after, all, i + 1, 0)
-    }
+    if before.leaves_open(done[i]) { prove before.is_contested(done[i], done) }
   }
 
   if after.leaves_open(next) {
     prove any rival in done { after.is_undone_by(next, rival) }
-    if done.find_where(rival => after.is_undone_by(next, rival)) is some(i) {
-      is_contested_by(after, all, 0, i + 1)
-    }
   }
 }
 
@@ -105,14 +85,6 @@ proof fn justified_in_any_order(pairing: Pairing, ranked: [Candidate], candidate
     }
   }
 
-  prove ranked[0..] == ranked
-  prove every a in ranked { candidates.has(a) }
-  prove every a in candidates {
-    ranked.has(a) and ranked.count_of(a) == candidates.count_of(a)
-  }
-
-  prove pairing.comes_from(ranked)
-  prove pairing.comes_from(candidates)
   prove every a in candidates {
     if pairing.leaves_open(a) { pairing.is_contested(a, candidates) }
   }

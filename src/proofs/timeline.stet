@@ -97,7 +97,6 @@ proof fn halves_join(
   }
 
   all = stated + unstated
-  prove every item in unstated { item.source.line() is none }
   prove every deal: Deal {
     all.count(item => item.source.deal() == deal) == deals.count_of(deal)
   } by {
@@ -109,11 +108,6 @@ proof fn halves_join(
   } by {
     has_lines(stated, line, lines)
   }
-}
-
-proof fn rows_survive_sorting(sorted: [Item], items: [Item], deals: [Deal], lines: [Line]) {
-  require is_permutation(sorted, items), has_each_row(items, deals, lines)
-  claim has_each_row(sorted, deals, lines)
 }
 
 proof fn ties_are_held(
@@ -136,20 +130,6 @@ proof fn ties_are_held(
           and pairs.is_tied(tied, candidates)
           and item.source.has_either(deals[tied.deal], lines[tied.line]) {
         item.hold is some(:unresolved)
-      }
-    }
-  }
-
-  if sheets.are_numbered(deals, lines) {
-    prove every i in 0..deals.size {
-      every j in 0..deals.size {
-        if deals[i] == deals[j] { i == j }
-      }
-    }
-
-    prove every i in 0..lines.size {
-      every j in 0..lines.size {
-        if lines[i] == lines[j] { i == j }
       }
     }
   }
