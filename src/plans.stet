@@ -23,6 +23,19 @@ spec fn is_nearest(cents: Int, exact: Int, scale: Int) -> Bool {
 // A contract's length. A century keeps the product in `credit` within 128 bits.
 pub type Months = Int where 1 <= it <= 1200
 
+// Whether `given` is the share of the first year and of what counts of the rest, rounded once.
+pub spec fn is_credit(
+  given: Money,
+  amount: Money,
+  months: Int,
+  share: Percent,
+  later_years_percent: Percent,
+) -> Bool {
+  first_year = amount.units * min(months, 12) * whole
+  later_years = amount.units * (months - min(months, 12)) * later_years_percent.units
+  is_nearest(given.units, (first_year + later_years) * share.units, months * whole * whole)
+}
+
 // What a contract worth `amount` in all adds to one person's sales. Its first twelve months count
 // in full, and the rest at `later_years_percent`.
 pub fn credit(
@@ -34,10 +47,7 @@ pub fn credit(
   // Nobody is credited with more than the contract is worth.
   claim min(amount.units, 0) <= result.units <= max(amount.units, 0)
 
-  // The share of the first year and of the part of the later years that counts, rounded once.
-  spec first_year = amount.units * min(months, 12) * whole
-  spec later_years = amount.units * (months - min(months, 12)) * later_years_percent.units
-  claim is_nearest(result.units, (first_year + later_years) * share.units, months * whole * whole)
+  claim is_credit(result, amount, months, share, later_years_percent)
 
   // An ordinary deal counts in full.
   claim if share == 100 and (months <= 12 or later_years_percent == 100) { result == amount }

@@ -28,6 +28,8 @@ pub spec fn are_numbered(deals: [Deal], lines: [Line]) -> Bool {
 }
 
 pub fn Deal.credit(self, plan: plans.Plan) -> Money {
+  claim plans.is_credit(result, @amount, @months, @share, plan.later_years_percent)
+
   plans.credit(@amount, @months, @share, plan.later_years_percent)
 }
 
