@@ -9,6 +9,11 @@ SPEC.md doesn't settle these. Each says what the program does today.
   correction can lower the commission, and a sale that only the statement has is taken off.
 - **Can an earlier correction change the rate on an unresolved statement line?** Yes. The line keeps
   its credit and gets no correction, but the change in its rate is the earlier correction's effect.
+- **Is a line with no credit a bonus, or a deal that wasn't credited?** It pairs like any other line.
+  So a bonus under a missing deal's customer, within 31 days, is taken for that deal, and its payment
+  is replaced by the deal's commission. Giving the two rows different refs keeps them apart.
+- **Should a chargeback that's in a tie stop its customer's credit from being lowered?** It does,
+  even if the deal list has as many refunds as the statement, since nothing shows that it's listed.
 
 ## Rules that must always hold
 1. The listed effects and the unexplained remainder add up to the disputed amount, to the cent.

@@ -65,21 +65,45 @@ They're similar if one is the start, an abbreviation, the initials or a slight m
 other. The report lists every pair, for you to check. A tie stays unresolved: to settle it, or to fix a
 wrong pair, give the right two rows the same `ref` and run it again.
 
-Every deal is compared with every line. 5,000 of each take about a second, or three seconds and 1 GB
-of memory if they all have the same customer.
+Every deal is compared with every line. 5,000 of each take about a second, or up to ten seconds and
+1 GB of memory if they all have the same customer.
 
 ## What's proved, and what's tested
-Proved, for every run that finishes:
-- The corrections and the unexplained remainder add up to the disputed amount, to the cent.
-- A deal is divided at each level that it crosses, no cent of it is lost, and each part has its
-  level's rate.
-- A deal or a line has at most one partner. A deal with two equally plausible partners is unresolved,
-  unless a strictly more plausible pair has taken it or one of them.
-- Pairing finds a deal missing only if every line that it could be went to another deal.
-- An item that's marked unresolved gets no correction.
-- Corrections follow the items' order, and each lists effects only on later items.
+The proofs start from the rows and the plan as they were read, and stop at the findings that the
+report is written from. They cover every run that finishes.
 
-Only tested: how plausible each pair is, and that a clear best one is chosen; marking the items from
-the pairing, and sorting them by date; the credit for shared and multiyear deals; turning a deal's
-parts into a rounded commission; the size of each later effect; the disputed amount that a deal list
-implies; reading the files; and that the printed figures add up too.
+Proved about the money:
+- The corrections and the unexplained remainder add up to the disputed amount, to the cent. That's
+  the complaint if there is one, and otherwise what the plan pays on the deal list less what was paid.
+- A deal is divided at each level that it crosses, no cent of it is lost, and each part has its
+  level's rate. Its commission is what those parts earn, rounded once.
+- A deal's credit follows its share and its length, and a level follows its percentage of the quota.
+  Each is rounded to the nearest cent.
+- Every row with a wrong credit or commission gets one correction, unless it's held as unexplained,
+  and no other row does. A corrected deal earns just what the plan pays for it.
+- Corrections are made in date order. Each lists just the later deals whose commission it changes,
+  with the amount that the plan gives, and changes no earlier deal.
+
+Proved about pairing, given how plausible each pair is:
+- Each row of either file is counted exactly once, with at most one partner.
+- Every plausible pair is considered, and no other is made. A positive amount never pairs with a
+  negative one, nor do different refs. A shared ref outranks all other grounds.
+- A pair is chosen if it's more plausible than all of its rivals.
+- A deal with two equally plausible partners is unresolved, and neither it nor they get a correction,
+  unless a strictly more plausible pair has taken it or one of them. The same goes for a line.
+- A deal is called missing only if every line that it could be went to another deal, and a line is
+  taken off only if every deal that it could be went to another line.
+- An unpaired deal outside the quarter is held, and so is an unpaired chargeback or bonus. No
+  correction lowers the credit of a customer who has an unpaired chargeback.
+- Within a day, the statement's lines keep their order, and missing deals come after them.
+
+Only tested:
+- Judging how plausible a pair is from its names, credits and dates, and which refs are the same.
+  That includes deciding whether a chargeback is for the same customer.
+- Reading the files and the command line, and accepting every valid plan. The proofs about ties and
+  the order within a day rely on the rows' line numbers rising, which is part of this.
+- The report's text: that it prints the findings' figures and they still add up, the reason that it
+  gives for a correction, and the lines that it offers for an unresolved deal.
+- How the unexplained remainder is split among the kinds of held rows. Their total is proved.
+- That the largest allowed amounts don't overflow. Arithmetic is checked as the program runs, so an
+  overflow would stop it, and wouldn't give a wrong figure.
