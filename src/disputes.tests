@@ -92,3 +92,21 @@ test "a statement that was reissued with its missing deals needs no more correct
   expect findings_of(deals, reissued).corrections.is_empty()
   expect findings_of(deals, reissued).disputed == 0
 }
+
+test "a bonus isn't replaced by a deal's commission" {
+  bonus = paid(5, "Acme", 0, 750)
+  found = findings_of([sold(5, "Acme", 10_000)], [bonus])
+  expect found.corrections.is_empty() and found.unexplained() == -250
+}
+
+test "a bonus doesn't take a deal from the line that credited it" {
+  (customer, day) = each(("Acme", 8), ("Acme#1", 5))
+  lines = [paid(day, customer, 9_000, 450), paid(5, customer, 0, 750)]
+  found = findings_of([sold(5, customer, 10_000)], lines)
+  expect total(found.corrections) == 50 and found.unexplained() == -750
+}
+
+test "a free pilot doesn't undo a bonus or a chargeback" {
+  line = each(paid(7, "Q4 contest", 0, 750), paid(20, "Acme", -10_000, -500))
+  expect findings_of([sold(5, "Acme", 0)], [line]).corrections.is_empty()
+}
