@@ -174,6 +174,11 @@ pub fn explain(deals: [Deal], lines: [Line], plan: Plan, complaint: Amount?) -> 
     }
   }
 
+  // No correction takes away a bonus, or undoes a chargeback that the deal list has no refund for.
+  claim every effect in result.corrections {
+    not result.items[effect.at].source.is_unlisted_adjustment()
+  }
+
   // Corrections are made in date order, and none reaches back to an earlier date.
   claim every i in 1..result.corrections.size {
     result.date_at(result.corrections[i - 1].at) <= result.date_at(result.corrections[i].at)

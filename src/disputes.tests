@@ -110,3 +110,20 @@ test "a free pilot doesn't undo a bonus or a chargeback" {
   line = each(paid(7, "Q4 contest", 0, 750), paid(20, "Acme", -10_000, -500))
   expect findings_of([sold(5, "Acme", 0)], [line]).corrections.is_empty()
 }
+
+fn credited_pairs(deals: [Deal], lines: [Line]) -> List<Source> {
+  findings_of(deals, lines).items
+    .map(item => item.source)
+    .filter(source => source is :both(_, line) and line.credit != 0)
+}
+
+test "a bonus never changes which deal another line goes with" (
+  listed: List<Drawn>,
+  stated: List<Drawn>,
+  extra: Drawn,
+) {
+  deals = listed.map(drawn => drawn.deal())
+  lines = stated.map(drawn => drawn.line())
+  bonus = Line { ..extra.line(), credit: 0, commission: each(750, -750) }
+  expect credited_pairs(deals, lines + [bonus]) == credited_pairs(deals, lines)
+}

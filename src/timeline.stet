@@ -28,6 +28,17 @@ pub spec fn Source.has_either(self, deal: Deal, line: Line) -> Bool {
   @deal() == deal or @line() == line
 }
 
+// Whether the line is a bonus, or a chargeback with no listed refund as its partner. The deal list
+// then says nothing about what it should have paid.
+pub spec fn Source.is_unlisted_adjustment(self) -> Bool {
+  @line() is some(line)
+    and if line.credit == 0 {
+      line.commission != 0
+    } else {
+      line.credit < 0 and not (@deal() is some(refund) and refund.amount < 0)
+    }
+}
+
 // A pair goes by the statement's date, since that's when the company booked it.
 pub fn Source.label(self) -> read Label {
   claim result == (@line()?.label else @deal()?.label)
@@ -291,6 +302,10 @@ pub fn build(deals: [Deal], lines: [Line], plan: Plan) -> List<Item> {
   claim every item in result { item.follows(deals, lines, chosen, plan) }
   claim every item in result {
     item.respects_chargebacks(plan, unpaired_chargebacks(lines, chosen))
+  }
+
+  claim every item in result {
+    if item.source.is_unlisted_adjustment() { item.hold is not none }
   }
 
   // Both rows of a candidate that's in a tie are held.
