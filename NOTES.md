@@ -9,9 +9,9 @@ SPEC.md doesn't settle these. Each says what the program does today.
   correction can lower the commission, and a sale that only the statement has is taken off.
 - **Can an earlier correction change the rate on an unresolved statement line?** Yes. The line keeps
   its credit and gets no correction, but the change in its rate is the earlier correction's effect.
-- **Is a line with no credit a bonus, or a deal that wasn't credited?** It pairs like any other line.
-  So a bonus under a missing deal's customer, within 31 days, is taken for that deal, and its payment
-  is replaced by the deal's commission. Giving the two rows different refs keeps them apart.
+- **Is a line with no credit a bonus, or a deal that wasn't credited?** If it pays anything, it's a
+  bonus, and is never corrected. A deal that has no other partner is held with it, since calling the
+  deal missing could pay it twice. That's so even if they share a ref, which an order's bonus may.
 - **Should a chargeback that's in a tie stop its customer's credit from being lowered?** It does,
   even if the deal list has as many refunds as the statement, since nothing shows that it's listed.
 
@@ -23,6 +23,7 @@ SPEC.md doesn't settle these. Each says what the program does today.
    line that could be its partner is still free.
 5. Corrections are made in date order, and none changes what an earlier deal earns.
 6. A corrected deal earns just what the plan pays for it.
+7. No correction takes away a bonus, or undoes a chargeback that the deal list has no refund for.
 
 ## Other rules
 - A deal's credit and its commission are each rounded once, with half a cent going away from zero.
@@ -35,7 +36,7 @@ SPEC.md doesn't settle these. Each says what the program does today.
 - A chargeback or a bonus that only the statement has stands, and is shown as unexplained. That
   chargeback's customer has no line lowered and no listed refund added either, since the same credit
   could be taken twice. The same goes for the customer of a chargeback that's unresolved.
-- A positive amount never pairs with a negative one.
+- A deduction with no credit is treated as a bonus is. A line of two zeros is an uncredited deal.
 - Rows that share a ref are told apart by their credits, and then by their dates.
 - A row whose best remaining partner is unresolved is unresolved too.
 - Each unexplained group's figure is what taking the deal list at its word would add, after all the

@@ -60,6 +60,10 @@ best first. Among equal grounds, the nearer date wins.
 | similar | differs | 31 |
 | unrelated | fits such a mistake | 3 |
 
+A bonus comes last of all. It pairs only with a deal that has no other partner, by its ref or by a
+same or similar name within 31 days. Both are then held as unexplained, since the payment could be
+that deal's commission. If it is, fill in the line's credit. If not, give the rows different refs.
+
 Names are the same if they differ only in case, accents, punctuation or a legal form such as Inc.
 They're similar if one is the start, an abbreviation, the initials or a slight misspelling of the
 other. The report lists every pair, for you to check. A tie stays unresolved: to settle it, or to fix a
@@ -81,13 +85,14 @@ Proved about the money:
   Each is rounded to the nearest cent.
 - Every row with a wrong credit or commission gets one correction, unless it's held as unexplained,
   and no other row does. A corrected deal earns just what the plan pays for it.
+- No correction changes a bonus, or a chargeback that isn't paired with a listed refund.
 - Corrections are made in date order. Each lists just the later deals whose commission it changes,
   with the amount that the plan gives, and changes no earlier deal.
 
 Proved about pairing, given how plausible each pair is:
 - Each row of either file is counted exactly once, with at most one partner.
 - Every plausible pair is considered, and no other is made. A positive amount never pairs with a
-  negative one, nor do different refs. A shared ref outranks all other grounds.
+  negative one, nor do different refs. A bonus ranks last, and otherwise a shared ref ranks first.
 - A pair is chosen if it's more plausible than all of its rivals.
 - A deal with two equally plausible partners is unresolved, and neither it nor they get a correction,
   unless a strictly more plausible pair has taken it or one of them. The same goes for a line.

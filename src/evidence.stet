@@ -48,6 +48,8 @@ pub fn explain_credit(deal: Deal, line: Line, plan: Plan) -> Reading? {
 
 // The grounds for a pair, from the weakest to the strongest, and how many days apart each allows.
 table Grounds                     | max_days: Int? {
+  bonus_by_name                   | 31
+  bonus_by_reference              | none
   misread_credit_only             | 3
   similar_name_only               | 31
   credit_only                     | 3
@@ -92,12 +94,22 @@ const points_per_grade = 10_000_000
 
 // Returns none if the two can't be the same sale. A deal from another quarter was probably paid
 // then, so its customer's name alone doesn't bring it into this one.
-fn plausibility(deal: Identity, line: Identity, reading: Reading?, is_in_quarter: Bool) -> Int? {
+fn plausibility(
+  deal: Identity,
+  line: Identity,
+  reading: Reading?,
+  is_in_quarter: Bool,
+  is_bonus: Bool,
+) -> Int? {
+  // A bonus ranks below every other line.
+  spec best_for_bonus = Int(Grounds.bonus_by_reference) * points_per_grade
+  claim if result is some(points) { is_bonus == (points <= best_for_bonus) }
+
   // Where both rows have a reference it decides, and a shared one outranks all other grounds.
   spec best_without_reference = Int(Grounds.same_name_and_credit) * points_per_grade
   claim if deal.reference is some(ours) and line.reference is some(theirs) {
     if ours == theirs {
-      result is some(points) and points > best_without_reference
+      result is some(points) and (is_bonus or points > best_without_reference)
     } else {
       result is none
     }
@@ -110,7 +122,10 @@ fn plausibility(deal: Identity, line: Identity, reading: Reading?, is_in_quarter
   days = time.days_between(deal.date, line.date).abs()
   grounds = if deal.reference is some(ours) and line.reference is some(theirs) {
     if ours != theirs { return none }
-    Grounds.same_reference
+    if is_bonus { Grounds.bonus_by_reference } else { Grounds.same_reference }
+  } else if is_bonus {
+    if not is_in_quarter or names.compare(deal.name, line.name) is :unrelated { return none }
+    Grounds.bonus_by_name
   } else {
     if reading is none and not is_in_quarter { return none }
     try grounds_from(names.compare(deal.name, line.name), reading)
@@ -119,8 +134,8 @@ fn plausibility(deal: Identity, line: Identity, reading: Reading?, is_in_quarter
   if grounds.max_days is some(limit) and days > limit { return none }
 
   // An order's items may share its reference, and then their credits tell them apart.
-  bonus = if grounds is :same_reference { credit_grade(reading) } else { 0 }
-  (Int(grounds) + bonus) * points_per_grade - days
+  extra_grades = if grounds is :same_reference { credit_grade(reading) } else { 0 }
+  (Int(grounds) + extra_grades) * points_per_grade - days
 }
 
 table credit_grade(reading: Reading?) -> Int {
@@ -129,15 +144,24 @@ table credit_grade(reading: Reading?) -> Int {
   none           => 0
 }
 
-fn have_opposite_signs(a: Money, b: Money) -> Bool { min(a, b) < 0 and max(a, b) > 0 }
+fn signs_fit(deal: Deal, line: Line) -> Bool {
+  line.credit == 0 or (line.credit < 0) == (deal.amount < 0)
+}
 
-// How plausible a pair is, from its two rows alone. A positive amount never pairs with a negative.
+// How plausible a pair is, from its two rows alone. A positive amount never pairs with a negative,
+// and a chargeback pairs only with a refund.
 spec fn judged(deal: Deal, line: Line, plan: Plan) -> Int? {
   opaque
 
-  if (deal.amount > 0 and line.credit < 0) or (deal.amount < 0 and line.credit > 0) { return none }
+  if (deal.amount >= 0 and line.credit < 0) or (deal.amount < 0 and line.credit > 0) { return none }
   reading = explain_credit(deal, line, plan)
-  plausibility(Identity(deal.label), Identity(line.label), reading, plan.covers(deal.label.date))
+  plausibility(
+    Identity(deal.label),
+    Identity(line.label),
+    reading,
+    plan.covers(deal.label.date),
+    line.is_bonus(),
+  )
 }
 
 // Whether `candidates` has every plausible pair before this deal and line, and no other.
@@ -170,6 +194,9 @@ pub fn find_candidates(deals: [Deal], lines: [Line], plan: Plan) -> List<Candida
   // No partner is overlooked, which could hide a tie, and none is listed twice, which would make
   // one.
   claim has_pairs_before(result, deals, lines, plan, deals.size, 0)
+  claim every found in result {
+    if lines[found.line].credit < 0 { deals[found.deal].amount < 0 }
+  }
 
   line_identities = lines.map(line => Identity(line.label))
   var candidates = List<Candidate>()
@@ -182,10 +209,15 @@ pub fn find_candidates(deals: [Deal], lines: [Line], plan: Plan) -> List<Candida
     for line_at, line in lines {
       invariant has_pairs_before(candidates, deals, lines, plan, deal_at, line_at)
 
-      if have_opposite_signs(deal.amount, line.credit) { continue }
+      if not signs_fit(deal, line) { continue }
       reading = find_reading(possible, line.credit)
-      points =
-        plausibility(identity, line_identities[line_at], reading, is_in_quarter) else continue
+      points = plausibility(
+        identity,
+        line_identities[line_at],
+        reading,
+        is_in_quarter,
+        line.is_bonus(),
+      ) else continue
       candidates.push(Candidate { deal: deal_at, line: line_at, plausibility: points })
     }
   }

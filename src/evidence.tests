@@ -29,6 +29,9 @@ test "partners are ranked by their grounds, and only then by their dates" {
     paid(13, "Zenith", 500),
     paid(41, "Acme Europe", 7),
     paid(7, "Zenith", 1000),
+    paid(400, "Zenith#SO-1", 0, 25),
+    paid(10, "Acme Europe", 0, 25),
+    paid(41, "Acme Inc", 0, 25),
   ]
   found = find_candidates([sold(10, "Acme#SO-1", 1000, share: 50)], best_first, samples.plan)
   expect found.size == best_first.size
@@ -48,6 +51,13 @@ test "a line that's too far off isn't a candidate" {
   expect points(deal, paid(10, "Zenith", 7)) is none
   expect points(deal, paid(10, "Acme#2", 500)) is none
   expect points(deal, paid(10, "Acme#1", -500)) is none
+}
+
+test "a bonus needs the ref, or the name of a recent deal in the quarter" {
+  expect points(sold(10, "Acme", each(0, 500)), paid(42, "Acme", 0, 25)) is none
+  expect points(sold(10, "Acme", each(0, 500)), paid(10, "Zenith", 0, 25)) is none
+  expect points(sold(10, "Acme#1", 500), paid(10, "Acme#2", 0, 25)) is none
+  expect points(sold(-1, "Acme", 500), paid(1, "Acme", 0, 25)) is none
 }
 
 test "a deal from another quarter needs more than its name" {

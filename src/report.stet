@@ -122,6 +122,10 @@ fn held_group(hold: Hold, findings: Findings, plan: Plan) -> Text {
   var text = "\n{hold_title(hold)}: {show_change(disputes.total(effects))}\n"
   for item in items {
     text += "  {heading(item.source)} ({location(item.source)}): {credits(item.source, plan)}\n"
+    if item.source is :both(_, line) and line.is_bonus() {
+      text += "    paid {show(line.commission)}, which could be a bonus or this deal's commission\n"
+    }
+
     if not item.possible_rows.is_empty() { text += "    {possible_partners(item.possible_rows)}\n" }
   }
 

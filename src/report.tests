@@ -134,6 +134,14 @@ test "a held row shows its credits, and a held pair is still listed as a pair" {
     """)
 }
 
+test "a deal that's held with a bonus shows what was paid" {
+  expect report_of([sold(1, "A", 1_000)], [paid(9, "A", 0, 75)]).contains("""
+    Chargebacks and bonuses that only the statement has, and lines they may offset: -25.00
+      2026-10-10 A (deal list line 2, statement line 2): listed 1,000.00, credited 0.00
+        paid 75.00, which could be a bonus or this deal's commission
+    """)
+}
+
 test "every unresolved row is listed, however many there are" {
   report = report_of(List.filled(9, sold(0, "A", 10)), List.filled(9, paid(0, "A", 10)))
   for row in 2..11 {

@@ -21,6 +21,9 @@ pub data Deal { label: Label, amount: Amount, months: Months = 12, share: Percen
 // A row of the statement. `credit` is what the company counted as this person's sales.
 pub data Line { label: Label, credit: Amount, commission: Amount }
 
+// A bonus is a payment, or a deduction, that comes with no credit.
+pub fn Line.is_bonus(self) -> Bool { @credit == 0 and @commission != 0 }
+
 pub spec fn are_numbered(deals: [Deal], lines: [Line]) -> Bool {
   opaque
 

@@ -78,13 +78,14 @@ fn deal_hold(status: Status, is_in_quarter: Bool) -> Hold? {
 }
 
 // A deal list isn't expected to have chargebacks or bonuses, so leaving one out doesn't undo it.
-fn line_hold(status: Status, credit: Money) -> Hold? {
+// A bonus that has a partner may be that deal's commission, or may not, so both are held.
+fn line_hold(status: Status, line: Line) -> Hold? {
   claim (result is some(:unresolved)) == (status is :unresolved)
 
   match status {
-    :paired(_) => none
+    :paired(_) => if line.is_bonus() { :adjustment } else { none }
     :unresolved => :unresolved
-    :alone => if credit <= 0 { :adjustment } else { none }
+    :alone => if line.credit <= 0 { :adjustment } else { none }
   }
 }
 
@@ -128,7 +129,8 @@ spec fn Item.respects_chargebacks(self, plan: Plan, chargebacks: [Identity]) -> 
     and any chargeback in chargebacks { chargeback.may_share_customer(Identity(@source.label())) }
   match @hold {
     none => not could_repeat
-    some(:adjustment) => could_repeat or (@source is :line_only(_) and stated <= 0)
+    some(:adjustment) =>
+      could_repeat or @source.is_unlisted_adjustment() or (@source is :line_only(_) and stated == 0)
     some(:unresolved | :outside_quarter) => true
   }
 }
@@ -150,7 +152,7 @@ pub spec fn Item.is_of_line(self, at: Int, deals: [Deal], lines: [Line], pairs: 
   0 <= at < lines.size and @source.line() == lines[at] and match pairs.lines.get(at) {
     some(:paired(pair)) => @source is :both(deal, _)
       and deals.get(pair.deal) == deal
-      and @hold is none | some(:adjustment)
+      and (@hold is some(:adjustment) or (@hold is none and not lines[at].is_bonus()))
     some(:unresolved) => @source is :line_only(_) and @hold is some(:unresolved)
     some(:alone) => @source is :line_only(_)
       and (@hold is some(:adjustment) or (@hold is none and lines[at].credit > 0))
@@ -191,7 +193,7 @@ fn line_items(
       :line_only(line)
     }
 
-    var hold = line_hold(status, line.credit)
+    var hold = line_hold(status, line)
     if hold is none and may_be_charged_back(source, plan, chargebacks) { hold = :adjustment }
     items.push(Item { source, hold })
   }
@@ -327,5 +329,6 @@ pub fn build(deals: [Deal], lines: [Line], plan: Plan) -> List<Item> {
   proof halves_join(stated, unstated, deals, lines, pairs, plan)
   items = by_date(stated + unstated)
   proof ties_are_held(items, deals, lines, candidates, pairs, plan)
+  proof adjustments_are_held(items, deals, lines, candidates, pairs, plan)
   items
 }

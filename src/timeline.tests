@@ -46,6 +46,15 @@ test "a chargeback or a bonus that the deal list leaves out stands" {
     == "=A adjustment, =Bonus adjustment, =B"
 }
 
+test "a bonus holds a deal that has no other line, unless their references differ" {
+  expect outline([sold(1, "A#1", 10)], [paid(2, each("A", "A#1"), 0, 5)]) == "A=A adjustment"
+  expect outline([sold(1, "A#1", 10)], [paid(2, "A#2", 0, 5)]) == "A=, =A adjustment"
+}
+
+test "a line with neither credit nor commission is a deal that wasn't credited" {
+  expect outline([sold(1, "A", each(10, -10))], [paid(2, "A", 0, 0)]) == "A=A"
+}
+
 test "credit that a chargeback took back isn't taken again" {
   expect outline([], [paid(1, "A#1", 10), paid(9, "Reversal#1", -10)])
     == "=A adjustment, =Reversal adjustment"

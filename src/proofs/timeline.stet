@@ -134,3 +134,24 @@ proof fn ties_are_held(
     }
   }
 }
+
+proof fn adjustments_are_held(
+  items: [Item],
+  deals: [Deal],
+  lines: [Line],
+  candidates: [Candidate],
+  pairs: Pairing,
+  plan: Plan,
+) {
+  require pairs.is_mutual(), pairs.comes_from(candidates)
+  require every item in items { item.follows(deals, lines, pairs, plan) }
+  require every found in candidates {
+    found.deal < deals.size
+      and found.line < lines.size
+      and if lines[found.line].credit < 0 { deals[found.deal].amount < 0 }
+  }
+
+  claim every item in items {
+    if item.source.is_unlisted_adjustment() { item.hold is not none }
+  }
+}
