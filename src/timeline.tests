@@ -98,3 +98,16 @@ test "an unresolved deal lists the lines that are still free, best first" {
   rows = items.flat_map(item => item.possible_rows)
   expect rows.sorted() == [2, 3, 4] and rows.last() == 2
 }
+
+test "a chargeback may use the name or the reference that only the deal list gives a sale" {
+  expect outline([sold(1, "Google#1", 8)], [paid(1, "Alphabet#1", 10), paid(9, "Google", -2)])
+    == "Google=Alphabet adjustment, =Google adjustment"
+  expect outline([sold(1, "A#1", 8)], [paid(1, "A", 10), paid(9, "Reversal#1", -2)])
+    == "A=A adjustment, =Reversal adjustment"
+}
+
+test "a listed refund isn't added on top of a chargeback under the customer's other name" {
+  deals = [sold(1, "Google#1", 10), sold(9, "Google", -2)]
+  expect outline(deals, [paid(1, "Alphabet#1", 10), paid(20, "Alphabet", -2)])
+    == "Google=Alphabet, Google= adjustment, =Alphabet adjustment"
+}
