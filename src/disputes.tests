@@ -127,3 +127,31 @@ test "a bonus never changes which deal another line goes with" (
   bonus = Line { ..extra.line(), credit: 0, commission: each(750, -750) }
   expect credited_pairs(deals, lines + [bonus]) == credited_pairs(deals, lines)
 }
+
+// The ways that the deal list may show less than the statement's sales.
+type Reduction = smaller_sale | listed_refund | unlisted_sale
+
+test "no credit is taken twice, whichever of its customer's names each row uses" {
+  labels = ["Google", "Alphabet", "Google#1", "Alphabet#1"]
+  (listed_as, stated_as) = each(
+    ("Google#1", "Alphabet#1"),
+    ("Google#1", "Alphabet"),
+    ("Google", "Alphabet#1"),
+    ("Google", "Alphabet"),
+  )
+
+  // The days are too far apart for the chargeback or the reduction to pair by a name alone.
+  var deals: List<Deal> = [sold(0, listed_as, 10_000)]
+  var lines: List<Line> = [paid(0, stated_as, 10_000, 500), paid(90, each(labels), -1_500, -75)]
+  match each(Reduction.all) {
+    :smaller_sale => deals[0].share = 80
+    :listed_refund => deals.push(sold(45, each("Google", "Alphabet"), -2_000))
+    :unlisted_sale => lines.push(paid(45, each("Google", "Alphabet"), 2_000, 100))
+  }
+
+  expect findings_of(deals, lines).corrections.is_empty()
+
+  // Another customer's chargeback holds nothing.
+  lines[1] = paid(90, "Hooli", -1_500, -75)
+  expect total(findings_of(deals, lines).corrections) == -100
+}
