@@ -35,7 +35,8 @@ SPEC.md doesn't settle these. Each says what the program does today.
   its value is unexplained. Every statement line counts, whatever its date.
 - A chargeback or a bonus that only the statement has stands, and is shown as unexplained. That
   chargeback's customer has no line lowered and no listed refund added either, since the same credit
-  could be taken twice. The same goes for the customer of a chargeback that's unresolved.
+  could be taken twice. The same goes for the customer of a chargeback that's unresolved. Where a
+  pair gives that customer two names or a ref, rows under any of them are held.
 - A deduction with no credit is treated as a bonus is. A line of two zeros is an uncredited deal.
 - Rows that share a ref are told apart by their credits, and then by their dates.
 - A row whose best remaining partner is unresolved is unresolved too.

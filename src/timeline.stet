@@ -111,6 +111,46 @@ fn unpaired_chargebacks(lines: [Line], pairs: Pairing) -> List<Identity> {
   chargebacks
 }
 
+// Whether one of the chargebacks may be for the customer that the deal and the line both name.
+fn is_either_named(deal: Deal, line: Line, chargebacks: [Identity]) -> Bool {
+  listed = Identity(deal.label)
+  stated = Identity(line.label)
+  chargebacks.any(
+    chargeback => chargeback.may_share_customer(listed) or chargeback.may_share_customer(stated)
+  )
+}
+
+// Each unpaired chargeback, under its own label and under those of its customer's pairs, since the
+// two files may know one customer by unrelated names.
+fn chargeback_labels(deals: [Deal], lines: [Line], pairs: Pairing) -> List<Identity> {
+  spec own = unpaired_chargebacks(lines, pairs)
+  claim every chargeback in own { result.has(chargeback) }
+  claim every at, line in lines {
+    if pairs.lines[at] is :paired(pair) and is_either_named(deals[pair.deal], line, own) {
+      result.has(Identity(deals[pair.deal].label)) and result.has(Identity(line.label))
+    }
+  }
+
+  claim every label in result {
+    own.has(label) or any at, line in lines {
+      pairs.lines[at] is :paired(pair)
+        and is_either_named(deals[pair.deal], line, own)
+        and (label == Identity(deals[pair.deal].label) or label == Identity(line.label))
+    }
+  }
+
+  chargebacks = unpaired_chargebacks(lines, pairs)
+  var labels = copy chargebacks
+  for at, line in lines {
+    if pairs.lines[at] is :paired(pair) and is_either_named(deals[pair.deal], line, chargebacks) {
+      labels.push(Identity(deals[pair.deal].label))
+      labels.push(Identity(line.label))
+    }
+  }
+
+  labels
+}
+
 // Whether a chargeback may already have taken back the credit that a correction would take.
 fn may_be_charged_back(source: Source, plan: Plan, chargebacks: [Identity]) -> Bool {
   if source.listed_credit(plan) >= source.stated_credit() { return false }
@@ -303,7 +343,7 @@ pub fn build(deals: [Deal], lines: [Line], plan: Plan) -> List<Item> {
   claim if sheets.rows_rise(lines.map(line => line.label)) { keeps_order_within_days(result) }
   claim every item in result { item.follows(deals, lines, chosen, plan) }
   claim every item in result {
-    item.respects_chargebacks(plan, unpaired_chargebacks(lines, chosen))
+    item.respects_chargebacks(plan, chargeback_labels(deals, lines, chosen))
   }
 
   claim every item in result {
@@ -323,7 +363,7 @@ pub fn build(deals: [Deal], lines: [Line], plan: Plan) -> List<Item> {
 
   candidates = evidence.find_candidates(deals, lines, plan)
   pairs = pairing.pair_up(deals.size, lines.size, candidates)
-  chargebacks = unpaired_chargebacks(lines, pairs)
+  chargebacks = chargeback_labels(deals, lines, pairs)
   stated = line_items(deals, lines, pairs, chargebacks, plan)
   unstated = deal_items(deals, pairs, possible_rows(candidates, pairs, lines), chargebacks, plan)
   proof halves_join(stated, unstated, deals, lines, pairs, plan)
