@@ -17,6 +17,13 @@ table Example      | a: Str                    | b: Str                         
   changed_letter   | "Initech"                 | "Initeck"                              | :similar
   dropped_letter   | "Umbrella"                | "Umbrela"                              | :similar
   swapped_letters  | "Northwind"               | "Nortwhind"                            | :similar
+  domain           | "Amazon"                  | "Amazon.com, Inc."                     | :similar
+  form_after_dot   | "Acme"                    | "Acme.Inc"                             | :same
+  start_respaced   | "Walmart"                 | "Wal-Mart Stores"                      | :similar
+  start_dotted     | "J.P. Morgan"             | "JPMorgan Chase"                       | :similar
+  first_shortened  | "Natl Grid"               | "National Grid"                        | :similar
+  initial_of_form  | "BBC"                     | "The British Broadcasting Corporation" | :similar
+  initial_of_link  | "BoA"                     | "Bank of America Corp"                 | :similar
   first_word_only  | "First Solar"             | "First National Bank"                  | :unrelated
   part_of_a_word   | "Meta"                    | "Metal Works"                          | :unrelated
   short_names      | "Nike"                    | "Nile"                                 | :unrelated
