@@ -60,3 +60,38 @@ test "any name is the same as itself, and order doesn't matter" (a: Text, b: Tex
   expect compare(Name(a), Name(a)) == :same
   expect compare(Name(a), Name(b)) == compare(Name(b), Name(a))
 }
+
+// Each word with its abbreviation.
+const vocabulary = [
+  ("National", "Natl"),
+  ("Bank", "Bk"),
+  ("America", "Amer"),
+  ("Systems", "Sys"),
+  ("Manufacturing", "Mfg"),
+]
+
+type Word = Int where 0 <= it < 5
+
+fn is_related(a: Str, b: Str) -> Bool {
+  compare(Name(a), Name(b)) is not :unrelated and compare(Name(b), Name(a)) is not :unrelated
+}
+
+test "a name is related to its start, its abbreviations and its initials" (drawn: [Word; 4]) {
+  chosen = drawn[..each(2..5)]
+  words: List<Text> = chosen.map(at => "{vocabulary[at].0}")
+  full = "{each("", "The ")}{words.join(each(" ", "-", ".", " of "))}{each("", ", Inc.", ".Inc")}"
+  for size in 1..=words.size {
+    for separator in ["", " ", "-", "."] { expect is_related(words[..size].join(separator), full) }
+  }
+
+  for at in 0..words.size {
+    var shortened = copy words
+    shortened[at] = vocabulary[chosen[at]].1
+    expect is_related(shortened.join(" "), full)
+  }
+
+  initials =
+    words.map(word => "{word[..1]}").join(if full.contains(" of ") { each("", "o") } else { "" })
+  expect is_related(initials, full)
+  if full.contains("Inc") { expect is_related("{initials}I", full) }
+}
