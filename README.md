@@ -65,9 +65,10 @@ same or similar name within 31 days. Both are then held as unexplained, since th
 that deal's commission. If it is, fill in the line's credit. If not, give the rows different refs.
 
 Names are the same if they differ only in case, accents, punctuation or a legal form such as Inc.
-They're similar if one is the start, an abbreviation, the initials or a slight misspelling of the
-other. The report lists every pair, for you to check. A tie stays unresolved: to settle it, or to fix a
-wrong pair, give the right two rows the same `ref` and run it again.
+They're similar if one is the other's first words, its initials, a slight misspelling, or an
+abbreviation that keeps one word whole. The report lists every pair, for you to check. A tie stays
+unresolved: to settle it, or to fix a wrong pair, give the right two rows the same `ref` and run it
+again.
 
 Every deal is compared with every line. 5,000 of each take about a second, or up to ten seconds and
 1 GB of memory if they all have the same customer.

@@ -3,11 +3,11 @@ import text_search
 import unicode
 
 // A name without its case, accents, punctuation or legal form. `letters` is its words run together.
-pub type Name { words: List<List<Char>>, letters: List<Char>, initials: List<Char> }
+pub type Name { words: List<List<Char>>, letters: List<Char>, initials: List<List<Char>> }
 
 pub type Likeness = same | similar | unrelated
 
-const linking_words = ["the", "and", "of"]
+const linking_words = ["and", "of"]
 
 const legal_forms = [
   "ab", "ag", "bv", "co", "company", "corp", "corporation", "gmbh", "inc", "incorporated",
@@ -17,33 +17,66 @@ const legal_forms = [
 // In a shorter name, one letter's difference is often another company.
 const min_letters_for_typo = 6
 
-fn significant_words(customer: Str) -> List<Text> {
-  // Periods and apostrophes don't end a word, so that L.L.C. and Macy's are one each.
-  folded = text_search.fold(customer).replace(".", "").replace("'", "").replace("’", "")
+// An apostrophe doesn't end a word, nor does a period between lone letters. So Macy's and L.L.C.
+// are one word each, and Amazon.com is two.
+fn split_words(customer: Str) -> List<Text> {
+  folded = text_search.fold(customer).replace("'", "").replace("’", "")
   var words = List<Text>()
-  for word in unicode.split_where(
+  for dotted in unicode.split_where(
     folded,
-    c => c.is_space() or unicode.is_punctuation_or_symbol(c),
+    c => c != '.' and (c.is_space() or unicode.is_punctuation_or_symbol(c)),
   ) {
-    if not word.is_empty() and not linking_words.has(word) { words.push(word) }
+    var follows_letter = false
+    for piece in dotted.split('.') {
+      is_letter = piece.char_count() == 1
+      if is_letter and follows_letter {
+        words[words.size - 1].add(piece)
+      } else if not piece.is_empty() {
+        words.push(piece)
+      }
+
+      follows_letter = is_letter
+    }
   }
 
+  words
+}
+
+fn without_legal_forms(take words: List<Text>) -> List<Text> {
   while words.size > 1 and legal_forms.has(words[words.size - 1]) { _ = words.pop() }
-  if words.is_empty() { [customer] } else { words }
+  words
+}
+
+// Initials may count the linking words and the legal form, as BoA and BBC do, or leave them out.
+fn possible_initials(spellings: [List<Text>]) -> List<List<Char>> {
+  var found = List<List<Char>>()
+  for words in spellings {
+    for counted in [copy words, without_legal_forms(words)] {
+      found.push_unique(counted.filter_map(word => word.char_list().first()))
+    }
+  }
+
+  found
 }
 
 pub fn Name.new(customer: Str) -> Name {
-  words = significant_words(customer).map(word => word.char_list())
+  linked = split_words(customer).filter(word => word != "the")
+  unlinked = linked.filter(word => not linking_words.has(word))
+  words: List<List<Char>> = if unlinked.is_empty() {
+    [customer.char_list()]
+  } else {
+    without_legal_forms(unlinked).map(word => word.char_list())
+  }
+
   Name {
     letters: words.flat_map(word => word),
-    initials: words.filter_map(word => word.first()),
+    initials: if words.size > 1 { possible_initials([linked, unlinked]) } else { [] },
     words,
   }
 }
 
 // Whether `short` is `long` with letters left out after the first, as Mfg is for Manufacturing.
 fn abbreviates(short: [Char], long: [Char]) -> Bool {
-  if short == long { return true }
   if short.first() != long.first() or long.any(c => c.is_digit()) { return false }
   var found = 0
   for c in long {
@@ -53,21 +86,34 @@ fn abbreviates(short: [Char], long: [Char]) -> Bool {
   found == short.size
 }
 
-// Whether one name is the start of the other, allowing for abbreviations after the first word.
+// Whether `short` is the first words of `long`, however it's spaced.
+fn is_start(short: Name, long: Name) -> Bool {
+  var size = 0
+  for word in long.words {
+    size += word.size
+    if size == short.letters.size { return long.letters[..size] == short.letters }
+  }
+
+  false
+}
+
+// Whether one name is the start of the other, allowing for abbreviations. One word has to be the
+// same in both, since Meta alone isn't Metal Works.
 fn start_alike(a: Name, b: Name) -> Bool {
-  if a.words[0] != b.words[0] { return false }
-  for at in 1..min(a.words.size, b.words.size) {
-    if not abbreviates(a.words[at], b.words[at]) and not abbreviates(b.words[at], a.words[at]) {
+  var shares_word = false
+  for at in 0..min(a.words.size, b.words.size) {
+    if a.words[at] == b.words[at] {
+      shares_word = true
+    } else if not abbreviates(a.words[at], b.words[at])
+        and not abbreviates(b.words[at], a.words[at]) {
       return false
     }
   }
 
-  true
+  shares_word
 }
 
-fn is_acronym(short: Name, long: Name) -> Bool {
-  long.words.size > 1 and short.letters == long.initials
-}
+fn is_acronym(short: Name, long: Name) -> Bool { long.initials.has(short.letters) }
 
 // Whether one letter was added, dropped or changed, or two neighbors were swapped. Digits don't
 // count as typos, since Store 12 isn't Store 13.
@@ -90,6 +136,8 @@ fn differ_by_typo(a: [Char], b: [Char]) -> Bool {
 pub fn compare(a: Name, b: Name) -> Likeness {
   if a.letters == b.letters { return :same }
   is_similar = start_alike(a, b)
+    or is_start(a, b)
+    or is_start(b, a)
     or is_acronym(a, b)
     or is_acronym(b, a)
     or differ_by_typo(a.letters, b.letters)

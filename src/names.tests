@@ -26,6 +26,9 @@ table Example      | a: Str                    | b: Str                         
   initial_of_link  | "BoA"                     | "Bank of America Corp"                 | :similar
   first_word_only  | "First Solar"             | "First National Bank"                  | :unrelated
   part_of_a_word   | "Meta"                    | "Metal Works"                          | :unrelated
+  shared_last_word | "Stark Systems"           | "Acme Systems"                         | :unrelated
+  all_shortened    | "Meta Wks"                | "Metal Works"                          | :unrelated
+  form_as_initial  | "AI"                      | "Acme Inc"                             | :unrelated
   short_names      | "Nike"                    | "Nile"                                 | :unrelated
   five_letters     | "Hooli"                   | "Hoola"                                | :unrelated
   two_letters_off  | "Northwind"               | "Northward"                            | :unrelated
