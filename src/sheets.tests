@@ -78,3 +78,11 @@ test "each row has its own number, which is its line in the file" (rows: List<(B
   expect parse_deals(text).map(deal => deal.label.row) == expected
   expect parse_statement(text).map(line => line.label.row) == expected
 }
+
+test "an ignored column may be repeated" {
+  expect parse_deals("Owner,{each("Owner", "owner")},{header}x,y,2026-10-05,A,1,,\n").size == 1
+}
+
+test "a heading may end in a no-break space, as a cell may" {
+  expect parse_deals("ref\u{a0},{header}SO-1,2026-10-05,A,1,,\n")[0].label.reference == "SO-1"
+}
