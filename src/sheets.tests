@@ -86,3 +86,33 @@ test "an ignored column may be repeated" {
 test "a heading may end in a no-break space, as a cell may" {
   expect parse_deals("ref\u{a0},{header}SO-1,2026-10-05,A,1,,\n")[0].label.reference == "SO-1"
 }
+
+type Position = Int where 0 <= it < 7
+
+test "other columns and the spaces around headings change nothing" (
+  others: List<(Position, Position)>,
+) {
+  other_headings = ["", " ", "Owner", "owner", "Notes", "amount due", "Ref 2"]
+  space = each("", " ", "\t", "\u{a0}", "\u{3000}")
+  var headings: List<Text> = "ref,date,customer,amount,months,share,credit,commission".split(',')
+    .list()
+    .map(name => "{space}{name}{space}")
+  var cells: List<Text> = ["SO-1", "2026-10-05", "A", "10", "24", "50", "7", "2"]
+  for (at, heading) in others {
+    headings.insert(at, other_headings[heading])
+    cells.insert(at, "x")
+  }
+
+  text = "{headings.join(",")}\n{cells.join(",")}\n"
+  label = Label { row: 2, date, customer: "A", reference: "SO-1" }
+  expect parse_deals(text) == [Deal { label, amount: 10, months: 24, share: 50 }]
+  expect parse_statement(text) == [Line { label, credit: 7, commission: 2 }]
+}
+
+test "a column that's read can't be repeated" {
+  heading = each("Amount", "date", " share", "REF")
+  expect parse_deals("ref,{heading},{header}") fails csv.ParseError {
+    line: 1,
+    kind: :duplicate_column,
+  }
+}
