@@ -73,60 +73,84 @@ fn parse_name(text: Str) -> Text? {
   if text.is_empty() { none } else { text }
 }
 
-fn cell<T: Owned>(reader: csv.Reader, column: Str, expected: Expected, parse: fn(Str) -> T?) -> T {
-  text = reader.get(column) else panic("the columns were checked")
-  parse(unicode.trim(text)) else fail Problem.bad_cell(reader.line, column, expected)
-}
+// `columns` has the positions of the columns that are read. The others' headings may be anything,
+// and may repeat, which csv.named_reader wouldn't allow.
+type Sheet { reader: csv.Reader, width: Size, columns: Map<Text, Size> }
 
-// Reads an amount, and adds its size to the file's `total`.
-fn amount_cell(reader: csv.Reader, column: Str, edit total: Money) -> Amount {
-  amount = cell(reader, column, :amount, money.parse_amount)
-  total += max(amount, -amount)
-  if total > money.max_total { fail Problem.too_large(reader.line) }
-  amount
-}
-
-fn read_label(reader: csv.Reader) -> Label {
-  Label {
-    row: reader.line,
-    date: cell(reader, "date", :date, text => Date.read(text)),
-    customer: cell(reader, "customer", :name, parse_name),
-    reference: if reader.get("ref") is some(text) { parse_name(unicode.trim(text)) } else { none },
-  }
-}
-
-fn open_sheet(text: Str, columns: [Str]) -> csv.Reader {
+fn open_sheet(text: Str, required: [Str]) -> Sheet {
   from text
 
-  var reader = csv.named_reader(text, ',')
-  reader.rename_columns(name => name.trim().lower_ascii())
-  for column in columns {
-    if not reader.names.any(name => name == column) { fail Problem.missing_column(column) }
+  var reader = csv.reader(text, ','), columns = Map<Text, Size>()
+  headings = if reader.next() { copy reader.row } else { [] }
+  for at, heading in headings {
+    name = unicode.trim(heading).lower_ascii()
+    if name != "ref" and not required.has(name) { continue }
+    if columns.has(name) {
+      fail csv.ParseError { line: reader.line, kind: :duplicate_column }
+    }
+
+    columns[name] = at
   }
 
-  reader
+  for column in required {
+    if not columns.has(column) { fail Problem.missing_column(column) }
+  }
+
+  Sheet { reader, width: headings.size, columns }
 }
 
 // Skips the rows of empty cells that spreadsheets often leave.
-fn next_row(edit reader: csv.Reader) -> Bool {
-  while reader.next() {
-    if not reader.row.all(text => text.is_blank()) { return true }
+fn Sheet.next_row(edit self) -> Bool {
+  while @reader.next() {
+    if @reader.row.size != @width {
+      fail csv.ParseError { line: @reader.line, kind: :wrong_cell_count }
+    }
+
+    if not @reader.row.all(text => text.is_blank()) { return true }
   }
 
   false
 }
 
+fn Sheet.get(self, column: Str) -> Str? {
+  from self
+
+  unicode.trim(@reader.row[try @columns.get(column)])
+}
+
+fn cell<T: Owned>(sheet: Sheet, column: Str, expected: Expected, parse: fn(Str) -> T?) -> T {
+  text = sheet.get(column) else panic("the columns were checked")
+  parse(text) else fail Problem.bad_cell(sheet.reader.line, column, expected)
+}
+
+// Reads an amount, and adds its size to the file's `total`.
+fn amount_cell(sheet: Sheet, column: Str, edit total: Money) -> Amount {
+  amount = cell(sheet, column, :amount, money.parse_amount)
+  total += max(amount, -amount)
+  if total > money.max_total { fail Problem.too_large(sheet.reader.line) }
+  amount
+}
+
+fn read_label(sheet: Sheet) -> Label {
+  Label {
+    row: sheet.reader.line,
+    date: cell(sheet, "date", :date, text => Date.read(text)),
+    customer: cell(sheet, "customer", :name, parse_name),
+    reference: if sheet.get("ref") is some(text) { parse_name(text) } else { none },
+  }
+}
+
 // The months and share columns are required, though their cells may be empty. If they were
 // optional, a misspelled heading would silently give every deal its full value.
 pub fn parse_deals(text: Str) -> List<Deal> {
-  var reader = open_sheet(text, ["date", "customer", "amount", "months", "share"])
+  var sheet = open_sheet(text, ["date", "customer", "amount", "months", "share"])
   var deals = List<Deal>(), total: Money = 0
-  while next_row(edit reader) {
+  while sheet.next_row() {
     deals.push(Deal {
-      label: read_label(reader),
-      amount: amount_cell(reader, "amount", edit total),
-      months: cell(reader, "months", :months, parse_months),
-      share: cell(reader, "share", :share, parse_share),
+      label: read_label(sheet),
+      amount: amount_cell(sheet, "amount", edit total),
+      months: cell(sheet, "months", :months, parse_months),
+      share: cell(sheet, "share", :share, parse_share),
     })
   }
 
@@ -134,13 +158,13 @@ pub fn parse_deals(text: Str) -> List<Deal> {
 }
 
 pub fn parse_statement(text: Str) -> List<Line> {
-  var reader = open_sheet(text, ["date", "customer", "credit", "commission"])
+  var sheet = open_sheet(text, ["date", "customer", "credit", "commission"])
   var lines = List<Line>(), total: Money = 0
-  while next_row(edit reader) {
+  while sheet.next_row() {
     lines.push(Line {
-      label: read_label(reader),
-      credit: amount_cell(reader, "credit", edit total),
-      commission: amount_cell(reader, "commission", edit total),
+      label: read_label(sheet),
+      credit: amount_cell(sheet, "credit", edit total),
+      commission: amount_cell(sheet, "commission", edit total),
     })
   }
 

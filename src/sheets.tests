@@ -116,3 +116,10 @@ test "a column that's read can't be repeated" {
     kind: :duplicate_column,
   }
 }
+
+test "a row has to be as wide as the header" {
+  expect parse_deals("{header}2026-10-05,A,1,{each("", ",,")}\n") fails csv.ParseError {
+    line: 2,
+    kind: :wrong_cell_count,
+  }
+}
