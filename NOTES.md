@@ -14,6 +14,16 @@ SPEC.md doesn't settle these. Each says what the program does today.
   deal missing could pay it twice. That's so even if they share a ref, which an order's bonus may.
 - **Should a chargeback that's in a tie stop its customer's credit from being lowered?** It does,
   even if the deal list has as many refunds as the statement, since nothing shows that it's listed.
+- **Should a line be taken off when its customer has a deal just before the quarter?** It is, if
+  their credits differ. A 10,000 deal on September 29 is held, while a 9,000 line on October 1 is
+  called "not on the deal list". So is a line dated in an earlier quarter. Both could be held instead.
+- **Should a placeholder such as N/A count as no ref?** It's a ref like any other. So rows that have
+  it pair whatever their names, and never pair with a row that has a real ref. Refs that differ only
+  in punctuation or leading zeros, such as 007 and 7, are different too.
+- **Is a name that's only in the middle of another similar to it?** No. Disney and The Walt Disney
+  Company are unrelated, so without a ref they pair only by their credits, within 3 days. Otherwise
+  the deal is called missing and the line is taken off. If a chargeback holds that line, the
+  corrections pay the deal again, and the unexplained remainder offsets it.
 
 ## Rules that must always hold
 1. The listed effects and the unexplained remainder add up to the disputed amount, to the cent.
@@ -37,7 +47,7 @@ SPEC.md doesn't settle these. Each says what the program does today.
   chargeback's customer has no line lowered and no listed refund added either, since the same credit
   could be taken twice. The same goes for the customer of a chargeback that's unresolved. Where a
   pair gives that customer two names or a ref, rows under any of them are held.
-- A deduction with no credit is treated as a bonus is. A line of two zeros is an uncredited deal.
+- A deduction with no credit is treated like a bonus. A line of two zeros can be an uncredited deal.
 - Rows that share a ref are told apart by their credits, and then by their dates.
 - A row whose best remaining partner is unresolved is unresolved too.
 - Each unexplained group's figure is what taking the deal list at its word would add, after all the

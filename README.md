@@ -70,8 +70,8 @@ abbreviation that keeps one word whole. The report lists every pair, for you to 
 unresolved: to settle it, or to fix a wrong pair, give the right two rows the same `ref` and run it
 again.
 
-Every deal is compared with every line. 5,000 of each take about a second, or up to ten seconds and
-1 GB of memory if they all have the same customer.
+Every deal is compared with every line. 5,000 of each take a few seconds, or up to ten seconds and
+2 GB of memory if they all have the same customer and amount.
 
 ## What's proved, and what's tested
 The proofs start from the rows and the plan as they were read, and stop at the findings that the
@@ -105,7 +105,7 @@ Proved about pairing, given how plausible each pair is:
 
 Only tested:
 - Judging how plausible a pair is from its names, credits and dates, and which refs are the same.
-  That includes deciding whether a chargeback is for the same customer.
+  That includes deciding whether a chargeback is for the same customer, under either file's name.
 - Reading the files and the command line, and accepting every valid plan. The proofs about ties and
   the order within a day rely on the rows' line numbers rising, which is part of this.
 - The report's text: that it prints the findings' figures and they still add up, the reason that it
