@@ -165,8 +165,10 @@ pub fn pair_up(deal_count: Size, line_count: Size, candidates: [Candidate]) -> P
 
   ranked = candidates.sorted_by(candidate => candidate.plausibility)
   for at, candidate in reverse ranked {
-    // Each candidate so far is chosen, beaten or left open, and an open one has a real rival.
+    // Each candidate so far is chosen, beaten or left open.
     invariant every done in at..ranked.size { pairing.accounts_for(ranked[done]) }
+
+    // An open one has a real rival.
     invariant pairing.is_justified(ranked[at..])
 
     invariant every done in at..ranked.size {

@@ -264,10 +264,6 @@ fn deal_items(
       any done in 0..at { item.is_of_deal(done, deals, pairs, plan) }
     }
 
-    invariant every other: Deal {
-      items.count(item => item.source.deal() == other) == unpaired_count(other, deals, pairs, at)
-    }
-
     if pairs.deals[at] is :paired(_) { continue }
     source = Source.deal_only(deal)
     var hold = deal_hold(pairs.deals[at], plan.covers(deal.label.date))

@@ -66,8 +66,6 @@ proof fn stays_justified(before: Pairing, after: Pairing, ranked: [Candidate], a
   prove after.comes_from(all)
   prove every i in 0..done.size {
     if after.leaves_open(done[i]) { after.is_contested(done[i], all) }
-  } by {
-    if before.leaves_open(done[i]) { prove before.is_contested(done[i], done) }
   }
 
   if after.leaves_open(next) {
