@@ -3,17 +3,6 @@
 ## Open questions
 SPEC.md doesn't settle these. Each says what the program does today.
 
-- **What is the disputed amount?** The shortfall in the complaint, if it's given. Otherwise it's
-  what the plan pays on the whole deal list, less what the statement paid.
-- **Which side is right when they differ?** The deal list, read by the plan's rules. So a
-  correction can lower the commission, and a sale that only the statement has is taken off.
-- **Can an earlier correction change the rate on an unresolved statement line?** Yes. The line keeps
-  its credit and gets no correction, but the change in its rate is the earlier correction's effect.
-- **Is a line with no credit a bonus, or a deal that wasn't credited?** If it pays anything, it's a
-  bonus, and is never corrected. A deal that has no other partner is held with it, since calling the
-  deal missing could pay it twice. That's so even if they share a ref, which an order's bonus may.
-- **Should a chargeback that's in a tie stop its customer's credit from being lowered?** It does,
-  even if the deal list has as many refunds as the statement, since nothing shows that it's listed.
 - **Should a line be taken off when its customer has a deal just before the quarter?** It is, if
   their credits differ. A 10,000 deal on September 29 is held, while a 9,000 line on October 1 is
   called "not on the deal list". So is a line dated in an earlier quarter. Both could be held instead.
@@ -36,6 +25,12 @@ SPEC.md doesn't settle these. Each says what the program does today.
 7. No correction takes away a bonus, or undoes a chargeback that the deal list has no refund for.
 
 ## Other rules
+- The disputed amount is the shortfall in the complaint, if it's given. Otherwise it's what the plan
+  pays on the whole deal list, less what the statement paid.
+- Where the files differ, the deal list is right, read by the plan's rules. So a correction can lower
+  the commission, and a sale that only the statement has is taken off.
+- An earlier correction can change the rate on an unresolved line. The line keeps its credit and gets
+  no correction, but the change in its rate is the earlier correction's effect.
 - A deal's credit and its commission are each rounded once, with half a cent going away from zero.
   Credits a cent apart agree for pairing, and the cent is then corrected.
 - A paired deal keeps the statement's date. Within a day, the statement's lines keep their order,
@@ -45,8 +40,13 @@ SPEC.md doesn't settle these. Each says what the program does today.
   its value is unexplained. Every statement line counts, whatever its date.
 - A chargeback or a bonus that only the statement has stands, and is shown as unexplained. That
   chargeback's customer has no line lowered and no listed refund added either, since the same credit
-  could be taken twice. The same goes for the customer of a chargeback that's unresolved. Where a
-  pair gives that customer two names or a ref, rows under any of them are held.
+  could be taken twice. Where a pair gives that customer two names or a ref, rows under any of them
+  are held.
+- A chargeback that's in a tie holds its customer's reductions in the same way, even if the deal list
+  has as many refunds as the statement, since nothing shows that it's listed.
+- A line that pays anything with no credit is a bonus, and is never corrected. A deal that has no
+  other partner is held with it, since calling the deal missing could pay it twice. That's so even if
+  they share a ref, which an order's bonus may.
 - A deduction with no credit is treated like a bonus. A line of two zeros can be an uncredited deal.
 - Rows that share a ref are told apart by their credits, and then by their dates.
 - A row whose best remaining partner is unresolved is unresolved too.
