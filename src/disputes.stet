@@ -179,6 +179,13 @@ pub fn explain(deals: [Deal], lines: [Line], plan: Plan, complaint: Amount?) -> 
     not result.items[effect.at].source.is_unlisted_adjustment()
   }
 
+  // A list of this quarter's deals is no reason to take off a line from another quarter.
+  claim every effect in result.corrections {
+    if result.items[effect.at].source is :line_only(line) {
+      plan.first_day <= line.label.date <= plan.last_day
+    }
+  }
+
   // Corrections are made in date order, and none reaches back to an earlier date.
   claim every i in 1..result.corrections.size {
     result.date_at(result.corrections[i - 1].at) <= result.date_at(result.corrections[i].at)

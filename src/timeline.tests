@@ -1,3 +1,4 @@
+import time
 import ./samples { paid, sold }
 
 fn outline(deals: [Deal], lines: [Line]) -> Text {
@@ -110,4 +111,43 @@ test "a listed refund isn't added on top of a chargeback under the customer's ot
   deals = [sold(1, "Google#1", 10), sold(9, "Google", -2)]
   expect outline(deals, [paid(1, "Alphabet#1", 10), paid(20, "Alphabet", -2)])
     == "Google=Alphabet, Google= adjustment, =Alphabet adjustment"
+}
+
+// The quarter is days 0 to 91. These fall on both sides of its ends, and of 31 days from them.
+const edge_days = [-32, -1, 0, 30, 31, 60, 61, 91, 92, 123]
+
+// Two of these are the same or similar just if they have the same initial.
+const edge_customers = ["Acme", "Acme Europe", "ACME Inc#1", "Acme#2", "Globex", "Globex#1"]
+
+type EdgeDay = Int where 0 <= it < 10
+type EdgeCustomer = Int where 0 <= it < 6
+
+fn could_be_one_sale(deal: Deal, line: Line) -> Bool {
+  references = [deal.label.reference, line.label.reference]
+  deal.amount >= 0
+    and deal.label.customer[0] == line.label.customer[0]
+    and time.days_between(deal.label.date, line.label.date).abs() <= 31
+    and (references.has(none) or references[0] == references[1])
+}
+
+test "an unpaired sale is taken off just if no other quarter can account for it" (
+  listed: List<(EdgeDay, EdgeCustomer, i8)>,
+  stated: List<(EdgeDay, EdgeCustomer)>,
+) {
+  deals = listed.map(
+    ((day, name, size)) => sold(edge_days[day], edge_customers[name], Money(10 * Int(size)))
+  )
+  lines = stated.map(((day, name)) => paid(edge_days[day], edge_customers[name], 20))
+  items = build(deals, lines, samples.plan)
+  for item in items {
+    :line_only(line) = item.source else continue
+    if item.hold is some(:unresolved) { continue }
+    is_held = not samples.plan.covers(line.label.date) or items.any(other => {
+      other.hold is some(:outside_quarter)
+        and other.source is :deal_only(deal)
+        and could_be_one_sale(deal, line)
+    })
+
+    expect item.hold == if is_held { some(Hold.outside_quarter) } else { none }
+  }
 }
