@@ -3,9 +3,6 @@
 ## Open questions
 SPEC.md doesn't settle these. Each says what the program does today.
 
-- **Should a line be taken off when its customer has a deal just before the quarter?** It is, if
-  their credits differ. A 10,000 deal on September 29 is held, while a 9,000 line on October 1 is
-  called "not on the deal list". So is a line dated in an earlier quarter. Both could be held instead.
 - **Should a placeholder such as N/A count as no ref?** It's a ref like any other. So rows that have
   it pair whatever their names, and never pair with a row that has a real ref. Refs that differ only
   in punctuation or leading zeros, such as 007 and 7, are different too.
@@ -23,12 +20,13 @@ SPEC.md doesn't settle these. Each says what the program does today.
 5. Corrections are made in date order, and none changes what an earlier deal earns.
 6. A corrected deal earns just what the plan pays for it.
 7. No correction takes away a bonus, or undoes a chargeback that the deal list has no refund for.
+8. No statement line dated outside the quarter is taken off as "not on the deal list".
 
 ## Other rules
 - The disputed amount is the shortfall in the complaint, if it's given. Otherwise it's what the plan
   pays on the whole deal list, less what the statement paid.
 - Where the files differ, the deal list is right, read by the plan's rules. So a correction can lower
-  the commission, and a sale that only the statement has is taken off.
+  the commission, and a sale that only the statement has is taken off, unless it's held as below.
 - An earlier correction can change the rate on an unresolved line. The line keeps its credit and gets
   no correction, but the change in its rate is the earlier correction's effect.
 - A deal's credit and its commission are each rounded once, with half a cent going away from zero.
@@ -38,6 +36,10 @@ SPEC.md doesn't settle these. Each says what the program does today.
 - A line that wasn't paid at the plan's rates is corrected, even if its credit is right.
 - A deal that's dated outside the quarter counts only if it pairs by its ref or its credit. Otherwise
   its value is unexplained. Every statement line counts, whatever its date.
+- An unpaired line is held, and keeps its credit, if it's dated outside the quarter. So is one within
+  31 days of a deal that's held as outside the quarter, isn't a refund and has the same or a similar
+  name, unless their refs differ. One deal can hold several lines. They're shown with such deals,
+  unless they're already held as unresolved or with the chargebacks and bonuses.
 - A chargeback or a bonus that only the statement has stands, and is shown as unexplained. That
   chargeback's customer has no line lowered and no listed refund added either, since the same credit
   could be taken twice. Where a pair gives that customer two names or a ref, rows under any of them

@@ -64,6 +64,9 @@ A bonus comes last of all. It pairs only with a deal that has no other partner, 
 same or similar name within 31 days. Both are then held as unexplained, since the payment could be
 that deal's commission. If it is, fill in the line's credit. If not, give the rows different refs.
 
+An unpaired line isn't taken off if it's dated outside the quarter, or if it may be the payment for
+an unpaired deal that is. It's held as unexplained, by the rule in [NOTES.md](NOTES.md).
+
 Names are the same if they differ only in case, accents, punctuation or a legal form such as Inc.
 They're similar if one is the other's first words, its initials, a slight misspelling, or an
 abbreviation that keeps one word whole. The report lists every pair, for you to check. A tie stays
@@ -101,11 +104,14 @@ Proved about pairing, given how plausible each pair is:
   taken off only if every deal that it could be went to another line.
 - An unpaired deal outside the quarter is held, and so is an unpaired chargeback or bonus. No
   correction lowers the credit of a customer who has an unpaired chargeback.
+- No line dated outside the quarter is taken off, nor is one that may be explained by a deal that's
+  held as outside it and isn't a refund. No other line is held for that reason.
 - Within a day, the statement's lines keep their order, and missing deals come after them.
 
 Only tested:
 - Judging how plausible a pair is from its names, credits and dates, and which refs are the same.
-  That includes deciding whether a chargeback is for the same customer, under either file's name.
+  That includes deciding whether a chargeback is for the same customer, under either file's name, and
+  whether a deal outside the quarter is close enough in name, ref and date to explain a line.
 - Reading the files and the command line, and accepting every valid plan. The proofs about ties and
   the order within a day rely on the rows' line numbers rising, which is part of this.
 - The report's text: that it prints the findings' figures and they still add up, the reason that it

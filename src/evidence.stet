@@ -89,6 +89,15 @@ pub fn Identity.may_share_customer(self, other: Identity) -> Bool {
     or names.compare(@name, other.name) is not :unrelated
 }
 
+const max_days_to_explain = 31
+
+// Whether the line could be the payment for this deal from another quarter, whatever their credits.
+pub fn Identity.may_explain(self, line: Identity) -> Bool {
+  time.days_between(@date, line.date).abs() <= max_days_to_explain
+    and (@reference is none or line.reference is none or @reference == line.reference)
+    and names.compare(@name, line.name) is not :unrelated
+}
+
 // More days than lie between any two dates, so that a nearer date never outweighs better grounds.
 const points_per_grade = 10_000_000
 

@@ -94,7 +94,7 @@ fn corrections(findings: Findings, plan: Plan) -> Text {
 
 table hold_title(hold: Hold) -> Str {
   :unresolved      => "Unresolved between equally plausible partners (a shared ref settles a pair)"
-  :outside_quarter => "Listed deals dated outside the quarter"
+  :outside_quarter => "Rows dated outside the quarter, and lines they may explain"
   :adjustment      => "Chargebacks and bonuses that only the statement has, and lines they may offset"
 }
 

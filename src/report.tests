@@ -103,7 +103,7 @@ test "the remainder is broken down by its reasons" {
         could be statement line 2 or 3
       2026-10-07 A (statement line 3): credited 200.00, paid 10.00
 
-    Listed deals dated outside the quarter: +50.00
+    Rows dated outside the quarter, and lines they may explain: +50.00
       2026-09-30 Old (deal list line 2): listed 1,000.00
 
     Chargebacks and bonuses that only the statement has, and lines they may offset: -75.00
@@ -117,7 +117,7 @@ test "the remainder is broken down by its reasons" {
 test "a held row shows its credits, and a held pair is still listed as a pair" {
   deals = [sold(-1, "Old", 1_000, share: 50), sold(1, "A", 80)]
   expect report_of(deals, [paid(1, "A", 100, 5), paid(9, "A", -20, -1)], 5).ends_with("""
-    Listed deals dated outside the quarter: +25.00
+    Rows dated outside the quarter, and lines they may explain: +25.00
       2026-09-30 Old (deal list line 2): listed 500.00
 
     Chargebacks and bonuses that only the statement has, and lines they may offset: 0.00
@@ -183,7 +183,7 @@ test "the printed figures add up to the disputed amount" (
   report = report_of(deals, lines, complaint)
   direct = printed_sum(report, ["   Direct value"])
   later = printed_sum(report, ["     2026-"])
-  remainder = printed_sum(report, ["Unresolved", "Listed deals", "Chargebacks", "The complaint"])
+  remainder = printed_sum(report, ["Unresolved", "Rows dated", "Chargebacks", "The complaint"])
   expect direct + later + remainder == printed_sum(report, ["  Disputed amount"])
   expect direct == printed_sum(report, ["  Direct value of corrections"])
   expect later == printed_sum(report, ["   Later deals"])

@@ -171,7 +171,51 @@ spec fn Item.respects_chargebacks(self, plan: Plan, chargebacks: [Identity]) -> 
     none => not could_repeat
     some(:adjustment) =>
       could_repeat or @source.is_unlisted_adjustment() or (@source is :line_only(_) and stated == 0)
-    some(:unresolved | :outside_quarter) => true
+    some(:outside_quarter) => @source is :deal_only(_) or not could_repeat
+    some(:unresolved) => true
+  }
+}
+
+// The deals that are held as outside the quarter, apart from refunds.
+fn outside_sales(deals: [Deal], pairs: Pairing, plan: Plan) -> List<Identity> {
+  claim every sale: Identity {
+    result.has(sale) == any at, deal in deals {
+      pairs.deals.get(at) is some(:alone)
+        and not (plan.first_day <= deal.label.date <= plan.last_day)
+        and deal.amount >= 0
+        and sale == Identity(deal.label)
+    }
+  }
+
+  var sales = List<Identity>()
+  for at, deal in deals {
+    if pairs.deals[at] is :alone and not plan.covers(deal.label.date) and deal.amount >= 0 {
+      sales.push(Identity(deal.label))
+    }
+  }
+
+  sales
+}
+
+// Whether an unpaired line may be for another quarter's sale, which the deal list can't rule out.
+fn may_be_from_outside(line: Line, plan: Plan, outside: [Identity]) -> Bool {
+  if not plan.covers(line.label.date) { return true }
+  identity = Identity(line.label)
+  outside.any(sale => sale.may_explain(identity))
+}
+
+// Whether an unpaired line is held if another quarter may account for it, and isn't held as outside
+// the quarter otherwise.
+spec fn Item.respects_quarter(self, plan: Plan, outside: [Identity]) -> Bool {
+  opaque
+
+  :line_only(line) = @source else return true
+  is_accounted_for = not (plan.first_day <= line.label.date <= plan.last_day)
+    or any sale in outside { sale.may_explain(Identity(line.label)) }
+  match @hold {
+    none => not is_accounted_for
+    some(:outside_quarter) => is_accounted_for
+    some(:unresolved | :adjustment) => true
   }
 }
 
@@ -195,7 +239,8 @@ pub spec fn Item.is_of_line(self, at: Int, deals: [Deal], lines: [Line], pairs: 
       and (@hold is some(:adjustment) or (@hold is none and not lines[at].is_bonus()))
     some(:unresolved) => @source is :line_only(_) and @hold is some(:unresolved)
     some(:alone) => @source is :line_only(_)
-      and (@hold is some(:adjustment) or (@hold is none and lines[at].credit > 0))
+      and (@hold is some(:adjustment)
+        or (@hold is none | some(:outside_quarter) and lines[at].credit > 0))
     none => false
   }
 }
@@ -218,9 +263,11 @@ fn line_items(
   lines: [Line],
   pairs: Pairing,
   chargebacks: [Identity],
+  outside: [Identity],
   plan: Plan,
 ) -> List<Item> {
   claim result.size == lines.size
+  claim every item in result { item.respects_quarter(plan, outside) }
   claim every item in result { item.respects_chargebacks(plan, chargebacks) }
   claim every at, item in result { item.is_of_line(at, deals, lines, pairs) }
 
@@ -235,6 +282,10 @@ fn line_items(
 
     var hold = line_hold(status, line)
     if hold is none and may_be_charged_back(source, plan, chargebacks) { hold = :adjustment }
+    if hold is none and status is :alone and may_be_from_outside(line, plan, outside) {
+      hold = :outside_quarter
+    }
+
     items.push(Item { source, hold })
   }
 
@@ -346,6 +397,16 @@ pub fn build(deals: [Deal], lines: [Line], plan: Plan) -> List<Item> {
     if item.source.is_unlisted_adjustment() { item.hold is not none }
   }
 
+  claim every item in result {
+    item.respects_quarter(plan, outside_sales(deals, chosen, plan))
+  }
+
+  claim every item in result {
+    if item.source is :line_only(line) and item.hold is none {
+      plan.first_day <= line.label.date <= plan.last_day
+    }
+  }
+
   // Both rows of a candidate that's in a tie are held.
   claim every tied in found {
     every item in result {
@@ -360,7 +421,7 @@ pub fn build(deals: [Deal], lines: [Line], plan: Plan) -> List<Item> {
   candidates = evidence.find_candidates(deals, lines, plan)
   pairs = pairing.pair_up(deals.size, lines.size, candidates)
   chargebacks = chargeback_labels(deals, lines, pairs)
-  stated = line_items(deals, lines, pairs, chargebacks, plan)
+  stated = line_items(deals, lines, pairs, chargebacks, outside_sales(deals, pairs, plan), plan)
   unstated = deal_items(deals, pairs, possible_rows(candidates, pairs, lines), chargebacks, plan)
   proof halves_join(stated, unstated, deals, lines, pairs, plan)
   items = by_date(stated + unstated)

@@ -113,6 +113,30 @@ test "a listed refund isn't added on top of a chargeback under the customer's ot
     == "Google=Alphabet, Google= adjustment, =Alphabet adjustment"
 }
 
+test "a line is held only by a sale that's itself held as outside the quarter" {
+  lines = [paid(1, "A", 10), paid(5, "A", 7), paid(6, "A", 8)]
+  expect outline([sold(-1, "A", each(0, 30))], lines)
+    == "A= outside_quarter, =A outside_quarter, =A outside_quarter, =A outside_quarter"
+  expect outline([sold(-1, "A", -30)], lines) == "A= outside_quarter, =A, =A, =A"
+  expect outline([sold(-1, "A", 10)], lines) == "A=A, =A, =A"
+  expect outline([sold(-1, "A", 10), sold(-1, "A", 10)], lines)
+    == "A= unresolved, A= unresolved, =A unresolved, =A, =A"
+}
+
+test "a pair can be corrected whatever its date, and whatever else is listed nearby" {
+  expect outline([sold(-2, "A", 70), sold(1, "A", 10)], [paid(each(-1, 1), "A", 13)])
+    == "A= outside_quarter, A=A"
+}
+
+test "a line at the quarter's edge that's held for another reason stays in that group" {
+  day = each(-1, 1)
+  expect outline([sold(-2, "A", 30)], [paid(day, "A", 7), paid(9, "A", -2)])
+    == "A= outside_quarter, =A adjustment, =A adjustment"
+  expect outline([sold(-2, "A", 30)], [paid(day, "A", 0, 5)]) == "A= outside_quarter, =A adjustment"
+  expect outline([sold(5, "A", 7)], [paid(day, "A", 7), paid(day, "A", 7)])
+    == "=A unresolved, =A unresolved, A= unresolved"
+}
+
 // The quarter is days 0 to 91. These fall on both sides of its ends, and of 31 days from them.
 const edge_days = [-32, -1, 0, 30, 31, 60, 61, 91, 92, 123]
 
