@@ -217,3 +217,99 @@ test "a deal outside the quarter holds its customer's lines for 31 days" with sc
 
     """)
 }
+
+test "N/A neither pairs two rows nor keeps two apart" with scenarios {
+  listed = """
+    2026-10-05,Acme,20000,,,N/A
+    2026-10-12,Globex,30000,,,N/A
+    """
+  stated = """
+    2026-10-06,Acme,20000,1000,SO-1
+    2026-12-01,Initech,30000,1500,N/A
+    """
+  check_report(listed, stated, """
+    For 2026-10-01 to 2026-12-31, the statement paid 2,500.00.
+
+      Direct value of corrections  0.00
+      Effect on later deals        0.00
+      Unexplained                  0.00
+      Disputed amount              0.00
+
+    CORRECTIONS, each starting from the ones before it
+
+    1. 2026-10-12 Globex: missing from the statement
+       See           deal list line 3
+       Credit        0.00 -> 30,000.00
+       Commission    0.00 -> 1,500.00
+       Earned as     30,000.00 at 5%
+       Direct value  +1,500.00
+       Later deals   0.00
+
+    2. 2026-12-01 Initech: not on the deal list
+       See           statement line 3
+       Credit        30,000.00 -> 0.00
+       Commission    1,500.00 -> 0.00
+       Direct value  -1,500.00
+       Later deals   0.00
+
+    PAIRS
+
+      Line  Deal list  Date        Line  Statement  Date
+         2  Acme       2026-10-05     2  Acme       2026-10-06
+
+    """)
+}
+
+test "refs are compared by their letters and their numbers" with scenarios {
+  listed = """
+    2026-10-05,Acme,20000,,,4711
+    2026-10-12,Google,30000,,,so 71
+    2026-11-02,Globex,12000,,,12-3
+    2026-11-20,Hooli,7000,,,-
+    2026-12-01,Initech,8000,,,tbd
+    2026-12-08,Stark,9000,,,000
+    """
+  stated = """
+    2026-10-06,Acme,20000,1000,0004711
+    2026-10-22,Alphabet,30000,1500,SO-0071
+    2026-11-02,Globex,12000,600,1-23
+    2026-11-21,Hooli,7000,350,SO-80
+    2026-12-02,Initech,8000,400,SO-81
+    2026-12-09,Stark,9000,450,SO-82
+    """
+  check_report(listed, stated, """
+    For 2026-10-01 to 2026-12-31, the statement paid 4,300.00.
+
+      Direct value of corrections  0.00
+      Effect on later deals        0.00
+      Unexplained                  0.00
+      Disputed amount              0.00
+
+    CORRECTIONS, each starting from the ones before it
+
+    1. 2026-11-02 Globex: not on the deal list
+       See           statement line 4
+       Credit        12,000.00 -> 0.00
+       Commission    600.00 -> 0.00
+       Direct value  -600.00
+       Later deals   0.00
+
+    2. 2026-11-02 Globex: missing from the statement
+       See           deal list line 4
+       Credit        0.00 -> 12,000.00
+       Commission    0.00 -> 600.00
+       Earned as     12,000.00 at 5%
+       Direct value  +600.00
+       Later deals   0.00
+
+    PAIRS
+
+      Line  Deal list  Date        Line  Statement  Date
+         2  Acme       2026-10-05     2  Acme       2026-10-06
+         3  Google     2026-10-12     3  Alphabet   2026-10-22
+         5  Hooli      2026-11-20     5  Hooli      2026-11-21
+         6  Initech    2026-12-01     6  Initech    2026-12-02
+         7  Stark      2026-12-08     7  Stark      2026-12-09
+
+    """)
+}

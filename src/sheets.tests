@@ -123,3 +123,8 @@ test "a row has to be as wide as the header" {
     kind: :wrong_cell_count,
   }
 }
+
+test "a row with nothing but a placeholder ref is skipped, as an empty row is" {
+  expect parse_deals("ref,{header}#N/A,,,,,\n").is_empty()
+  expect parse_deals("ref,{header}SO-1,,,,,\n") fails Problem.bad_cell(2, "date", :date)
+}
