@@ -1,3 +1,4 @@
+import unicode
 import ./samples { paid, sold }
 
 fn points(deal: Deal, line: Line) -> Int? {
@@ -97,4 +98,40 @@ test "a credit agrees within a cent either way" {
 
 test "references are compared in full" {
   expect points(sold(0, "Acme#SO-2026-0001", 500), paid(0, "Acme#SO-2026-0002", 500)) is none
+}
+
+// No two of these are the same run. The numbers come first, and the last is too large for an Int.
+const runs = ["0", "1", "10", "12", "99999999999999999999", "s", "so", "o", "é", "注文"]
+const separators = ["", "-", " ", "/", ". ", "_", "–"]
+
+type Run = Int where 0 <= it < 10
+type Separator = Int where 0 <= it < 7
+data Style { separator: Separator, is_varied: Bool }
+
+// Writes the runs after "X", which keeps them from being a placeholder.
+fn typed(chosen: [Run], styles: [Style; 4]) -> Text {
+  var text = "X", follows_number = false
+  for at, run in chosen {
+    style = styles[at % 4]
+    is_number = runs[run][0].is_digit()
+    separator = separators[style.separator]
+    text += if separator.is_empty() and is_number == follows_number { "-" } else { separator }
+    if style.is_varied and is_number { text += "00" }
+    text += if style.is_varied { unicode.nfd(unicode.upper(runs[run])) } else { runs[run] }
+    follows_number = is_number
+  }
+
+  text
+}
+
+test "two refs are the same just if they have the same runs, however they're typed" (
+  ours: List<Run>,
+  other: List<Run>,
+  our_styles: [Style; 4],
+  their_styles: [Style; 4],
+) {
+  theirs = each(copy ours, copy other, ours.reversed(), ours + other)
+  deal = sold(0, "Google#{typed(ours, our_styles)}", 500)
+  line = paid(50, "{each("Google", "Alphabet")}#{typed(theirs, their_styles)}", 500)
+  expect (points(deal, line) is not none) == (ours == theirs)
 }

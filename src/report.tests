@@ -190,3 +190,41 @@ test "the printed figures add up to the disputed amount" (
   expect later == printed_sum(report, ["  Effect on later deals"])
   expect remainder == printed_sum(report, ["  Unexplained"])
 }
+
+const placeholders = ["N/A", "#n/a", "na", "None", "(NONE)", "TBD", "t.b.d.", "-", "?", "0", "00-0"]
+
+// A row's day, customer, amount and ref, and then the placeholder to use if it has no ref.
+data TypedRow { day: Few, customer: Few, amount: Few, reference: Few, placeholder: u8 }
+
+// A file that serves as either input. Customer 0 stands for a row that's otherwise empty.
+fn typed_file(rows: [TypedRow], blanks: [Str]) -> Text {
+  var text = "ref,date,customer,amount,months,share,credit,commission\n"
+  for row in rows {
+    blank = blanks[Int(row.placeholder) % blanks.size]
+    if row.customer == 0 {
+      text += "{blank},,,,,,,\n"
+      continue
+    }
+
+    reference: Text = if row.reference < 2 { blank } else { "SO-{row.reference}" }
+    date = ["2026-09-30", "2026-10-01", "2026-10-20", "2026-12-01"][row.day]
+    amount = [-100, 0, 100, 300][row.amount]
+    text += "{reference},{date},Store {row.customer},{amount},,,{amount},5\n"
+  }
+
+  text
+}
+
+test "a placeholder ref gives the same report as an empty one" (
+  listed: List<TypedRow>,
+  stated: List<TypedRow>,
+) {
+  reports = [placeholders[..], [""][..]].map(
+    blanks => report_of(
+      sheets.parse_deals(typed_file(listed, blanks)),
+      sheets.parse_statement(typed_file(stated, blanks)),
+    )
+  )
+
+  expect reports[0] == reports[1]
+}
