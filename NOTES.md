@@ -3,9 +3,6 @@
 ## Open questions
 SPEC.md doesn't settle these. Each says what the program does today.
 
-- **Should a placeholder such as N/A count as no ref?** It's a ref like any other. So rows that have
-  it pair whatever their names, and never pair with a row that has a real ref. Refs that differ only
-  in punctuation or leading zeros, such as 007 and 7, are different too.
 - **Is a name that's only in the middle of another similar to it?** No. Disney and The Walt Disney
   Company are unrelated, so without a ref they pair only by their credits, within 3 days. Otherwise
   the deal is called missing and the line is taken off. If a chargeback holds that line, the
@@ -21,6 +18,7 @@ SPEC.md doesn't settle these. Each says what the program does today.
 6. A corrected deal earns just what the plan pays for it.
 7. No correction takes away a bonus, or undoes a chargeback that the deal list has no refund for.
 8. No statement line dated outside the quarter is taken off as "not on the deal list".
+9. A placeholder ref gives the same report as an empty one.
 
 ## Other rules
 - The disputed amount is the shortfall in the complaint, if it's given. Otherwise it's what the plan
@@ -50,6 +48,8 @@ SPEC.md doesn't settle these. Each says what the program does today.
   other partner is held with it, since calling the deal missing could pay it twice. That's so even if
   they share a ref, which an order's bonus may.
 - A deduction with no credit is treated like a bonus. A line of two zeros can be an uncredited deal.
+- A ref's letters and digits may be in any script. Accents count, and a digit goes by its value.
+- A row of empty cells is skipped, even if it has a placeholder for its ref.
 - Rows that share a ref are told apart by their credits, and then by their dates.
 - A row whose best remaining partner is unresolved is unresolved too.
 - Each unexplained group's figure is what taking the deal list at its word would add, after all the

@@ -67,6 +67,10 @@ that deal's commission. If it is, fill in the line's credit. If not, give the ro
 An unpaired line isn't taken off if it's dated outside the quarter, or if it may be the payment for
 an unpaired deal that is. It's held as unexplained, by the rule in [NOTES.md](NOTES.md).
 
+Refs are the same if their runs of letters and of digits match in order, ignoring case and each
+number's leading zeros. So SO-0071, so 71 and SO71 are one ref, while 12-3 and 1-23 differ. A row has
+no ref if its letters and digits, run together, are nothing, only zeros, NA, NONE or TBD, in any case.
+
 Names are the same if they differ only in case, accents, punctuation or a legal form such as Inc.
 They're similar if one is the other's first words, its initials, a slight misspelling, or an
 abbreviation that keeps one word whole. The report lists every pair, for you to check. A tie stays
@@ -109,9 +113,10 @@ Proved about pairing, given how plausible each pair is:
 - Within a day, the statement's lines keep their order, and missing deals come after them.
 
 Only tested:
-- Judging how plausible a pair is from its names, credits and dates, and which refs are the same.
-  That includes deciding whether a chargeback is for the same customer, under either file's name, and
-  whether a deal outside the quarter is close enough in name, ref and date to explain a line.
+- Judging how plausible a pair is from its names, credits and dates, which refs are the same, and
+  which are placeholders. That includes deciding whether a chargeback is for the same customer, under
+  either file's name, and whether a deal outside the quarter is close enough in name, ref and date to
+  explain a line.
 - Reading the files and the command line, and accepting every valid plan. The proofs about ties and
   the order within a day rely on the rows' line numbers rising, which is part of this.
 - The report's text: that it prints the findings' figures and they still add up, the reason that it

@@ -1,10 +1,10 @@
 // Judges how plausible it is that a deal and a statement line are the same sale.
 import time
-import unicode
 import ./money { Money }
 import ./names { Likeness, Name }
 import ./pairing { Candidate }
 import ./plans { Plan }
+import ./references { Reference }
 import ./sheets { Deal, Label, Line }
 
 // The ways that a statement may have credited a deal: by the plan, or by a common mistake.
@@ -74,14 +74,10 @@ table grounds_from(likeness: Likeness, reading: Reading?) -> Grounds? {
 }
 
 // A label in the form that's compared. It's worked out once, since every deal meets every line.
-pub type Identity { name: Name, reference: Text?, date: time.Date }
+pub type Identity { name: Name, reference: Reference?, date: time.Date }
 
 pub fn Identity.new(label: Label) -> Identity {
-  Identity {
-    name: Name(label.customer),
-    reference: label.reference.map(text => unicode.name_key(text)),
-    date: label.date,
-  }
+  Identity { name: Name(label.customer), reference: label.reference, date: label.date }
 }
 
 pub fn Identity.may_share_customer(self, other: Identity) -> Bool {

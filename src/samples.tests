@@ -3,6 +3,7 @@ import time { Date }
 import ./money { Amount, Percent }
 import ./plans { Months, Plan }
 import ./rates { Level, Rates }
+import ./references
 import ./sheets { Deal, Label, Line }
 
 // It pays 5% up to 100,000, then 8% up to 150,000, and then 12%.
@@ -21,7 +22,7 @@ pub const plan = Plan {
 fn label(day: Int, customer: Str) -> Label {
   (name, reference) = customer.cut('#')
   date = plan.first_day.plus_days(day) else panic("the day is near the quarter")
-  Label { row: 2, date, customer: name, reference }
+  Label { row: 2, date, customer: name, reference: references.parse(reference else "") }
 }
 
 pub fn sold(

@@ -4,9 +4,10 @@ import time { Date }
 import unicode
 import ./money { Amount, Money, Percent, Percentage }
 import ./plans { Months }
+import ./references { Reference }
 
 // What identifies a row in either file. `row` is its line number there.
-pub data Label { row: Int, date: Date, customer: Text, reference: Text? = none }
+pub data Label { row: Int, date: Date, customer: Text, reference: Reference? = none }
 
 // Whether the labels are in the order of a file's rows, so that no two are the same.
 pub spec fn rows_rise(labels: [Label]) -> Bool {
@@ -99,6 +100,11 @@ fn open_sheet(text: Str, required: [Str]) -> Sheet {
   Sheet { reader, width: headings.size, columns }
 }
 
+// A placeholder for a ref counts as an empty cell.
+fn Sheet.is_blank_at(self, at: Size) -> Bool {
+  if @columns.get("ref") == at { @reference() is none } else { @reader.row[at].is_blank() }
+}
+
 // Skips the rows of empty cells that spreadsheets often leave.
 fn Sheet.next_row(edit self) -> Bool {
   while @reader.next() {
@@ -106,7 +112,9 @@ fn Sheet.next_row(edit self) -> Bool {
       fail csv.ParseError { line: @reader.line, kind: :wrong_cell_count }
     }
 
-    if not @reader.row.all(text => text.is_blank()) { return true }
+    for at in 0..@width {
+      if not @is_blank_at(at) { return true }
+    }
   }
 
   false
@@ -117,6 +125,8 @@ fn Sheet.get(self, column: Str) -> Str? {
 
   unicode.trim(@reader.row[try @columns.get(column)])
 }
+
+fn Sheet.reference(self) -> Reference? { references.parse(try @get("ref")) }
 
 fn cell<T: Owned>(sheet: Sheet, column: Str, expected: Expected, parse: fn(Str) -> T?) -> T {
   text = sheet.get(column) else panic("the columns were checked")
@@ -136,7 +146,7 @@ fn read_label(sheet: Sheet) -> Label {
     row: sheet.reader.line,
     date: cell(sheet, "date", :date, text => Date.read(text)),
     customer: cell(sheet, "customer", :name, parse_name),
-    reference: if sheet.get("ref") is some(text) { parse_name(text) } else { none },
+    reference: sheet.reference(),
   }
 }
 

@@ -4,7 +4,7 @@ const date = Date { year: 2026, month: 10, day: 5 }
 test "columns are found in any order and case, and others are ignored" {
   text = "\u{feff}Share,Notes, Ref ,Months,Amount,Customer,Date\r\n"
     + `50%,call back,SO-1,36,"$90,000.00","Acme, Inc.",2026-10-05`
-  label = Label { row: 2, date, customer: "Acme, Inc.", reference: "SO-1" }
+  label = Label { row: 2, date, customer: "Acme, Inc.", reference: references.parse("SO-1") }
   expect parse_deals(text) == [Deal { label, amount: 90_000, months: 36, share: 50 }]
 }
 
@@ -84,7 +84,8 @@ test "an ignored column may be repeated" {
 }
 
 test "a heading may end in a no-break space, as a cell may" {
-  expect parse_deals("ref\u{a0},{header}SO-1,2026-10-05,A,1,,\n")[0].label.reference == "SO-1"
+  expect parse_deals("ref\u{a0},{header}SO-1,2026-10-05,A,1,,\n")[0].label.reference
+    == references.parse("SO-1")
 }
 
 type Position = Int where 0 <= it < 7
@@ -104,7 +105,7 @@ test "other columns and the spaces around headings change nothing" (
   }
 
   text = "{headings.join(",")}\n{cells.join(",")}\n"
-  label = Label { row: 2, date, customer: "A", reference: "SO-1" }
+  label = Label { row: 2, date, customer: "A", reference: references.parse("SO-1") }
   expect parse_deals(text) == [Deal { label, amount: 10, months: 24, share: 50 }]
   expect parse_statement(text) == [Line { label, credit: 7, commission: 2 }]
 }
