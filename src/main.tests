@@ -313,3 +313,93 @@ test "refs are compared by their letters and their numbers" with scenarios {
 
     """)
 }
+
+test "a name inside another pairs, so a chargeback can't get its deal paid again" with scenarios {
+  listed = "2026-10-05,Disney,20000,,,"
+  stated = """
+    2026-10-12,The Walt Disney Company,20000,1000,
+    2026-11-02,The Walt Disney Company,-2000,-100,
+    """
+  check_report(listed, stated, """
+    For 2026-10-01 to 2026-12-31, the statement paid 900.00.
+
+      Direct value of corrections    0.00
+      Effect on later deals          0.00
+      Unexplained                  100.00
+      Disputed amount              100.00
+
+    There are no corrections.
+
+    UNEXPLAINED, with no correction made
+
+    Chargebacks and bonuses that only the statement has, and lines they may offset: +100.00
+      2026-11-02 The Walt Disney Company (statement line 3): credited -2,000.00, paid -100.00
+
+    PAIRS
+
+      Line  Deal list  Date        Line  Statement                Date
+         2  Disney     2026-10-05     2  The Walt Disney Company  2026-10-12
+
+    """)
+}
+
+test "a name inside another has to be whole words, and can be in a tie" with scenarios {
+  listed = """
+    2026-10-05,Eli Lilly and Company,20000,,,
+    2026-11-09,Chase,14000,,,
+    2026-12-01,Deere,6000,,,
+    """
+  stated = """
+    2026-10-15,Lilly,18000,900,
+    2026-11-19,Purchase Partners,14000,700,
+    2026-11-26,John Deere Canada,6000,300,
+    2026-12-06,John Deere Financial,6000,300,
+    """
+  check_report(listed, stated, """
+    For 2026-10-01 to 2026-12-31, the statement paid 2,200.00.
+
+      Direct value of corrections   100.00
+      Effect on later deals           0.00
+      Unexplained                  -300.00
+      Disputed amount              -200.00
+
+    CORRECTIONS, each starting from the ones before it
+
+    1. 2026-10-15 Lilly: the amounts differ
+       See           deal list line 2, statement line 2
+       Credit        18,000.00 -> 20,000.00
+       Commission    900.00 -> 1,000.00
+       Earned as     20,000.00 at 5%
+       Direct value  +100.00
+       Later deals   0.00
+
+    2. 2026-11-09 Chase: missing from the statement
+       See           deal list line 3
+       Credit        0.00 -> 14,000.00
+       Commission    0.00 -> 700.00
+       Earned as     14,000.00 at 5%
+       Direct value  +700.00
+       Later deals   0.00
+
+    3. 2026-11-19 Purchase Partners: not on the deal list
+       See           statement line 3
+       Credit        14,000.00 -> 0.00
+       Commission    700.00 -> 0.00
+       Direct value  -700.00
+       Later deals   0.00
+
+    UNEXPLAINED, with no correction made
+
+    Unresolved between equally plausible partners (a shared ref settles a pair): -300.00
+      2026-11-26 John Deere Canada (statement line 4): credited 6,000.00, paid 300.00
+      2026-12-01 Deere (deal list line 4): listed 6,000.00
+        could be statement line 4 or 5
+      2026-12-06 John Deere Financial (statement line 5): credited 6,000.00, paid 300.00
+
+    PAIRS
+
+      Line  Deal list              Date        Line  Statement  Date
+         2  Eli Lilly and Company  2026-10-05     2  Lilly      2026-10-15
+
+    """)
+}
