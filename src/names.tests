@@ -98,3 +98,23 @@ test "a name is related to its start, its abbreviations and its initials" (drawn
   expect is_related(initials, full)
   if full.contains("Inc") { expect is_related("{initials}I", full) }
 }
+
+test "a name is related to any run of its whole words, and not to one that cuts a word" (
+  drawn: [Word; 4],
+) {
+  words: List<Text> = drawn.map(at => "{vocabulary[at].0}")
+  full = "{each("", "The ")}{words.join(each(" ", "-", ".", " of "))}{each("", " and Company")}"
+  for start in 0..words.size {
+    for end in start + 1..=words.size {
+      run = words[start..end]
+      for separator in ["", " ", "-", "."] { expect is_related(run.join(separator), full) }
+      expect is_related("The {run.join(" ").upper_ascii()}, Inc.", full)
+
+      // Two letters are cut, since one could be a misspelling.
+      letters = run.join("")
+      for cut in [letters[2..], letters[..letters.size - 2]] {
+        expect compare(Name(cut), Name(full)) == :unrelated
+      }
+    }
+  }
+}
