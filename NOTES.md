@@ -3,10 +3,9 @@
 ## Open questions
 SPEC.md doesn't settle these. Each says what the program does today.
 
-- **Is a name that's only in the middle of another similar to it?** No. Disney and The Walt Disney
-  Company are unrelated, so without a ref they pair only by their credits, within 3 days. Otherwise
-  the deal is called missing and the line is taken off. If a chargeback holds that line, the
-  corrections pay the deal again, and the unexplained remainder offsets it.
+- **May a name that's inside another be abbreviated too?** Only if it starts where the other does.
+  Deere Financial and John Deere Fin are both similar to John Deere Financial, but Deere Fin isn't,
+  since it's not a run of whole words.
 
 ## Rules that must always hold
 1. The listed effects and the unexplained remainder add up to the disputed amount, to the cent.

@@ -72,10 +72,13 @@ number's leading zeros. So SO-0071, so 71 and SO71 are one ref, while 12-3 and 1
 no ref if its letters and digits, run together, are nothing, only zeros, NA, NONE or TBD, in any case.
 
 Names are the same if they differ only in case, accents, punctuation or a legal form such as Inc.
-They're similar if one is the other's first words, its initials, a slight misspelling, or an
-abbreviation that keeps one word whole. The report lists every pair, for you to check. A tie stays
-unresolved: to settle it, or to fix a wrong pair, give the right two rows the same `ref` and run it
-again.
+They're similar if one is any run of the other's whole words, its initials, a slight misspelling, or
+an abbreviation of its first words that keeps one of them whole. So Lilly is similar to Eli Lilly and
+Company, but Chase isn't to Purchase Partners. No rule can know every name: names such as Google and
+Alphabet need a shared ref, or a fitting credit within 3 days.
+
+The report lists every pair, for you to check. A tie stays unresolved: to settle it, or to fix a
+wrong pair, give the right two rows the same `ref` and run it again.
 
 Every deal is compared with every line. 5,000 of each take a few seconds, or up to ten seconds and
 2 GB of memory if they all have the same customer and amount.

@@ -86,12 +86,18 @@ fn abbreviates(short: [Char], long: [Char]) -> Bool {
   found == short.size
 }
 
-// Whether `short` is the first words of `long`, however it's spaced.
-fn is_start(short: Name, long: Name) -> Bool {
-  var size = 0
+// Whether `short` is a run of the whole words of `long`, however it's spaced.
+fn is_inside(short: Name, long: Name) -> Bool {
+  size = short.letters.size
+  var start = 0, end = 0, first = 0
   for word in long.words {
-    size += word.size
-    if size == short.letters.size { return long.letters[..size] == short.letters }
+    end += word.size
+    while end - start > size {
+      start += long.words[first].size
+      first += 1
+    }
+
+    if end - start == size and long.letters[start..end] == short.letters { return true }
   }
 
   false
@@ -136,8 +142,8 @@ fn differ_by_typo(a: [Char], b: [Char]) -> Bool {
 pub fn compare(a: Name, b: Name) -> Likeness {
   if a.letters == b.letters { return :same }
   is_similar = start_alike(a, b)
-    or is_start(a, b)
-    or is_start(b, a)
+    or is_inside(a, b)
+    or is_inside(b, a)
     or is_acronym(a, b)
     or is_acronym(b, a)
     or differ_by_typo(a.letters, b.letters)

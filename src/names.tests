@@ -24,6 +24,13 @@ table Example      | a: Str                    | b: Str                         
   first_shortened  | "Natl Grid"               | "National Grid"                        | :similar
   initial_of_form  | "BBC"                     | "The British Broadcasting Corporation" | :similar
   initial_of_link  | "BoA"                     | "Bank of America Corp"                 | :similar
+  last_word        | "Disney"                  | "The Walt Disney Company"              | :similar
+  middle_word      | "Deere"                   | "John Deere Canada"                    | :similar
+  middle_respaced  | "Walmart"                 | "Grupo Wal-Mart de Mexico"             | :similar
+  end_of_a_word    | "Chase"                   | "Purchase Partners"                    | :unrelated
+  words_apart      | "John Canada"             | "John Deere Canada"                    | :unrelated
+  words_reordered  | "Deere John"              | "John Deere Canada"                    | :unrelated
+  middle_shortened | "Deere Fin"               | "John Deere Financial"                 | :unrelated
   first_word_only  | "First Solar"             | "First National Bank"                  | :unrelated
   part_of_a_word   | "Meta"                    | "Metal Works"                          | :unrelated
   shared_last_word | "Stark Systems"           | "Acme Systems"                         | :unrelated
@@ -55,7 +62,7 @@ test "a legal form is ignored only at the end of a name" {
       + "Pte Pty SA SARL SRL"
   for form in forms.words() {
     expect compare(Name("Acme {form}"), Name("Acme")) == :same
-    expect compare(Name("{form} Acme"), Name("Acme")) == :unrelated
+    expect compare(Name("{form} Acme"), Name("Acme")) == :similar
   }
 }
 
