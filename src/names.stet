@@ -89,6 +89,8 @@ fn abbreviates(short: [Char], long: [Char]) -> Bool {
 // Whether `short` is a run of the whole words of `long`, however it's spaced.
 fn is_inside(short: Name, long: Name) -> Bool {
   size = short.letters.size
+  if size > long.letters.size { return false }
+
   var start = 0, end = 0, first = 0
   for word in long.words {
     end += word.size
