@@ -3,21 +3,27 @@
 ## Open questions
 SPEC.md doesn't settle these. Each says what the program does today.
 
-- **May a name that's inside another be abbreviated too?** Only if it starts where the other does.
-  Deere Financial and John Deere Fin are both similar to John Deere Financial, but Deere Fin isn't,
-  since it's not a run of whole words.
+- **May a deal of no amount be in a decided pair with a refund or a chargeback?** No. It counts as a
+  sale, as it does in automatic pairing, so the file is refused. Pairing it with a chargeback alone
+  would break rule 7. A line of two zeros may be in any pair.
+- **Does `apart` stop a chargeback from holding a deal?** Only if a shared ref was all that linked the
+  two rows, since that's what different refs would do. A same or similar name still holds the deal.
 
 ## Rules that must always hold
-1. The listed effects and the unexplained remainder add up to the disputed amount, to the cent.
+1. The corrections, the upheld total and the unexplained remainder add up to the disputed amount, to
+   the cent.
 2. A deal that crosses a quota level is divided at that level, and each part earns its own rate.
-3. A deal with two equally plausible partners stays unresolved and earns no correction.
-4. No deal is paid twice: it has at most one partner, and it isn't called missing while a statement
-   line that could be its partner is still free.
+3. A deal with two equally plausible partners stays unresolved and earns no correction, unless a
+   decision settles the tie.
+4. No deal is paid twice: it's in at most one pair, a decided pair's lines are due exactly its deals'
+   total credit, and no deal is called missing while a line that could be its partner is still free.
 5. Corrections are made in date order, and none changes what an earlier deal earns.
 6. A corrected deal earns just what the plan pays for it.
 7. No correction takes away a bonus, or undoes a chargeback that the deal list has no refund for.
 8. No statement line dated outside the quarter is taken off as "not on the deal list".
 9. A placeholder ref gives the same report as an empty one.
+10. Every decision is obeyed, or the file is refused. None is dropped, and their order changes no
+    figure.
 
 ## Other rules
 - The disputed amount is the shortfall in the complaint, if it's given. Otherwise it's what the plan
@@ -47,6 +53,8 @@ SPEC.md doesn't settle these. Each says what the program does today.
   other partner is held with it, since calling the deal missing could pay it twice. That's so even if
   they share a ref, which an order's bonus may.
 - A deduction with no credit is treated like a bonus. A line of two zeros can be an uncredited deal.
+- A name that's inside another can be abbreviated only if it starts where the other does. Deere
+  Financial and John Deere Fin are both similar to John Deere Financial, but Deere Fin isn't.
 - A ref's letters and digits may be in any script. Accents count, and a digit goes by its value.
 - A row of empty cells is skipped, even if it has a placeholder for its ref.
 - Rows that share a ref are told apart by their credits, and then by their dates.
@@ -57,3 +65,20 @@ SPEC.md doesn't settle these. Each says what the program does today.
 - A plan is refused if its levels don't rise, or its rates fall or are outside 0 to 100%.
 - So that the arithmetic is exact, a contract lasts at most 1,200 months, and a file's amounts add up
   to at most 10^15, ignoring their signs.
+
+## Other rules about decisions
+- A decided pair's credit fills its lines by date, and within a day by line number. Each is due its
+  stated credit or what's left, whichever is nearer zero, and the last is due all that's left.
+- In a pair of more than two rows, a changed credit's cause is always "the amounts differ".
+- A chargeback that may be for any row of a decided pair holds reductions under all of its rows'
+  names and refs.
+- A deal outside the quarter doesn't hold a line that it's apart from.
+- An uphold changes no other row's pairing or hold. So an upheld chargeback still holds its
+  customer's reductions, and the other rows of a tie stay unresolved. A tie isn't a pair, so an
+  uphold reaches only those of its rows that it names.
+- An uphold's figure is worked out like an unexplained group's, in one date order with all held rows.
+- A decisions file needs its header, even if it has no decisions. It has no `ref` column, so one of
+  that name is ignored like any other.
+- A line break in a reason is printed as a space.
+- Where two decisions clash, the later line is named. A row that two upholds reach is reported only
+  if the file has no other fault, since an uphold's reach depends on the pairing.
