@@ -1,5 +1,6 @@
-// Short ways to write a plan, deals and lines in tests.
+// Short ways to write a plan, deals, lines and decisions in tests.
 import time { Date }
+import ./decisions { Decisions }
 import ./money { Amount, Percent }
 import ./plans { Months, Plan }
 import ./rates { Level, Rates }
@@ -37,4 +38,20 @@ pub fn sold(
 
 pub fn paid(day: Int, customer: Str, credit: Amount, commission: Amount = 0) -> Line {
   Line { label: label(day, customer), credit, commission }
+}
+
+// The rows of a quarter's two files.
+pub data Files { deals: List<Deal>, lines: List<Line> }
+
+// Gives each row its line number, from 2.
+pub fn numbered(take deals: List<Deal>, take lines: List<Line>) -> Files {
+  for at in 0..deals.size { deals[at].label.row = at + 2 }
+  for at in 0..lines.size { lines[at].label.row = at + 2 }
+  Files { deals, lines }
+}
+
+// Each of `rows` is a decision without its reason, such as "pair,2,2 3".
+pub fn Files.decide(self, rows: [Str]) -> Decisions {
+  text = "decision,deals,lines,reason\n" + rows.map(row => "{row},why\n").join("")
+  decisions.parse(text, @deals, @lines)
 }

@@ -1,4 +1,5 @@
-// Reads the two CSV files: the salesperson's deal list and the company's statement.
+// Reads CSV files by their headings, including the salesperson's deal list and the company's
+// statement.
 import csv
 import time { Date }
 import unicode
@@ -76,16 +77,16 @@ fn parse_name(text: Str) -> Text? {
 
 // `columns` has the positions of the columns that are read. The others' headings may be anything,
 // and may repeat, which csv.named_reader wouldn't allow.
-type Sheet { reader: csv.Reader, width: Size, columns: Map<Text, Size> }
+pub type Sheet { reader: csv.Reader, width: Size, columns: Map<Text, Size> }
 
-fn open_sheet(text: Str, required: [Str]) -> Sheet {
+pub fn open_sheet(text: Str, required: [Str], optional: [Str] = []) -> Sheet {
   from text
 
   var reader = csv.reader(text, ','), columns = Map<Text, Size>()
   headings = if reader.next() { copy reader.row } else { [] }
   for at, heading in headings {
     name = unicode.trim(heading).lower_ascii()
-    if name != "ref" and not required.has(name) { continue }
+    if not required.has(name) and not optional.has(name) { continue }
     if columns.has(name) {
       fail csv.ParseError { line: reader.line, kind: :duplicate_column }
     }
@@ -106,7 +107,7 @@ fn Sheet.is_blank_at(self, at: Size) -> Bool {
 }
 
 // Skips the rows of empty cells that spreadsheets often leave.
-fn Sheet.next_row(edit self) -> Bool {
+pub fn Sheet.next_row(edit self) -> Bool {
   while @reader.next() {
     if @reader.row.size != @width {
       fail csv.ParseError { line: @reader.line, kind: :wrong_cell_count }
@@ -126,11 +127,19 @@ fn Sheet.get(self, column: Str) -> Str? {
   unicode.trim(@reader.row[try @columns.get(column)])
 }
 
+pub fn Sheet.row(self) -> Int { @reader.line }
+
+// The cell in one of the required columns.
+pub fn Sheet.text(self, column: Str) -> Str {
+  from self
+
+  @get(column) else panic("the columns were checked")
+}
+
 fn Sheet.reference(self) -> Reference? { references.parse(try @get("ref")) }
 
 fn cell<T: Owned>(sheet: Sheet, column: Str, expected: Expected, parse: fn(Str) -> T?) -> T {
-  text = sheet.get(column) else panic("the columns were checked")
-  parse(text) else fail Problem.bad_cell(sheet.reader.line, column, expected)
+  parse(sheet.text(column)) else fail Problem.bad_cell(sheet.reader.line, column, expected)
 }
 
 // Reads an amount, and adds its size to the file's `total`.
@@ -153,7 +162,7 @@ fn read_label(sheet: Sheet) -> Label {
 // The months and share columns are required, though their cells may be empty. If they were
 // optional, a misspelled heading would silently give every deal its full value.
 pub fn parse_deals(text: Str) -> List<Deal> {
-  var sheet = open_sheet(text, ["date", "customer", "amount", "months", "share"])
+  var sheet = open_sheet(text, ["date", "customer", "amount", "months", "share"], ["ref"])
   var deals = List<Deal>(), total: Money = 0
   while sheet.next_row() {
     deals.push(Deal {
@@ -168,7 +177,7 @@ pub fn parse_deals(text: Str) -> List<Deal> {
 }
 
 pub fn parse_statement(text: Str) -> List<Line> {
-  var sheet = open_sheet(text, ["date", "customer", "credit", "commission"])
+  var sheet = open_sheet(text, ["date", "customer", "credit", "commission"], ["ref"])
   var lines = List<Line>(), total: Money = 0
   while sheet.next_row() {
     lines.push(Line {
