@@ -75,10 +75,21 @@ fn Decision.clash(self, earlier: Decision) -> Fault? {
   }
 }
 
-// The decisions, in the order of their file.
-pub type Decisions { pub readonly all: List<Decision> }
+// `all` is in the order of the file. Every deal meets every line, so the aparts are indexed, by
+// their positions in `all` and their rows' line numbers.
+pub type Decisions {
+  pub readonly all: List<Decision> = [],
+  aparts_by_deal: Map<Int, List<Size>> = Map(),
+  aparts_with_line: Set<(Size, Int)> = Set(),
+}
 
-pub fn Decisions.new() -> Decisions { Decisions { all: [] } }
+pub fn Decisions.new() -> Decisions { Decisions {} }
+
+// Whether the deal and the line with these numbers can't be the same sale.
+pub fn Decisions.keeps_apart(self, deal_row: Int, line_row: Int) -> Bool {
+  aparts = @aparts_by_deal.get(deal_row) else return false
+  aparts.any(at => @aparts_with_line.has((at, line_row)))
+}
 
 fn Decisions.add(edit self, take decision: Decision) {
   // No decision is dropped.
@@ -87,6 +98,12 @@ fn Decisions.add(edit self, take decision: Decision) {
   if decision.fault() is some(fault) { fail Refusal { row: decision.row, fault } }
   for earlier in @all {
     if decision.clash(earlier) is some(fault) { fail Refusal { row: decision.row, fault } }
+  }
+
+  if decision.kind is :apart {
+    at = @all.size
+    for deal in decision.deals { @aparts_by_deal.get_or_insert(deal.label.row, []).push(at) }
+    for line in decision.lines { @aparts_with_line.add((at, line.label.row)) }
   }
 
   @all.push(decision)

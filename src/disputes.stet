@@ -2,6 +2,7 @@
 part proofs/disputes
 
 import time { Date }
+import ./decisions { Decisions }
 import ./evidence
 import ./ledgers { Effect, Entry, Ledger }
 import ./money { Amount, Money }
@@ -154,8 +155,14 @@ pub fn analyze(take items: List<Item>, plan: Plan, complaint: Amount?) -> Findin
 }
 
 // Pairs the two files' rows, and accounts for the difference between them.
-pub fn explain(deals: [Deal], lines: [Line], plan: Plan, complaint: Amount?) -> Findings {
-  spec candidates = evidence.find_candidates(deals, lines, plan)
+pub fn explain(
+  deals: [Deal],
+  lines: [Line],
+  plan: Plan,
+  complaint: Amount?,
+  decided: Decisions = Decisions(),
+) -> Findings {
+  spec candidates = evidence.find_candidates(deals, lines, plan, decided)
   spec pairs = pairing.pair_up(deals.size, lines.size, candidates)
   spec is_numbered = sheets.are_numbered(deals, lines)
 
@@ -195,5 +202,5 @@ pub fn explain(deals: [Deal], lines: [Line], plan: Plan, complaint: Amount?) -> 
     every shift in effect.shifts { result.date_at(effect.at) <= result.date_at(shift.at) }
   }
 
-  analyze(timeline.build(deals, lines, plan), plan, complaint)
+  analyze(timeline.build(deals, lines, plan, decided), plan, complaint)
 }

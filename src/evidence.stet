@@ -1,5 +1,6 @@
 // Judges how plausible it is that a deal and a statement line are the same sale.
 import time
+import ./decisions { Decisions }
 import ./money { Money }
 import ./names { Likeness, Name }
 import ./pairing { Candidate }
@@ -73,25 +74,40 @@ table grounds_from(likeness: Likeness, reading: Reading?) -> Grounds? {
   :unrelated | none           => none
 }
 
-// A label in the form that's compared. It's worked out once, since every deal meets every line.
-pub type Identity { name: Name, reference: Reference?, date: time.Date }
+// A row's file, and its line number there.
+type Row = deal(Int) | line(Int)
 
-pub fn Identity.new(label: Label) -> Identity {
-  Identity { name: Name(label.customer), reference: label.reference, date: label.date }
+// A label in the form that's compared. It's worked out once, since every deal meets every line.
+pub type Identity { row: Row, name: Name, reference: Reference?, date: time.Date }
+
+fn Identity.new(row: Row, label: Label) -> Identity {
+  Identity { row, name: Name(label.customer), reference: label.reference, date: label.date }
 }
 
-pub fn Identity.may_share_customer(self, other: Identity) -> Bool {
-  (@reference is not none and @reference == other.reference)
+pub fn Identity.of_deal(deal: Deal) -> Identity { Identity(:deal(deal.label.row), deal.label) }
+pub fn Identity.of_line(line: Line) -> Identity { Identity(:line(line.label.row), line.label) }
+
+// Two rows that are apart are treated as if their references differed.
+fn Identity.is_apart_from(self, other: Identity, decided: Decisions) -> Bool {
+  match (@row, other.row) {
+    (:deal(deal), :line(line)) | (:line(line), :deal(deal)) => decided.keeps_apart(deal, line)
+    (:deal(_), :deal(_)) | (:line(_), :line(_)) => false
+  }
+}
+
+pub fn Identity.may_share_customer(self, other: Identity, decided: Decisions) -> Bool {
+  (@reference is not none and @reference == other.reference and not @is_apart_from(other, decided))
     or names.compare(@name, other.name) is not :unrelated
 }
 
 const max_days_to_explain = 31
 
 // Whether the line could be the payment for this deal from another quarter, whatever their credits.
-pub fn Identity.may_explain(self, line: Identity) -> Bool {
+pub fn Identity.may_explain(self, line: Identity, decided: Decisions) -> Bool {
   time.days_between(@date, line.date).abs() <= max_days_to_explain
     and (@reference is none or line.reference is none or @reference == line.reference)
     and names.compare(@name, line.name) is not :unrelated
+    and not @is_apart_from(line, decided)
 }
 
 // More days than lie between any two dates, so that a nearer date never outweighs better grounds.
@@ -153,16 +169,17 @@ fn signs_fit(deal: Deal, line: Line) -> Bool {
   line.credit == 0 or (line.credit < 0) == (deal.amount < 0)
 }
 
-// How plausible a pair is, from its two rows alone. A positive amount never pairs with a negative,
-// and a chargeback pairs only with a refund.
-spec fn judged(deal: Deal, line: Line, plan: Plan) -> Int? {
+// How plausible a pair is, from its two rows alone, unless they're apart. A positive amount never
+// pairs with a negative, and a chargeback pairs only with a refund.
+spec fn judged(deal: Deal, line: Line, plan: Plan, decided: Decisions) -> Int? {
   opaque
 
   if (deal.amount >= 0 and line.credit < 0) or (deal.amount < 0 and line.credit > 0) { return none }
+  if decided.keeps_apart(deal.label.row, line.label.row) { return none }
   reading = explain_credit(deal, line, plan)
   plausibility(
-    Identity(deal.label),
-    Identity(line.label),
+    Identity.of_deal(deal),
+    Identity.of_line(line),
     reading,
     plan.covers(deal.label.date),
     line.is_bonus(),
@@ -175,6 +192,7 @@ spec fn has_pairs_before(
   deals: [Deal],
   lines: [Line],
   plan: Plan,
+  decided: Decisions,
   deal_at: Int,
   line_at: Int,
 ) -> Bool {
@@ -182,37 +200,42 @@ spec fn has_pairs_before(
     found.deal < deals.size
       and found.line < lines.size
       and (found.deal < deal_at or (found.deal == deal_at and found.line < line_at))
-      and judged(deals[found.deal], lines[found.line], plan) == found.plausibility
+      and judged(deals[found.deal], lines[found.line], plan, decided) == found.plausibility
       and candidates.count_of(found) == 1
   })
     and every d, deal in deals {
       every l, line in lines {
         if (d < deal_at or (d == deal_at and l < line_at))
-            and judged(deal, line, plan) is not none {
+            and judged(deal, line, plan, decided) is not none {
           any found in candidates { found.deal == d and found.line == l }
         }
       }
     }
 }
 
-pub fn find_candidates(deals: [Deal], lines: [Line], plan: Plan) -> List<Candidate> {
+pub fn find_candidates(
+  deals: [Deal],
+  lines: [Line],
+  plan: Plan,
+  decided: Decisions,
+) -> List<Candidate> {
   // No partner is overlooked, which could hide a tie, and none is listed twice, which would make
   // one.
-  claim has_pairs_before(result, deals, lines, plan, deals.size, 0)
+  claim has_pairs_before(result, deals, lines, plan, decided, deals.size, 0)
   claim every found in result {
     if lines[found.line].credit < 0 { deals[found.deal].amount < 0 }
   }
 
-  line_identities = lines.map(line => Identity(line.label))
+  line_identities = lines.map(line => Identity.of_line(line))
   var candidates = List<Candidate>()
   for deal_at, deal in deals {
-    invariant has_pairs_before(candidates, deals, lines, plan, deal_at, 0)
+    invariant has_pairs_before(candidates, deals, lines, plan, decided, deal_at, 0)
 
-    identity = Identity(deal.label)
+    identity = Identity.of_deal(deal)
     possible = possible_credits(deal, plan)
     is_in_quarter = plan.covers(deal.label.date)
     for line_at, line in lines {
-      invariant has_pairs_before(candidates, deals, lines, plan, deal_at, line_at)
+      invariant has_pairs_before(candidates, deals, lines, plan, decided, deal_at, line_at)
 
       if not signs_fit(deal, line) { continue }
       reading = find_reading(possible, line.credit)
@@ -223,6 +246,7 @@ pub fn find_candidates(deals: [Deal], lines: [Line], plan: Plan) -> List<Candida
         is_in_quarter,
         line.is_bonus(),
       ) else continue
+      if decided.keeps_apart(deal.label.row, line.label.row) { continue }
       candidates.push(Candidate { deal: deal_at, line: line_at, plausibility: points })
     }
   }

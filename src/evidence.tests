@@ -2,7 +2,7 @@ import unicode
 import ./samples { paid, sold }
 
 fn points(deal: Deal, line: Line) -> Int? {
-  find_candidates([deal], [line], samples.plan).first()?.plausibility
+  find_candidates([deal], [line], samples.plan, Decisions()).first()?.plausibility
 }
 
 test "a statement's credit is traced to the share or to the later years" {
@@ -34,7 +34,8 @@ test "partners are ranked by their grounds, and only then by their dates" {
     paid(10, "Acme Europe", 0, 25),
     paid(41, "Acme Inc", 0, 25),
   ]
-  found = find_candidates([sold(10, "Acme#SO-1", 1000, share: 50)], best_first, samples.plan)
+  found =
+    find_candidates([sold(10, "Acme#SO-1", 1000, share: 50)], best_first, samples.plan, Decisions())
   expect found.size == best_first.size
   for at in 1..found.size { expect found[at - 1].plausibility > found[at].plausibility }
 }

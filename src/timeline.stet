@@ -2,6 +2,7 @@
 // items may be corrected.
 part proofs/timeline
 
+import ./decisions { Decisions }
 import ./evidence { Identity }
 import ./money { Money }
 import ./pairing { Candidate, Pairing, Status }
@@ -49,6 +50,13 @@ pub fn Source.label(self) -> read Label {
   }
 }
 
+fn Source.identity(self) -> Identity {
+  match self {
+    :both(_, line) | :line_only(line) => Identity.of_line(line)
+    :deal_only(deal) => Identity.of_deal(deal)
+  }
+}
+
 // The credit that the deal list supports.
 pub fn Source.listed_credit(self, plan: Plan) -> Money {
   match self {
@@ -92,19 +100,19 @@ fn line_hold(status: Status, line: Line) -> Hold? {
 // The chargebacks that the deal list isn't known to have. One that's in a tie may be an extra.
 fn unpaired_chargebacks(lines: [Line], pairs: Pairing) -> List<Identity> {
   claim every at, line in lines {
-    if pairs.lines[at] is not :paired(_) and line.credit < 0 { result.has(Identity(line.label)) }
+    if pairs.lines[at] is not :paired(_) and line.credit < 0 { result.has(Identity.of_line(line)) }
   }
 
   claim every chargeback in result {
     any at, line in lines {
-      pairs.lines[at] is not :paired(_) and line.credit < 0 and chargeback == Identity(line.label)
+      pairs.lines[at] is not :paired(_) and line.credit < 0 and chargeback == Identity.of_line(line)
     }
   }
 
   var chargebacks = List<Identity>()
   for at, line in lines {
     if pairs.lines[at] is not :paired(_) and line.credit < 0 {
-      chargebacks.push(Identity(line.label))
+      chargebacks.push(Identity.of_line(line))
     }
   }
 
@@ -112,39 +120,46 @@ fn unpaired_chargebacks(lines: [Line], pairs: Pairing) -> List<Identity> {
 }
 
 // Whether one of the chargebacks may be for the customer that the deal and the line both name.
-fn is_either_named(deal: Deal, line: Line, chargebacks: [Identity]) -> Bool {
-  listed = Identity(deal.label)
-  stated = Identity(line.label)
+fn is_either_named(deal: Deal, line: Line, chargebacks: [Identity], decided: Decisions) -> Bool {
+  listed = Identity.of_deal(deal)
+  stated = Identity.of_line(line)
   chargebacks.any(
-    chargeback => chargeback.may_share_customer(listed) or chargeback.may_share_customer(stated)
+    chargeback => chargeback.may_share_customer(listed, decided)
+      or chargeback.may_share_customer(stated, decided)
   )
 }
 
 // Each unpaired chargeback, under its own label and under those of its customer's pairs, since the
 // two files may know one customer by unrelated names.
-fn chargeback_labels(deals: [Deal], lines: [Line], pairs: Pairing) -> List<Identity> {
+fn chargeback_labels(
+  deals: [Deal],
+  lines: [Line],
+  pairs: Pairing,
+  decided: Decisions,
+) -> List<Identity> {
   spec own = unpaired_chargebacks(lines, pairs)
   claim every chargeback in own { result.has(chargeback) }
   claim every at, line in lines {
-    if pairs.lines[at] is :paired(pair) and is_either_named(deals[pair.deal], line, own) {
-      result.has(Identity(deals[pair.deal].label)) and result.has(Identity(line.label))
+    if pairs.lines[at] is :paired(pair) and is_either_named(deals[pair.deal], line, own, decided) {
+      result.has(Identity.of_deal(deals[pair.deal])) and result.has(Identity.of_line(line))
     }
   }
 
   claim every label in result {
     own.has(label) or any at, line in lines {
       pairs.lines[at] is :paired(pair)
-        and is_either_named(deals[pair.deal], line, own)
-        and (label == Identity(deals[pair.deal].label) or label == Identity(line.label))
+        and is_either_named(deals[pair.deal], line, own, decided)
+        and (label == Identity.of_deal(deals[pair.deal]) or label == Identity.of_line(line))
     }
   }
 
   chargebacks = unpaired_chargebacks(lines, pairs)
   var labels = copy chargebacks
   for at, line in lines {
-    if pairs.lines[at] is :paired(pair) and is_either_named(deals[pair.deal], line, chargebacks) {
-      labels.push(Identity(deals[pair.deal].label))
-      labels.push(Identity(line.label))
+    if pairs.lines[at] is :paired(pair)
+        and is_either_named(deals[pair.deal], line, chargebacks, decided) {
+      labels.push(Identity.of_deal(deals[pair.deal]))
+      labels.push(Identity.of_line(line))
     }
   }
 
@@ -152,21 +167,31 @@ fn chargeback_labels(deals: [Deal], lines: [Line], pairs: Pairing) -> List<Ident
 }
 
 // Whether a chargeback may already have taken back the credit that a correction would take.
-fn may_be_charged_back(source: Source, plan: Plan, chargebacks: [Identity]) -> Bool {
+fn may_be_charged_back(
+  source: Source,
+  plan: Plan,
+  chargebacks: [Identity],
+  decided: Decisions,
+) -> Bool {
   if source.listed_credit(plan) >= source.stated_credit() { return false }
-  identity = Identity(source.label())
-  chargebacks.any(chargeback => chargeback.may_share_customer(identity))
+  identity = source.identity()
+  chargebacks.any(chargeback => chargeback.may_share_customer(identity, decided))
 }
 
 // Whether the item is held if a correction could repeat a chargeback, and isn't held as an
 // adjustment otherwise, unless it's a chargeback or a bonus itself.
-spec fn Item.respects_chargebacks(self, plan: Plan, chargebacks: [Identity]) -> Bool {
+spec fn Item.respects_chargebacks(
+  self,
+  plan: Plan,
+  chargebacks: [Identity],
+  decided: Decisions,
+) -> Bool {
   opaque
 
   listed = @source.deal()?.credit(plan).units else 0
   stated = @source.line()?.credit.units else 0
   could_repeat = listed < stated
-    and any chargeback in chargebacks { chargeback.may_share_customer(Identity(@source.label())) }
+    and any chargeback in chargebacks { chargeback.may_share_customer(@source.identity(), decided) }
   match @hold {
     none => not could_repeat
     some(:adjustment) =>
@@ -183,14 +208,14 @@ fn outside_sales(deals: [Deal], pairs: Pairing, plan: Plan) -> List<Identity> {
       pairs.deals.get(at) is some(:alone)
         and not (plan.first_day <= deal.label.date <= plan.last_day)
         and deal.amount >= 0
-        and sale == Identity(deal.label)
+        and sale == Identity.of_deal(deal)
     }
   }
 
   var sales = List<Identity>()
   for at, deal in deals {
     if pairs.deals[at] is :alone and not plan.covers(deal.label.date) and deal.amount >= 0 {
-      sales.push(Identity(deal.label))
+      sales.push(Identity.of_deal(deal))
     }
   }
 
@@ -198,20 +223,20 @@ fn outside_sales(deals: [Deal], pairs: Pairing, plan: Plan) -> List<Identity> {
 }
 
 // Whether an unpaired line may be for another quarter's sale, which the deal list can't rule out.
-fn may_be_from_outside(line: Line, plan: Plan, outside: [Identity]) -> Bool {
+fn may_be_from_outside(line: Line, plan: Plan, outside: [Identity], decided: Decisions) -> Bool {
   if not plan.covers(line.label.date) { return true }
-  identity = Identity(line.label)
-  outside.any(sale => sale.may_explain(identity))
+  identity = Identity.of_line(line)
+  outside.any(sale => sale.may_explain(identity, decided))
 }
 
 // Whether an unpaired line is held if another quarter may account for it, and isn't held as outside
 // the quarter otherwise.
-spec fn Item.respects_quarter(self, plan: Plan, outside: [Identity]) -> Bool {
+spec fn Item.respects_quarter(self, plan: Plan, outside: [Identity], decided: Decisions) -> Bool {
   opaque
 
   :line_only(line) = @source else return true
   is_accounted_for = not (plan.first_day <= line.label.date <= plan.last_day)
-    or any sale in outside { sale.may_explain(Identity(line.label)) }
+    or any sale in outside { sale.may_explain(Identity.of_line(line), decided) }
   match @hold {
     none => not is_accounted_for
     some(:outside_quarter) => is_accounted_for
@@ -265,10 +290,11 @@ fn line_items(
   chargebacks: [Identity],
   outside: [Identity],
   plan: Plan,
+  decided: Decisions,
 ) -> List<Item> {
   claim result.size == lines.size
-  claim every item in result { item.respects_quarter(plan, outside) }
-  claim every item in result { item.respects_chargebacks(plan, chargebacks) }
+  claim every item in result { item.respects_quarter(plan, outside, decided) }
+  claim every item in result { item.respects_chargebacks(plan, chargebacks, decided) }
   claim every at, item in result { item.is_of_line(at, deals, lines, pairs) }
 
   var items = List<Item>()
@@ -281,8 +307,11 @@ fn line_items(
     }
 
     var hold = line_hold(status, line)
-    if hold is none and may_be_charged_back(source, plan, chargebacks) { hold = :adjustment }
-    if hold is none and status is :alone and may_be_from_outside(line, plan, outside) {
+    if hold is none and may_be_charged_back(source, plan, chargebacks, decided) {
+      hold = :adjustment
+    }
+
+    if hold is none and status is :alone and may_be_from_outside(line, plan, outside, decided) {
       hold = :outside_quarter
     }
 
@@ -298,8 +327,9 @@ fn deal_items(
   rows: [List<Int>],
   chargebacks: [Identity],
   plan: Plan,
+  decided: Decisions,
 ) -> List<Item> {
-  claim every item in result { item.respects_chargebacks(plan, chargebacks) }
+  claim every item in result { item.respects_chargebacks(plan, chargebacks, decided) }
   claim every item in result {
     any at in 0..deals.size { item.is_of_deal(at, deals, pairs, plan) }
   }
@@ -318,7 +348,10 @@ fn deal_items(
     if pairs.deals[at] is :paired(_) { continue }
     source = Source.deal_only(deal)
     var hold = deal_hold(pairs.deals[at], plan.covers(deal.label.date))
-    if hold is none and may_be_charged_back(source, plan, chargebacks) { hold = :adjustment }
+    if hold is none and may_be_charged_back(source, plan, chargebacks, decided) {
+      hold = :adjustment
+    }
+
     items.push(Item { source, hold, possible_rows: rows[at] })
   }
 
@@ -382,15 +415,20 @@ fn by_date(take items: List<Item>) -> List<Item> {
   items
 }
 
-pub fn build(deals: [Deal], lines: [Line], plan: Plan) -> List<Item> {
-  spec found = evidence.find_candidates(deals, lines, plan)
+pub fn build(
+  deals: [Deal],
+  lines: [Line],
+  plan: Plan,
+  decided: Decisions = Decisions(),
+) -> List<Item> {
+  spec found = evidence.find_candidates(deals, lines, plan, decided)
   spec chosen = pairing.pair_up(deals.size, lines.size, found)
   claim has_each_row(result, deals, lines)
   claim is_by_date(result)
   claim if sheets.rows_rise(lines.map(line => line.label)) { keeps_order_within_days(result) }
   claim every item in result { item.follows(deals, lines, chosen, plan) }
   claim every item in result {
-    item.respects_chargebacks(plan, chargeback_labels(deals, lines, chosen))
+    item.respects_chargebacks(plan, chargeback_labels(deals, lines, chosen, decided), decided)
   }
 
   claim every item in result {
@@ -398,7 +436,7 @@ pub fn build(deals: [Deal], lines: [Line], plan: Plan) -> List<Item> {
   }
 
   claim every item in result {
-    item.respects_quarter(plan, outside_sales(deals, chosen, plan))
+    item.respects_quarter(plan, outside_sales(deals, chosen, plan), decided)
   }
 
   claim every item in result {
@@ -418,11 +456,13 @@ pub fn build(deals: [Deal], lines: [Line], plan: Plan) -> List<Item> {
     }
   }
 
-  candidates = evidence.find_candidates(deals, lines, plan)
+  candidates = evidence.find_candidates(deals, lines, plan, decided)
   pairs = pairing.pair_up(deals.size, lines.size, candidates)
-  chargebacks = chargeback_labels(deals, lines, pairs)
-  stated = line_items(deals, lines, pairs, chargebacks, outside_sales(deals, pairs, plan), plan)
-  unstated = deal_items(deals, pairs, possible_rows(candidates, pairs, lines), chargebacks, plan)
+  chargebacks = chargeback_labels(deals, lines, pairs, decided)
+  outside = outside_sales(deals, pairs, plan)
+  rows = possible_rows(candidates, pairs, lines)
+  stated = line_items(deals, lines, pairs, chargebacks, outside, plan, decided)
+  unstated = deal_items(deals, pairs, rows, chargebacks, plan, decided)
   proof halves_join(stated, unstated, deals, lines, pairs, plan)
   items = by_date(stated + unstated)
   proof ties_are_held(items, deals, lines, candidates, pairs, plan)

@@ -1,8 +1,11 @@
 import time
+import ./references
 import ./samples { paid, sold }
 
-fn outline(deals: [Deal], lines: [Line]) -> Text {
-  build(deals, lines, samples.plan)
+// `decisions` names the rows by their line numbers, which start at 2.
+fn outline(deals: [Deal], lines: [Line], decisions: [Str] = []) -> Text {
+  files = samples.numbered(deals, lines)
+  build(files.deals, files.lines, samples.plan, files.decide(decisions))
     .map(item => {
       sides = match item.source {
         :both(deal, line) => "{deal.label.customer}={line.label.customer}"
@@ -174,4 +177,54 @@ test "an unpaired sale is taken off just if no other quarter can account for it"
 
     expect item.hold == if is_held { some(Hold.outside_quarter) } else { none }
   }
+}
+
+test "rows that are apart don't pair, whatever they share, but may pair with others" {
+  deals = [sold(1, "A#1", 10)]
+  expect outline(deals, [paid(1, "A#1", 10)], ["apart,2,2"]) == "=A, A="
+  expect outline(deals, [paid(1, "A#1", 0, 5)], ["apart,2,2"]) == "=A adjustment, A="
+  expect outline(deals, [paid(1, "A#1", 10), paid(9, "a", 7)], ["apart,2,2"]) == "=A, A=a"
+}
+
+test "an apart settles a tie" {
+  lines = [paid(4, "A", 10), paid(6, "a", 10)]
+  expect outline([sold(5, "A", 10)], lines, ["apart,2,2"]) == "=A, A=a"
+}
+
+test "an apart separates each of its deals from each of its lines, and no others" {
+  deals = [sold(1, "A", 10), sold(9, "B", 70)]
+  lines = [paid(1, "A", 10), paid(9, "B", 70)]
+  expect outline(deals, lines, ["apart,2 3,2 3"]) == "=A, A=, =B, B="
+  expect outline(deals, lines, ["apart,2,3", "apart,3,2"]) == "A=A, B=B"
+}
+
+test "a deal outside the quarter doesn't hold a line that it's apart from" {
+  expect outline([sold(-1, "A", 30)], [paid(1, "A", 7), paid(2, "a", 8)], ["apart,2,2"])
+    == "A= outside_quarter, =A, =a outside_quarter"
+}
+
+test "a chargeback holds a deal that it's apart from by its name, but not by its ref" {
+  deals = [sold(1, "A#1", -10)]
+  expect outline(deals, [paid(2, "A#1", -10)], ["apart,2,2"]) == "A= adjustment, =A adjustment"
+  expect outline(deals, [paid(2, "B#1", -10)], ["apart,2,2"]) == "A=, =B adjustment"
+
+  // An apart says nothing about two lines.
+  expect outline(deals, [paid(2, "B#1", -10), paid(3, "C#1", 7)], ["apart,2,2 3"])
+    == "A=, =B adjustment, =C adjustment"
+}
+
+test "an apart does just what different refs do" (
+  listed: List<(EdgeDay, Bool, i8)>,
+  stated: List<(EdgeDay, Bool, i8)>,
+) {
+  names = ["Acme", "Globex"]
+  deals = listed.map(((day, name, size)) => sold(edge_days[day], names[Int(name)], Money(size % 3)))
+  lines =
+    stated.map(((day, name, size)) => paid(edge_days[day], names[Int(name)], Money(size % 3), 1))
+  if deals.is_empty() or lines.is_empty() { return }
+
+  var with_refs = samples.numbered(deals, lines)
+  with_refs.deals[0].label.reference = references.parse("1")
+  with_refs.lines[0].label.reference = references.parse("2")
+  expect outline(deals, lines, ["apart,2,2"]) == outline(with_refs.deals, with_refs.lines)
 }
