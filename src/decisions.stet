@@ -85,6 +85,20 @@ pub type Decisions {
 
 pub fn Decisions.new() -> Decisions { Decisions {} }
 
+pub fn Decisions.pairs(self) -> List<Decision> { @all.filter(decision => decision.kind is :pair) }
+
+// The deals that are left for automatic pairing.
+pub fn Decisions.free_deals(self, deals: [Deal]) -> List<Deal> {
+  pairs = @pairs()
+  deals.filter(deal => not pairs.any(pair => pair.deals.has(deal)))
+}
+
+// The lines that are left for automatic pairing.
+pub fn Decisions.free_lines(self, lines: [Line]) -> List<Line> {
+  pairs = @pairs()
+  lines.filter(line => not pairs.any(pair => pair.lines.has(line)))
+}
+
 // Whether the deal and the line with these numbers can't be the same sale.
 pub fn Decisions.keeps_apart(self, deal_row: Int, line_row: Int) -> Bool {
   aparts = @aparts_by_deal.get(deal_row) else return false

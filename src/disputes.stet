@@ -44,6 +44,7 @@ spec fn Findings.date_at(self, at: Int) -> Date {
 fn stated_entry(source: Source) -> Entry {
   match source {
     :both(_, line) | :line_only(line) => Entry { credit: line.credit, commission: line.commission }
+    :decided(portion) => Entry { credit: portion.line.credit, commission: portion.line.commission }
     :deal_only(_) => Entry { credit: 0, commission: 0 }
   }
 }
@@ -61,7 +62,10 @@ spec fn as_stated(items: [Item], plan: Plan) -> Ledger {
   Ledger { rates: plan.rates, opening_sales: plan.opening_sales, entries }
 }
 
-spec fn listed(item: Item, plan: Plan) -> Money { item.source.deal()?.credit(plan) else 0 }
+spec fn listed(item: Item, plan: Plan) -> Money {
+  if item.source is :decided(portion) { return portion.due }
+  item.source.deal()?.credit(plan) else 0
+}
 
 // Each item should be given the deal list's credit, unless it's held.
 spec fn due_credits(items: [Item], plan: Plan) -> [Money?] {

@@ -7,7 +7,7 @@ import ./ledgers { Effect }
 import ./money { Money, show, show_change }
 import ./plans { Plan }
 import ./rates { Rates }
-import ./sheets { Label }
+import ./sheets { Deal, Label, Line }
 import ./timeline { Hold, Item, Source }
 
 fn indented(text: Str, depth: Size) -> Text {
@@ -27,10 +27,15 @@ fn summary(findings: Findings, plan: Plan) -> Text {
 }
 
 fn location(source: Source) -> Text {
-  match source {
-    :both(deal, line) => "deal list line {deal.label.row}, statement line {line.label.row}"
-    :deal_only(deal) => "deal list line {deal.label.row}"
-    :line_only(line) => "statement line {line.label.row}"
+  var places = source.deals().map(deal => "deal list line {deal.label.row}")
+  if source is not :deal_only(_) { places.push("statement line {source.label().row}") }
+  places.join(", ")
+}
+
+fn credit_cause(deal: Deal, line: Line, plan: Plan) -> Text {
+  match evidence.explain_credit(deal, line, plan) {
+    some(:by_plan) | none => "the amounts differ"
+    some(mistake) => mistake.description
   }
 }
 
@@ -38,11 +43,10 @@ fn cause(source: Source, plan: Plan) -> Text {
   match source {
     :deal_only(_) => "missing from the statement"
     :line_only(_) => "not on the deal list"
-    :both(deal, line) if deal.credit(plan) == line.credit => "not paid at the plan's rates"
-    :both(deal, line) => match evidence.explain_credit(deal, line, plan) {
-      some(:by_plan) | none => "the amounts differ"
-      some(mistake) => mistake.description
-    }
+    _ if source.listed_credit(plan) == source.stated_credit() => "not paid at the plan's rates"
+    :both(deal, line) => credit_cause(deal, line, plan)
+    :decided(portion) if portion.deals.size + portion.line_count > 2 => "the amounts differ"
+    :decided(portion) => credit_cause(portion.deals[0], portion.line, plan)
   }
 }
 
@@ -100,7 +104,8 @@ table hold_title(hold: Hold) -> Str {
 
 fn credits(source: Source, plan: Plan) -> Text {
   match source {
-    :both(deal, line) => "listed {show(deal.credit(plan))}, credited {show(line.credit)}"
+    :both(_, _) | :decided(_) =>
+      "listed {show(source.listed_credit(plan))}, credited {show(source.stated_credit())}"
     :deal_only(deal) => "listed {show(deal.credit(plan))}"
     :line_only(line) => "credited {show(line.credit)}, paid {show(line.commission)}"
   }
@@ -147,8 +152,10 @@ fn unexplained(findings: Findings, plan: Plan) -> Text {
 fn pairs(items: [Item]) -> Text {
   var rows: List<List<Text>> = [["Line", "Deal list", "Date", "Line", "Statement", "Date"]]
   for item in items {
-    :both(deal, line) = item.source else continue
-    rows.push(label_cells(deal.label) + label_cells(line.label))
+    if item.source is :deal_only(_) { continue }
+    for deal in item.source.deals() {
+      rows.push(label_cells(deal.label) + label_cells(item.source.label()))
+    }
   }
 
   if rows.size == 1 { return "" }

@@ -1,15 +1,14 @@
 import ./samples { paid, sold }
-import ./sheets { Deal, Line }
 
 fn report_of(
-  take deals: List<Deal>,
-  take lines: List<Line>,
+  deals: [Deal],
+  lines: [Line],
   complaint: money.Amount? = none,
+  decisions: [Str] = [],
 ) -> Text {
-  for at in 0..deals.size { deals[at].label.row = at + 2 }
-  for at in 0..lines.size { lines[at].label.row = at + 2 }
+  files = samples.numbered(deals, lines)
   plan = samples.plan
-  write(disputes.explain(deals, lines, plan, complaint), plan)
+  write(disputes.explain(files.deals, files.lines, plan, complaint, files.decide(decisions)), plan)
 }
 
 test "a correction shows its direct value and each later deal that it changes" {
@@ -227,4 +226,33 @@ test "a placeholder ref gives the same report as an empty one" (
   )
 
   expect reports[0] == reports[1]
+}
+
+test "only a pair of two rows traces a changed credit to a mistake" {
+  deals = [sold(0, "A", 200), sold(0, "B", 40)]
+  lines = [paid(1, "C", 100, 5), paid(0, "D", 60, 2)]
+  expect report_of(deals, lines, decisions: ["pair,2,2"]).contains("C: only half credited")
+  expect report_of(deals, lines, decisions: ["pair,3 2,2"]).contains("""
+    C: the amounts differ
+       See           deal list line 2, deal list line 3, statement line 2
+       Credit        100.00 -> 240.00
+    """)
+
+  split = report_of(deals, lines, decisions: ["pair,2,2 3"])
+  expect split.contains("C: the amounts differ") and split.contains("100.00 -> 140.00")
+  expect split.contains("D: not paid at the plan's rates")
+}
+
+test "a held line of a decided pair shows what it's due, and each deal has a row in PAIRS" {
+  deals = [sold(3, "A", 50), sold(1, "B", 30)]
+  expect report_of(deals, [paid(1, "C", 100, 5), paid(9, "B", -20, -1)], decisions: ["pair,3 2,2"])
+    .contains(
+      "C (deal list line 2, deal list line 3, statement line 2): listed 80.00, credited 100"
+    )
+  expect report_of(deals, [paid(1, "C", 80, 4)], decisions: ["pair,3 2,2"]).ends_with("""
+      Line  Deal list  Date        Line  Statement  Date
+         2  A          2026-10-04     2  C          2026-10-02
+         3  B          2026-10-02     2  C          2026-10-02
+
+    """)
 }

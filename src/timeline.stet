@@ -2,42 +2,70 @@
 // items may be corrected.
 part proofs/timeline
 
-import ./decisions { Decisions }
+import ./decisions { Decision, Decisions }
 import ./evidence { Identity }
 import ./money { Money }
 import ./pairing { Candidate, Pairing, Status }
 import ./plans { Plan }
+import ./portions { Portion }
 import ./sheets { Deal, Label, Line }
 
-pub type Source = both(Deal, Line) | deal_only(Deal) | line_only(Line)
+pub type Source =
+  | both(Deal, Line)  // These were paired automatically.
+  | decided(Portion)
+  | deal_only(Deal)
+  | line_only(Line)
 
+// The item's deal, unless it's in a decided pair.
 pub spec fn Source.deal(self) -> Deal? {
   match self {
     :both(deal, _) | :deal_only(deal) => deal
-    :line_only(_) => none
+    :decided(_) | :line_only(_) => none
   }
 }
 
 pub spec fn Source.line(self) -> Line? {
   match self {
     :both(_, line) | :line_only(line) => line
+    :decided(portion) => portion.line
     :deal_only(_) => none
   }
 }
 
+// The deals that the item's credit comes from.
+pub fn Source.deals(self) -> List<Deal> {
+  match self {
+    :both(deal, _) | :deal_only(deal) => [deal]
+    :decided(portion) => portion.deals
+    :line_only(_) => []
+  }
+}
+
+pub fn Source.has_deal(self, wanted: Deal) -> Bool {
+  match self {
+    :both(deal, _) | :deal_only(deal) => deal == wanted
+    :decided(portion) => portion.deals.has(wanted)
+    :line_only(_) => false
+  }
+}
+
 pub spec fn Source.has_either(self, deal: Deal, line: Line) -> Bool {
-  @deal() == deal or @line() == line
+  @has_deal(deal) or @line() == line
 }
 
 // Whether the line is a bonus, or a chargeback with no listed refund as its partner. The deal list
 // then says nothing about what it should have paid.
 pub spec fn Source.is_unlisted_adjustment(self) -> Bool {
   @line() is some(line)
-    and if line.credit == 0 {
-      line.commission != 0
-    } else {
-      line.credit < 0 and not (@deal() is some(refund) and refund.amount < 0)
-    }
+    and if line.credit == 0 { line.commission != 0 } else { line.credit < 0 and not @is_refund() }
+}
+
+spec fn Source.is_refund(self) -> Bool {
+  if self is :decided(portion) {
+    portion.deals.size > 0 and every deal in portion.deals { deal.amount < 0 }
+  } else {
+    @deal() is some(deal) and deal.amount < 0
+  }
 }
 
 // A pair goes by the statement's date, since that's when the company booked it.
@@ -46,6 +74,7 @@ pub fn Source.label(self) -> read Label {
 
   match self {
     :both(_, line) | :line_only(line) => line.label
+    :decided(portion) => portion.line.label
     :deal_only(deal) => deal.label
   }
 }
@@ -53,6 +82,7 @@ pub fn Source.label(self) -> read Label {
 fn Source.identity(self) -> Identity {
   match self {
     :both(_, line) | :line_only(line) => Identity.of_line(line)
+    :decided(portion) => Identity.of_line(portion.line)
     :deal_only(deal) => Identity.of_deal(deal)
   }
 }
@@ -61,14 +91,16 @@ fn Source.identity(self) -> Identity {
 pub fn Source.listed_credit(self, plan: Plan) -> Money {
   match self {
     :both(deal, _) | :deal_only(deal) => deal.credit(plan)
+    :decided(portion) => portion.due
     :line_only(_) => 0
   }
 }
 
 // The credit that the statement gave.
-fn Source.stated_credit(self) -> Money {
+pub fn Source.stated_credit(self) -> Money {
   match self {
     :both(_, line) | :line_only(line) => line.credit
+    :decided(portion) => portion.line.credit
     :deal_only(_) => 0
   }
 }
@@ -119,14 +151,15 @@ fn unpaired_chargebacks(lines: [Line], pairs: Pairing) -> List<Identity> {
   chargebacks
 }
 
+// Whether one of the chargebacks may be for this row's customer.
+fn is_named(row: Identity, chargebacks: [Identity], decided: Decisions) -> Bool {
+  chargebacks.any(chargeback => chargeback.may_share_customer(row, decided))
+}
+
 // Whether one of the chargebacks may be for the customer that the deal and the line both name.
 fn is_either_named(deal: Deal, line: Line, chargebacks: [Identity], decided: Decisions) -> Bool {
-  listed = Identity.of_deal(deal)
-  stated = Identity.of_line(line)
-  chargebacks.any(
-    chargeback => chargeback.may_share_customer(listed, decided)
-      or chargeback.may_share_customer(stated, decided)
-  )
+  is_named(Identity.of_deal(deal), chargebacks, decided)
+    or is_named(Identity.of_line(line), chargebacks, decided)
 }
 
 // Each unpaired chargeback, under its own label and under those of its customer's pairs, since the
@@ -166,6 +199,22 @@ fn chargeback_labels(
   labels
 }
 
+fn pair_labels(pair: Decision) -> List<Identity> {
+  pair.deals.map(deal => Identity.of_deal(deal)) + pair.lines.map(line => Identity.of_line(line))
+}
+
+// The labels of each decided pair that one of the chargebacks may be for. Its rows are all one
+// sale, so it's enough that any of them is named.
+fn decided_labels(chargebacks: [Identity], decided: Decisions) -> List<Identity> {
+  var labels = List<Identity>()
+  for pair in decided.pairs() {
+    own = pair_labels(pair)
+    if own.any(label => is_named(label, chargebacks, decided)) { labels.extend(own) }
+  }
+
+  labels
+}
+
 // Whether a chargeback may already have taken back the credit that a correction would take.
 fn may_be_charged_back(
   source: Source,
@@ -174,8 +223,7 @@ fn may_be_charged_back(
   decided: Decisions,
 ) -> Bool {
   if source.listed_credit(plan) >= source.stated_credit() { return false }
-  identity = source.identity()
-  chargebacks.any(chargeback => chargeback.may_share_customer(identity, decided))
+  is_named(source.identity(), chargebacks, decided)
 }
 
 // Whether the item is held if a correction could repeat a chargeback, and isn't held as an
@@ -188,7 +236,12 @@ spec fn Item.respects_chargebacks(
 ) -> Bool {
   opaque
 
-  listed = @source.deal()?.credit(plan).units else 0
+  listed = if @source is :decided(portion) {
+    portion.due.units
+  } else {
+    @source.deal()?.credit(plan).units else 0
+  }
+
   stated = @source.line()?.credit.units else 0
   could_repeat = listed < stated
     and any chargeback in chargebacks { chargeback.may_share_customer(@source.identity(), decided) }
@@ -358,6 +411,14 @@ fn deal_items(
   items
 }
 
+fn decided_items(chargebacks: [Identity], plan: Plan, decided: Decisions) -> List<Item> {
+  decided.pairs().flat_map(pair => portions.divide(pair, plan)).map(portion => {
+    source = Source.decided(portion)
+    is_held = may_be_charged_back(source, plan, chargebacks, decided)
+    Item { source, hold: if is_held { :adjustment } else { none } }
+  })
+}
+
 // A statement line comes only after the lines above it.
 spec fn Item.may_precede(self, later: Item) -> Bool {
   if later.source.line() is some(second) {
@@ -407,11 +468,15 @@ pub spec fn Item.follows(self, deals: [Deal], lines: [Line], pairs: Pairing, pla
     or any at in 0..deals.size { @is_of_deal(at, deals, pairs, plan) }
 }
 
+fn Source.order_in_day(self) -> (Bool, Int) {
+  if self is :deal_only(_) { (true, 0) } else { (false, @label().row) }
+}
+
 fn by_date(take items: List<Item>) -> List<Item> {
   claim is_permutation(result, old items) and is_by_date(result)
   claim if keeps_order_within_days(old items) { keeps_order_within_days(result) }
 
-  items.sort_by(item => item.source.label().date)
+  items.sort_by(item => (item.source.label().date, item.source.order_in_day()))
   items
 }
 
@@ -456,16 +521,19 @@ pub fn build(
     }
   }
 
-  candidates = evidence.find_candidates(deals, lines, plan, decided)
-  pairs = pairing.pair_up(deals.size, lines.size, candidates)
-  chargebacks = chargeback_labels(deals, lines, pairs, decided)
-  outside = outside_sales(deals, pairs, plan)
-  rows = possible_rows(candidates, pairs, lines)
-  stated = line_items(deals, lines, pairs, chargebacks, outside, plan, decided)
-  unstated = deal_items(deals, pairs, rows, chargebacks, plan, decided)
-  proof halves_join(stated, unstated, deals, lines, pairs, plan)
-  items = by_date(stated + unstated)
-  proof ties_are_held(items, deals, lines, candidates, pairs, plan)
-  proof adjustments_are_held(items, deals, lines, candidates, pairs, plan)
+  free_deals = decided.free_deals(deals)
+  free_lines = decided.free_lines(lines)
+  candidates = evidence.find_candidates(free_deals, free_lines, plan, decided)
+  pairs = pairing.pair_up(free_deals.size, free_lines.size, candidates)
+  chargebacks = chargeback_labels(free_deals, free_lines, pairs, decided)
+    + decided_labels(unpaired_chargebacks(free_lines, pairs), decided)
+  outside = outside_sales(free_deals, pairs, plan)
+  rows = possible_rows(candidates, pairs, free_lines)
+  stated = line_items(free_deals, free_lines, pairs, chargebacks, outside, plan, decided)
+  unstated = deal_items(free_deals, pairs, rows, chargebacks, plan, decided)
+  proof halves_join(stated, unstated, free_deals, free_lines, pairs, plan)
+  items = by_date(stated + unstated + decided_items(chargebacks, plan, decided))
+  proof ties_are_held(items, free_deals, free_lines, candidates, pairs, plan)
+  proof adjustments_are_held(items, free_deals, free_lines, candidates, pairs, plan)
   items
 }

@@ -9,6 +9,8 @@ fn outline(deals: [Deal], lines: [Line], decisions: [Str] = []) -> Text {
     .map(item => {
       sides = match item.source {
         :both(deal, line) => "{deal.label.customer}={line.label.customer}"
+        :decided(portion) =>
+          "{portion.deals.map(deal => deal.label.customer).join("+")}~{portion.line.label.customer}"
         :deal_only(deal) => "{deal.label.customer}="
         :line_only(line) => "={line.label.customer}"
       }
@@ -227,4 +229,40 @@ test "an apart does just what different refs do" (
   with_refs.deals[0].label.reference = references.parse("1")
   with_refs.lines[0].label.reference = references.parse("2")
   expect outline(deals, lines, ["apart,2,2"]) == outline(with_refs.deals, with_refs.lines)
+}
+
+test "a decided pair holds whatever its names, refs, credits and dates" {
+  expect outline([sold(-200, "A#1", 10)], [paid(300, "B#2", 7)], ["pair,2,2"]) == "A~B"
+  expect outline([sold(1, "A", 10), sold(2, "B", 5)], [paid(9, "C", 0)], ["pair,3 2,2"]) == "A+B~C"
+}
+
+test "a decided pair's rows take no part in automatic pairing" {
+  deals = [sold(1, "A#1", 10), sold(2, "B#2", 70)]
+  expect outline(deals, [paid(1, "A#1", 10), paid(2, "B#2", 70)], ["pair,2,3"]) == "=A, A~B, B="
+
+  tied = [paid(4, "A", 10), paid(6, "a", 10)]
+  expect outline([sold(5, "A", 10)], tied, ["pair,2,3"]) == "=A, A~a"
+}
+
+test "a decided pair's lines keep their places in the day" {
+  lines = [paid(5, "B", 1), paid(5, "C", 2), paid(5, "D", 3), paid(4, "E", 4)]
+  expect outline([sold(5, "F", 70), sold(0, "A", 10)], lines, ["pair,3,2 4 5"])
+    == "A~E, A~B, =C, A~D, F="
+}
+
+test "a deal outside the quarter holds no line once it's paired, nor does a chargeback" {
+  expect outline([sold(-1, "A", 30)], [paid(1, "A", 7), paid(2, "a", 8)], ["pair,2,2"]) == "A~A, =a"
+  expect outline([sold(1, "B", -9)], [paid(1, "A", 7), paid(50, "A", -2)], ["pair,2,3"])
+    == "=A, B~A"
+}
+
+test "a chargeback for any row of a decided pair holds reductions under all of its names" {
+  name = each("A", "B", "C")
+  lines = [paid(1, "B", 6), paid(2, "C", 6), paid(50, name, -2), paid(60, each("A", "B", "C"), 1)]
+  outlined = outline([sold(1, "A", 10)], lines, ["pair,2,2 3"])
+  expect outlined.starts_with("A~B, A~C adjustment, ={name} adjustment")
+  expect outlined.count("adjustment") == 3
+
+  expect outline([sold(1, "A", 10)], lines[..2] + [paid(50, "D", -2)], ["pair,2,2 3"])
+    == "A~B, A~C, =D adjustment"
 }
