@@ -19,6 +19,7 @@ pub type Fault =
   | mixed_signs
   | paired_twice(earlier: Int)
   | paired_and_apart(earlier: Int)
+  | upheld_twice(earlier: Int)
 
 // Why the file is refused, and the line that's at fault.
 pub data Refusal { row: Int, fault: Fault }
@@ -36,6 +37,7 @@ pub fn Refusal.message(self) -> Text {
     :mixed_signs => "a pair can't join a sale to a refund or a chargeback"
     :paired_twice(earlier) => "one of these rows is already in the pair on line {earlier}"
     :paired_and_apart(earlier) => "a deal and a line are both paired and apart, with line {earlier}"
+    :upheld_twice(earlier) => "this reaches a row that's already upheld on line {earlier}"
   }
 
   "line {@row}: {reason}"

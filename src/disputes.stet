@@ -1,4 +1,4 @@
-// Accounts for a disputed amount, as corrections and an unexplained remainder.
+// Accounts for a disputed amount, as corrections, an upheld total and an unexplained remainder.
 part proofs/disputes
 
 import time { Date }
@@ -9,18 +9,23 @@ import ./money { Amount, Money }
 import ./pairing
 import ./plans { Plan }
 import ./sheets { Deal, Line }
-import ./timeline { Item, Source }
+import ./timeline { Hold, Item, Source }
+import ./upholds
 
-// An effect's `at` is a position in `items`.
+// An effect's `at` is a position in `items`. For each item, `upheld_by` has the line number of the
+// uphold that reaches it, which overrides the item's own hold.
 //
 // The remainder isn't found by subtracting the corrections, which would hide any mistake in them.
 // It's `withheld`, which is what the held items would add if the deal list were taken at its word,
-// and `unsupported`, which is how far the complaint goes beyond its own deal list.
+// and `unsupported`, which is how far the complaint goes beyond its own deal list. What the upheld
+// items would add is worked out along with `withheld`, and kept in `upheld`.
 pub data Findings {
   items: List<Item>,
+  upheld_by: List<Int?>,
   paid: Money,
   disputed: Money,
   corrections: List<Effect>,
+  upheld: List<Effect>,
   withheld: List<Effect>,
   unsupported: Money,
 }
@@ -35,6 +40,11 @@ pub fn total(effects: [Effect]) -> Money {
 
 pub fn Findings.unexplained(self) -> Money { total(@withheld) + @unsupported }
 
+// Why the item at `at` is unexplained, if it is.
+pub fn Findings.hold_at(self, at: Size) -> Hold? {
+  if @upheld_by[at] is none { @items[at].hold } else { none }
+}
+
 spec fn Findings.date_at(self, at: Int) -> Date {
   require 0 <= at < @items.size
 
@@ -42,11 +52,8 @@ spec fn Findings.date_at(self, at: Int) -> Date {
 }
 
 fn stated_entry(source: Source) -> Entry {
-  match source {
-    :both(_, line) | :line_only(line) => Entry { credit: line.credit, commission: line.commission }
-    :decided(portion) => Entry { credit: portion.line.credit, commission: portion.line.commission }
-    :deal_only(_) => Entry { credit: 0, commission: 0 }
-  }
+  line = source.line() else return Entry { credit: 0, commission: 0 }
+  Entry { credit: line.credit, commission: line.commission }
 }
 
 // The ledger as the statement has it. This and `listed` are kept apart from the code that they
@@ -67,9 +74,17 @@ spec fn listed(item: Item, plan: Plan) -> Money {
   item.source.deal()?.credit(plan) else 0
 }
 
-// Each item should be given the deal list's credit, unless it's held.
-spec fn due_credits(items: [Item], plan: Plan) -> [Money?] {
-  items.map(item => if item.hold is none { some(listed(item, plan)) } else { none })
+// Each item should be given the deal list's credit, unless it's held or upheld.
+spec fn due_credits(items: [Item], upheld_by: [Int?], plan: Plan) -> [Money?] {
+  require upheld_by.size == items.size
+
+  range_list(0, items.size).map(at => {
+    if items[at].hold is none and upheld_by[at] is none {
+      some(listed(items[at], plan))
+    } else {
+      none
+    }
+  })
 }
 
 // What the plan pays on the whole deal list, in cents, if it's paid in the order of `items`.
@@ -80,12 +95,13 @@ spec fn owed(items: [Item], plan: Plan) -> Int {
   owed(earlier, plan) + plan.rates.pay(sales, listed(last, plan).units)
 }
 
-// Whether every wrong item that isn't held is corrected, by just the amounts that the plan gives.
+// Whether every wrong item that isn't held or upheld is corrected, by just the amounts that the
+// plan gives.
 spec fn Findings.has_right_corrections(self, plan: Plan) -> Bool {
   opaque
 
-  @items.size <= 1 << 48
-    and as_stated(@items, plan).has_corrections(@corrections, due_credits(@items, plan))
+  @upheld_by.size == @items.size <= 1 << 48
+    and as_stated(@items, plan).has_corrections(@corrections, due_credits(@items, @upheld_by, plan))
 }
 
 // Whether the dispute, less any unsupported part, is what the deal list earns less what was paid.
@@ -97,16 +113,26 @@ spec fn Findings.has_right_shortfall(self, plan: Plan) -> Bool {
 }
 
 // `complaint` is the shortfall that the salesperson named, if they named one.
-pub fn analyze(take items: List<Item>, plan: Plan, complaint: Amount?) -> Findings {
-  // The listed effects and the unexplained remainder add up to the disputed amount.
-  claim total(result.corrections).units + result.unexplained().units == result.disputed.units
+pub fn analyze(
+  take items: List<Item>,
+  take upheld_by: List<Int?>,
+  plan: Plan,
+  complaint: Amount?,
+) -> Findings {
+  require upheld_by.size == items.size
+
+  // The corrections, the upheld total and the unexplained remainder add up to the disputed amount.
+  claim total(result.corrections).units + total(result.upheld).units + result.unexplained().units
+    == result.disputed.units
   claim if complaint is some(amount) { result.disputed == amount } else { result.unsupported == 0 }
 
-  // An unresolved item earns no correction, and nor does any other that's held.
-  claim every effect in result.corrections { result.items[effect.at].hold is none }
+  // An unresolved item earns no correction, and nor does any other that's held or upheld.
+  claim every effect in result.corrections {
+    result.items[effect.at].hold is none and result.upheld_by[effect.at] is none
+  }
 
   // Corrections follow the timeline, so no item gets two, and each affects only later items.
-  claim result.items == old items
+  claim result.items == old items and result.upheld_by == old upheld_by
   claim every i in 1..result.corrections.size {
     result.corrections[i - 1].at < result.corrections[i].at
   }
@@ -117,8 +143,12 @@ pub fn analyze(take items: List<Item>, plan: Plan, complaint: Amount?) -> Findin
 
   claim result.has_right_corrections(plan) and result.has_right_shortfall(plan)
 
-  // The remainder hides nothing that could have been corrected.
-  claim every effect in result.withheld { result.items[effect.at].hold is not none }
+  // The remainder hides nothing that could have been corrected, and nothing that was upheld.
+  claim every effect in result.withheld {
+    result.items[effect.at].hold is not none and result.upheld_by[effect.at] is none
+  }
+
+  claim every effect in result.upheld { result.upheld_by[effect.at] is not none }
 
   var ledger = Ledger {
     rates: plan.rates,
@@ -127,21 +157,24 @@ pub fn analyze(take items: List<Item>, plan: Plan, complaint: Amount?) -> Findin
   }
 
   paid = ledger.commission()
-  due = items.map(item => {
-    if item.hold is none { some(item.source.listed_credit(plan)) } else { none }
+  due = List.filled_by(items.size, at => {
+    is_open = items[at].hold is none and upheld_by[at] is none
+    if is_open { some(items[at].source.listed_credit(plan)) } else { none }
   })
 
-  held = items.map(item => {
-    if item.hold is not none { some(item.source.listed_credit(plan)) } else { none }
+  held = List.filled_by(items.size, at => {
+    if due[at] is none { some(items[at].source.listed_credit(plan)) } else { none }
   })
 
   spec stated = ledger
   prove stated.entries == as_stated(items, plan).entries
   prove stated == as_stated(items, plan)
-  prove due == due_credits(items, plan)
+  prove due == due_credits(items, upheld_by, plan)
   corrections = ledger.correct_in_order(due)
   spec corrected = ledger
-  withheld = ledger.correct_in_order(held)
+  unmade = ledger.correct_in_order(held)
+  upheld = unmade.filter(effect => upheld_by[effect.at] is not none)
+  withheld = unmade.filter(effect => upheld_by[effect.at] is none)
   prove every at in 0..items.size {
     ledger.entries[at].credit == listed(items[at], plan)
       and ledger.entries[at].commission.units == ledger.pay_at(at, 0)
@@ -155,7 +188,8 @@ pub fn analyze(take items: List<Item>, plan: Plan, complaint: Amount?) -> Findin
   // The ledger now has just the deal list's deals, each paid by the plan.
   shortfall = ledger.commission() - paid
   disputed: Money = complaint else shortfall
-  Findings { items, paid, disputed, corrections, withheld, unsupported: disputed - shortfall }
+  unsupported = disputed - shortfall
+  Findings { items, upheld_by, paid, disputed, corrections, upheld, withheld, unsupported }
 }
 
 // Pairs the two files' rows, and accounts for the difference between them.
@@ -170,41 +204,67 @@ pub fn explain(
   spec pairs = pairing.pair_up(deals.size, lines.size, candidates)
   spec is_numbered = sheets.are_numbered(deals, lines)
 
-  claim total(result.corrections).units + result.unexplained().units == result.disputed.units
-  claim if complaint is some(amount) { result.disputed == amount } else { result.unsupported == 0 }
-  claim timeline.has_each_row(result.items, deals, lines) and timeline.is_by_date(result.items)
-  claim every item in result.items { item.follows(deals, lines, pairs, plan) }
-  claim result.has_right_corrections(plan) and result.has_right_shortfall(plan)
+  claim if succeeds {
+    total(result.corrections).units + total(result.upheld).units + result.unexplained().units
+      == result.disputed.units
+  }
+
+  claim if succeeds {
+    if complaint is some(amount) { result.disputed == amount } else { result.unsupported == 0 }
+  }
+
+  claim if succeeds {
+    timeline.has_each_row(result.items, deals, lines) and timeline.is_by_date(result.items)
+  }
+
+  claim if succeeds {
+    every item in result.items { item.follows(deals, lines, pairs, plan) }
+  }
+
+  claim if succeeds {
+    result.has_right_corrections(plan) and result.has_right_shortfall(plan)
+  }
 
   // Neither a deal with two equally plausible partners nor those partners get a correction.
-  claim every tied in candidates {
-    every effect in result.corrections {
-      if is_numbered and pairs.is_tied(tied, candidates) {
-        not result.items[effect.at].source.has_either(deals[tied.deal], lines[tied.line])
+  claim if succeeds {
+    every tied in candidates {
+      every effect in result.corrections {
+        if is_numbered and pairs.is_tied(tied, candidates) {
+          not result.items[effect.at].source.has_either(deals[tied.deal], lines[tied.line])
+        }
       }
     }
   }
 
   // No correction takes away a bonus, or undoes a chargeback that the deal list has no refund for.
-  claim every effect in result.corrections {
-    not result.items[effect.at].source.is_unlisted_adjustment()
+  claim if succeeds {
+    every effect in result.corrections {
+      not result.items[effect.at].source.is_unlisted_adjustment()
+    }
   }
 
   // A list of this quarter's deals is no reason to take off a line from another quarter.
-  claim every effect in result.corrections {
-    if result.items[effect.at].source is :line_only(line) {
-      plan.first_day <= line.label.date <= plan.last_day
+  claim if succeeds {
+    every effect in result.corrections {
+      if result.items[effect.at].source is :line_only(line) {
+        plan.first_day <= line.label.date <= plan.last_day
+      }
     }
   }
 
   // Corrections are made in date order, and none reaches back to an earlier date.
-  claim every i in 1..result.corrections.size {
-    result.date_at(result.corrections[i - 1].at) <= result.date_at(result.corrections[i].at)
+  claim if succeeds {
+    every i in 1..result.corrections.size {
+      result.date_at(result.corrections[i - 1].at) <= result.date_at(result.corrections[i].at)
+    }
   }
 
-  claim every effect in result.corrections {
-    every shift in effect.shifts { result.date_at(effect.at) <= result.date_at(shift.at) }
+  claim if succeeds {
+    every effect in result.corrections {
+      every shift in effect.shifts { result.date_at(effect.at) <= result.date_at(shift.at) }
+    }
   }
 
-  analyze(timeline.build(deals, lines, plan, decided), plan, complaint)
+  items = timeline.build(deals, lines, plan, decided)
+  analyze(items, upholds.find(items, decided), plan, complaint)
 }

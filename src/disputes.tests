@@ -155,3 +155,27 @@ test "no credit is taken twice, whichever of its customer's names each row uses"
   lines[1] = paid(90, "Hooli", -1_500, -75)
   expect total(findings_of(deals, lines).corrections) == -100
 }
+
+fn decided_findings(deals: [Deal], lines: [Line], decisions: [Str]) -> Findings {
+  files = samples.numbered(deals, lines)
+  explain(files.deals, files.lines, samples.plan, none, files.decide(decisions))
+}
+
+test "an upheld line isn't corrected, but an earlier correction changes its rate" {
+  deals = [sold(0, "A", 90_000), sold(9, "B", 40_000)]
+  found = decided_findings(deals, [paid(9, "B", 20_000, 1_000)], ["uphold,3,"])
+  expect found.corrections.size == 1 and found.corrections[0].on_later_deals() == 300
+  expect total(found.upheld) == 1_600 and found.unexplained() == 0
+}
+
+test "upheld and held rows are valued in one date order" {
+  (day, upheld, unexplained) = each((-1, 2_900, 4_500), (92, 2_000, 5_400))
+  found = decided_findings([sold(day, "A", 90_000), sold(9, "B", 40_000)], [], ["uphold,3,"])
+  expect total(found.upheld) == Money(upheld) and found.unexplained() == Money(unexplained)
+}
+
+test "an upheld row still holds the rows that it held" {
+  lines = [paid(1, "A", 700, 35), paid(9, "A", -200, -10)]
+  expect decided_findings([], lines, ["uphold,,3"]).corrections.is_empty()
+  expect decided_findings([sold(-1, "A", 3_000)], lines[..1], ["uphold,2,"]).corrections.is_empty()
+}

@@ -1,9 +1,10 @@
-// The command: reads the three files, and prints the report.
+// The command: reads the files, and prints the report.
 import cli
 import csv
 import io
 import json
 import system
+import ./decisions { Decisions, Refusal }
 import ./disputes
 import ./money
 import ./plans { Plan }
@@ -12,10 +13,11 @@ import ./sheets
 
 // Matches a salesperson's deal list to a commission statement, and explains the difference.
 data Options {
-  deals: cli.File,      // the deal list, as CSV with date, customer, amount, months and share
-  statement: cli.File,  // the statement, as CSV with date, customer, credit and commission
-  plan: cli.File,       // the commission plan, as JSON
-  disputed: Text?,      // the shortfall in the complaint (default: what the deal list implies)
+  deals: cli.File,       // the deal list, as CSV with date, customer, amount, months and share
+  statement: cli.File,   // the statement, as CSV with date, customer, credit and commission
+  plan: cli.File,        // the commission plan, as JSON
+  disputed: Text?,       // the shortfall in the complaint (default: what the deal list implies)
+  decisions: cli.File?,  // the reviewer's decisions, as CSV with decision, deals, lines and reason
 }
 
 Options is cli.Cli { disputed as "--disputed AMOUNT" }
@@ -45,13 +47,14 @@ fn read_plan(file: cli.File) -> Plan {
 
 fn read_sheet<T: Owned>(
   file: cli.File,
-  parse: fn(Str) -> T fails sheets.Problem | csv.ParseError,
+  parse: fn(Str) -> T fails sheets.Problem | csv.ParseError | Refusal,
 ) -> T {
   text = read_text(file)
   parse(text) catch e {
     match e {
       sheets.Problem(problem) => fail bad_input(file, problem.message())
       csv.ParseError(error) => fail bad_input(file, "{error}")
+      Refusal(refusal) => fail bad_input(file, refusal.message())
     }
   }
 }
@@ -60,7 +63,17 @@ fn investigate(options: Options, complaint: money.Amount?) -> Text {
   plan = read_plan(options.plan)
   deals = read_sheet(options.deals, sheets.parse_deals)
   lines = read_sheet(options.statement, sheets.parse_statement)
-  report.write(disputes.explain(deals, lines, plan, complaint), plan)
+  decided = match options.decisions {
+    some(file) => read_sheet(file, text => decisions.parse(text, deals, lines))
+    none => Decisions()
+  }
+
+  findings = disputes.explain(deals, lines, plan, complaint, decided) catch refusal {
+    file = options.decisions else panic("only a decision can be refused")
+    fail bad_input(file, refusal.message())
+  }
+
+  report.write(findings, plan)
 }
 
 fn Options.complaint(self) -> money.Amount? {

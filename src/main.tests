@@ -403,3 +403,48 @@ test "a name inside another has to be whole words, and can be in a tie" with sce
 
     """)
 }
+
+// Runs the command on these rows of the three files, under the example's plan.
+fn check_decided(listed: Str, stated: Str, decided: Str, expected: CommandResult, more: Str = "") {
+  with_example(() => {
+    write_file("d", "date,customer,amount,months,share,ref\n{listed}\n")
+    write_file("s", "date,customer,credit,commission,ref\n{stated}\n")
+    write_file("decisions.csv", "decision,deals,lines,reason\n{decided}\n")
+    expect run_command("{inputs} --decisions decisions.csv {more}") == expected
+  })
+}
+
+test "a line can't be in two pairs" with scenarios {
+  check_decided(
+    "2026-10-05,Acme,10000,,,\n2026-10-06,Acme,10000,,,",
+    "2026-10-07,Acme,10000,500,",
+    "pair,2,2,First order\npair,3,2,Second order",
+    refusal("decisions.csv: line 3: one of these rows is already in the pair on line 2"),
+  )
+}
+
+test "a pair can't net a chargeback against its sale" with scenarios {
+  check_decided(
+    "2026-10-05,Acme,10000,,,",
+    "2026-10-06,Acme,10000,500,\n2026-11-06,Acme,-2000,-100,",
+    "pair,2,2 3,Net of the return",
+    refusal("decisions.csv: line 2: a pair can't join a sale to a refund or a chargeback"),
+  )
+}
+
+test "two upholds can't reach one automatic pair" with scenarios {
+  check_decided(
+    "2026-10-05,Acme,10000,,,",
+    "2026-10-06,Acme,9000,450,",
+    "uphold,2,,Discounted\nuphold,,2,As booked",
+    refusal("decisions.csv: line 3: this reaches a row that's already upheld on line 2"),
+  )
+}
+
+test "a file with no decisions changes nothing, and one that's missing is refused" with scenarios {
+  with_example(() => {
+    expect run_command("{inputs} --decisions x") == refusal("x: no such file or folder")
+    write_file("x", "decision,deals,lines,reason\n,,,\n")
+    expect run_command("{inputs} --decisions x") == run_command(inputs)
+  })
+}

@@ -15,12 +15,16 @@ fn indented(text: Str, depth: Size) -> Text {
 }
 
 fn summary(findings: Findings, plan: Plan) -> Text {
-  rows: List<List<Text>> = [
+  var rows: List<List<Text>> = [
     ["Direct value of corrections", show(findings.corrections.sum(effect => effect.direct()))],
     ["Effect on later deals", show(findings.corrections.sum(effect => effect.on_later_deals()))],
-    ["Unexplained", show(findings.unexplained())],
-    ["Disputed amount", show(findings.disputed)],
   ]
+  if findings.upheld_by.any(uphold => uphold is not none) {
+    rows.push(["Upheld as stated", show(disputes.total(findings.upheld))])
+  }
+
+  rows.push(["Unexplained", show(findings.unexplained())])
+  rows.push(["Disputed amount", show(findings.disputed)])
 
   "For {plan.first_day} to {plan.last_day}, the statement paid {show(findings.paid)}.\n\n"
     + indented(unicode.format_table(rows, [:left, :right]), 2)
@@ -28,7 +32,7 @@ fn summary(findings: Findings, plan: Plan) -> Text {
 
 fn location(source: Source) -> Text {
   var places = source.deals().map(deal => "deal list line {deal.label.row}")
-  if source is not :deal_only(_) { places.push("statement line {source.label().row}") }
+  if source.line() is some(line) { places.push("statement line {line.label.row}") }
   places.join(", ")
 }
 
@@ -120,10 +124,14 @@ fn possible_partners(rows: [Int]) -> Text {
 }
 
 fn held_group(hold: Hold, findings: Findings, plan: Plan) -> Text {
-  items = findings.items.filter(item => item.hold == hold)
+  var items = List<Item>()
+  for at, item in findings.items {
+    if findings.hold_at(at) == hold { items.push(item) }
+  }
+
   if items.is_empty() { return "" }
 
-  effects = findings.withheld.filter(effect => findings.items[effect.at].hold == hold)
+  effects = findings.withheld.filter(effect => findings.hold_at(effect.at) == hold)
   var text = "\n{hold_title(hold)}: {show_change(disputes.total(effects))}\n"
   for item in items {
     text += "  {heading(item.source)} ({location(item.source)}): {credits(item.source, plan)}\n"
@@ -152,10 +160,8 @@ fn unexplained(findings: Findings, plan: Plan) -> Text {
 fn pairs(items: [Item]) -> Text {
   var rows: List<List<Text>> = [["Line", "Deal list", "Date", "Line", "Statement", "Date"]]
   for item in items {
-    if item.source is :deal_only(_) { continue }
-    for deal in item.source.deals() {
-      rows.push(label_cells(deal.label) + label_cells(item.source.label()))
-    }
+    line = item.source.line() else continue
+    for deal in item.source.deals() { rows.push(label_cells(deal.label) + label_cells(line.label)) }
   }
 
   if rows.size == 1 { return "" }

@@ -256,3 +256,29 @@ test "a held line of a decided pair shows what it's due, and each deal has a row
 
     """)
 }
+
+test "upheld rows leave the remainder, and the rest of their tie stays in it" {
+  lines = [paid(4, "A", 200, 10), paid(6, "A", 200, 10), paid(9, "Bonus", 0, 75)]
+  expect report_of([sold(5, "A", 200)], lines, decisions: ["uphold,,3 4"]).contains("""
+      Effect on later deals          0.00
+      Upheld as stated             -85.00
+      Unexplained                    0.00
+      Disputed amount              -85.00
+
+    There are no corrections.
+
+    UNEXPLAINED, with no correction made
+
+    Unresolved between equally plausible partners (a shared ref settles a pair): 0.00
+      2026-10-05 A (statement line 2): credited 200.00, paid 10.00
+      2026-10-06 A (deal list line 2): listed 200.00
+        could be statement line 2 or 3
+
+    """)
+}
+
+test "the summary has an upheld total just if there's an uphold, even one that's worth nothing" {
+  (deals, lines) = ([sold(0, "A", 100)], [paid(0, "A", 100, 5)])
+  expect report_of(deals, lines, decisions: ["uphold,2,"]).contains("as stated             0.00")
+  expect not report_of(deals, lines, decisions: ["pair,2,2"]).contains("Upheld")
+}

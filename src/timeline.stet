@@ -24,7 +24,7 @@ pub spec fn Source.deal(self) -> Deal? {
   }
 }
 
-pub spec fn Source.line(self) -> Line? {
+pub fn Source.line(self) -> read Line? {
   match self {
     :both(_, line) | :line_only(line) => line
     :decided(portion) => portion.line
