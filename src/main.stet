@@ -73,7 +73,7 @@ fn investigate(options: Options, complaint: money.Amount?) -> Text {
     fail bad_input(file, refusal.message())
   }
 
-  report.write(findings, plan)
+  report.write(findings, decided, plan)
 }
 
 fn Options.complaint(self) -> money.Amount? {

@@ -448,3 +448,329 @@ test "a file with no decisions changes nothing, and one that's missing is refuse
     expect run_command("{inputs} --decisions x") == run_command(inputs)
   })
 }
+
+test "a deal that was booked as two orders needs no correction" with scenarios {
+  listed = "2026-10-05,Acme,100000,,,"
+  stated = """
+    2026-10-06,Acme Software,70000,3500,SO-1
+    2026-11-20,Acme Services,30000,1500,SO-2
+    """
+  decided = "pair,2,2 3,Booked as license and services"
+  stdout = """
+    For 2026-10-01 to 2026-12-31, the statement paid 5,000.00.
+
+      Direct value of corrections  0.00
+      Effect on later deals        0.00
+      Unexplained                  0.00
+      Disputed amount              0.00
+
+    There are no corrections.
+
+    DECISIONS
+
+    Line 2, pair: Booked as license and services
+      2026-10-05 Acme (deal list line 2): listed 100,000.00
+      2026-10-06 Acme Software (statement line 2): credited 70,000.00, paid 3,500.00
+      2026-11-20 Acme Services (statement line 3): credited 30,000.00, paid 1,500.00
+
+    PAIRS
+
+      Line  Deal list  Date        Line  Statement      Date
+         2  Acme       2026-10-05     2  Acme Software  2026-10-06
+         2  Acme       2026-10-05     3  Acme Services  2026-11-20
+
+    """
+  check_decided(listed, stated, decided, CommandResult { exit_code: 0, stdout })
+}
+
+test "a deal's credit fills its lines in date order" with scenarios {
+  listed = """
+    2026-10-05,Acme,190000,,,
+    2026-11-02,Globex,30000,,,
+    """
+  stated = """
+    2026-10-20,Acme,50000,2500,
+    2026-10-06,Acme,120000,6000,
+    2026-11-03,Globex,20000,1000,
+    2026-11-10,Globex,15000,900,
+    2026-11-17,Globex,5000,400,
+    """
+  decided = """
+    pair,2,2 3,Two orders
+    pair,3,6 4 5,Three sites
+    """
+  stdout = """
+    For 2026-10-01 to 2026-12-31, the statement paid 10,800.00.
+
+      Direct value of corrections  200.00
+      Effect on later deals        600.00
+      Unexplained                    0.00
+      Disputed amount              800.00
+
+    CORRECTIONS, each starting from the ones before it
+
+    1. 2026-10-20 Acme: the amounts differ
+       See           deal list line 2, statement line 2
+       Credit        50,000.00 -> 70,000.00
+       Commission    2,500.00 -> 3,500.00
+       Earned as     70,000.00 at 5%
+       Direct value  +1,000.00
+       Later deals   +600.00
+         2026-11-03 Globex: +300.00
+           was 20,000.00 at 5%
+           now 10,000.00 at 5% + 10,000.00 at 8%
+         2026-11-10 Globex: +300.00
+           was 10,000.00 at 5% + 5,000.00 at 8%
+           now 15,000.00 at 8%
+
+    2. 2026-11-10 Globex: the amounts differ
+       See           deal list line 3, statement line 5
+       Credit        15,000.00 -> 10,000.00
+       Commission    1,200.00 -> 800.00
+       Earned as     10,000.00 at 8%
+       Direct value  -400.00
+       Later deals   0.00
+
+    3. 2026-11-17 Globex: the amounts differ
+       See           deal list line 3, statement line 6
+       Credit        5,000.00 -> 0.00
+       Commission    400.00 -> 0.00
+       Direct value  -400.00
+       Later deals   0.00
+
+    DECISIONS
+
+    Line 2, pair: Two orders
+      2026-10-05 Acme (deal list line 2): listed 190,000.00
+      2026-10-20 Acme (statement line 2): credited 50,000.00, paid 2,500.00
+      2026-10-06 Acme (statement line 3): credited 120,000.00, paid 6,000.00
+
+    Line 3, pair: Three sites
+      2026-11-02 Globex (deal list line 3): listed 30,000.00
+      2026-11-03 Globex (statement line 4): credited 20,000.00, paid 1,000.00
+      2026-11-10 Globex (statement line 5): credited 15,000.00, paid 900.00
+      2026-11-17 Globex (statement line 6): credited 5,000.00, paid 400.00
+
+    PAIRS
+
+      Line  Deal list  Date        Line  Statement  Date
+         2  Acme       2026-10-05     3  Acme       2026-10-06
+         2  Acme       2026-10-05     2  Acme       2026-10-20
+         3  Globex     2026-11-02     4  Globex     2026-11-03
+         3  Globex     2026-11-02     5  Globex     2026-11-10
+         3  Globex     2026-11-02     6  Globex     2026-11-17
+
+    """
+  check_decided(listed, stated, decided, CommandResult { exit_code: 0, stdout })
+}
+
+test "two deals may be one line" with scenarios {
+  listed = """
+    2026-10-05,Google,20000,,,OPP-7
+    2026-10-07,YouTube,36000,36,50%,OPP-8
+    """
+  stated = "2026-10-30,Alphabet Inc,26000,1300,SO-44"
+  decided = "pair,2 3,2,\"One order, for both\""
+  stdout = """
+    For 2026-10-01 to 2026-12-31, the statement paid 1,300.00.
+
+      Direct value of corrections  150.00
+      Effect on later deals          0.00
+      Unexplained                    0.00
+      Disputed amount              150.00
+
+    CORRECTIONS, each starting from the ones before it
+
+    1. 2026-10-30 Alphabet Inc: the amounts differ
+       See           deal list line 2, deal list line 3, statement line 2
+       Credit        26,000.00 -> 29,000.00
+       Commission    1,300.00 -> 1,450.00
+       Earned as     29,000.00 at 5%
+       Direct value  +150.00
+       Later deals   0.00
+
+    DECISIONS
+
+    Line 2, pair: One order, for both
+      2026-10-05 Google (deal list line 2): listed 20,000.00
+      2026-10-07 YouTube (deal list line 3): listed 9,000.00
+      2026-10-30 Alphabet Inc (statement line 2): credited 26,000.00, paid 1,300.00
+
+    PAIRS
+
+      Line  Deal list  Date        Line  Statement     Date
+         2  Google     2026-10-05     2  Alphabet Inc  2026-10-30
+         3  YouTube    2026-10-07     2  Alphabet Inc  2026-10-30
+
+    """
+  check_decided(listed, stated, decided, CommandResult { exit_code: 0, stdout })
+}
+
+test "a false pair is parted, and its line upheld" with scenarios {
+  listed = "2026-10-05,Initech,10000,,,"
+  stated = "2026-10-06,Hooli,10000,500,"
+  decided = """
+    apart,2,2,Different customers
+    uphold,,2,Left off the list by mistake
+    """
+  stdout = """
+    For 2026-10-01 to 2026-12-31, the statement paid 500.00.
+
+      Direct value of corrections   500.00
+      Effect on later deals           0.00
+      Upheld as stated             -500.00
+      Unexplained                     0.00
+      Disputed amount                 0.00
+
+    CORRECTIONS, each starting from the ones before it
+
+    1. 2026-10-05 Initech: missing from the statement
+       See           deal list line 2
+       Credit        0.00 -> 10,000.00
+       Commission    0.00 -> 500.00
+       Earned as     10,000.00 at 5%
+       Direct value  +500.00
+       Later deals   0.00
+
+    DECISIONS
+
+    Line 2, apart: Different customers
+      2026-10-05 Initech (deal list line 2): listed 10,000.00
+      2026-10-06 Hooli (statement line 2): credited 10,000.00, paid 500.00
+
+    Line 3, uphold, -500.00: Left off the list by mistake
+      2026-10-06 Hooli (statement line 2): credited 10,000.00, paid 500.00
+
+    """
+  check_decided(listed, stated, decided, CommandResult { exit_code: 0, stdout })
+}
+
+test "upheld rows get no correction, and have their own total" with scenarios {
+  listed = """
+    2026-10-05,Acme,180000,,,
+    2026-10-14,Initech,15000,,,
+    2026-11-09,Globex,40000,,,
+    2026-12-01,Hooli,10000,,,
+    """
+  stated = """
+    2026-10-06,Acme,180000,9000,
+    2026-11-10,Globex,20000,1000,
+    2026-12-15,Q4 contest,0,750,
+    """
+  decided = """
+    uphold,5,,Not signed until January
+    uphold,4,,Shared with the west region
+    uphold,,4,Contest prize
+    """
+  stdout = """
+    For 2026-10-01 to 2026-12-31, the statement paid 10,750.00.
+
+      Direct value of corrections    750.00
+      Effect on later deals          450.00
+      Upheld as stated             1,650.00
+      Unexplained                  1,150.00
+      Disputed amount              4,000.00
+
+    CORRECTIONS, each starting from the ones before it
+
+    1. 2026-10-14 Initech: missing from the statement
+       See           deal list line 3
+       Credit        0.00 -> 15,000.00
+       Commission    0.00 -> 750.00
+       Earned as     15,000.00 at 5%
+       Direct value  +750.00
+       Later deals   +450.00
+         2026-11-10 Globex: +450.00
+           was 20,000.00 at 5%
+           now 5,000.00 at 5% + 15,000.00 at 8%
+
+    UNEXPLAINED, with no correction made
+
+    The complaint asks for more than the deal list implies: +1,150.00
+
+    DECISIONS
+
+    Line 2, uphold, +800.00: Not signed until January
+      2026-12-01 Hooli (deal list line 5): listed 10,000.00
+
+    Line 3, uphold, +1,600.00: Shared with the west region
+      2026-11-09 Globex (deal list line 4): listed 40,000.00
+      2026-11-10 Globex (statement line 3): credited 20,000.00, paid 1,000.00
+
+    Line 4, uphold, -750.00: Contest prize
+      2026-12-15 Q4 contest (statement line 4): credited 0.00, paid 750.00
+
+    PAIRS
+
+      Line  Deal list  Date        Line  Statement  Date
+         2  Acme       2026-10-05     2  Acme       2026-10-06
+         4  Globex     2026-11-09     3  Globex     2026-11-10
+
+    """
+  check_decided(listed, stated, decided, CommandResult { exit_code: 0, stdout }, "--disputed 4000")
+}
+
+test "an upheld chargeback still holds a decided pair's reduction" with scenarios {
+  listed = """
+    2026-11-20,Umbrella,12000,,,
+    2026-10-05,Acme,9000,,,
+    """
+  stated = """
+    2026-10-06,Acme,6000,300,
+    2026-10-07,Acme,4000,200,
+    2026-11-19,Umbrella East,12000,600,
+    2026-11-21,Umbrella West,12000,600,
+    2026-12-01,Acme,-1000,-50,
+    """
+  decided = """
+    pair,2,4,The east office signed
+    pair,3,2 3,Two orders
+    uphold,,6,Seats returned
+    """
+  stdout = """
+    For 2026-10-01 to 2026-12-31, the statement paid 1,650.00.
+
+      Direct value of corrections  -600.00
+      Effect on later deals           0.00
+      Upheld as stated               50.00
+      Unexplained                   -50.00
+      Disputed amount              -600.00
+
+    CORRECTIONS, each starting from the ones before it
+
+    1. 2026-11-21 Umbrella West: not on the deal list
+       See           statement line 5
+       Credit        12,000.00 -> 0.00
+       Commission    600.00 -> 0.00
+       Direct value  -600.00
+       Later deals   0.00
+
+    UNEXPLAINED, with no correction made
+
+    Chargebacks and bonuses that only the statement has, and lines they may offset: -50.00
+      2026-10-07 Acme (deal list line 3, statement line 3): listed 3,000.00, credited 4,000.00
+
+    DECISIONS
+
+    Line 2, pair: The east office signed
+      2026-11-20 Umbrella (deal list line 2): listed 12,000.00
+      2026-11-19 Umbrella East (statement line 4): credited 12,000.00, paid 600.00
+
+    Line 3, pair: Two orders
+      2026-10-05 Acme (deal list line 3): listed 9,000.00
+      2026-10-06 Acme (statement line 2): credited 6,000.00, paid 300.00
+      2026-10-07 Acme (statement line 3): credited 4,000.00, paid 200.00
+
+    Line 4, uphold, +50.00: Seats returned
+      2026-12-01 Acme (statement line 6): credited -1,000.00, paid -50.00
+
+    PAIRS
+
+      Line  Deal list  Date        Line  Statement      Date
+         3  Acme       2026-10-05     2  Acme           2026-10-06
+         3  Acme       2026-10-05     3  Acme           2026-10-07
+         2  Umbrella   2026-11-20     4  Umbrella East  2026-11-19
+
+    """
+  check_decided(listed, stated, decided, CommandResult { exit_code: 0, stdout })
+}

@@ -1,6 +1,7 @@
 // Writes the findings for a person to read.
 import printf
 import unicode
+import ./decisions { Decision, Decisions }
 import ./disputes { Findings }
 import ./evidence
 import ./ledgers { Effect }
@@ -123,6 +124,10 @@ fn possible_partners(rows: [Int]) -> Text {
   "could be statement line {shown.join(" or ")}{more}"
 }
 
+fn describe(source: Source, plan: Plan) -> Text {
+  "  {heading(source)} ({location(source)}): {credits(source, plan)}\n"
+}
+
 fn held_group(hold: Hold, findings: Findings, plan: Plan) -> Text {
   var items = List<Item>()
   for at, item in findings.items {
@@ -134,7 +139,7 @@ fn held_group(hold: Hold, findings: Findings, plan: Plan) -> Text {
   effects = findings.withheld.filter(effect => findings.hold_at(effect.at) == hold)
   var text = "\n{hold_title(hold)}: {show_change(disputes.total(effects))}\n"
   for item in items {
-    text += "  {heading(item.source)} ({location(item.source)}): {credits(item.source, plan)}\n"
+    text += describe(item.source, plan)
     if item.source is :both(_, line) and line.is_bonus() {
       text += "    paid {show(line.commission)}, which could be a bonus or this deal's commission\n"
     }
@@ -156,6 +161,47 @@ fn unexplained(findings: Findings, plan: Plan) -> Text {
   if text.is_empty() { "" } else { "\nUNEXPLAINED, with no correction made\n{text}" }
 }
 
+// The uphold, with the rows that it reaches in place of those that it names.
+fn widened(uphold: Decision, findings: Findings) -> Decision {
+  var deals = List<Deal>(), lines = List<Line>()
+  for at, item in findings.items {
+    if findings.upheld_by[at] != uphold.row { continue }
+    deals.append(item.source.deals())
+    if item.source.line() is some(line) { lines.push(line) }
+  }
+
+  deals.sort_by(deal => deal.label.row)
+  deals.dedup()
+  lines.sort_by(line => line.label.row)
+  Decision { ..uphold, deals, lines }
+}
+
+fn decision_rows(decision: Decision, plan: Plan) -> Text {
+  decision.deals.map(deal => describe(:deal_only(deal), plan)).join("")
+    + decision.lines.map(line => describe(:line_only(line), plan)).join("")
+}
+
+fn on_one_line(text: Str) -> Text {
+  lines = text.lines().map(line => line.trim()).filter(line => not line.is_empty())
+  printf.replace_control_chars(lines.join(" "))
+}
+
+fn decision_entry(decision: Decision, findings: Findings, plan: Plan) -> Text {
+  title = "\nLine {decision.row}, {decision.kind.name}"
+  reason = on_one_line(decision.reason)
+  if decision.kind is not :uphold { return "{title}: {reason}\n{decision_rows(decision, plan)}" }
+
+  effects = findings.upheld.filter(effect => findings.upheld_by[effect.at] == decision.row)
+  "{title}, {show_change(disputes.total(effects))}: {reason}\n"
+    + decision_rows(widened(decision, findings), plan)
+}
+
+// Each decision's rows are spelled out, so that a reader can catch a stale line number.
+fn decision_list(decided: Decisions, findings: Findings, plan: Plan) -> Text {
+  if decided.all.is_empty() { return "" }
+  "\nDECISIONS\n" + decided.all.map(decision => decision_entry(decision, findings, plan)).join("")
+}
+
 // Every pair is listed, so that a reader can catch one that's wrong.
 fn pairs(items: [Item]) -> Text {
   var rows: List<List<Text>> = [["Line", "Deal list", "Date", "Line", "Statement", "Date"]]
@@ -170,9 +216,10 @@ fn pairs(items: [Item]) -> Text {
 
 fn label_cells(label: Label) -> List<Text> { ["{label.row}", label.customer, "{label.date}"] }
 
-pub fn write(findings: Findings, plan: Plan) -> Text {
+pub fn write(findings: Findings, decided: Decisions, plan: Plan) -> Text {
   summary(findings, plan)
     + corrections(findings, plan)
     + unexplained(findings, plan)
+    + decision_list(decided, findings, plan)
     + pairs(findings.items)
 }

@@ -8,7 +8,8 @@ fn report_of(
 ) -> Text {
   files = samples.numbered(deals, lines)
   plan = samples.plan
-  write(disputes.explain(files.deals, files.lines, plan, complaint, files.decide(decisions)), plan)
+  decided = files.decide(decisions)
+  write(disputes.explain(files.deals, files.lines, plan, complaint, decided), decided, plan)
 }
 
 test "a correction shows its direct value and each later deal that it changes" {
@@ -274,6 +275,7 @@ test "upheld rows leave the remainder, and the rest of their tie stays in it" {
       2026-10-06 A (deal list line 2): listed 200.00
         could be statement line 2 or 3
 
+    DECISIONS
     """)
 }
 
@@ -281,4 +283,23 @@ test "the summary has an upheld total just if there's an uphold, even one that's
   (deals, lines) = ([sold(0, "A", 100)], [paid(0, "A", 100, 5)])
   expect report_of(deals, lines, decisions: ["uphold,2,"]).contains("as stated             0.00")
   expect not report_of(deals, lines, decisions: ["pair,2,2"]).contains("Upheld")
+}
+
+test "an uphold lists each row that it reaches once, deals first and by line number" {
+  deals = [sold(9, "A", 100), sold(0, "B", 300, share: 50)]
+  lines = [paid(7, "C", 60, 3), paid(3, "D", 60, 3)]
+  expect report_of(deals, lines, decisions: ["uphold,3,3", "pair,2,3 2"]).contains("""
+    Line 2, uphold, +6.50: why
+      2026-10-10 A (deal list line 2): listed 100.00
+      2026-10-01 B (deal list line 3): listed 150.00
+      2026-10-08 C (statement line 2): credited 60.00, paid 3.00
+      2026-10-04 D (statement line 3): credited 60.00, paid 3.00
+
+    Line 3, pair: why
+    """)
+}
+
+test "a reason can't forge a line or control the terminal" {
+  expect on_one_line("Signed late. \r\n\nSee  email") == "Signed late. See  email"
+  expect on_one_line("A\rB\u{1b}[2J") == "A\u{fffd}B\u{fffd}[2J"
 }
