@@ -1,4 +1,5 @@
-import ./samples { paid, sold }
+import random
+import ./samples { Files, paid, sold }
 
 fn findings_of(deals: [Deal], lines: [Line], complaint: Amount? = none) -> Findings {
   explain(deals, lines, samples.plan, complaint)
@@ -178,4 +179,165 @@ test "an upheld row still holds the rows that it held" {
   lines = [paid(1, "A", 700, 35), paid(9, "A", -200, -10)]
   expect decided_findings([], lines, ["uphold,,3"]).corrections.is_empty()
   expect decided_findings([sold(-1, "A", 3_000)], lines[..1], ["uphold,2,"]).corrections.is_empty()
+}
+
+// A decision's rows are counted round each file, so that any choice names one.
+data DrawnDecision { kind: decisions.Kind, deals: [u8; 3], lines: [u8; 3], shape: Shape }
+type Shape = Int where 0 <= it < 8
+
+// How many deals and lines a decision names, at most.
+const shapes = [(1, 1), (1, 2), (1, 3), (2, 1), (3, 1), (2, 2), (1, 0), (0, 1)]
+
+// A decision as the model sees it, by its rows' line numbers.
+data Ruling { kind: decisions.Kind, deals: List<Int>, lines: List<Int> }
+
+fn drawn_rows(choices: [u8], row_count: Int) -> List<Int> {
+  if row_count == 0 { return [] }
+  Set.of(choices.map(choice => 2 + Int(choice) % row_count)).keys()
+}
+
+fn DrawnDecision.ruling(self, files: Files) -> Ruling {
+  (deal_count, line_count) = shapes[@shape]
+  Ruling {
+    kind: @kind,
+    deals: drawn_rows(@deals[..deal_count], files.deals.size),
+    lines: drawn_rows(@lines[..line_count], files.lines.size),
+  }
+}
+
+fn Ruling.text(self) -> Text {
+  cells = [@deals, @lines].map(rows => rows.map(row => "{row}").join(" "))
+  "{@kind.name},{cells.join(",")}"
+}
+
+fn ruled_findings(files: Files, rulings: [Ruling]) -> Findings {
+  texts = rulings.map(ruling => ruling.text())
+  explain(files.deals, files.lines, samples.plan, none, files.decide(texts.map(text => text[..])))
+}
+
+// Each deal and line that PAIRS would show, by their numbers.
+fn links(found: Findings) -> List<(Int, Int)> {
+  found.items.flat_map(item => match item.source.line() {
+    some(line) => item.source.deals().map(deal => (deal.label.row, line.label.row))
+    none => List<(Int, Int)>()
+  })
+}
+
+// The ruling, grown until it has every row of each named row's pair.
+fn Ruling.reach(self, linked: [(Int, Int)]) -> Ruling {
+  var reach = copy self
+  for _ in 0..2 {
+    for (deal, line) in linked {
+      if reach.deals.has(deal) { reach.lines.push_unique(line) }
+      if reach.lines.has(line) { reach.deals.push_unique(deal) }
+    }
+  }
+
+  reach
+}
+
+fn Ruling.is_well_formed(self, files: Files) -> Bool {
+  deals = @deals.map(row => files.deals[row - 2])
+  lines = @lines.map(row => files.lines[row - 2])
+  are_returns = deals.map(deal => deal.amount < 0)
+    + lines.filter(line => line.credit != 0).map(line => line.credit < 0)
+  match @kind {
+    :uphold => deals.size + lines.size > 0
+    :apart => min(deals.size, lines.size) > 0
+    :pair => min(deals.size, lines.size) == 1
+      and Set.of(are_returns).size == 1
+      and lines.all(line => line.credit != 0 or line.commission == 0)
+  }
+}
+
+// Whether the file has none of the faults that README.md lists.
+fn can_be_obeyed(rulings: [Ruling], files: Files) -> Bool {
+  if not rulings.all(ruling => ruling.is_well_formed(files)) { return false }
+  pairs = rulings.filter(ruling => ruling.kind is :pair)
+  if not are_disjoint(pairs) { return false }
+  for apart in rulings.filter(ruling => ruling.kind is :apart) {
+    if pairs.any(pair => overlap(pair.deals, apart.deals) and overlap(pair.lines, apart.lines)) {
+      return false
+    }
+  }
+
+  linked = links(ruled_findings(files, rulings.filter(ruling => ruling.kind is not :uphold)))
+  are_disjoint(rulings.filter(ruling => ruling.kind is :uphold).map(ruling => ruling.reach(linked)))
+}
+
+fn overlap(ours: [Int], theirs: [Int]) -> Bool { ours.any(row => theirs.has(row)) }
+
+fn are_disjoint(rulings: [Ruling]) -> Bool {
+  rows = rulings.flat_map(ruling => ruling.deals + ruling.lines.map(row => -row))
+  Set.of(rows).size == rows.size
+}
+
+// A quarter with up to six rows a side and eight decisions.
+data Review { listed: SixRows, stated: SixRows, decided: EightDecisions }
+type SixRows = List<Drawn> where it.size <= 6
+type EightDecisions = List<DrawnDecision> where it.size <= 8
+
+fn Review.files(self) -> Files {
+  samples.numbered(@listed.map(drawn => drawn.deal()), @stated.map(drawn => drawn.line()))
+}
+
+// The decisions that the model accepts. The program has to refuse each of the others.
+fn Review.rulings(self) -> List<Ruling> {
+  files = @files()
+  var kept = List<Ruling>()
+  for drawn in @decided {
+    longer = kept + [drawn.ruling(files)]
+    if can_be_obeyed(longer, files) {
+      kept = longer
+    } else {
+      expect ruled_findings(files, longer) fails decisions.Refusal { .. }
+    }
+  }
+
+  kept
+}
+
+fn Ruling.has_row_of(self, item: Item) -> Bool {
+  item.source.deals().any(deal => @deals.has(deal.label.row))
+    or (item.source.line() is some(line) and @lines.has(line.label.row))
+}
+
+test "every decision is obeyed, or the file is refused" (review: Review) {
+  files = review.files()
+  rulings = review.rulings()
+  found = ruled_findings(files, rulings)
+  linked = links(found)
+  for at, ruling in rulings {
+    named = linked.filter(((deal, line)) => ruling.deals.has(deal) and ruling.lines.has(line))
+    reach = ruling.reach(linked)
+    match ruling.kind {
+      :pair => expect reach == ruling and named.size == ruling.deals.size * ruling.lines.size
+      :apart => expect named.is_empty()
+      :uphold => for position, item in found.items {
+        expect (found.upheld_by[position] == at + 2) == reach.has_row_of(item)
+      }
+    }
+  }
+
+  expect found.corrections.all(effect => found.upheld_by[effect.at] is none)
+  expect found.items
+    == ruled_findings(files, rulings.filter(ruling => ruling.kind is not :uphold)).items
+}
+
+test "no decision changes the disputed amount, and the figures add up to it" (review: Review) {
+  files = review.files()
+  found = ruled_findings(files, review.rulings())
+  expect found.disputed == model_commission(files.deals) - files.lines.sum(line => line.commission)
+  expect total(found.corrections) + total(found.upheld) + found.unexplained() == found.disputed
+}
+
+test "the decisions' order changes no figure" (review: Review, seed: u64) {
+  files = review.files()
+  rulings = review.rulings()
+  var shuffled = copy rulings, rng = random.new(seed)
+  rng.shuffle(edit shuffled)
+  (ours, theirs) = (ruled_findings(files, rulings), ruled_findings(files, shuffled))
+  expect Findings { ..ours, upheld_by: theirs.upheld_by } == theirs
+  expect ours.upheld_by.map(by => by.map(row => rulings[row - 2]))
+    == theirs.upheld_by.map(by => by.map(row => shuffled[row - 2]))
 }
