@@ -50,8 +50,20 @@ fn Decision.has_mixed_signs(self) -> Bool {
   has_sale and has_return
 }
 
+// Whether the pair has rows on both sides, and no line that the deal list says nothing about.
+pub spec fn Decision.is_sound_pair(self) -> Bool {
+  @deals.size > 0 and @lines.size > 0 and every line in @lines {
+    (line.credit != 0 or line.commission == 0)
+      and if line.credit < 0 {
+        every deal in @deals { deal.amount < 0 }
+      }
+  }
+}
+
 // What's wrong with the decision, whatever the others say.
 fn Decision.fault(self) -> Fault? {
+  claim if @kind is :pair and result is none { @is_sound_pair() }
+
   if @kind is :uphold {
     return if @deals.is_empty() and @lines.is_empty() { :names_nothing } else { none }
   }
@@ -66,9 +78,24 @@ fn Decision.fault(self) -> Fault? {
 fn Decision.shares_deal(self, other: Decision) -> Bool { @deals.any(deal => other.deals.has(deal)) }
 fn Decision.shares_line(self, other: Decision) -> Bool { @lines.any(line => other.lines.has(line)) }
 
+// Whether this pair leaves the other decision possible, if that's a pair or an apart.
+pub spec fn Decision.allows(self, other: Decision) -> Bool {
+  no_deal = every deal in @deals { not other.deals.has(deal) }
+  no_line = every line in @lines { not other.lines.has(line) }
+  match other.kind {
+    :pair => no_deal and no_line
+    :apart => no_deal or no_line
+    :uphold => true
+  }
+}
+
 // Why the decision can't be obeyed along with an earlier one. Upholds can only be compared once the
 // rows are paired.
 fn Decision.clash(self, earlier: Decision) -> Fault? {
+  claim (result is none)
+    == ((if @kind is :pair { @allows(earlier) })
+      and if earlier.kind is :pair { earlier.allows(self) })
+
   match (@kind, earlier.kind) {
     (:pair, :pair) if @shares_deal(earlier) or @shares_line(earlier) => :paired_twice(earlier.row)
     (:pair, :apart) | (:apart, :pair) if @shares_deal(earlier) and @shares_line(earlier) =>
@@ -77,50 +104,170 @@ fn Decision.clash(self, earlier: Decision) -> Fault? {
   }
 }
 
-// `all` is in the order of the file. Every deal meets every line, so the aparts are indexed, by
-// their positions in `all` and their rows' line numbers.
-pub type Decisions {
-  pub readonly all: List<Decision> = [],
-  aparts_by_deal: Map<Int, List<Size>> = Map(),
-  aparts_with_line: Set<(Size, Int)> = Set(),
+pub spec fn Decision.names_deal(self, row: Int) -> Bool {
+  any deal in @deals { deal.label.row == row }
 }
+
+pub spec fn Decision.names_line(self, row: Int) -> Bool {
+  any line in @lines { line.label.row == row }
+}
+
+// Which rows each apart names, by their line numbers. It's indexed, since every deal meets every
+// line.
+type Aparts { by_deal: Map<Int, List<Size>> = Map(), with_line: Set<(Size, Int)> = Set() }
+
+spec fn Aparts.has_deal(self, at: Size, row: Int) -> Bool {
+  @by_deal.get(row) is some(aparts) and aparts.has(at)
+}
+
+// `position` is the apart's place among the decisions.
+fn Aparts.add(edit self, position: Size, apart: Decision) {
+  claim every at: Size {
+    every row: Int {
+      @has_deal(at, row)
+        == ((old self).has_deal(at, row) or (at == position and apart.names_deal(row)))
+    }
+  }
+
+  claim every at: Size {
+    every row: Int {
+      @with_line.has((at, row))
+        == ((old @with_line).has((at, row)) or (at == position and apart.names_line(row)))
+    }
+  }
+
+  for done, deal in apart.deals {
+    invariant every at: Size {
+      every row: Int {
+        @has_deal(at, row)
+          == ((old self).has_deal(at, row)
+            or (at == position and any added in apart.deals[..done] { added.label.row == row }))
+      }
+    }
+
+    @by_deal.get_or_insert(deal.label.row, []).push(position)
+  }
+
+  for done, line in apart.lines {
+    invariant every at: Size {
+      every row: Int {
+        @with_line.has((at, row))
+          == ((old @with_line).has((at, row))
+            or (at == position and any added in apart.lines[..done] { added.label.row == row }))
+      }
+    }
+
+    @with_line.add((position, line.label.row))
+  }
+}
+
+// `all` is in the order of the file.
+pub type Decisions { pub readonly all: List<Decision> = [], aparts: Aparts = Aparts {} }
+  claim every decision in @all {
+    if decision.kind is :pair { decision.is_sound_pair() }
+  }
+
+  // No row is in two pairs, and no deal and line are both paired and apart.
+  claim every i, pair in @all {
+    every j, other in @all {
+      if pair.kind is :pair and i != j { pair.allows(other) }
+    }
+  }
+
+  claim every row: Int {
+    every at: Size {
+      @aparts.has_deal(at, row)
+        == (at < @all.size and @all[at].kind is :apart and @all[at].names_deal(row))
+    }
+  }
+
+  claim every row: Int {
+    every at: Size {
+      @aparts.with_line.has((at, row))
+        == (at < @all.size and @all[at].kind is :apart and @all[at].names_line(row))
+    }
+  }
 
 pub fn Decisions.new() -> Decisions { Decisions {} }
 
-pub fn Decisions.pairs(self) -> List<Decision> { @all.filter(decision => decision.kind is :pair) }
+fn Decisions.pairs(self) -> List<Decision> { @all.filter(decision => decision.kind is :pair) }
+
+pub spec fn Decisions.pairs_deal(self, deal: Deal) -> Bool {
+  any pair in @all { pair.kind is :pair and pair.deals.has(deal) }
+}
+
+pub spec fn Decisions.pairs_line(self, line: Line) -> Bool {
+  any pair in @all { pair.kind is :pair and pair.lines.has(line) }
+}
+
+// Whether each pair's lines are rows of this statement, and it names none of them twice.
+pub spec fn Decisions.are_about(self, lines: [Line]) -> Bool {
+  every pair in @all {
+    every line in pair.lines {
+      if pair.kind is :pair { pair.lines.count_of(line) == lines.count_of(line) }
+    }
+  }
+}
 
 // The deals that are left for automatic pairing.
 pub fn Decisions.free_deals(self, deals: [Deal]) -> List<Deal> {
+  claim every deal: Deal {
+    result.count_of(deal) == if @pairs_deal(deal) { 0 } else { deals.count_of(deal) }
+  }
+
+  claim every deal in result { not @pairs_deal(deal) }
+  claim if sheets.rows_rise(deals.map(deal => deal.label)) {
+    sheets.rows_rise(result.map(deal => deal.label))
+  }
+
   pairs = @pairs()
   deals.filter(deal => not pairs.any(pair => pair.deals.has(deal)))
 }
 
 // The lines that are left for automatic pairing.
 pub fn Decisions.free_lines(self, lines: [Line]) -> List<Line> {
+  claim every line: Line {
+    result.count_of(line) == if @pairs_line(line) { 0 } else { lines.count_of(line) }
+  }
+
+  claim every line in result { not @pairs_line(line) }
+  claim if sheets.rows_rise(lines.map(line => line.label)) {
+    sheets.rows_rise(result.map(line => line.label))
+  }
+
   pairs = @pairs()
   lines.filter(line => not pairs.any(pair => pair.lines.has(line)))
 }
 
+pub spec fn Decisions.parts(self, deal: Deal, line: Line) -> Bool {
+  any apart in @all {
+    apart.kind is :apart and apart.deals.has(deal) and apart.lines.has(line)
+  }
+}
+
 // Whether the deal and the line with these numbers can't be the same sale.
 pub fn Decisions.keeps_apart(self, deal_row: Int, line_row: Int) -> Bool {
-  aparts = @aparts_by_deal.get(deal_row) else return false
-  aparts.any(at => @aparts_with_line.has((at, line_row)))
+  claim result == any apart in @all {
+    apart.kind is :apart and apart.names_deal(deal_row) and apart.names_line(line_row)
+  }
+
+  aparts = @aparts.by_deal.get(deal_row) else return false
+  aparts.any(at => @aparts.with_line.has((at, line_row)))
 }
 
 fn Decisions.add(edit self, take decision: Decision) {
   // No decision is dropped.
   claim if succeeds { @all == old @all + [old decision] }
+  claim fails
+    == ((old decision).fault() is not none
+      or any earlier in old @all { (old decision).clash(earlier) is not none })
 
   if decision.fault() is some(fault) { fail Refusal { row: decision.row, fault } }
   for earlier in @all {
     if decision.clash(earlier) is some(fault) { fail Refusal { row: decision.row, fault } }
   }
 
-  if decision.kind is :apart {
-    at = @all.size
-    for deal in decision.deals { @aparts_by_deal.get_or_insert(deal.label.row, []).push(at) }
-    for line in decision.lines { @aparts_with_line.add((at, line.label.row)) }
-  }
+  if decision.kind is :apart { @aparts.add(@all.size, decision) }
 
   @all.push(decision)
 }

@@ -175,6 +175,7 @@ pub fn analyze(
   unmade = ledger.correct_in_order(held)
   upheld = unmade.filter(effect => upheld_by[effect.at] is not none)
   withheld = unmade.filter(effect => upheld_by[effect.at] is none)
+  proof splits_in_two(unmade, upheld_by, upheld, withheld)
   prove every at in 0..items.size {
     ledger.entries[at].credit == listed(items[at], plan)
       and ledger.entries[at].commission.units == ledger.pay_at(at, 0)
@@ -200,8 +201,10 @@ pub fn explain(
   complaint: Amount?,
   decided: Decisions = Decisions(),
 ) -> Findings {
-  spec candidates = evidence.find_candidates(deals, lines, plan, decided)
-  spec pairs = pairing.pair_up(deals.size, lines.size, candidates)
+  spec free_deals = decided.free_deals(deals)
+  spec free_lines = decided.free_lines(lines)
+  spec candidates = evidence.find_candidates(free_deals, free_lines, plan, decided)
+  spec pairs = pairing.pair_up(free_deals.size, free_lines.size, candidates)
   spec is_numbered = sheets.are_numbered(deals, lines)
 
   claim if succeeds {
@@ -214,15 +217,30 @@ pub fn explain(
   }
 
   claim if succeeds {
-    timeline.has_each_row(result.items, deals, lines) and timeline.is_by_date(result.items)
+    timeline.has_each_row(result.items, deals, lines, decided) and timeline.is_by_date(result.items)
   }
 
   claim if succeeds {
-    every item in result.items { item.follows(deals, lines, pairs, plan) }
+    every item in result.items {
+      item.is_decided(decided) or item.follows(free_deals, free_lines, pairs, plan)
+    }
   }
 
   claim if succeeds {
     result.has_right_corrections(plan) and result.has_right_shortfall(plan)
+  }
+
+  // Every decision is obeyed, unless two upholds reach one row. They change no item.
+  claim fails == upholds.overlap(decided.all, timeline.build(deals, lines, plan, decided))
+  claim if succeeds {
+    result.items == timeline.build(deals, lines, plan, decided)
+      and timeline.obeys_pairs(result.items, decided, plan)
+      and timeline.obeys_aparts(result.items, decided)
+      and upholds.are_obeyed(decided.all, result.items, result.upheld_by)
+  }
+
+  claim if succeeds {
+    every effect in result.corrections { result.upheld_by[effect.at] is none }
   }
 
   // Neither a deal with two equally plausible partners nor those partners get a correction.
@@ -230,7 +248,10 @@ pub fn explain(
     every tied in candidates {
       every effect in result.corrections {
         if is_numbered and pairs.is_tied(tied, candidates) {
-          not result.items[effect.at].source.has_either(deals[tied.deal], lines[tied.line])
+          not result.items[effect.at].source.has_either(
+            free_deals[tied.deal],
+            free_lines[tied.line],
+          )
         }
       }
     }

@@ -226,6 +226,8 @@ pub fn find_candidates(
     if lines[found.line].credit < 0 { deals[found.deal].amount < 0 }
   }
 
+  claim every found in result { not decided.parts(deals[found.deal], lines[found.line]) }
+
   line_identities = lines.map(line => Identity.of_line(line))
   var candidates = List<Candidate>()
   for deal_at, deal in deals {

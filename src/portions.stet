@@ -1,4 +1,6 @@
 // Divides a decided pair's credit among its lines.
+part proofs/portions
+
 import ./decisions { Decision }
 import ./money { Money }
 import ./plans { Plan }
@@ -7,13 +9,43 @@ import ./sheets { Deal, Line }
 // One of a decided pair's `line_count` lines, and what it's due of the credit for all of `deals`.
 pub data Portion { deals: List<Deal>, line: Line, due: Money, line_count: Size }
 
+spec fn is_nearer_zero(chosen: Int, a: Int, b: Int) -> Bool {
+  (chosen == a or chosen == b) and max(chosen, -chosen) == min(max(a, -a), max(b, -b))
+}
+
+// Whether each line but the last is due its credit or what's left, whichever is nearer zero.
+spec fn is_filled(total: Int, lines: [Line], dues: [Money]) -> Bool {
+  dues.size == lines.size and every at in 0..lines.size - 1 {
+    is_nearer_zero(dues[at].units, lines[at].credit.units, total - dues[..at].sum(due => due.units))
+  }
+}
+
 // Returns what each line is due of `total`.
 fn fill(total: Money, lines: [Line]) -> List<Money> {
   claim result.size == lines.size
   claim if not lines.is_empty() { result.sum(due => due.units) == total.units }
+  claim is_filled(total.units, lines, result)
+
+  // No line of a sale becomes a chargeback, nor the reverse.
+  claim if total >= 0 and every line in lines { line.credit >= 0 } {
+    every due in result { 0 <= due <= total }
+  }
+
+  claim if total <= 0 and every line in lines { line.credit <= 0 } {
+    every due in result { total <= due <= 0 }
+  }
 
   var dues = List<Money>(), left = total
   for at, line in lines {
+    invariant dues.size == at and left.units == total.units - dues.sum(due => due.units)
+    invariant every done in 0..min(at, lines.size - 1) {
+      is_nearer_zero(
+        dues[done].units,
+        lines[done].credit.units,
+        total.units - dues[..done].sum(due => due.units),
+      )
+    }
+
     takes_the_rest = at == lines.size - 1 or left.abs() < line.credit.abs()
     due: Money = if takes_the_rest { left } else { line.credit }
     dues.push(due)
@@ -23,14 +55,47 @@ fn fill(total: Money, lines: [Line]) -> List<Money> {
   dues
 }
 
+// The credit that the deal list gives a pair's deals, in cents.
+pub spec fn total_credit(pair: Decision, plan: Plan) -> Int {
+  pair.deals.sum(deal => deal.credit(plan).units)
+}
+
 // The lines are filled in the order that they're corrected.
 pub fn divide(pair: Decision, plan: Plan) -> List<Portion> {
+  claim every line: Line {
+    result.count(portion => portion.line == line) == pair.lines.count_of(line)
+  }
+
+  claim every portion in result { portion.deals == pair.deals and pair.lines.has(portion.line) }
+  claim if pair.lines.size > 0 {
+    result.sum(portion => portion.due.units) == total_credit(pair, plan)
+  }
+
+  claim every at in 1..result.size {
+    (result[at - 1].line.label.date, result[at - 1].line.label.row)
+      <= (result[at].line.label.date, result[at].line.label.row)
+  }
+
+  claim is_filled(
+    total_credit(pair, plan),
+    result.map(portion => portion.line),
+    result.map(portion => portion.due),
+  )
+
   lines = pair.lines.sorted_by(line => (line.label.date, line.label.row))
-  dues = fill(pair.deals.sum(deal => deal.credit(plan)), lines)
-  List.filled_by(lines.size, at => Portion {
+  total = pair.deals.sum(deal => deal.credit(plan))
+  prove total.units == total_credit(pair, plan)
+  dues = fill(total, lines)
+  divided = List.filled_by(lines.size, at => Portion {
     deals: pair.deals,
     line: lines[at],
     due: dues[at],
     line_count: lines.size,
   })
+
+  prove divided.map(portion => portion.line) == lines
+  prove divided.map(portion => portion.due) == dues
+  proof same_totals(divided, lines, dues)
+  prove every line: Line { lines.count_of(line) == pair.lines.count_of(line) }
+  divided
 }

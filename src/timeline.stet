@@ -206,13 +206,28 @@ fn pair_labels(pair: Decision) -> List<Identity> {
 // The labels of each decided pair that one of the chargebacks may be for. Its rows are all one
 // sale, so it's enough that any of them is named.
 fn decided_labels(chargebacks: [Identity], decided: Decisions) -> List<Identity> {
+  claim every label: Identity {
+    result.has(label) == any pair in decided.all {
+      pair.kind is :pair
+        and pair_labels(pair).has(label)
+        and pair_labels(pair).any(own => is_named(own, chargebacks, decided))
+    }
+  }
+
   var labels = List<Identity>()
-  for pair in decided.pairs() {
+  for pair in decided.all {
+    if pair.kind is not :pair { continue }
     own = pair_labels(pair)
     if own.any(label => is_named(label, chargebacks, decided)) { labels.extend(own) }
   }
 
   labels
+}
+
+// The labels under which a chargeback holds reductions. `deals` and `lines` are the free ones.
+fn held_labels(deals: [Deal], lines: [Line], pairs: Pairing, decided: Decisions) -> List<Identity> {
+  chargeback_labels(deals, lines, pairs, decided)
+    + decided_labels(unpaired_chargebacks(lines, pairs), decided)
 }
 
 // Whether a chargeback may already have taken back the credit that a correction would take.
@@ -411,18 +426,87 @@ fn deal_items(
   items
 }
 
-fn decided_items(chargebacks: [Identity], plan: Plan, decided: Decisions) -> List<Item> {
-  decided.pairs().flat_map(pair => portions.divide(pair, plan)).map(portion => {
+// Whether the item is one of this decided pair's lines, with all of its deals.
+pub spec fn Item.is_of_pair(self, pair: Decision) -> Bool {
+  pair.kind is :pair
+    and @source is :decided(portion)
+    and portion.deals == pair.deals
+    and pair.lines.has(portion.line)
+    and @hold is none | some(:adjustment)
+}
+
+// What the deal list gives the pair's lines, in cents.
+pub spec fn due_to(pair: Decision, items: [Item]) -> Int {
+  items.sum(item => {
+    if item.source is :decided(portion) and pair.lines.has(portion.line) {
+      portion.due.units
+    } else {
+      0
+    }
+  })
+}
+
+spec fn line_count(line: Line, items: [Item]) -> Int {
+  items.count(item => item.source.line() == line)
+}
+
+fn pair_items(
+  pair: Decision,
+  chargebacks: [Identity],
+  plan: Plan,
+  decided: Decisions,
+) -> List<Item> {
+  require pair.kind is :pair
+  claim every item in result {
+    item.is_of_pair(pair) and item.respects_chargebacks(plan, chargebacks, decided)
+  }
+
+  claim every line: Line { line_count(line, result) == pair.lines.count_of(line) }
+  claim if pair.lines.size > 0 { due_to(pair, result) == portions.total_credit(pair, plan) }
+
+  portions.divide(pair, plan).map(portion => {
     source = Source.decided(portion)
     is_held = may_be_charged_back(source, plan, chargebacks, decided)
     Item { source, hold: if is_held { :adjustment } else { none } }
   })
 }
 
+// Whether `items` has these decisions' pairs and nothing else, each with all of its credit.
+spec fn are_of_pairs(items: [Item], decisions: [Decision], plan: Plan) -> Bool {
+  opaque
+
+  (every item in items {
+    any pair in decisions { item.is_of_pair(pair) }
+  })
+    and every pair in decisions {
+      if pair.kind is :pair {
+        due_to(pair, items) == portions.total_credit(pair, plan)
+          and every line in pair.lines { line_count(line, items) == pair.lines.count_of(line) }
+      }
+    }
+}
+
+fn decided_items(chargebacks: [Identity], plan: Plan, decided: Decisions) -> List<Item> {
+  claim are_of_pairs(result, decided.all, plan)
+  claim every item in result { item.respects_chargebacks(plan, chargebacks, decided) }
+
+  var items = List<Item>()
+  for at, pair in decided.all {
+    invariant are_of_pairs(items, decided.all[..at], plan)
+
+    if pair.kind is not :pair { continue }
+    added = pair_items(pair, chargebacks, plan, decided)
+    proof pairs_join(items, added, decided, at, plan)
+    items.append(added)
+  }
+
+  items
+}
+
 // A statement line comes only after the lines above it.
 spec fn Item.may_precede(self, later: Item) -> Bool {
   if later.source.line() is some(second) {
-    @source.line() is some(first) and first.label.row < second.label.row
+    @source.line() is some(first) and first.label.row <= second.label.row
   }
 }
 
@@ -447,8 +531,8 @@ pub spec fn is_by_date(items: [Item]) -> Bool {
   }
 }
 
-// Whether each row of either file appears exactly once.
-pub spec fn has_each_row(items: [Item], deals: [Deal], lines: [Line]) -> Bool {
+// Whether each of these rows appears exactly once, where none is in a decided pair.
+spec fn has_just(items: [Item], deals: [Deal], lines: [Line]) -> Bool {
   opaque
 
   (every deal: Deal {
@@ -457,6 +541,58 @@ pub spec fn has_each_row(items: [Item], deals: [Deal], lines: [Line]) -> Bool {
     and every line: Line {
       items.count(item => item.source.line() == line) == lines.count_of(line)
     }
+}
+
+// Whether each line appears exactly once, and so does each deal that's not in a decided pair.
+pub spec fn has_each_row(items: [Item], deals: [Deal], lines: [Line], decided: Decisions) -> Bool {
+  opaque
+
+  (every deal: Deal {
+    items.count(item => item.source.deal() == deal)
+      == if decided.pairs_deal(deal) { 0 } else { deals.count_of(deal) }
+  })
+    and every line: Line {
+      if decided.are_about(lines) { line_count(line, items) == lines.count_of(line) }
+    }
+}
+
+// Whether a decided pair's rows are paired with each other and nothing else, and its lines are due
+// exactly its deals' total credit.
+pub spec fn obeys_pairs(items: [Item], decided: Decisions, plan: Plan) -> Bool {
+  opaque
+
+  every pair in decided.all {
+    if pair.kind is :pair {
+      due_to(pair, items) == portions.total_credit(pair, plan) and every item in items {
+        if item.source.has_line_of(pair) or item.source.has_deal_of(pair) { item.is_of_pair(pair) }
+      }
+    }
+  }
+}
+
+// Whether none of an apart's deals is paired with any of its lines.
+pub spec fn obeys_aparts(items: [Item], decided: Decisions) -> Bool {
+  opaque
+
+  every apart in decided.all {
+    every item in items {
+      if apart.kind is :apart {
+        not (item.source.has_line_of(apart) and item.source.has_deal_of(apart))
+      }
+    }
+  }
+}
+
+spec fn Source.has_line_of(self, decision: Decision) -> Bool {
+  @line() is some(line) and decision.lines.has(line)
+}
+
+spec fn Source.has_deal_of(self, decision: Decision) -> Bool {
+  any deal in decision.deals { @has_deal(deal) }
+}
+
+pub spec fn Item.is_decided(self, decided: Decisions) -> Bool {
+  any pair in decided.all { @is_of_pair(pair) }
 }
 
 // Whether the item has the partner that pairing chose, and is unresolved just if pairing left it
@@ -474,7 +610,7 @@ fn Source.order_in_day(self) -> (Bool, Int) {
 
 fn by_date(take items: List<Item>) -> List<Item> {
   claim is_permutation(result, old items) and is_by_date(result)
-  claim if keeps_order_within_days(old items) { keeps_order_within_days(result) }
+  claim keeps_order_within_days(result)
 
   items.sort_by(item => (item.source.label().date, item.source.order_in_day()))
   items
@@ -486,14 +622,19 @@ pub fn build(
   plan: Plan,
   decided: Decisions = Decisions(),
 ) -> List<Item> {
-  spec found = evidence.find_candidates(deals, lines, plan, decided)
-  spec chosen = pairing.pair_up(deals.size, lines.size, found)
-  claim has_each_row(result, deals, lines)
-  claim is_by_date(result)
-  claim if sheets.rows_rise(lines.map(line => line.label)) { keeps_order_within_days(result) }
-  claim every item in result { item.follows(deals, lines, chosen, plan) }
+  spec left_deals = decided.free_deals(deals)
+  spec left_lines = decided.free_lines(lines)
+  spec found = evidence.find_candidates(left_deals, left_lines, plan, decided)
+  spec chosen = pairing.pair_up(left_deals.size, left_lines.size, found)
+  claim has_each_row(result, deals, lines, decided)
+  claim is_by_date(result) and keeps_order_within_days(result)
+  claim obeys_pairs(result, decided, plan) and obeys_aparts(result, decided)
   claim every item in result {
-    item.respects_chargebacks(plan, chargeback_labels(deals, lines, chosen, decided), decided)
+    item.is_decided(decided) or item.follows(left_deals, left_lines, chosen, plan)
+  }
+
+  claim every item in result {
+    item.respects_chargebacks(plan, held_labels(left_deals, left_lines, chosen, decided), decided)
   }
 
   claim every item in result {
@@ -501,7 +642,7 @@ pub fn build(
   }
 
   claim every item in result {
-    item.respects_quarter(plan, outside_sales(deals, chosen, plan), decided)
+    item.respects_quarter(plan, outside_sales(left_deals, chosen, plan), decided)
   }
 
   claim every item in result {
@@ -515,7 +656,7 @@ pub fn build(
     every item in result {
       if sheets.are_numbered(deals, lines)
           and chosen.is_tied(tied, found)
-          and item.source.has_either(deals[tied.deal], lines[tied.line]) {
+          and item.source.has_either(left_deals[tied.deal], left_lines[tied.line]) {
         item.hold is some(:unresolved)
       }
     }
@@ -525,15 +666,22 @@ pub fn build(
   free_lines = decided.free_lines(lines)
   candidates = evidence.find_candidates(free_deals, free_lines, plan, decided)
   pairs = pairing.pair_up(free_deals.size, free_lines.size, candidates)
-  chargebacks = chargeback_labels(free_deals, free_lines, pairs, decided)
-    + decided_labels(unpaired_chargebacks(free_lines, pairs), decided)
+  chargebacks = held_labels(free_deals, free_lines, pairs, decided)
   outside = outside_sales(free_deals, pairs, plan)
   rows = possible_rows(candidates, pairs, free_lines)
   stated = line_items(free_deals, free_lines, pairs, chargebacks, outside, plan, decided)
   unstated = deal_items(free_deals, pairs, rows, chargebacks, plan, decided)
   proof halves_join(stated, unstated, free_deals, free_lines, pairs, plan)
-  items = by_date(stated + unstated + decided_items(chargebacks, plan, decided))
-  proof ties_are_held(items, free_deals, free_lines, candidates, pairs, plan)
-  proof adjustments_are_held(items, free_deals, free_lines, candidates, pairs, plan)
+  automatic = stated + unstated
+  settled = decided_items(chargebacks, plan, decided)
+  spec first = automatic
+  spec second = settled
+  items = by_date(automatic + settled)
+  proof rows_join(items, first, second, deals, lines, free_deals, free_lines, decided, plan)
+  proof pairs_are_obeyed(items, first, second, free_deals, free_lines, pairs, decided, plan)
+  proof aparts_are_obeyed(items, free_deals, free_lines, candidates, pairs, decided, plan)
+  prove if sheets.are_numbered(deals, lines) { sheets.are_numbered(free_deals, free_lines) }
+  proof ties_are_held(items, free_deals, free_lines, candidates, pairs, decided, plan)
+  proof adjustments_are_held(items, free_deals, free_lines, candidates, pairs, decided, plan)
   items
 }

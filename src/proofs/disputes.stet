@@ -1,4 +1,4 @@
-// Why the ledger ends with what the deal list earns.
+// Why the ledger ends with what the deal list earns, and its effects add up to that.
 part of disputes
 
 proof fn pays_what_is_owed(ledger: Ledger, items: [Item], plan: Plan, count: Int) {
@@ -15,4 +15,12 @@ proof fn pays_what_is_owed(ledger: Ledger, items: [Item], plan: Plan, count: Int
   decreases count
 
   if count > 0 { pays_what_is_owed(ledger, items, plan, count - 1) }
+}
+
+proof fn splits_in_two(effects: [Effect], upheld_by: [Int?], upheld: [Effect], withheld: [Effect]) {
+  require every effect in effects { effect.at < upheld_by.size }
+  require upheld == effects.filter(effect => upheld_by[effect.at] is not none)
+  require withheld == effects.filter(effect => upheld_by[effect.at] is none)
+  claim upheld.sum(effect => effect.cents()) + withheld.sum(effect => effect.cents())
+    == effects.sum(effect => effect.cents())
 }

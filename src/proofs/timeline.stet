@@ -1,4 +1,4 @@
-// Why each row of either file is in just one item.
+// Why each row of either file is counted once, and the timeline obeys the decisions.
 part of timeline
 
 // How many of the first `count` deals are `deal` and have no partner.
@@ -90,11 +90,8 @@ proof fn halves_join(
       == unpaired_count(deal, deals, pairs, deals.size)
   }
 
-  claim has_each_row(stated + unstated, deals, lines)
+  claim has_just(stated + unstated, deals, lines)
   claim every item in stated + unstated { item.follows(deals, lines, pairs, plan) }
-  claim if sheets.rows_rise(lines.map(line => line.label)) {
-    keeps_order_within_days(stated + unstated)
-  }
 
   all = stated + unstated
   prove every deal: Deal {
@@ -116,10 +113,16 @@ proof fn ties_are_held(
   lines: [Line],
   candidates: [Candidate],
   pairs: Pairing,
+  decided: Decisions,
   plan: Plan,
 ) {
+  require every deal in deals { not decided.pairs_deal(deal) }
+  require every line in lines { not decided.pairs_line(line) }
   require pairs.lines.size == lines.size, pairs.deals.size == deals.size, pairs.is_mutual()
-  require every item in items { item.follows(deals, lines, pairs, plan) }
+  require every item in items {
+    item.is_decided(decided) or item.follows(deals, lines, pairs, plan)
+  }
+
   require every tied in candidates {
     if pairs.is_tied(tied, candidates) { pairs.leaves_open(tied) }
   }
@@ -141,10 +144,14 @@ proof fn adjustments_are_held(
   lines: [Line],
   candidates: [Candidate],
   pairs: Pairing,
+  decided: Decisions,
   plan: Plan,
 ) {
   require pairs.is_mutual(), pairs.comes_from(candidates)
-  require every item in items { item.follows(deals, lines, pairs, plan) }
+  require every item in items {
+    item.is_decided(decided) or item.follows(deals, lines, pairs, plan)
+  }
+
   require every found in candidates {
     found.deal < deals.size
       and found.line < lines.size
@@ -153,5 +160,150 @@ proof fn adjustments_are_held(
 
   claim every item in items {
     if item.source.is_unlisted_adjustment() { item.hold is not none }
+  }
+}
+
+proof fn pairs_join(items: [Item], added: [Item], decided: Decisions, at: Size, plan: Plan) {
+  require at < decided.all.size, decided.all[at].kind is :pair
+  require are_of_pairs(items, decided.all[..at], plan)
+  require every item in added { item.is_of_pair(decided.all[at]) }
+  require every line: Line {
+    line_count(line, added) == decided.all[at].lines.count_of(line)
+  }
+
+  require due_to(decided.all[at], added) == portions.total_credit(decided.all[at], plan)
+  claim are_of_pairs(items + added, decided.all[..at + 1], plan)
+
+  next = decided.all[at]
+  prove every item in items { not item.source.has_line_of(next) }
+  adds_nothing(next, items)
+  prove every i in 0..at {
+    if decided.all[i].kind is :pair {
+      due_to(decided.all[i], added) == 0
+        and every line in decided.all[i].lines { line_count(line, added) == 0 }
+    }
+  } by {
+    adds_nothing(decided.all[i], added)
+  }
+
+  prove every pair in decided.all {
+    due_to(pair, items + added) == due_to(pair, items) + due_to(pair, added)
+  }
+
+  prove every line: Line {
+    line_count(line, items + added) == line_count(line, items) + line_count(line, added)
+  }
+}
+
+proof fn adds_nothing(pair: Decision, items: [Item]) {
+  claim if every item in items { not item.source.has_line_of(pair) } {
+    due_to(pair, items) == 0 and every line in pair.lines { line_count(line, items) == 0 }
+  }
+}
+
+proof fn rows_join(
+  items: [Item],
+  automatic: [Item],
+  settled: [Item],
+  deals: [Deal],
+  lines: [Line],
+  free_deals: [Deal],
+  free_lines: [Line],
+  decided: Decisions,
+  plan: Plan,
+) {
+  require is_permutation(items, automatic + settled)
+  require has_just(automatic, free_deals, free_lines), are_of_pairs(settled, decided.all, plan)
+  require every deal: Deal {
+    free_deals.count_of(deal) == if decided.pairs_deal(deal) { 0 } else { deals.count_of(deal) }
+  }
+
+  require every line: Line {
+    free_lines.count_of(line) == if decided.pairs_line(line) { 0 } else { lines.count_of(line) }
+  }
+
+  claim has_each_row(items, deals, lines, decided)
+
+  prove every item in settled { item.is_decided(decided) }
+  prove every deal: Deal {
+    items.count(item => item.source.deal() == deal) == free_deals.count_of(deal)
+  } by {
+    prove settled.count(item => item.source.deal() == deal) == 0
+  }
+
+  prove every line: Line {
+    if decided.are_about(lines) { line_count(line, items) == lines.count_of(line) }
+  } by {
+    prove line_count(line, items) == line_count(line, automatic) + line_count(line, settled)
+    prove line_count(line, automatic) == free_lines.count_of(line)
+    prove if not decided.pairs_line(line) { line_count(line, settled) == 0 }
+    prove if decided.pairs_line(line) { line_count(line, settled) == lines.count_of(line) }
+  }
+}
+
+proof fn pairs_are_obeyed(
+  items: [Item],
+  automatic: [Item],
+  settled: [Item],
+  deals: [Deal],
+  lines: [Line],
+  pairs: Pairing,
+  decided: Decisions,
+  plan: Plan,
+) {
+  require is_permutation(items, automatic + settled), are_of_pairs(settled, decided.all, plan)
+  require every item in automatic { item.follows(deals, lines, pairs, plan) }
+  require every deal in deals { not decided.pairs_deal(deal) }
+  require every line in lines { not decided.pairs_line(line) }
+  claim obeys_pairs(items, decided, plan)
+  claim every item in items {
+    item.is_decided(decided) or item.follows(deals, lines, pairs, plan)
+  }
+
+  prove every item in settled { item.is_decided(decided) }
+  prove every pair in decided.all {
+    if pair.kind is :pair {
+      due_to(pair, items) == portions.total_credit(pair, plan) and every item in items {
+        if item.source.has_line_of(pair) or item.source.has_deal_of(pair) { item.is_of_pair(pair) }
+      }
+    }
+  } by {
+    prove every item in automatic {
+      not item.source.has_line_of(pair) and not item.source.has_deal_of(pair)
+    }
+
+    prove every item in settled {
+      if item.source.has_line_of(pair) or item.source.has_deal_of(pair) { item.is_of_pair(pair) }
+    }
+
+    adds_nothing(pair, automatic)
+    prove due_to(pair, items) == due_to(pair, automatic) + due_to(pair, settled)
+  }
+}
+
+proof fn aparts_are_obeyed(
+  items: [Item],
+  deals: [Deal],
+  lines: [Line],
+  candidates: [Candidate],
+  pairs: Pairing,
+  decided: Decisions,
+  plan: Plan,
+) {
+  require pairs.is_mutual(), pairs.comes_from(candidates)
+  require every item in items {
+    item.is_decided(decided) or item.follows(deals, lines, pairs, plan)
+  }
+
+  require every found in candidates {
+    found.deal < deals.size
+      and found.line < lines.size
+      and not decided.parts(deals[found.deal], lines[found.line])
+  }
+
+  claim obeys_aparts(items, decided)
+
+  prove every item in items {
+    if item.source is :both(deal, line) { not decided.parts(deal, line) }
   }
 }
