@@ -176,6 +176,8 @@ pub fn analyze(
   upheld = unmade.filter(effect => upheld_by[effect.at] is not none)
   withheld = unmade.filter(effect => upheld_by[effect.at] is none)
   proof splits_in_two(unmade, upheld_by, upheld, withheld)
+
+  // Each entry was corrected in just one of the two passes, and the other kept it right.
   prove every at in 0..items.size {
     ledger.entries[at].credit == listed(items[at], plan)
       and ledger.entries[at].commission.units == ledger.pay_at(at, 0)

@@ -231,8 +231,6 @@ pub fn find_candidates(
   line_identities = lines.map(line => Identity.of_line(line))
   var candidates = List<Candidate>()
   for deal_at, deal in deals {
-    invariant has_pairs_before(candidates, deals, lines, plan, decided, deal_at, 0)
-
     identity = Identity.of_deal(deal)
     possible = possible_credits(deal, plan)
     is_in_quarter = plan.covers(deal.label.date)

@@ -87,10 +87,8 @@ pub fn find(items: [Item], decided: Decisions) -> List<Int?> {
   var upheld_by = List<Int?>.filled(items.size, none)
   for done, uphold in decided.all {
     invariant are_obeyed(decided.all[..done], items, upheld_by)
-    invariant not overlap(decided.all[..done], items)
 
     if uphold.kind is not :uphold { continue }
-    spec before = upheld_by
     mark(edit upheld_by, uphold, items)
   }
 

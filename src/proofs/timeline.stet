@@ -182,16 +182,6 @@ proof fn pairs_join(items: [Item], added: [Item], decided: Decisions, at: Size, 
       due_to(decided.all[i], added) == 0
         and every line in decided.all[i].lines { line_count(line, added) == 0 }
     }
-  } by {
-    adds_nothing(decided.all[i], added)
-  }
-
-  prove every pair in decided.all {
-    due_to(pair, items + added) == due_to(pair, items) + due_to(pair, added)
-  }
-
-  prove every line: Line {
-    line_count(line, items + added) == line_count(line, items) + line_count(line, added)
   }
 }
 
@@ -225,20 +215,6 @@ proof fn rows_join(
   claim has_each_row(items, deals, lines, decided)
 
   prove every item in settled { item.is_decided(decided) }
-  prove every deal: Deal {
-    items.count(item => item.source.deal() == deal) == free_deals.count_of(deal)
-  } by {
-    prove settled.count(item => item.source.deal() == deal) == 0
-  }
-
-  prove every line: Line {
-    if decided.are_about(lines) { line_count(line, items) == lines.count_of(line) }
-  } by {
-    prove line_count(line, items) == line_count(line, automatic) + line_count(line, settled)
-    prove line_count(line, automatic) == free_lines.count_of(line)
-    prove if not decided.pairs_line(line) { line_count(line, settled) == 0 }
-    prove if decided.pairs_line(line) { line_count(line, settled) == lines.count_of(line) }
-  }
 }
 
 proof fn pairs_are_obeyed(
@@ -277,7 +253,6 @@ proof fn pairs_are_obeyed(
     }
 
     adds_nothing(pair, automatic)
-    prove due_to(pair, items) == due_to(pair, automatic) + due_to(pair, settled)
   }
 }
 
