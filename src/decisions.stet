@@ -239,6 +239,7 @@ pub fn Decisions.free_lines(self, lines: [Line]) -> List<Line> {
   lines.filter(line => not pairs.any(pair => pair.lines.has(line)))
 }
 
+// Whether an apart names both rows.
 pub spec fn Decisions.parts(self, deal: Deal, line: Line) -> Bool {
   any apart in @all {
     apart.kind is :apart and apart.deals.has(deal) and apart.lines.has(line)

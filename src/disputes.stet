@@ -52,7 +52,7 @@ spec fn Findings.date_at(self, at: Int) -> Date {
 }
 
 fn stated_entry(source: Source) -> Entry {
-  line = source.line() else return Entry { credit: 0, commission: 0 }
+  line = source.stated_line() else return Entry { credit: 0, commission: 0 }
   Entry { credit: line.credit, commission: line.commission }
 }
 

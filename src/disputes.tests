@@ -217,7 +217,7 @@ fn ruled_findings(files: Files, rulings: [Ruling]) -> Findings {
 
 // Each deal and line that PAIRS would show, by their numbers.
 fn links(found: Findings) -> List<(Int, Int)> {
-  found.items.flat_map(item => match item.source.line() {
+  found.items.flat_map(item => match item.source.stated_line() {
     some(line) => item.source.deals().map(deal => (deal.label.row, line.label.row))
     none => List<(Int, Int)>()
   })
@@ -299,7 +299,7 @@ fn Review.rulings(self) -> List<Ruling> {
 
 fn Ruling.has_row_of(self, item: Item) -> Bool {
   item.source.deals().any(deal => @deals.has(deal.label.row))
-    or (item.source.line() is some(line) and @lines.has(line.label.row))
+    or (item.source.stated_line() is some(line) and @lines.has(line.label.row))
 }
 
 test "every decision is obeyed, or the file is refused" (review: Review) {

@@ -33,7 +33,7 @@ fn summary(findings: Findings, plan: Plan) -> Text {
 
 fn location(source: Source) -> Text {
   var places = source.deals().map(deal => "deal list line {deal.label.row}")
-  if source.line() is some(line) { places.push("statement line {line.label.row}") }
+  if source.stated_line() is some(line) { places.push("statement line {line.label.row}") }
   places.join(", ")
 }
 
@@ -167,7 +167,7 @@ fn widened(uphold: Decision, findings: Findings) -> Decision {
   for at, item in findings.items {
     if findings.upheld_by[at] != uphold.row { continue }
     deals.append(item.source.deals())
-    if item.source.line() is some(line) { lines.push(line) }
+    if item.source.stated_line() is some(line) { lines.push(line) }
   }
 
   deals.sort_by(deal => deal.label.row)
@@ -206,7 +206,7 @@ fn decision_list(decided: Decisions, findings: Findings, plan: Plan) -> Text {
 fn pairs(items: [Item]) -> Text {
   var rows: List<List<Text>> = [["Line", "Deal list", "Date", "Line", "Statement", "Date"]]
   for item in items {
-    line = item.source.line() else continue
+    line = item.source.stated_line() else continue
     for deal in item.source.deals() { rows.push(label_cells(deal.label) + label_cells(line.label)) }
   }
 

@@ -24,7 +24,7 @@ pub spec fn Source.deal(self) -> Deal? {
   }
 }
 
-pub fn Source.line(self) -> read Line? {
+pub spec fn Source.line(self) -> Line? {
   match self {
     :both(_, line) | :line_only(line) => line
     :decided(portion) => portion.line
@@ -32,21 +32,8 @@ pub fn Source.line(self) -> read Line? {
   }
 }
 
-// The deals that the item's credit comes from.
-pub fn Source.deals(self) -> List<Deal> {
-  match self {
-    :both(deal, _) | :deal_only(deal) => [deal]
-    :decided(portion) => portion.deals
-    :line_only(_) => []
-  }
-}
-
-pub fn Source.has_deal(self, wanted: Deal) -> Bool {
-  match self {
-    :both(deal, _) | :deal_only(deal) => deal == wanted
-    :decided(portion) => portion.deals.has(wanted)
-    :line_only(_) => false
-  }
+pub spec fn Source.has_deal(self, deal: Deal) -> Bool {
+  @deal() == deal or (self is :decided(portion) and portion.deals.has(deal))
 }
 
 pub spec fn Source.has_either(self, deal: Deal, line: Line) -> Bool {
@@ -68,6 +55,37 @@ spec fn Source.is_refund(self) -> Bool {
   }
 }
 
+// The deals that the item's credit comes from.
+pub fn Source.deals(self) -> List<Deal> {
+  claim every deal: Deal { result.has(deal) == @has_deal(deal) }
+
+  match self {
+    :both(deal, _) | :deal_only(deal) => [deal]
+    :decided(portion) => portion.deals
+    :line_only(_) => []
+  }
+}
+
+pub fn Source.is_for(self, wanted: Deal) -> Bool {
+  claim result == @has_deal(wanted)
+
+  match self {
+    :both(deal, _) | :deal_only(deal) => deal == wanted
+    :decided(portion) => portion.deals.has(wanted)
+    :line_only(_) => false
+  }
+}
+
+pub fn Source.stated_line(self) -> read Line? {
+  claim result == @line()
+
+  match self {
+    :both(_, line) | :line_only(line) => line
+    :decided(portion) => portion.line
+    :deal_only(_) => none
+  }
+}
+
 // A pair goes by the statement's date, since that's when the company booked it.
 pub fn Source.label(self) -> read Label {
   claim result == (@line()?.label else @deal()?.label)
@@ -80,6 +98,9 @@ pub fn Source.label(self) -> read Label {
 }
 
 fn Source.identity(self) -> Identity {
+  claim if @line() is some(line) { result == Identity.of_line(line) }
+  claim if self is :deal_only(deal) { result == Identity.of_deal(deal) }
+
   match self {
     :both(_, line) | :line_only(line) => Identity.of_line(line)
     :decided(portion) => Identity.of_line(portion.line)
@@ -583,7 +604,7 @@ pub spec fn obeys_aparts(items: [Item], decided: Decisions) -> Bool {
   }
 }
 
-spec fn Source.has_line_of(self, decision: Decision) -> Bool {
+pub spec fn Source.has_line_of(self, decision: Decision) -> Bool {
   @line() is some(line) and decision.lines.has(line)
 }
 

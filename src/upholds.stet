@@ -4,7 +4,7 @@ import ./sheets { Deal }
 import ./timeline { Item }
 
 fn names_line(uphold: Decision, item: Item) -> Bool {
-  item.source.line() is some(line) and uphold.lines.has(line)
+  item.source.stated_line() is some(line) and uphold.lines.has(line)
 }
 
 // Whether the uphold names one of the item's rows, or another line that's paired with its deal.
@@ -12,14 +12,15 @@ pub spec fn reaches(uphold: Decision, item: Item, items: [Item]) -> Bool {
   opaque
 
   uphold.kind is :uphold
-    and (names_line(uphold, item) or any deal: Deal {
+    and (item.source.has_line_of(uphold) or any deal: Deal {
       item.source.has_deal(deal) and is_reached(deal, uphold, items)
     })
 }
 
 spec fn is_reached(deal: Deal, uphold: Decision, items: [Item]) -> Bool {
-  uphold.deals.has(deal)
-    or any other in items { names_line(uphold, other) and other.source.has_deal(deal) }
+  uphold.deals.has(deal) or any other in items {
+    other.source.has_line_of(uphold) and other.source.has_deal(deal)
+  }
 }
 
 // Whether each item is upheld by every uphold that reaches it, and by nothing else.
@@ -34,6 +35,7 @@ pub spec fn are_obeyed(decisions: [Decision], items: [Item], upheld_by: [Int?]) 
   }
 }
 
+// Whether two upholds reach one item.
 pub spec fn overlap(decisions: [Decision], items: [Item]) -> Bool {
   any j in 0..decisions.size {
     any i in 0..j {
@@ -68,9 +70,9 @@ fn mark(edit upheld_by: List<Int?>, uphold: Decision, items: [Item]) {
 
   deals = reached_deals(uphold, items)
   for at, item in items {
-    is_named = names_line(uphold, item) or deals.any(deal => item.source.has_deal(deal))
-    prove is_named == reaches(uphold, item, items)
-    if not is_named { continue }
+    is_upheld = names_line(uphold, item) or deals.any(deal => item.source.is_for(deal))
+    prove is_upheld == reaches(uphold, item, items)
+    if not is_upheld { continue }
     if upheld_by[at] is some(earlier) {
       fail Refusal { row: uphold.row, fault: :upheld_twice(earlier) }
     }
