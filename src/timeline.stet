@@ -485,6 +485,10 @@ fn pair_items(
   claim every line: Line { line_count(line, result) == pair.lines.count_of(line) }
   claim if pair.lines.size > 0 { due_to(pair, result) == portions.total_credit(pair, plan) }
 
+  claim every item in result {
+    item.source is :decided(portion) and portions.divide(pair, plan).has(portion)
+  }
+
   portions.divide(pair, plan).map(portion => {
     source = Source.decided(portion)
     is_held = may_be_charged_back(source, plan, chargebacks, decided)
@@ -509,6 +513,14 @@ spec fn are_of_pairs(items: [Item], decisions: [Decision], plan: Plan) -> Bool {
 
 fn decided_items(chargebacks: [Identity], plan: Plan, decided: Decisions) -> List<Item> {
   claim are_of_pairs(result, decided.all, plan)
+  claim every item in result {
+    if item.source is :decided(portion) {
+      any pair in decided.all {
+        pair.kind is :pair and portions.divide(pair, plan).has(portion)
+      }
+    }
+  }
+
   claim every item in result { item.respects_chargebacks(plan, chargebacks, decided) }
 
   var items = List<Item>()
@@ -669,6 +681,15 @@ pub fn build(
   claim every item in result {
     if item.source is :line_only(line) and item.hold is none {
       plan.first_day <= line.label.date <= plan.last_day
+    }
+  }
+
+  // Each line of a decided pair is due what dividing that pair gave it.
+  claim every item in result {
+    if item.source is :decided(portion) {
+      any pair in decided.all {
+        pair.kind is :pair and portions.divide(pair, plan).has(portion)
+      }
     }
   }
 
