@@ -7,6 +7,10 @@ example=$(dirname "$0")/../example
   --plan "$example/plan.json" --disputed 10,000 > report
 diff "$example/report.txt" report
 
+"$PROGRAM" --deals "$example/deals.csv" --statement "$example/statement.csv" \
+  --plan "$example/plan.json" --decisions "$example/decisions.csv" > report
+diff "$example/settled.txt" report
+
 # A report that can't be written must not look like a success.
 if [ -w /dev/full ]; then
   code=0
@@ -32,3 +36,23 @@ awk 'BEGIN {
 grep -q '^  Disputed amount  *29,500.00$' report
 grep -q '^  Unexplained  *0.00$' report
 [ "$(grep -c 'missing from the statement' report)" = 2500 ]
+
+# One deal is paired with half of the lines. The other rows are all apart, and the deals upheld.
+awk 'BEGIN {
+  for (i = 3; i <= 5001; i++) deals = deals " " i
+  for (i = 2; i <= 1251; i++) { first = first " " i; second = second " " (i + 1250) }
+  print "decision,deals,lines,reason"
+  print "pair,2," first ",One order"
+  print "apart," deals "," second ",Other customers"
+  for (i = 3; i <= 5001; i++) print "uphold," i ",,Never signed"
+}' > decisions.csv
+"$PROGRAM" --deals deals.csv --statement statement.csv --plan "$example/plan.json" \
+  --decisions decisions.csv > report
+
+# Only the one deal's 5.00 is left of the 12,500.00 that was paid. The statement's sales were 50,000
+# past the first level, so 3% of that shows as an effect on later deals.
+grep -q '^  Direct value of corrections  *-10,995.00$' report
+grep -q '^  Effect on later deals  *-1,500.00$' report
+grep -q '^  Upheld as stated  *41,995.00$' report
+grep -q '^  Disputed amount  *29,500.00$' report
+[ "$(grep -c '^Line [0-9]*, uphold, ' report)" = 4999 ]
