@@ -62,7 +62,7 @@ best first. Among equal grounds, the nearer date wins.
 
 A bonus comes last of all. It pairs only with a deal that has no other partner, by its ref or by a
 same or similar name within 31 days. Both are then held as unexplained, since the payment could be
-that deal's commission. If it is, fill in the line's credit. If not, give the rows different refs.
+that deal's commission. If it is, fill in the line's credit. If not, record that the two are apart.
 
 An unpaired line isn't taken off if it's dated outside the quarter, or if it may be the payment for
 an unpaired deal that is. It's held as unexplained, by the rule in [NOTES.md](NOTES.md).
@@ -78,32 +78,86 @@ Company, but Chase isn't to Purchase Partners. No rule can know every name: name
 Alphabet need a shared ref, or a fitting credit within 3 days.
 
 The report lists every pair, for you to check. A tie stays unresolved: to settle it, or to fix a
-wrong pair, give the right two rows the same `ref` and run it again.
+wrong pair, record a decision as below, or give the right two rows the same `ref`, and run it again.
 
 Every deal is compared with every line. 5,000 of each take a few seconds, or up to ten seconds and
 2 GB of memory if they all have the same customer and amount.
 
+## Recording decisions
+A reviewer learns things that the files don't show. `--decisions PATH` reads them from a third CSV
+file, so that the evidence needn't be edited. In the example, Umbrella is in a tie and Stark looks
+half credited. [example/decisions.csv](example/decisions.csv) settles both:
+
+    decision,deals,lines,reason
+    pair,6,5,The east office signed this order
+    uphold,,6,A second order that was left off the list
+    uphold,7,,Shared with the west region
+
+    tmp/main --deals example/deals.csv --statement example/statement.csv \
+      --plan example/plan.json --decisions example/decisions.csv
+
+That prints [example/settled.txt](example/settled.txt), which leaves nothing unexplained:
+
+      Direct value of corrections  4,250.00
+      Effect on later deals        2,710.00
+      Upheld as stated               960.00
+      Unexplained                      0.00
+      Disputed amount              7,920.00
+
+`deals` and `lines` have the line numbers that the report prints, separated by spaces. Its DECISIONS
+section spells out the rows under each decision, so check it after either file changes:
+
+    Line 4, uphold, +2,400.00: Shared with the west region
+      2026-12-03 Stark Mfg (deal list line 7): listed 40,000.00
+      2026-12-03 Stark Manufacturing Co (statement line 7): credited 20,000.00, paid 1,600.00
+
+| Decision, in any case | |
+|-|-|
+| `pair` | One deal and one or more lines, or several deals and one line, are the same sale, whatever their names, refs, credits and dates. The deals' credit fills the lines in date order. Each is due its stated credit or what's left, whichever is nearer zero, and the last is due all that's left. Each is then corrected or held like any paired line. |
+| `apart` | None of these deals is any of these lines, as if their refs differed. They may still pair with other rows. |
+| `uphold` | The statement is right about these rows, and about every row of their pairs. They get no correction and aren't unexplained, though an earlier correction can change their rate. Its figure is what taking the deal list at its word would add. |
+
+The file is refused, with the line that's at fault, for:
+- an unknown decision, or an empty reason;
+- a number that isn't a row of that file, or is repeated in its cell;
+- a pair or an apart that lacks a deal or a line, or an uphold that names nothing;
+- a pair with several rows on both sides, or with a bonus, or that joins a sale to a refund or a
+  chargeback;
+- a row in two pairs, a row that two upholds reach, or a deal and a line that are both paired and
+  apart.
+
 ## What's proved, and what's tested
-The proofs start from the rows and the plan as they were read, and stop at the findings that the
-report is written from. They cover every run that finishes.
+The proofs start from the rows, the plan and the decisions as they were read, and stop at the
+findings that the report is written from. They cover every run that finishes.
 
 Proved about the money:
-- The corrections and the unexplained remainder add up to the disputed amount, to the cent. That's
-  the complaint if there is one, and otherwise what the plan pays on the deal list less what was paid.
+- The corrections, the upheld total and the unexplained remainder add up to the disputed amount, to
+  the cent. That's the complaint if there is one, and otherwise what the plan pays on the deal list
+  less what was paid.
 - A deal is divided at each level that it crosses, no cent of it is lost, and each part has its
   level's rate. Its commission is what those parts earn, rounded once.
 - A deal's credit follows its share and its length, and a level follows its percentage of the quota.
   Each is rounded to the nearest cent.
-- Every row with a wrong credit or commission gets one correction, unless it's held as unexplained,
-  and no other row does. A corrected deal earns just what the plan pays for it.
+- Every row with a wrong credit or commission gets one correction, unless it's upheld or held as
+  unexplained, and no other row does. A corrected deal earns just what the plan pays for it.
 - No correction changes a bonus, or a chargeback that isn't paired with a listed refund.
 - Corrections are made in date order. Each lists just the later deals whose commission it changes,
   with the amount that the plan gives, and changes no earlier deal.
 
-Proved about pairing, given how plausible each pair is:
+Proved about decisions:
+- A decided pair's rows are paired with each other, and with nothing else. Its lines are filled by the
+  rule above, and are due exactly its deals' total credit.
+- None of an apart's deals is paired with any of its lines.
+- An uphold reaches the rows that it names and the rest of their pairs, and no others. They get no
+  correction, and their value is in the upheld total and not in the remainder.
+- No file is accepted that has a row in two pairs, a deal and a line both paired and apart, or a row
+  that two upholds reach.
+
+Proved about pairing the other rows, given how plausible each pair is:
 - Each row of either file is counted exactly once, with at most one partner.
-- Every plausible pair is considered, and no other is made. A positive amount never pairs with a
-  negative one, nor do different refs. A bonus ranks last, and otherwise a shared ref ranks first.
+- Every plausible pair is considered unless its rows are apart, and no other is made. A positive
+  amount never pairs with a negative one, nor do different refs. A bonus ranks last, and otherwise a
+  shared ref ranks first.
 - A pair is chosen if it's more plausible than all of its rivals.
 - A deal with two equally plausible partners is unresolved, and neither it nor they get a correction,
   unless a strictly more plausible pair has taken it or one of them. The same goes for a line.
@@ -119,11 +173,16 @@ Only tested:
 - Judging how plausible a pair is from its names, credits and dates, which refs are the same, and
   which are placeholders. That includes deciding whether a chargeback is for the same customer, under
   either file's name, and whether a deal outside the quarter is close enough in name, ref and date to
-  explain a line.
+  explain a line. It also includes how an apart changes those two answers.
 - Reading the files and the command line, and accepting every valid plan. The proofs about ties and
-  the order within a day rely on the rows' line numbers rising, which is part of this.
+  the order within a day rely on the rows' line numbers rising, which is part of this. So is finding
+  the rows that a decision's numbers name, each just once, which the proofs about decisions rely on.
+- The other reasons to refuse a decisions file, the line that's named, and that no valid file is
+  refused.
+- That the decisions' order changes no figure, and that an uphold changes no other row's hold.
 - The report's text: that it prints the findings' figures and they still add up, the reason that it
   gives for a correction, and the lines that it offers for an unresolved deal.
-- How the unexplained remainder is split among the kinds of held rows. Their total is proved.
+- How the unexplained remainder is split among the kinds of held rows, and the upheld total among the
+  upholds. That they all add up is proved.
 - That the largest allowed amounts don't overflow. Arithmetic is checked as the program runs, so an
   overflow would stop it, and wouldn't give a wrong figure.
