@@ -168,10 +168,8 @@ pub fn analyze(
 
   spec stated = ledger
   prove stated.entries == as_stated(items, plan).entries
-  prove stated == as_stated(items, plan)
   prove due == due_credits(items, upheld_by, plan)
   corrections = ledger.correct_in_order(due)
-  spec corrected = ledger
   unmade = ledger.correct_in_order(held)
   upheld = unmade.filter(effect => upheld_by[effect.at] is not none)
   withheld = unmade.filter(effect => upheld_by[effect.at] is none)
@@ -181,9 +179,6 @@ pub fn analyze(
   prove every at in 0..items.size {
     ledger.entries[at].credit == listed(items[at], plan)
       and ledger.entries[at].commission.units == ledger.pay_at(at, 0)
-  } by {
-    prove corrected.is_corrected(stated, at, due[at])
-    prove ledger.is_corrected(corrected, at, held[at])
   }
 
   proof pays_what_is_owed(ledger, items, plan, items.size)

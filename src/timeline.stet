@@ -525,6 +525,7 @@ fn decided_items(chargebacks: [Identity], plan: Plan, decided: Decisions) -> Lis
 
   var items = List<Item>()
   for at, pair in decided.all {
+    // Pairs share no rows, so a later one adds nothing to what an earlier one's lines are due.
     invariant are_of_pairs(items, decided.all[..at], plan)
 
     if pair.kind is not :pair { continue }
