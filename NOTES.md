@@ -3,11 +3,13 @@
 ## Open questions
 SPEC.md doesn't settle these. Each says what the program does today.
 
-- **May a deal of no amount be in a decided pair with a refund or a chargeback?** No. It counts as a
-  sale, as it does in automatic pairing, so the file is refused. Pairing it with a chargeback alone
-  would break rule 7. A line of two zeros may be in any pair.
-- **Does `apart` stop a chargeback from holding a deal?** Only if a shared ref was all that linked the
-  two rows, since that's what different refs would do. A same or similar name still holds the deal.
+- **May an accept call a deal missing while an unpaired line could be its payment?** No: that would
+  break rule 4, so the file is refused until the reviewer pairs the two rows or records that they're
+  apart. Upholding the line isn't enough. This covers an unresolved deal (rule 3 too), and a sale
+  outside the quarter that may explain an unpaired sale or bonus, by the 31-day rule below.
+- **Should a chargeback stop an accept of its customer's refund in the same way?** It doesn't, unless
+  the two are paired or in a tie. The refund is added and the chargeback stays unexplained, so if
+  they're really one return, its credit is taken twice.
 
 ## Rules that must always hold
 1. The corrections, the upheld total and the unexplained remainder add up to the disputed amount, to
@@ -18,7 +20,7 @@ SPEC.md doesn't settle these. Each says what the program does today.
 4. No deal is paid twice: it's in at most one pair, a decided pair's lines are due exactly its deals'
    total credit, and no deal is called missing while a line that could be its partner is still free.
 5. Corrections are made in date order, and none changes what an earlier deal earns.
-6. A corrected deal earns just what the plan pays for it.
+6. A corrected or accepted deal earns just what the plan pays for it.
 7. No correction takes away a bonus, or undoes a chargeback that the deal list has no refund for.
 8. No statement line dated outside the quarter is taken off as "not on the deal list".
 9. A placeholder ref gives the same report as an empty one.
@@ -37,8 +39,9 @@ SPEC.md doesn't settle these. Each says what the program does today.
 - A paired deal keeps the statement's date. Within a day, the statement's lines keep their order,
   and missing deals come after them.
 - A line that wasn't paid at the plan's rates is corrected, even if its credit is right.
-- A deal that's dated outside the quarter counts only if it pairs by its ref or its credit. Otherwise
-  its value is unexplained. Every statement line counts, whatever its date.
+- A deal that's dated outside the quarter counts only if it pairs by its ref or its credit, or a
+  decision pairs or accepts it. Otherwise its value is unexplained.
+- Every statement line counts, whatever its date.
 - An unpaired line is held, and keeps its credit, if it's dated outside the quarter. So is one within
   31 days of a deal that's held as outside the quarter, isn't a refund and has the same or a similar
   name, unless their refs differ. One deal can hold several lines. They're shown with such deals,
@@ -72,7 +75,12 @@ SPEC.md doesn't settle these. Each says what the program does today.
 - In a pair of more than two rows, a changed credit's cause is always "the amounts differ".
 - A chargeback that may be for any row of a decided pair holds reductions under all of its rows'
   names and refs.
+- A deal of no amount counts as a sale, so it can't be in a decided pair with a refund or a
+  chargeback. A line of two zeros may be in any pair.
 - A deal outside the quarter doesn't hold a line that it's apart from.
+- An apart stops a chargeback from holding a deal only if a shared ref was all that linked them.
+- An accept lifts its deals' own holds, whether for their dates or for a chargeback.
+- An accepted deal with no credit leaves UNEXPLAINED, and has no correction, since nothing changes.
 - An uphold changes no other row's pairing or hold. So an upheld chargeback still holds its
   customer's reductions, and the other rows of a tie stay unresolved. A tie isn't a pair, so an
   uphold reaches only those of its rows that it names.
@@ -81,4 +89,5 @@ SPEC.md doesn't settle these. Each says what the program does today.
   that name is ignored like any other.
 - A line break in a reason is printed as a space.
 - Where two decisions clash, the later line is named. A row that two upholds reach is reported only
-  if the file has no other fault, since an uphold's reach depends on the pairing.
+  if the file has no other fault, since an uphold's reach depends on the pairing. The first accept
+  that the pairing rules out is reported ahead of that, and after all other faults.
