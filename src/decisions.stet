@@ -2,7 +2,7 @@
 import unicode
 import ./sheets { Deal, Line, Sheet }
 
-pub type Kind = pair | apart | uphold
+pub type Kind = pair | apart | uphold | accept
 
 // `row` is the decision's line number in its own file.
 pub data Decision { row: Int, kind: Kind, deals: List<Deal>, lines: List<Line>, reason: Text }
@@ -14,30 +14,35 @@ pub type Fault =
   | repeated_row(column: Text, row: Int)
   | one_sided
   | names_nothing
+  | not_just_deals
   | many_to_many
   | has_bonus
   | mixed_signs
   | paired_twice(earlier: Int)
   | paired_and_apart(earlier: Int)
   | upheld_twice(earlier: Int)
+  | accepted_and_decided(earlier: Int)
 
 // Why the file is refused, and the line that's at fault.
 pub data Refusal { row: Int, fault: Fault }
 
 pub fn Refusal.message(self) -> Text {
   reason: Text = match @fault {
-    :unknown_decision => "decision must be pair, apart or uphold"
+    :unknown_decision => "decision must be pair, apart, uphold or accept"
     :no_reason => "reason can't be empty"
     :not_a_row(column) => "{column} must be line numbers of that file's rows, separated by spaces"
     :repeated_row(column, row) => "{column} has {row} twice"
     :one_sided => "a pair or an apart needs a deal and a line"
     :names_nothing => "an uphold needs a deal or a line"
+    :not_just_deals => "an accept needs a deal, and can't name a line"
     :many_to_many => "a pair can't have both several deals and several lines"
     :has_bonus => "a pair can't include a bonus"
     :mixed_signs => "a pair can't join a sale to a refund or a chargeback"
     :paired_twice(earlier) => "one of these rows is already in the pair on line {earlier}"
     :paired_and_apart(earlier) => "a deal and a line are both paired and apart, with line {earlier}"
     :upheld_twice(earlier) => "this reaches a row that's already upheld on line {earlier}"
+    :accepted_and_decided(earlier) =>
+      "an accept shares a deal with another accept, a pair or an uphold, with line {earlier}"
   }
 
   "line {@row}: {reason}"
@@ -68,6 +73,10 @@ fn Decision.fault(self) -> Fault? {
     return if @deals.is_empty() and @lines.is_empty() { :names_nothing } else { none }
   }
 
+  if @kind is :accept {
+    return if @deals.is_empty() or not @lines.is_empty() { :not_just_deals } else { none }
+  }
+
   if @deals.is_empty() or @lines.is_empty() { return :one_sided }
   if @kind is :apart { return none }
   if @deals.size > 1 and @lines.size > 1 { return :many_to_many }
@@ -78,14 +87,16 @@ fn Decision.fault(self) -> Fault? {
 fn Decision.shares_deal(self, other: Decision) -> Bool { @deals.any(deal => other.deals.has(deal)) }
 fn Decision.shares_line(self, other: Decision) -> Bool { @lines.any(line => other.lines.has(line)) }
 
-// Whether this pair leaves the other decision possible, if that's a pair or an apart.
+// Whether this pair or accept leaves the other decision possible.
 pub spec fn Decision.allows(self, other: Decision) -> Bool {
   no_deal = every deal in @deals { not other.deals.has(deal) }
   no_line = every line in @lines { not other.lines.has(line) }
+  if @kind is :accept { return no_deal or other.kind is :apart }
   match other.kind {
     :pair => no_deal and no_line
     :apart => no_deal or no_line
     :uphold => true
+    :accept => no_deal
   }
 }
 
@@ -93,13 +104,15 @@ pub spec fn Decision.allows(self, other: Decision) -> Bool {
 // rows are paired.
 fn Decision.clash(self, earlier: Decision) -> Fault? {
   claim (result is none)
-    == ((if @kind is :pair { @allows(earlier) })
-      and if earlier.kind is :pair { earlier.allows(self) })
+    == ((if @kind is :pair | :accept { @allows(earlier) })
+      and if earlier.kind is :pair | :accept { earlier.allows(self) })
 
   match (@kind, earlier.kind) {
     (:pair, :pair) if @shares_deal(earlier) or @shares_line(earlier) => :paired_twice(earlier.row)
     (:pair, :apart) | (:apart, :pair) if @shares_deal(earlier) and @shares_line(earlier) =>
       :paired_and_apart(earlier.row)
+    (:accept, :accept | :pair | :uphold) | (:pair | :uphold, :accept) if @shares_deal(earlier) =>
+      :accepted_and_decided(earlier.row)
     else => none
   }
 }
@@ -167,10 +180,11 @@ pub type Decisions { pub readonly all: List<Decision> = [], aparts: Aparts = Apa
     if decision.kind is :pair { decision.is_sound_pair() }
   }
 
-  // No row is in two pairs, and no deal and line are both paired and apart.
-  claim every i, pair in @all {
+  // No row is in two pairs, and no deal and line are both paired and apart. Only an apart may share
+  // a deal with an accept.
+  claim every i, decision in @all {
     every j, other in @all {
-      if pair.kind is :pair and i != j { pair.allows(other) }
+      if decision.kind is :pair | :accept and i != j { decision.allows(other) }
     }
   }
 

@@ -39,7 +39,7 @@ test "a file may have no decisions, but needs its columns" {
 
 test "a decision has to be known, and needs a reason" {
   expect refusal_of([each(",2,2", "merge,2,2", "pairs,2,2")])
-    == "line 2: decision must be pair, apart or uphold"
+    == "line 2: decision must be pair, apart, uphold or accept"
   expect read_rows("{header}uphold,2,,{each("", " ", "\u{a0}")}") fails Refusal {
     row: 2,
     fault: :no_reason,
@@ -92,4 +92,17 @@ test "a deal and a line can't be both paired and apart, in either order" {
   expect refusal_of(each(copy rows, rows.reversed()))
     == "line 3: a deal and a line are both paired and apart, with line 2"
   expect refusal_of(["pair,2,2", "apart,2,3", "apart,3,2", "apart,3,2"]) == ""
+}
+
+test "an accept names deals, and no lines" {
+  expect refusal_of([each("accept,2,", "ACCEPT,2 4 5,", " Accept ,3, ")]) == ""
+  expect refusal_of(["accept,{each(",", ",2", "2,2")}"])
+    == "line 2: an accept needs a deal, and can't name a line"
+}
+
+test "only an apart may share a deal with an accept, in either order" {
+  rows: List<Str> = ["accept,2 3,", "uphold,4,", each("accept,3 5,", "pair,3,2", "uphold,3,")]
+  expect refusal_of(each(copy rows, rows.reversed()))
+    == "line 4: an accept shares a deal with another accept, a pair or an uphold, with line 2"
+  expect refusal_of(["apart,2,2", "accept,2,", "apart,2,3", "accept,5,", "pair,3,2"]) == ""
 }

@@ -243,6 +243,7 @@ fn Ruling.is_well_formed(self, files: Files) -> Bool {
     + lines.filter(line => line.credit != 0).map(line => line.credit < 0)
   match @kind {
     :uphold => deals.size + lines.size > 0
+    :accept => deals.size > 0 and lines.size == 0
     :apart => min(deals.size, lines.size) > 0
     :pair => min(deals.size, lines.size) == 1
       and Set.of(are_returns).size == 1
@@ -257,6 +258,12 @@ fn can_be_obeyed(rulings: [Ruling], files: Files) -> Bool {
   if not are_disjoint(pairs) { return false }
   for apart in rulings.filter(ruling => ruling.kind is :apart) {
     if pairs.any(pair => overlap(pair.deals, apart.deals) and overlap(pair.lines, apart.lines)) {
+      return false
+    }
+  }
+
+  for accept in rulings.filter(ruling => ruling.kind is :accept) {
+    if rulings.count(other => other.kind is not :apart and overlap(other.deals, accept.deals)) > 1 {
       return false
     }
   }
@@ -312,7 +319,7 @@ test "every decision is obeyed, or the file is refused" (review: Review) {
     reach = ruling.reach(linked)
     match ruling.kind {
       :pair => expect reach == ruling and named.size == ruling.deals.size * ruling.lines.size
-      :apart => expect named.is_empty()
+      :apart | :accept => expect named.is_empty()
       :uphold => for position, item in found.items {
         expect (found.upheld_by[position] == at + 2) == reach.has_row_of(item)
       }
