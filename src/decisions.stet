@@ -22,6 +22,8 @@ pub type Fault =
   | paired_and_apart(earlier: Int)
   | upheld_twice(earlier: Int)
   | accepted_and_decided(earlier: Int)
+  | already_paired(deal: Int, line: Int)
+  | may_be_paid(deal: Int, line: Int)
 
 // Why the file is refused, and the line that's at fault.
 pub data Refusal { row: Int, fault: Fault }
@@ -43,6 +45,11 @@ pub fn Refusal.message(self) -> Text {
     :upheld_twice(earlier) => "this reaches a row that's already upheld on line {earlier}"
     :accepted_and_decided(earlier) =>
       "an accept shares a deal with another accept, a pair or an uphold, with line {earlier}"
+    :already_paired(deal, line) =>
+      "deal list line {deal} can't be accepted, since it's paired with statement line {line}"
+    :may_be_paid(deal, line) =>
+      "deal list line {deal} can't be accepted while it could be statement line {line}, "
+        + "so pair them instead or record that they're apart"
   }
 
   "line {@row}: {reason}"

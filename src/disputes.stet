@@ -2,6 +2,7 @@
 part proofs/disputes
 
 import time { Date }
+import ./accepts
 import ./decisions { Decisions }
 import ./evidence
 import ./ledgers { Effect, Entry, Ledger }
@@ -283,6 +284,8 @@ pub fn explain(
     }
   }
 
-  items = timeline.build(deals, lines, plan, decided)
+  merged = timeline.build(deals, lines, plan, decided)
+  accepts.check(merged, decided)
+  items = accepts.release(merged, decided)
   analyze(items, upholds.find(items, decided), plan, complaint)
 }

@@ -262,14 +262,37 @@ fn can_be_obeyed(rulings: [Ruling], files: Files) -> Bool {
     }
   }
 
+  paired = ruled_findings(files, rulings.filter(ruling => ruling.kind is :pair | :apart))
   for accept in rulings.filter(ruling => ruling.kind is :accept) {
+    if accept.deals.any(row => may_be_paid(row, files, rulings, paired)) { return false }
     if rulings.count(other => other.kind is not :apart and overlap(other.deals, accept.deals)) > 1 {
       return false
     }
   }
 
-  linked = links(ruled_findings(files, rulings.filter(ruling => ruling.kind is not :uphold)))
+  linked = links(paired)
   are_disjoint(rulings.filter(ruling => ruling.kind is :uphold).map(ruling => ruling.reach(linked)))
+}
+
+// Whether the deal is in a pair or a tie, or is a sale that a free line for its customer may have
+// paid. The drawn customers are related just if they have the same first letter.
+fn may_be_paid(row: Int, files: Files, rulings: [Ruling], paired: Findings) -> Bool {
+  deal = files.deals[row - 2]
+  linked = links(paired)
+  if linked.any(link => link.0 == row) { return true }
+  if paired.items.any(item => item.source.is_for(deal) and item.hold is some(:unresolved)) {
+    return true
+  }
+
+  aparts = rulings.filter(ruling => ruling.kind is :apart and ruling.deals.has(row))
+  deal.amount >= 0 and files.lines.any(line => {
+    (ours, theirs) = (deal.label, line.label)
+    (line.credit > 0 or (line.credit == 0 and line.commission != 0))
+      and ours.customer[0] == theirs.customer[0]
+      and time.days_between(ours.date, theirs.date).abs() <= 31
+      and not linked.any(link => link.1 == theirs.row)
+      and not aparts.any(apart => apart.lines.has(theirs.row))
+  })
 }
 
 fn overlap(ours: [Int], theirs: [Int]) -> Bool { ours.any(row => theirs.has(row)) }
@@ -309,6 +332,14 @@ fn Ruling.has_row_of(self, item: Item) -> Bool {
     or (item.source.stated_line() is some(line) and @lines.has(line.label.row))
 }
 
+fn check_missing(deal: Deal, found: Findings) {
+  at = found.items.find_where(item => item.source.is_for(deal)) else panic("each deal has an item")
+  expect found.items[at].source is :deal_only(_)
+  expect found.items[at].hold is none and found.upheld_by[at] is none
+  expect found.corrections.filter(effect => effect.at == at).sum(effect => effect.added_sales())
+    == deal.credit(samples.plan)
+}
+
 test "every decision is obeyed, or the file is refused" (review: Review) {
   files = review.files()
   rulings = review.rulings()
@@ -319,7 +350,8 @@ test "every decision is obeyed, or the file is refused" (review: Review) {
     reach = ruling.reach(linked)
     match ruling.kind {
       :pair => expect reach == ruling and named.size == ruling.deals.size * ruling.lines.size
-      :apart | :accept => expect named.is_empty()
+      :apart => expect named.is_empty()
+      :accept => for row in ruling.deals { check_missing(files.deals[row - 2], found) }
       :uphold => for position, item in found.items {
         expect (found.upheld_by[position] == at + 2) == reach.has_row_of(item)
       }
