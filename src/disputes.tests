@@ -57,6 +57,11 @@ fn model_commission(deals: [Deal]) -> Money {
     dollars += if deal.share == 50 { credit / 2 } else { credit }
   }
 
+  model_pay(Money(dollars))
+}
+
+fn model_pay(sales: Money) -> Money {
+  dollars = sales.units / 100
   Money.units(5 * dollars + 3 * max(dollars - 100_000, 0) + 4 * max(dollars - 150_000, 0))
 }
 
@@ -379,4 +384,56 @@ test "the decisions' order changes no figure" (review: Review, seed: u64) {
   expect Findings { ..ours, upheld_by: theirs.upheld_by } == theirs
   expect ours.upheld_by.map(by => by.map(row => rulings[row - 2]))
     == theirs.upheld_by.map(by => by.map(row => shuffled[row - 2]))
+}
+
+test "an accept that the pairing rules out is named ahead of a row that two upholds reach" {
+  rows: List<Str> = ["uphold,,2", "uphold,,2", "accept,2,"]
+  expect decided_findings(
+    [sold(0, "A", 100)],
+    [paid(0, "A", 100, 5)],
+    rows,
+  ) fails decisions.Refusal { row: 4, fault: :already_paired(2, 2) }
+}
+
+// What the item at `at` earns once all the corrections are made.
+fn Findings.earned(self, at: Size) -> Money {
+  var earned = stated_entry(@items[at].source).commission
+  for effect in @corrections {
+    if effect.at == at { earned += effect.direct() }
+    earned += effect.shifts.filter(shift => shift.at == at).sum(shift => shift.change)
+  }
+
+  earned
+}
+
+// The sales before the item at `at`, once all the corrections are made.
+fn Findings.sales_before(self, at: Size) -> Money {
+  @items[..at].sum(item => item.source.stated_credit())
+    + @corrections.filter(effect => effect.at < at).sum(effect => effect.added_sales())
+}
+
+test "an accepted deal earns what the plan pays, and changes no earlier deal or other hold" (
+  review: Review,
+) {
+  files = review.files()
+  rulings = review.rulings()
+  before = ruled_findings(files, rulings)
+  for deal in files.deals {
+    longer = rulings + [Ruling { kind: :accept, deals: [deal.label.row], lines: [] }]
+    if not can_be_obeyed(longer, files) {
+      expect ruled_findings(files, longer) fails decisions.Refusal { .. }
+      continue
+    }
+
+    after = ruled_findings(files, longer)
+    at = after.items.find_where(item => item.source.is_for(deal)) else panic("it has an item")
+    var items = copy before.items
+    items[at].hold = none
+    expect after.items == items and after.upheld_by == before.upheld_by
+    for earlier in 0..at { expect after.earned(earlier) == before.earned(earlier) }
+
+    sales = before.sales_before(at)
+    expect after.earned(at) == model_pay(sales + deal.credit(samples.plan)) - model_pay(sales)
+    if before.items[at].hold is none { expect after == before }
+  }
 }
