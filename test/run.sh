@@ -56,3 +56,16 @@ grep -q '^  Effect on later deals  *-1,500.00$' report
 grep -q '^  Upheld as stated  *41,995.00$' report
 grep -q '^  Disputed amount  *29,500.00$' report
 [ "$(grep -c '^Line [0-9]*, uphold, ' report)" = 4999 ]
+
+# The missing deals move to the day before the quarter, and each is accepted.
+awk -F, -v OFS=, 'NR % 2 == 0 { $1 = "2026-09-30" } 1' deals.csv > early.csv
+awk 'BEGIN {
+  print "decision,deals,lines,reason"
+  for (i = 2; i <= 5000; i += 2) print "accept," i ",,Signed a day early"
+}' > decisions.csv
+"$PROGRAM" --deals early.csv --statement statement.csv --plan "$example/plan.json" \
+  --decisions decisions.csv > report
+
+grep -q '^  Disputed amount  *29,500.00$' report
+grep -q '^  Unexplained  *0.00$' report
+[ "$(grep -c '2026-09-30 .*: missing from the statement' report)" = 2500 ]
