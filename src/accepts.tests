@@ -1,8 +1,7 @@
 import ./samples { paid, sold }
-import ./sheets
 
 // Each row's name in date order, with its hold if the accepts leave it one.
-fn holds(deals: [sheets.Deal], lines: [sheets.Line], rows: [Str]) -> Text {
+fn holds(deals: [sheets.Deal], lines: [Line], rows: [Str]) -> Text {
   files = samples.numbered(deals, lines)
   decided = files.decide(rows)
   items = timeline.build(files.deals, files.lines, samples.plan, decided)

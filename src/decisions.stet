@@ -221,6 +221,10 @@ pub spec fn Decisions.pairs_line(self, line: Line) -> Bool {
   any pair in @all { pair.kind is :pair and pair.lines.has(line) }
 }
 
+pub spec fn Decisions.accepts_deal(self, deal: Deal) -> Bool {
+  any accept in @all { accept.kind is :accept and accept.deals.has(deal) }
+}
+
 // Whether each pair's lines are rows of this statement, and it names none of them twice.
 pub spec fn Decisions.are_about(self, lines: [Line]) -> Bool {
   every pair in @all {

@@ -113,6 +113,24 @@ spec fn Findings.has_right_shortfall(self, plan: Plan) -> Bool {
     and @disputed.units - @unsupported.units == owed(@items, plan) - @paid.units
 }
 
+// Whether the deal is unpaired, and neither held nor upheld. If it has any credit, a correction has
+// to give it that, and what the plan pays for it.
+spec fn Findings.pays_as_missing(self, deal: Deal, plan: Plan) -> Bool {
+  opaque
+
+  credit = deal.credit(plan)
+  @upheld_by.size == @items.size and any at, item in @items {
+    item.source == Source.deal_only(deal)
+      and item.hold is none
+      and @upheld_by[at] is none
+      and (credit == 0 or any effect in @corrections {
+        effect.at == at
+          and effect.now.credit == credit
+          and effect.now.commission.units == plan.rates.pay(effect.sales.units, credit.units)
+      })
+  }
+}
+
 // `complaint` is the shortfall that the salesperson named, if they named one.
 pub fn analyze(
   take items: List<Item>,
@@ -204,6 +222,7 @@ pub fn explain(
   spec candidates = evidence.find_candidates(free_deals, free_lines, plan, decided)
   spec pairs = pairing.pair_up(free_deals.size, free_lines.size, candidates)
   spec is_numbered = sheets.are_numbered(deals, lines)
+  spec built = timeline.build(deals, lines, plan, decided)
 
   claim if succeeds {
     total(result.corrections).units + total(result.upheld).units + result.unexplained().units
@@ -218,8 +237,9 @@ pub fn explain(
     timeline.has_each_row(result.items, deals, lines, decided) and timeline.is_by_date(result.items)
   }
 
+  // Each item is as the pairing left it, except that an accepted deal has no hold.
   claim if succeeds {
-    every item in result.items {
+    accepts.are_released(built, result.items, decided) and every item in built {
       item.is_decided(decided) or item.follows(free_deals, free_lines, pairs, plan)
     }
   }
@@ -228,10 +248,12 @@ pub fn explain(
     result.has_right_corrections(plan) and result.has_right_shortfall(plan)
   }
 
-  // Every decision is obeyed, unless two upholds reach one row. They change no item.
-  claim fails == upholds.overlap(decided.all, timeline.build(deals, lines, plan, decided))
+  // Every decision is obeyed, unless an accept could pay a deal twice or two upholds reach one row.
+  claim fails
+    == (accepts.could_pay_twice(built, decided)
+      or upholds.overlap(decided.all, accepts.release(built, decided)))
   claim if succeeds {
-    result.items == timeline.build(deals, lines, plan, decided)
+    result.items == accepts.release(built, decided)
       and timeline.obeys_pairs(result.items, decided, plan)
       and timeline.obeys_aparts(result.items, decided)
       and upholds.are_obeyed(decided.all, result.items, result.upheld_by)
@@ -239,6 +261,21 @@ pub fn explain(
 
   claim if succeeds {
     every effect in result.corrections { result.upheld_by[effect.at] is none }
+  }
+
+  claim if succeeds {
+    every deal in deals {
+      if decided.accepts_deal(deal) { result.pays_as_missing(deal, plan) }
+    }
+  }
+
+  // No deal is called missing while the statement may have paid it.
+  claim if succeeds {
+    every effect in result.corrections {
+      if result.items[effect.at].source is :deal_only(_) {
+        not accepts.may_be_paid(built[effect.at], built, decided)
+      }
+    }
   }
 
   // Neither a deal with two equally plausible partners nor those partners get a correction.
@@ -287,5 +324,7 @@ pub fn explain(
   merged = timeline.build(deals, lines, plan, decided)
   accepts.check(merged, decided)
   items = accepts.release(merged, decided)
-  analyze(items, upholds.find(items, decided), plan, complaint)
+  findings = analyze(items, upholds.find(items, decided), plan, complaint)
+  proof accepts_are_obeyed(findings, merged, deals, lines, decided, plan)
+  findings
 }

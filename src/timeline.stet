@@ -621,7 +621,7 @@ pub spec fn Source.has_line_of(self, decision: Decision) -> Bool {
   @line() is some(line) and decision.lines.has(line)
 }
 
-spec fn Source.has_deal_of(self, decision: Decision) -> Bool {
+pub spec fn Source.has_deal_of(self, decision: Decision) -> Bool {
   any deal in decision.deals { @has_deal(deal) }
 }
 

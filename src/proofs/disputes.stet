@@ -24,3 +24,85 @@ proof fn splits_in_two(effects: [Effect], upheld_by: [Int?], upheld: [Effect], w
   claim upheld.sum(effect => effect.cents()) + withheld.sum(effect => effect.cents())
     == effects.sum(effect => effect.cents())
 }
+
+// No pair shares an accepted deal, so it has an item to itself.
+proof fn accepted_is_alone(
+  deal: Deal,
+  built: [Item],
+  deals: [Deal],
+  lines: [Line],
+  decided: Decisions,
+) {
+  require deals.has(deal), decided.accepts_deal(deal)
+  require timeline.has_each_row(built, deals, lines, decided)
+  require not accepts.could_pay_twice(built, decided)
+  claim any item in built { item.source == Source.deal_only(deal) }
+
+  prove not decided.pairs_deal(deal)
+  prove built.count(item => item.source.deal() == deal) > 0
+  prove any item in built { item.source.deal() == deal }
+}
+
+// An uphold could reach that item only by naming its deal, and its entry starts as zeros.
+proof fn accepted_is_paid(deal: Deal, at: Int, found: Findings, decided: Decisions, plan: Plan) {
+  require 0 <= at < found.items.size, decided.accepts_deal(deal)
+  require found.items[at].source == Source.deal_only(deal), found.items[at].hold is none
+  require upholds.are_obeyed(decided.all, found.items, found.upheld_by)
+  require found.has_right_corrections(plan)
+  require every item in found.items {
+    if item.source.has_deal(deal) { item.source is :deal_only(_) }
+  }
+
+  claim found.pays_as_missing(deal, plan)
+
+  prove every uphold in decided.all {
+    if uphold.kind is :uphold { not uphold.deals.has(deal) }
+  }
+
+  prove every uphold in decided.all { not upholds.reaches(uphold, found.items[at], found.items) }
+  prove found.upheld_by[at] is none
+
+  due = due_credits(found.items, found.upheld_by, plan)
+  prove due[at] == deal.credit(plan)
+  prove if deal.credit(plan) != 0 { as_stated(found.items, plan).is_wrong(at, due) }
+}
+
+proof fn accepts_are_obeyed(
+  found: Findings,
+  built: [Item],
+  deals: [Deal],
+  lines: [Line],
+  decided: Decisions,
+  plan: Plan,
+) {
+  require timeline.has_each_row(built, deals, lines, decided)
+  require every item in built {
+    if item.source is :decided(_) { item.is_decided(decided) }
+  }
+
+  require not accepts.could_pay_twice(built, decided),
+    accepts.are_released(built, found.items, decided)
+  require upholds.are_obeyed(decided.all, found.items, found.upheld_by)
+  require found.has_right_corrections(plan)
+  claim every deal in deals {
+    if decided.accepts_deal(deal) { found.pays_as_missing(deal, plan) }
+  } by {
+    accepted_is_alone(deal, built, deals, lines, decided)
+    prove not decided.pairs_deal(deal)
+    prove every item in built {
+      if item.source.has_deal(deal) { item.source is :deal_only(_) }
+    }
+
+    prove every at, item in built {
+      if item.source == Source.deal_only(deal) { found.pays_as_missing(deal, plan) }
+    } by {
+      accepted_is_paid(deal, at, found, decided, plan)
+    }
+  }
+
+  claim every at, item in found.items {
+    if item.source is :deal_only(_) and item.hold is none {
+      not accepts.may_be_paid(built[at], built, decided)
+    }
+  }
+}
