@@ -37,10 +37,6 @@ proof fn accepted_is_alone(
   require timeline.has_each_row(built, deals, lines, decided)
   require not accepts.could_pay_twice(built, decided)
   claim any item in built { item.source == Source.deal_only(deal) }
-
-  prove not decided.pairs_deal(deal)
-  prove built.count(item => item.source.deal() == deal) > 0
-  prove any item in built { item.source.deal() == deal }
 }
 
 // An uphold could reach that item only by naming its deal, and its entry starts as zeros.
@@ -88,10 +84,6 @@ proof fn accepts_are_obeyed(
     if decided.accepts_deal(deal) { found.pays_as_missing(deal, plan) }
   } by {
     accepted_is_alone(deal, built, deals, lines, decided)
-    prove not decided.pairs_deal(deal)
-    prove every item in built {
-      if item.source.has_deal(deal) { item.source is :deal_only(_) }
-    }
 
     prove every at, item in built {
       if item.source == Source.deal_only(deal) { found.pays_as_missing(deal, plan) }
