@@ -116,11 +116,17 @@ section spells out the rows under each decision, so check it after either file c
 | `pair` | One deal and one or more lines, or several deals and one line, are the same sale, whatever their names, refs, credits and dates. The deals' credit fills the lines in date order. Each is due its stated credit or what's left, whichever is nearer zero, and the last is due all that's left. Each is then corrected or held like any paired line. |
 | `apart` | None of these deals is any of these lines, as if their refs differed. They may still pair with other rows. |
 | `uphold` | The statement is right about these rows, and about every row of their pairs. They get no correction and aren't unexplained, though an earlier correction can change their rate. Its figure is what taking the deal list at its word would add. |
+| `accept` | These deals are owed this quarter, as in `accept,2,,The manager moved it into this quarter`. It names no lines, and applies after pairing. Each deal, even a refund, leaves UNEXPLAINED and is corrected as missing from the statement, on its own date. If it's already missing, this only records the reason. No other row's pairing or hold changes. |
 
 The file is refused, with the line that's at fault, for:
 - an unknown decision, or an empty reason;
 - a number that isn't a row of that file, or is repeated in its cell;
 - a pair or an apart that lacks a deal or a line, or an uphold that names nothing;
+- an accept that names no deal, names a line, or shares a deal with another accept, a pair or an
+  uphold;
+- an accept of a deal that was paired automatically, is in a tie, or is a sale outside the quarter
+  that may explain an unpaired sale or bonus. That could pay the deal twice, so the message names the
+  statement's line. If it's another sale, record that the two are apart;
 - a pair with several rows on both sides, or with a bonus, or that joins a sale to a refund or a
   chargeback;
 - a row in two pairs, a row that two upholds reach, or a deal and a line that are both paired and
@@ -152,6 +158,11 @@ Proved about decisions:
   correction, and their value is in the upheld total and not in the remainder.
 - No file is accepted that has a row in two pairs, a deal and a line both paired and apart, or a row
   that two upholds reach.
+- An accepted deal is neither held nor upheld. Unless it has no credit, it's corrected as missing, and
+  earns just what the plan pays for it. No other row's pairing or hold changes.
+- An accept is refused if it shares a deal with another accept or a pair, or with an uphold that names
+  it. So is one whose deal is in an automatic pair or a tie, or is a sale outside the quarter that may
+  explain an unpaired sale or bonus.
 
 Proved about pairing the other rows, given how plausible each pair is:
 - Each row of either file is counted exactly once, with at most one partner.
@@ -163,8 +174,9 @@ Proved about pairing the other rows, given how plausible each pair is:
   unless a strictly more plausible pair has taken it or one of them. The same goes for a line.
 - A deal is called missing only if every line that it could be went to another deal, and a line is
   taken off only if every deal that it could be went to another line.
-- An unpaired deal outside the quarter is held, and so is an unpaired chargeback or bonus. No
-  correction lowers the credit of a customer who has an unpaired chargeback.
+- An unpaired deal outside the quarter is held unless it's accepted, and an unpaired chargeback or
+  bonus always is. Apart from an accepted refund, no correction lowers the credit of a customer who
+  has an unpaired chargeback.
 - No line dated outside the quarter is taken off, nor is one that may be explained by a deal that's
   held as outside it and isn't a refund. No other line is held for that reason.
 - Within a day, the statement's lines keep their order, and missing deals come after them.
