@@ -136,19 +136,26 @@ The file is refused, with the line that's at fault, for:
 The proofs start from the rows, the plan and the decisions as they were read, and stop at the
 findings that the report is written from. They cover every run that finishes.
 
+They don't show that no sale is paid or taken back twice, since they can't know which rows are really
+one sale. If an order was paid over two lines and one is held or upheld, the other can be raised to
+the order's full credit. An accepted refund can repeat a chargeback. [REVIEWS.md](REVIEWS.md) has
+examples.
+
 Proved about the money:
 - The corrections, the upheld total and the unexplained remainder add up to the disputed amount, to
-  the cent. That's the complaint if there is one, and otherwise what the plan pays on the deal list
-  less what was paid.
+  the cent. That's the complaint if there is one, and otherwise what the plan pays on the whole deal
+  list, less what was paid.
 - A deal is divided at each level that it crosses, no cent of it is lost, and each part has its
   level's rate. Its commission is what those parts earn, rounded once.
 - A deal's credit follows its share and its length, and a level follows its percentage of the quota.
   Each is rounded to the nearest cent.
 - Every row with a wrong credit or commission gets one correction, unless it's upheld or held as
   unexplained, and no other row does. A corrected deal earns just what the plan pays for it.
-- No correction changes a bonus, or a chargeback that isn't paired with a listed refund.
-- Corrections are made in date order. Each lists just the later deals whose commission it changes,
-  with the amount that the plan gives, and changes no earlier deal.
+- A bonus gets no correction, nor does a chargeback unless it's paired with a listed refund. An
+  earlier correction can still change a chargeback's rate, and so what it costs.
+- Corrections are made in date order, and a paired deal goes by the statement's date. Each lists just
+  the later deals whose commission it changes, with the amount that the plan gives, and changes no
+  earlier deal.
 
 Proved about decisions:
 - A decided pair's rows are paired with each other, and with nothing else. Its lines are filled by the
@@ -156,7 +163,7 @@ Proved about decisions:
 - None of an apart's deals is paired with any of its lines.
 - An uphold reaches the rows that it names and the rest of their pairs, and no others. They get no
   correction, and their value is in the upheld total and not in the remainder.
-- No file is accepted that has a row in two pairs, a deal and a line both paired and apart, or a row
+- A file is refused if it has a row in two pairs, a deal and a line both paired and apart, or a row
   that two upholds reach.
 - An accepted deal is neither held nor upheld. Unless it has no credit, it's corrected as missing, and
   earns just what the plan pays for it. No other row's pairing or hold changes.
@@ -172,20 +179,21 @@ Proved about pairing the other rows, given how plausible each pair is:
 - A pair is chosen if it's more plausible than all of its rivals.
 - A deal with two equally plausible partners is unresolved, and neither it nor they get a correction,
   unless a strictly more plausible pair has taken it or one of them. The same goes for a line.
-- A deal is called missing only if every line that it could be went to another deal, and a line is
-  taken off only if every deal that it could be went to another line.
-- An unpaired deal outside the quarter is held unless it's accepted, and an unpaired chargeback or
-  bonus always is. Apart from an accepted refund, no correction lowers the credit of a customer who
-  has an unpaired chargeback.
-- No line dated outside the quarter is taken off, nor is one that may be explained by a deal that's
-  held as outside it and isn't a refund. No other line is held for that reason.
+- A deal is called missing only if each of its plausible lines went to another deal. A line is taken
+  off only if each of its plausible deals went to another line.
+- An unpaired chargeback or bonus is held. So is an unpaired deal outside the quarter, unless it's
+  accepted.
+- Once a customer is found to have an unpaired chargeback, no correction lowers their credit, except
+  an accepted refund. Finding those customers is only tested.
+- An unpaired line isn't taken off if it's dated outside the quarter, or if it may be the payment for
+  a sale that's held as outside it. No other line is held for that reason.
 - Within a day, the statement's lines keep their order, and missing deals come after them.
 
 Only tested:
 - Judging how plausible a pair is from its names, credits and dates, which refs are the same, and
-  which are placeholders. That includes deciding whether a chargeback is for the same customer, under
-  either file's name, and whether a deal outside the quarter is close enough in name, ref and date to
-  explain a line. It also includes how an apart changes those two answers.
+  which are placeholders. That includes finding each chargeback's customer, under either file's name,
+  and whether a deal outside the quarter is close enough in name, ref and date to explain a line. It
+  also includes how an apart changes those two answers.
 - Reading the files and the command line, and accepting every valid plan. The proofs about ties and
   the order within a day rely on the rows' line numbers rising, which is part of this. So is finding
   the rows that a decision's numbers name, each just once, which the proofs about decisions rely on.
