@@ -1098,3 +1098,56 @@ test "an accept can't pay a deal that the statement may have paid in part" with 
     ),
   )
 }
+
+test "an upheld line that was already paid at the higher rate doesn't get it again" with scenarios {
+  listed = """
+    2026-10-05,Initech,200000,,,
+    2026-11-20,Umbrella,50000,,,
+    2026-12-01,Hooli,10000,,,
+    """
+  stated = """
+    2026-11-20,Umbrella,50000,4000,
+    2026-12-01,Hooli,10000,500.01,
+    """
+  decided = """
+    uphold,,2 3,Both were checked
+    """
+  stdout = """
+    For 2026-10-01 to 2026-12-31, the statement paid 4,500.01.
+
+      Direct value of corrections  10,000.00
+      Effect on later deals           300.00
+      Upheld as stated                 -0.01
+      Unexplained                       0.00
+      Disputed amount              10,299.99
+
+    CORRECTIONS, each starting from the ones before it
+
+    1. 2026-10-05 Initech: missing from the statement
+       See           deal list line 2
+       Credit        0.00 -> 200,000.00
+       Commission    0.00 -> 10,000.00
+       Earned as     200,000.00 at 5%
+       Direct value  +10,000.00
+       Later deals   +300.00
+         2026-12-01 Hooli: +300.00
+           was 10,000.00 at 5%
+           now 10,000.00 at 8%
+
+    DECISIONS
+
+    Line 2, uphold, -0.01: Both were checked
+      2026-11-20 Umbrella (deal list line 3): listed 50,000.00
+      2026-12-01 Hooli (deal list line 4): listed 10,000.00
+      2026-11-20 Umbrella (statement line 2): credited 50,000.00, paid 4,000.00
+      2026-12-01 Hooli (statement line 3): credited 10,000.00, paid 500.01
+
+    PAIRS
+
+      Line  Deal list  Date        Line  Statement  Date
+         3  Umbrella   2026-11-20     2  Umbrella   2026-11-20
+         4  Hooli      2026-12-01     3  Hooli      2026-12-01
+
+    """
+  check_decided(listed, stated, decided, CommandResult { exit_code: 0, stdout })
+}
