@@ -113,6 +113,23 @@ spec fn Findings.has_right_shortfall(self, plan: Plan) -> Bool {
     and @disputed.units - @unsupported.units == owed(@items, plan) - @paid.units
 }
 
+// Whether, after the corrections, each held or upheld line earns either what it was paid or, to
+// within a cent, what the plan pays for its credit.
+spec fn Findings.pays_held_lines_once(self, plan: Plan) -> Bool {
+  opaque
+
+  if not (@upheld_by.size == @items.size <= 1 << 48) { return false }
+  stated = as_stated(@items, plan)
+  due = due_credits(@items, @upheld_by, plan)
+  every at, entry in stated.entries {
+    gain = ledgers.total_gain(@corrections, at)
+    by_plan = stated.pay_at(at, stated.added_before(at, due))
+    if due[at] is none {
+      gain == 0 or -1 <= entry.commission.units + gain - by_plan <= 1
+    }
+  }
+}
+
 // Whether the deal is unpaired, and neither held nor upheld. If it has any credit, a correction has
 // to give it that, and what the plan pays for it.
 spec fn Findings.pays_as_missing(self, deal: Deal, plan: Plan) -> Bool {
@@ -161,6 +178,7 @@ pub fn analyze(
   }
 
   claim result.has_right_corrections(plan) and result.has_right_shortfall(plan)
+  claim result.pays_held_lines_once(plan)
 
   // The remainder hides nothing that could have been corrected, and nothing that was upheld.
   claim every effect in result.withheld {
@@ -247,6 +265,8 @@ pub fn explain(
   claim if succeeds {
     result.has_right_corrections(plan) and result.has_right_shortfall(plan)
   }
+
+  claim if succeeds { result.pays_held_lines_once(plan) }
 
   // Every decision is obeyed, unless an accept could pay a deal twice or two upholds reach one row.
   claim fails

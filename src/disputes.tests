@@ -437,3 +437,16 @@ test "an accepted deal earns what the plan pays, and changes no earlier deal or 
     if before.items[at].hold is none { expect after == before }
   }
 }
+
+test "a held or upheld line earns what it was paid, or else what the plan pays" (review: Review) {
+  found = ruled_findings(review.files(), review.rulings())
+  for at, item in found.items {
+    line = item.source.stated_line() else continue
+    if item.hold is none and found.upheld_by[at] is none { continue }
+    stated_sales = found.items[..at].sum(earlier => earlier.source.stated_credit())
+    error = line.commission - (model_pay(stated_sales + line.credit) - model_pay(stated_sales))
+    sales = found.sales_before(at)
+    by_plan = model_pay(sales + line.credit) - model_pay(sales)
+    expect found.earned(at) == if error == 0 { by_plan } else { line.commission }
+  }
+}

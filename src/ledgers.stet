@@ -29,6 +29,16 @@ pub fn Effect.total(self) -> Money {
   @direct() + @on_later_deals()
 }
 
+// What these shifts add to the entry at `at`, in cents.
+spec fn gain(shifts: [Shift], at: Int) -> Int {
+  shifts.sum(shift => if shift.at == at { shift.change.units } else { 0 })
+}
+
+// What the entry at `at` gains from corrections to earlier entries, in cents.
+pub spec fn total_gain(effects: [Effect], at: Int) -> Int {
+  effects.sum(effect => gain(effect.shifts, at))
+}
+
 pub spec fn Ledger.cents(self) -> Int { @entries.sum(entry => entry.commission.units) }
 
 pub fn Ledger.commission(self) -> Money {
