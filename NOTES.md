@@ -26,14 +26,18 @@ SPEC.md doesn't settle these. Each says what the program does today.
 9. A placeholder ref gives the same report as an empty one.
 10. Every decision is obeyed, or the file is refused. None is dropped, and their order changes no
     figure.
+11. After the corrections, a held or upheld line earns either what it was paid or, to within a cent,
+    what the plan pays for its credit.
 
 ## Other rules
 - The disputed amount is the shortfall in the complaint, if it's given. Otherwise it's what the plan
   pays on the whole deal list, less what the statement paid.
 - Where the files differ, the deal list is right, read by the plan's rules. So a correction can lower
   the commission, and a sale that only the statement has is taken off, unless it's held as below.
-- An earlier correction can change the rate on an unresolved line. The line keeps its credit and gets
-  no correction, but the change in its rate is the earlier correction's effect.
+- An earlier correction can change the rate on a held or upheld line. The line keeps its credit and
+  gets no correction, but the change in its rate is the earlier correction's effect.
+- But such a line keeps what it was paid if that's more than a cent from what the plan pays on the
+  statement's own running total. No other row's correction or figure then has an effect on it.
 - A deal's credit and its commission are each rounded once, with half a cent going away from zero.
   Credits a cent apart agree for pairing, and the cent is then corrected.
 - A paired deal keeps the statement's date. Within a day, the statement's lines keep their order,

@@ -57,14 +57,35 @@ fn stated_entry(source: Source) -> Entry {
   Entry { credit: line.credit, commission: line.commission }
 }
 
+// The statement's ledger. A line that's given no credit in `due` won't be corrected, so if it
+// wasn't paid by the plan it's fixed: it may already have the rate that an earlier correction would
+// give it.
+fn open_ledger(items: [Item], due: [Money?], plan: Plan) -> Ledger {
+  stated = Ledger {
+    rates: plan.rates,
+    opening_sales: plan.opening_sales,
+    entries: items.map(item => stated_entry(item.source)),
+  }
+
+  entries = List.filled_by(items.size, at => {
+    Entry { ..stated.entries[at], is_fixed: due[at] is none and stated.is_off_plan(at) }
+  })
+
+  Ledger { ..stated, entries }
+}
+
 // The ledger as the statement has it. This and `listed` are kept apart from the code that they
 // check.
-spec fn as_stated(items: [Item], plan: Plan) -> Ledger {
-  require items.size <= 1 << 48
+spec fn as_stated(items: [Item], due: [Money?], plan: Plan) -> Ledger {
+  require due.size == items.size <= 1 << 48
 
-  entries = items.map(item => Entry {
-    credit: item.source.line()?.credit else 0,
-    commission: item.source.line()?.commission else 0,
+  entries = range_list(0, items.size).map(at => {
+    credit = items[at].source.line()?.credit else 0
+    commission = items[at].source.line()?.commission else 0
+    sales =
+      plan.opening_sales.units + items[..at].sum(item => item.source.line()?.credit.units else 0)
+    error = commission.units - plan.rates.pay(sales, credit.units)
+    Entry { credit, commission, is_fixed: due[at] is none and not (-1 <= error <= 1) }
   })
 
   Ledger { rates: plan.rates, opening_sales: plan.opening_sales, entries }
@@ -101,8 +122,9 @@ spec fn owed(items: [Item], plan: Plan) -> Int {
 spec fn Findings.has_right_corrections(self, plan: Plan) -> Bool {
   opaque
 
-  @upheld_by.size == @items.size <= 1 << 48
-    and as_stated(@items, plan).has_corrections(@corrections, due_credits(@items, @upheld_by, plan))
+  if not (@upheld_by.size == @items.size <= 1 << 48) { return false }
+  due = due_credits(@items, @upheld_by, plan)
+  as_stated(@items, due, plan).has_corrections(@corrections, due)
 }
 
 // Whether the dispute, less any unsupported part, is what the deal list earns less what was paid.
@@ -119,8 +141,8 @@ spec fn Findings.pays_held_lines_once(self, plan: Plan) -> Bool {
   opaque
 
   if not (@upheld_by.size == @items.size <= 1 << 48) { return false }
-  stated = as_stated(@items, plan)
   due = due_credits(@items, @upheld_by, plan)
+  stated = as_stated(@items, due, plan)
   every at, entry in stated.entries {
     gain = ledgers.total_gain(@corrections, at)
     by_plan = stated.pay_at(at, stated.added_before(at, due))
@@ -187,13 +209,6 @@ pub fn analyze(
 
   claim every effect in result.upheld { result.upheld_by[effect.at] is not none }
 
-  var ledger = Ledger {
-    rates: plan.rates,
-    opening_sales: plan.opening_sales,
-    entries: items.map(item => stated_entry(item.source)),
-  }
-
-  paid = ledger.commission()
   due = List.filled_by(items.size, at => {
     is_open = items[at].hold is none and upheld_by[at] is none
     if is_open { some(items[at].source.listed_credit(plan)) } else { none }
@@ -203,8 +218,10 @@ pub fn analyze(
     if due[at] is none { some(items[at].source.listed_credit(plan)) } else { none }
   })
 
+  var ledger = open_ledger(items, due, plan)
+  paid = ledger.commission()
   spec stated = ledger
-  prove stated.entries == as_stated(items, plan).entries
+  prove stated.entries == as_stated(items, due, plan).entries
   prove due == due_credits(items, upheld_by, plan)
   corrections = ledger.correct_in_order(due)
   unmade = ledger.correct_in_order(held)

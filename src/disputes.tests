@@ -174,6 +174,18 @@ test "an upheld line isn't corrected, but an earlier correction changes its rate
   expect total(found.upheld) == 1_600 and found.unexplained() == 0
 }
 
+test "a held line takes an effect only if it was paid within a cent of the plan" {
+  (commission, effect) = each((498, 0), (499, 3), (501, 3), (502, 0), (800, 0))
+  found = findings_of([sold(0, "A", 100_000)], [paid(92, "B", 100, Money.units(commission))])
+  expect found.corrections[0].on_later_deals() == Money(effect)
+}
+
+test "no other row's figure has an effect on a line that keeps what it was paid" {
+  deals = [sold(-1, "A", 100_000), sold(9, "B", 20_000)]
+  found = decided_findings(deals, [paid(9, "B", 20_000, 1_600)], ["uphold,3,"])
+  expect total(found.upheld) == 0 and found.unexplained() == 5_000
+}
+
 test "upheld and held rows are valued in one date order" {
   (day, upheld, unexplained) = each((-1, 2_900, 4_500), (92, 2_000, 5_400))
   found = decided_findings([sold(day, "A", 90_000), sold(9, "B", 40_000)], [], ["uphold,3,"])

@@ -4,7 +4,8 @@ part proofs/ledgers
 import ./money { Money }
 import ./rates { Rates }
 
-pub data Entry { credit: Money, commission: Money }
+// A fixed entry keeps its commission when an earlier one is corrected.
+pub data Entry { credit: Money, commission: Money, is_fixed: Bool = false }
 
 // The entries are in date order. A deal that the statement lacks starts as an entry of zeros.
 pub data Ledger { rates: Rates, opening_sales: Money, entries: List<Entry> }
@@ -65,22 +66,24 @@ pub spec fn Ledger.pay_at(self, at: Int, moved: Int) -> Int {
 pub spec fn Ledger.commission_at(self, at: Int, moved: Int) -> Int {
   require 0 <= at < @entries.size
 
-  @entries[at].commission.units + @pay_at(at, moved) - @pay_at(at, 0)
+  stated = @entries[at].commission.units
+  if @entries[at].is_fixed { stated } else { stated + @pay_at(at, moved) - @pay_at(at, 0) }
 }
 
-// Whether `shifts` has just those entries from `first` on whose pay changes when `added` cents go
-// before them on top of `moved`, each once and with that change.
+// Whether `shifts` has just those entries from `first` on whose commission changes when `added`
+// cents go before them on top of `moved`, each once and with that change.
 pub spec fn Ledger.has_shifts(self, shifts: [Shift], first: Size, moved: Int, added: Int) -> Bool {
   (every i in 1..shifts.size { shifts[i - 1].at < shifts[i].at })
     and (every shift in shifts {
       first <= shift.at < @entries.size
         and shift.sales.units == @sales_at(shift.at) + moved
         and shift.credit == @entries[shift.at].credit
-        and shift.change.units == @pay_at(shift.at, moved + added) - @pay_at(shift.at, moved)
+        and shift.change.units
+          == @commission_at(shift.at, moved + added) - @commission_at(shift.at, moved)
         and shift.change != 0
     })
     and every at in first..@entries.size {
-      if @pay_at(at, moved + added) != @pay_at(at, moved) {
+      if @commission_at(at, moved + added) != @commission_at(at, moved) {
         any shift in shifts { shift.at == at }
       }
     }
@@ -103,6 +106,7 @@ spec fn Ledger.is_moved(self, start: Ledger, first: Size, moved: Int) -> Bool {
     and @entries.size == start.entries.size
     and every at in first..@entries.size {
       @entries[at].credit == start.entries[at].credit
+        and @entries[at].is_fixed == start.entries[at].is_fixed
         and @sales_at(at) == start.sales_at(at) + moved
         and @entries[at].commission.units == start.commission_at(at, moved)
     }
@@ -114,16 +118,25 @@ pub fn Ledger.sales_before(self, at: Size) -> Money {
   @opening_sales + @entries[..at].sum(entry => entry.credit)
 }
 
+// Whether the entry at `at` was paid more than a cent away from what the plan pays for it.
+pub fn Ledger.is_off_plan(self, at: Size) -> Bool {
+  entry = @entries[at]
+  (entry.commission - @rates.commission(@sales_before(at), entry.credit)).abs() > 0.01
+}
+
 // Moves the entries from `first` on, which started at `sales`, up the plan's levels by
-// `added_sales`. Each gets the difference that the plan makes, so an error of its own stays for its
-// own correction.
+// `added_sales`. Each that isn't fixed gets the difference that the plan makes, so an error of its
+// own stays for its own correction.
 fn Ledger.shift(edit self, first: Size, sales: Money, added_sales: Money) -> List<Shift> {
   require first <= @entries.size
   proved require sales.units == @sales_at(first)
   claim @cents() == (old self).cents() + result.sum(shift => shift.change.units)
   claim @rates == old @rates and @opening_sales == old @opening_sales
   claim @entries.size == old @entries.size and @entries[..first] == (old @entries)[..first]
-  claim every at, entry in @entries { entry.credit == (old @entries)[at].credit }
+  claim every at, entry in @entries {
+    entry.credit == (old @entries)[at].credit and entry.is_fixed == (old @entries)[at].is_fixed
+  }
+
   claim every shift in result { shift.at >= first }
   claim if added_sales == 0 { result.is_empty() }
   claim (old self).has_shifts(result, first, 0, added_sales.units)
@@ -139,7 +152,7 @@ fn Ledger.shift(edit self, first: Size, sales: Money, added_sales: Money) -> Lis
 
     credit = @entries[at].credit
     change = @rates.commission(reached + added_sales, credit) - @rates.commission(reached, credit)
-    if change != 0 {
+    if change != 0 and not @entries[at].is_fixed {
       @entries[at].commission += change
       shifts.push(Shift { at, sales: reached, credit, change })
     }
@@ -154,8 +167,12 @@ fn Ledger.shift(edit self, first: Size, sales: Money, added_sales: Money) -> Lis
 fn Ledger.correct(edit self, at: Size, credit: Money) -> Effect {
   claim @cents() == (old self).cents() + result.cents()
   claim @entries.size == old @entries.size and @entries[..at] == (old @entries)[..at]
-  claim result.now
-    == Entry { credit, commission: (old @rates).commission((old self).sales_before(at), credit) }
+  claim result.now == Entry {
+    ..result.was,
+    credit,
+    commission: (old @rates).commission((old self).sales_before(at), credit),
+  }
+
   claim @entries[at] == result.now
   claim @opening_sales == old @opening_sales
   claim result.at == at and (old self).has_effect(result, 0)
@@ -163,7 +180,7 @@ fn Ledger.correct(edit self, at: Size, credit: Money) -> Effect {
 
   sales = @sales_before(at)
   was = @entries[at]
-  now = Entry { credit, commission: @rates.commission(sales, credit) }
+  now = Entry { ..was, credit, commission: @rates.commission(sales, credit) }
   shifts = @shift(at + 1, sales + was.credit, credit - was.credit)
   @entries[at] = now
   Effect { at, sales, was, now, shifts }
@@ -179,21 +196,27 @@ pub spec fn Ledger.added_before(self, at: Int, credits: [Money?]) -> Int {
   @added_before(at - 1, credits) + (credits[at - 1] else stated).units - stated.units
 }
 
-// Whether the entry at `at` is given another credit, or wasn't paid what the plan pays.
+// Whether the entry at `at` is given another credit, or doesn't earn what the plan pays once the
+// entries before it are corrected.
 pub spec fn Ledger.is_wrong(self, at: Int, credits: [Money?]) -> Bool {
   require 0 <= at < @entries.size == credits.size
 
+  moved = @added_before(at, credits)
   credits[at] is some(credit)
-    and (credit != @entries[at].credit or @entries[at].commission.units != @pay_at(at, 0))
+    and (credit != @entries[at].credit or @commission_at(at, moved) != @pay_at(at, moved))
 }
 
 // Whether the entry at `at` has `credit` and earns what the plan pays for it. With no `credit`, it
-// has to keep the credit and the error that it had in `start`.
+// has to keep the credit that it had in `start`, and its commission if it's fixed or else its
+// error.
 pub spec fn Ledger.is_corrected(self, start: Ledger, at: Int, credit: Money?) -> Bool {
   require 0 <= at < @entries.size == start.entries.size
 
-  error = if credit is none { start.entries[at].commission.units - start.pay_at(at, 0) } else { 0 }
-  @entries[at].credit == (credit else start.entries[at].credit)
+  was = start.entries[at]
+  if credit is none and was.is_fixed { return @entries[at] == was }
+  error = if credit is none { was.commission.units - start.pay_at(at, 0) } else { 0 }
+  @entries[at].credit == (credit else was.credit)
+    and @entries[at].is_fixed == was.is_fixed
     and @entries[at].commission.units == @pay_at(at, 0) + error
 }
 

@@ -60,7 +60,7 @@ proof fn accepted_is_paid(deal: Deal, at: Int, found: Findings, decided: Decisio
 
   due = due_credits(found.items, found.upheld_by, plan)
   prove due[at] == deal.credit(plan)
-  prove if deal.credit(plan) != 0 { as_stated(found.items, plan).is_wrong(at, due) }
+  prove if deal.credit(plan) != 0 { as_stated(found.items, due, plan).is_wrong(at, due) }
 }
 
 proof fn accepts_are_obeyed(
