@@ -115,7 +115,7 @@ section spells out the rows under each decision, so check it after either file c
 |-|-|
 | `pair` | One deal and one or more lines, or several deals and one line, are the same sale, whatever their names, refs, credits and dates. The deals' credit fills the lines in date order. Each is due its stated credit or what's left, whichever is nearer zero, and the last is due all that's left. Each is then corrected or held like any paired line. |
 | `apart` | None of these deals is any of these lines, as if their refs differed. They may still pair with other rows. |
-| `uphold` | The statement is right about these rows, and about every row of their pairs. They get no correction and aren't unexplained, though an earlier correction can change their rate. Its figure is what taking the deal list at its word would add. |
+| `uphold` | The statement is right about these rows, and about every row of their pairs. They get no correction and aren't unexplained, though an earlier correction can change the rate on a line that was paid by the plan. Its figure is what taking the deal list at its word would add. |
 | `accept` | These deals are owed this quarter, as in `accept,2,,The manager moved it into this quarter`. It names no lines, and applies after pairing. Each deal, even a refund, leaves UNEXPLAINED and is corrected as missing from the statement, on its own date. If it's already missing, this only records the reason. No other row's pairing or hold changes. |
 
 The file is refused, with the line that's at fault, for:
@@ -156,6 +156,9 @@ Proved about the money:
 - Corrections are made in date order, and a paired deal goes by the statement's date. Each lists just
   the later deals whose commission it changes, with the amount that the plan gives, and changes no
   earlier deal.
+- A held or upheld line that was paid more than a cent from what the plan pays, on the statement's own
+  running total, takes no effect from any correction. So after the corrections, each held or upheld
+  line earns either what it was paid or, to within a cent, what the plan pays for its credit.
 
 Proved about decisions:
 - A decided pair's rows are paired with each other, and with nothing else. Its lines are filled by the

@@ -142,9 +142,14 @@ spec fn Findings.pays_held_lines_once(self, plan: Plan) -> Bool {
 
   if not (@upheld_by.size == @items.size <= 1 << 48) { return false }
   due = due_credits(@items, @upheld_by, plan)
-  stated = as_stated(@items, due, plan)
-  every at, entry in stated.entries {
-    gain = ledgers.total_gain(@corrections, at)
+  pays_once(as_stated(@items, due, plan), @corrections, due)
+}
+
+spec fn pays_once(stated: Ledger, corrections: [Effect], due: [Money?]) -> Bool {
+  opaque
+
+  stated.entries.size == due.size and every at, entry in stated.entries {
+    gain = ledgers.total_gain(corrections, at)
     by_plan = stated.pay_at(at, stated.added_before(at, due))
     if due[at] is none {
       gain == 0 or -1 <= entry.commission.units + gain - by_plan <= 1
@@ -224,6 +229,7 @@ pub fn analyze(
   prove stated.entries == as_stated(items, due, plan).entries
   prove due == due_credits(items, upheld_by, plan)
   corrections = ledger.correct_in_order(due)
+  proof held_lines_are_paid_once(stated, ledger, corrections, items, due, plan)
   unmade = ledger.correct_in_order(held)
   upheld = unmade.filter(effect => upheld_by[effect.at] is not none)
   withheld = unmade.filter(effect => upheld_by[effect.at] is none)

@@ -144,6 +144,10 @@ fn Ledger.shift(edit self, first: Size, sales: Money, added_sales: Money) -> Lis
     @entries[at].commission.units == (old self).commission_at(at, added_sales.units)
   }
 
+  claim every at, entry in @entries {
+    entry.commission.units == (old @entries)[at].commission.units + gain(result, at)
+  }
+
   var shifts = List<Shift>(), reached = sales
   if added_sales == 0 { return shifts }
   spec start = self
@@ -174,6 +178,12 @@ fn Ledger.correct(edit self, at: Size, credit: Money) -> Effect {
   }
 
   claim @entries[at] == result.now
+  claim every other, entry in @entries {
+    if other != at {
+      entry.commission.units == (old @entries)[other].commission.units + gain(result.shifts, other)
+    }
+  }
+
   claim @opening_sales == old @opening_sales
   claim result.at == at and (old self).has_effect(result, 0)
   claim @is_moved(old self, at + 1, credit.units - (old @entries)[at].credit.units)
@@ -256,6 +266,17 @@ pub fn Ledger.correct_in_order(edit self, credits: [Money?]) -> List<Effect> {
   // No later correction undoes an earlier one.
   claim @rates == old @rates and @opening_sales == old @opening_sales
   claim every at in 0..credits.size { @is_corrected(old self, at, credits[at]) }
+
+  // An entry that's given no credit changes only by the effects that are listed.
+  claim every at, entry in @entries {
+    if credits[at] is none {
+      entry.commission.units == (old @entries)[at].commission.units + total_gain(result, at)
+    }
+  }
+
+  claim every at in 0..credits.size {
+    @sales_at(at) == (old self).sales_at(at) + (old self).added_before(at, credits)
+  }
 
   var effects = List<Effect>()
   spec start = self

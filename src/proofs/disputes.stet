@@ -17,6 +17,34 @@ proof fn pays_what_is_owed(ledger: Ledger, items: [Item], plan: Plan, count: Int
   if count > 0 { pays_what_is_owed(ledger, items, plan, count - 1) }
 }
 
+// A line that isn't fixed was within a cent of the plan, and keeps just that error.
+proof fn held_lines_are_paid_once(
+  stated: Ledger,
+  corrected: Ledger,
+  corrections: [Effect],
+  items: [Item],
+  due: [Money?],
+  plan: Plan,
+) {
+  require corrected.entries.size == due.size, due.size == items.size <= 1 << 48
+  require stated == as_stated(items, due, plan), corrected.rates == stated.rates
+  require every at in 0..due.size {
+    corrected.is_corrected(stated, at, due[at])
+      and corrected.sales_at(at) == stated.sales_at(at) + stated.added_before(at, due)
+      and if due[at] is none {
+        corrected.entries[at].commission.units
+          == stated.entries[at].commission.units + ledgers.total_gain(corrections, at)
+      }
+  }
+
+  claim pays_once(stated, corrections, due)
+
+  prove every at in 0..due.size {
+    stated.sales_at(at)
+      == plan.opening_sales.units + items[..at].sum(item => item.source.line()?.credit.units else 0)
+  }
+}
+
 proof fn splits_in_two(effects: [Effect], upheld_by: [Int?], upheld: [Effect], withheld: [Effect]) {
   require every effect in effects { effect.at < upheld_by.size }
   require upheld == effects.filter(effect => upheld_by[effect.at] is not none)
