@@ -1151,3 +1151,37 @@ test "an upheld line that was already paid at the higher rate doesn't get it aga
     """
   check_decided(listed, stated, decided, CommandResult { exit_code: 0, stdout })
 }
+
+test "a rightly paid line isn't taken off over a spelling" with scenarios {
+  listed = """
+    2026-09-30,Acme - West,40000,,,
+    2026-10-05,Pepsi-Co,30000,,,
+    2026-10-20,The Trade Desk,20000,,,
+    2026-11-02,Bank-of-America,15000,,,
+    """
+  stated = """
+    2026-10-10,Acme Corp - West,40000,2000,
+    2026-10-15,PepsiCo,30000,1500,
+    2026-10-30,TTD,20000,1000,
+    2026-11-12,BankofAmerica,15000,750,
+    """
+  check_report(listed, stated, """
+    For 2026-10-01 to 2026-12-31, the statement paid 5,250.00.
+
+      Direct value of corrections  0.00
+      Effect on later deals        0.00
+      Unexplained                  0.00
+      Disputed amount              0.00
+
+    There are no corrections.
+
+    PAIRS
+
+      Line  Deal list        Date        Line  Statement         Date
+         2  Acme - West      2026-09-30     2  Acme Corp - West  2026-10-10
+         3  Pepsi-Co         2026-10-05     3  PepsiCo           2026-10-15
+         4  The Trade Desk   2026-10-20     4  TTD               2026-10-30
+         5  Bank-of-America  2026-11-02     5  BankofAmerica     2026-11-12
+
+    """)
+}

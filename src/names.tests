@@ -9,6 +9,12 @@ table Example      | a: Str                    | b: Str                         
   quoted_word      | "Macy's East"             | "Macys"                                | :similar
   linked_by_of     | "Bank of Montreal"        | "Bank Montreal"                        | :same
   two_forms        | "Hooli Co. Ltd."          | "Hooli"                                | :same
+  form_in_middle   | "Acme - West"             | "Acme Corp - West"                     | :same
+  form_before_note | "Acme (US)"               | "Acme Inc (US)"                        | :same
+  joined_form      | "Pepsi-Co"                | "PepsiCo"                              | :same
+  joined_link      | "Bank-of-America"         | "BankofAmerica"                        | :same
+  invisible        | "Acme"                    | "Acme\u{200B}"                         | :same
+  initial_of_the   | "TTD"                     | "The Trade Desk"                       | :similar
   same_number      | "Clinic 12"               | "Clinic 12 North"                      | :similar
   six_letters      | "Globex"                  | "Glovex"                               | :similar
   longer           | "Globex"                  | "Globex International Holdings"        | :similar
