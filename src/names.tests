@@ -17,6 +17,14 @@ table Example      | a: Str                    | b: Str                         
   initial_of_the   | "TTD"                     | "The Trade Desk"                       | :similar
   same_number      | "Clinic 12"               | "Clinic 12 North"                      | :similar
   six_letters      | "Globex"                  | "Glovex"                               | :similar
+  form_respaced    | "Acme Co Op"              | "Acme Coop"                            | :same
+  hyphenated_form  | "Pepsi-Co"                | "Pepsi"                                | :same
+  form_in_a_run    | "Corp West"               | "Acme Corp West"                       | :similar
+  form_shortened   | "Acme Co West"            | "Acme Consulting West"                 | :similar
+  form_misspelled  | "Acme Corp West"          | "Acme Crop West"                       | :similar
+  middle_initial   | "ACW"                     | "Acme Corp West"                       | :similar
+  no_form_initial  | "AW"                      | "Acme Corp West"                       | :similar
+  invisible_letter | "Hooli\u{200B}"           | "Hoola\u{200B}"                        | :similar
   longer           | "Globex"                  | "Globex International Holdings"        | :similar
   abbreviated      | "Stark Mfg Intl"          | "Stark Manufacturing International"    | :similar
   acronym          | "I.B.M."                  | "International Business Machines Corp" | :similar
@@ -51,6 +59,10 @@ table Example      | a: Str                    | b: Str                         
   one_initial      | "A"                       | "Acme"                                 | :unrelated
   numbered         | "Clinic 12"               | "Clinic 13"                            | :unrelated
   longer_number    | "Clinic 1"                | "Clinic 12"                            | :unrelated
+  same_form        | "Nike Inc"                | "Nile Inc"                             | :unrelated
+  form_alone       | "The Limited"             | "Acme Limited"                         | :unrelated
+  only_invisible   | "\u{200B}"                | "Acme"                                 | :unrelated
+  only_links       | "The"                     | "Of"                                   | :unrelated
   only_legal_forms | "The Limited"             | "The Company"                          | :unrelated
   only_punctuation | "?"                       | "-"                                    | :unrelated
   other_script     | "東京商事"                | "大阪商事"                             | :unrelated
@@ -62,13 +74,15 @@ test "names are compared as a person would" {
   expect compare(Name(example.b), Name(example.a)) == example.likeness
 }
 
-test "a legal form is ignored only at the end of a name" {
+test "a legal form is ignored anywhere after the first word" {
   forms =
     "AB AG BV Co Company Corp Corporation GmbH Inc Incorporated Limited LLC LLP LP Ltd NV PLC "
       + "Pte Pty SA SARL SRL"
   for form in forms.words() {
     expect compare(Name("Acme {form}"), Name("Acme")) == :same
-    expect compare(Name("{form} Acme"), Name("Acme")) == :similar
+    expect compare(Name("Acme {form} West"), Name("Acme West")) == :same
+    expect compare(Name("Acme {form} West"), Name("Acme West Coast")) == :similar
+    expect compare(Name("{each("", "The ")}{form} Acme"), Name("Acme")) == :similar
   }
 }
 
@@ -109,6 +123,7 @@ test "a name is related to its start, its abbreviations and its initials" (drawn
   initials =
     words.map(word => "{word[..1]}").join(if full.contains(" of ") { each("", "o") } else { "" })
   expect is_related(initials, full)
+  if full.starts_with("The ") { expect is_related("T{initials}", full) }
   if full.contains("Inc") { expect is_related("{initials}I", full) }
 }
 
@@ -130,4 +145,40 @@ test "a name is related to any run of its whole words, and not to one that cuts 
       }
     }
   }
+}
+
+const pieces = ["Acme", "West", "12", "Co", "Inc", "SA", "of", "and", "the"]
+const marks = ["", " ", "-", ".", ", ", "'", " & ", " (", "/"]
+const added_forms = ["", "", " Corp ", ", Ltd. ", " S.A. ", "-GmbH-"]
+const invisibles = ["", "", "\u{200B}", "\u{2060}", "\u{FEFF}", "\u{200E}", "\u{FE0F}", "\u{1}"]
+
+// What's typed before one piece of a name, and inside it.
+data Typing { mark: u8, form: u8, invisible: u8 }
+
+fn pick(choices: [Str], drawn: u8) -> Str {
+  from choices
+
+  choices[Int(drawn) % choices.size]
+}
+
+fn typed(chosen: [u8], typings: [Typing]) -> Text {
+  var text = "Pepsi"
+  for at, drawn in chosen {
+    (piece, typing) = (pick(pieces, drawn), typings[at])
+    text += "{pick(added_forms, typing.form)}{pick(marks, typing.mark)}"
+    text += "{piece[..1]}{pick(invisibles, typing.invisible)}{piece[1..]}"
+  }
+
+  text
+}
+
+test "names are the same whatever their punctuation, legal forms and invisible characters" (
+  drawn: [u8; 4],
+  ours: [Typing; 4],
+  theirs: [Typing; 4],
+) {
+  chosen = drawn[..each(1..5)]
+  name = Name(typed(chosen, ours))
+  expect compare(name, Name(typed(chosen, theirs))) == :same
+  expect compare(name, Name("{typed(chosen, theirs)} East")) != :same
 }
