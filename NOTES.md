@@ -62,6 +62,7 @@ SPEC.md doesn't settle these. Each says what the program does today.
 - A deduction with no credit is treated like a bonus. A line of two zeros can be an uncredited deal.
 - A name that's inside another can be abbreviated only if it starts where the other does. Deere
   Financial and John Deere Fin are both similar to John Deere Financial, but Deere Fin isn't.
+- A leading The isn't a name's first word, so Limited is part of the name in The Limited Brands.
 - A ref's letters and digits may be in any script. Accents count, and a digit goes by its value.
 - A row of empty cells is skipped, even if it has a placeholder for its ref.
 - Rows that share a ref are told apart by their credits, and then by their dates.

@@ -71,11 +71,15 @@ Refs are the same if their runs of letters and of digits match in order, ignorin
 number's leading zeros. So SO-0071, so 71 and SO71 are one ref, while 12-3 and 1-23 differ. A row has
 no ref if its letters and digits, run together, are nothing, only zeros, NA, NONE or TBD, in any case.
 
-Names are the same if they differ only in case, accents, punctuation or a legal form such as Inc.
-They're similar if one is any run of the other's whole words, its initials, a slight misspelling, or
+Names are the same if they differ only in case, accents, punctuation, spacing, invisible characters,
+the words The, And and Of, or a legal form that's anywhere after the first word. The legal forms are
+AB, AG, BV, Co, Company, Corp, Corporation, GmbH, Inc, Incorporated, Limited, LLC, LLP, LP, Ltd, NV,
+PLC, Pte, Pty, SA, SARL and SRL.
+
+Names are similar if one is any run of the other's whole words, its initials, a slight misspelling, or
 an abbreviation of its first words that keeps one of them whole. So Lilly is similar to Eli Lilly and
-Company, but Chase isn't to Purchase Partners. No rule can know every name: names such as Google and
-Alphabet need a shared ref, or a fitting credit within 3 days.
+Company, and TTD to The Trade Desk, but Chase isn't to Purchase Partners. No rule can know every name:
+names such as Google and Alphabet need a shared ref, or a fitting credit within 3 days.
 
 The report lists every pair, for you to check. A tie stays unresolved: to settle it, or to fix a
 wrong pair, record a decision as below, or give the right two rows the same `ref`, and run it again.

@@ -3,7 +3,13 @@ import text_search
 import unicode
 
 // A name without its case, accents, punctuation or legal form. `letters` is its words run together.
-pub type Name { words: List<List<Char>>, letters: List<Char>, initials: List<List<Char>> }
+type Spelling { words: List<List<Char>>, letters: List<Char> }
+
+// All of a name's words run together. `skips` has where each minor word, a filler or a legal form,
+// starts and ends. `present` has a bit for each letter, and `needed` for each outside those words.
+type FullName { letters: List<Char>, skips: Map<Size, Size>, present: u64, needed: u64 }
+
+pub type Name { spellings: List<Spelling>, initials: List<List<Char>>, full: FullName }
 
 pub type Likeness = same | similar | unrelated
 
@@ -42,16 +48,46 @@ fn split_words(customer: Str) -> List<Text> {
   words
 }
 
-fn without_legal_forms(take words: List<Text>) -> List<Text> {
+fn is_invisible(c: Char) -> Bool {
+  unicode.is_default_ignorable(c) or (unicode.category(c) is :control and not c.is_space())
+}
+
+// A name with nothing else in it is left as it is.
+fn without_invisibles(customer: Str) -> Text {
+  visible = unicode.split_where(customer, is_invisible).join("")
+  if visible.is_blank() { customer } else { visible }
+}
+
+fn is_filler(word: Str) -> Bool { word == "the" or linking_words.has(word) }
+
+// Whether the word at `at` is a legal form that comes after the first word, not counting fillers.
+fn is_added_form(words: [Text], at: Size) -> Bool {
+  legal_forms.has(words[at]) and words[..at].any(word => not is_filler(word))
+}
+
+fn without_last_forms(take words: List<Text>) -> List<Text> {
   while words.size > 1 and legal_forms.has(words[words.size - 1]) { _ = words.pop() }
   words
 }
 
-// Initials may count the linking words and the legal form, as BoA and BBC do, or leave them out.
-fn possible_initials(spellings: [List<Text>]) -> List<List<Char>> {
+fn without_any_forms(words: [Text]) -> List<Text> {
+  var kept = List<Text>()
+  for at, word in words {
+    if not is_added_form(words, at) { kept.push(word) }
+  }
+
+  kept
+}
+
+// Initials may count The, the linking words and the legal forms, as TTD, BoA and BBC do, or leave
+// them out.
+fn possible_initials(words: [Text]) -> List<List<Char>> {
   var found = List<List<Char>>()
-  for words in spellings {
-    for counted in [copy words, without_legal_forms(words)] {
+  for (has_the, has_links) in [(true, true), (true, false), (false, true), (false, false)] {
+    kept = words.filter(
+      word => (has_the or word != "the") and (has_links or not linking_words.has(word))
+    )
+    for counted in [copy kept, without_last_forms(kept), without_any_forms(kept)] {
       found.push_unique(counted.filter_map(word => word.char_list().first()))
     }
   }
@@ -59,20 +95,68 @@ fn possible_initials(spellings: [List<Text>]) -> List<List<Char>> {
   found
 }
 
-pub fn Name.new(customer: Str) -> Name {
-  linked = split_words(customer).filter(word => word != "the")
-  unlinked = linked.filter(word => not linking_words.has(word))
-  words: List<List<Char>> = if unlinked.is_empty() {
-    [customer.char_list()]
-  } else {
-    without_legal_forms(unlinked).map(word => word.char_list())
+fn Spelling.new(words: [Text]) -> Spelling {
+  Spelling { words: words.map(word => word.char_list()), letters: words.join("").char_list() }
+}
+
+fn FullName.new(words: [Text]) -> FullName {
+  var full = FullName { letters: [], skips: Map(), present: 0, needed: 0 }
+  has_name = words.any(word => not is_filler(word))
+  for at, word in words {
+    is_minor = has_name and (is_filler(word) or is_added_form(words, at))
+    start = full.letters.size
+    for c in word.chars {
+      bit = u64(1) << (Int(c) % 64)
+      full.letters.push(c)
+      full.present |= bit
+      if not is_minor { full.needed |= bit }
+    }
+
+    if is_minor { full.skips[start] = full.letters.size }
   }
 
-  Name {
-    letters: words.flat_map(word => word),
-    initials: if words.size > 1 { possible_initials([linked, unlinked]) } else { [] },
-    words,
+  full
+}
+
+// A name is spelled both with and without its inner legal forms and its invisible characters, so
+// that ignoring them never loses a match. The Co in Acme Co West may be short for Consulting.
+pub fn Name.new(customer: Str) -> Name {
+  visible = without_invisibles(customer)
+  var spellings = List<Spelling>(), initials = List<List<Char>>()
+  for text in [visible[..], customer] {
+    words = split_words(text)
+    named = without_last_forms(words.filter(word => not is_filler(word)))
+    if named.is_empty() {
+      spellings.push_unique(Spelling([text]))
+      continue
+    }
+
+    spellings.push_unique(Spelling(named))
+    spellings.push_unique(Spelling(without_any_forms(named)))
+    if named.size > 1 {
+      for found in possible_initials(words) { initials.push_unique(found) }
+    }
   }
+
+  words = split_words(visible)
+  Name { spellings, initials, full: FullName(if words.is_empty() { [visible] } else { words }) }
+}
+
+// Whether leaving out some minor words gives both the same letters. Which ones depends on the other
+// name: Pepsi-Co keeps its Co to match PepsiCo, and drops it to match Pepsi.
+fn can_match(a: FullName, b: FullName) -> Bool {
+  // This rules out most names without a search.
+  if (a.needed & ~b.present) != 0 or (b.needed & ~a.present) != 0 { return false }
+
+  var open: List<(Int, Int)> = [(0, 0)], seen = Set<(Int, Int)>()
+  while open.pop() is some((i, j)) {
+    if i == a.letters.size and j == b.letters.size { return true }
+    if a.letters.get(i) == b.letters.get(j) { open.push((i + 1, j + 1)) }
+    if a.skips.get(i) is some(end) and seen.add((end, j)) { open.push((end, j)) }
+    if b.skips.get(j) is some(end) and seen.add((i, end)) { open.push((i, end)) }
+  }
+
+  false
 }
 
 // Whether `short` is `long` with letters left out after the first, as Mfg is for Manufacturing.
@@ -87,7 +171,7 @@ fn abbreviates(short: [Char], long: [Char]) -> Bool {
 }
 
 // Whether `short` is a run of the whole words of `long`, however it's spaced.
-fn is_inside(short: Name, long: Name) -> Bool {
+fn is_inside(short: Spelling, long: Spelling) -> Bool {
   size = short.letters.size
   if size > long.letters.size { return false }
 
@@ -107,7 +191,7 @@ fn is_inside(short: Name, long: Name) -> Bool {
 
 // Whether one name is the start of the other, allowing for abbreviations. One word has to be the
 // same in both, since Meta alone isn't Metal Works.
-fn start_alike(a: Name, b: Name) -> Bool {
+fn start_alike(a: Spelling, b: Spelling) -> Bool {
   var shares_word = false
   for at in 0..min(a.words.size, b.words.size) {
     if a.words[at] == b.words[at] {
@@ -121,7 +205,9 @@ fn start_alike(a: Name, b: Name) -> Bool {
   shares_word
 }
 
-fn is_acronym(short: Name, long: Name) -> Bool { long.initials.has(short.letters) }
+fn is_acronym(short: Name, long: Name) -> Bool {
+  short.spellings.any(spelling => long.initials.has(spelling.letters))
+}
 
 // Whether one letter was added, dropped or changed, or two neighbors were swapped. Digits don't
 // count as typos, since Store 12 isn't Store 13.
@@ -141,13 +227,14 @@ fn differ_by_typo(a: [Char], b: [Char]) -> Bool {
     and not right.any(c => c.is_digit())
 }
 
+fn are_alike(a: Spelling, b: Spelling) -> Bool {
+  start_alike(a, b) or is_inside(a, b) or is_inside(b, a) or differ_by_typo(a.letters, b.letters)
+}
+
 pub fn compare(a: Name, b: Name) -> Likeness {
-  if a.letters == b.letters { return :same }
-  is_similar = start_alike(a, b)
-    or is_inside(a, b)
-    or is_inside(b, a)
+  if a.spellings[0].letters == b.spellings[0].letters or can_match(a.full, b.full) { return :same }
+  is_similar = a.spellings.any(ours => b.spellings.any(theirs => are_alike(ours, theirs)))
     or is_acronym(a, b)
     or is_acronym(b, a)
-    or differ_by_typo(a.letters, b.letters)
   if is_similar { :similar } else { :unrelated }
 }

@@ -78,11 +78,12 @@ test "a legal form is ignored anywhere after the first word" {
   forms =
     "AB AG BV Co Company Corp Corporation GmbH Inc Incorporated Limited LLC LLP LP Ltd NV PLC "
       + "Pte Pty SA SARL SRL"
+  article = each("", "The ")
   for form in forms.words() {
     expect compare(Name("Acme {form}"), Name("Acme")) == :same
     expect compare(Name("Acme {form} West"), Name("Acme West")) == :same
     expect compare(Name("Acme {form} West"), Name("Acme West Coast")) == :similar
-    expect compare(Name("{each("", "The ")}{form} Acme"), Name("Acme")) == :similar
+    expect compare(Name("{article}{form} Acme"), Name("Acme")) == :similar
   }
 }
 
