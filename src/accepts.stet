@@ -1,7 +1,7 @@
 // Has the deals that the reviewer accepted corrected as missing, unless that could pay one twice.
 import ./decisions { Decisions, Fault, Refusal }
 import ./evidence { Identity }
-import ./sheets { Line }
+import ./sheets { Deal, Line }
 import ./timeline { Item }
 
 // Whether the line is a sale or a bonus.
@@ -9,10 +9,10 @@ spec fn pays(line: Line) -> Bool {
   line.credit > 0 or (line.credit == 0 and line.commission != 0)
 }
 
-// Whether the item's deal is in an automatic pair or a tie, or is a sale from outside the quarter
+// Whether the item's deal is in a pair or a tie, or is a sale from outside the quarter
 // that an unpaired line may have paid.
 pub spec fn may_be_paid(item: Item, items: [Item], decided: Decisions) -> Bool {
-  :deal_only(deal) = item.source else return item.source is :both(_, _)
+  :deal_only(deal) = item.source else return item.source is :both(_, _) | :grouped(_)
   item.hold is some(:unresolved)
     or (item.hold is some(:outside_quarter) and deal.amount >= 0 and any other in items {
       other.source is :line_only(line)
@@ -67,13 +67,16 @@ fn free_payments(items: [Item]) -> List<Payment> {
   payments
 }
 
-// Why the item's deal can't be called missing. A sale from outside the quarter doesn't pair by its
-// name alone, so its line may still be free.
-fn obstacle(item: Item, payments: [Payment], decided: Decisions) -> Fault? {
-  match (item.source, item.hold) {
-    (:both(deal, line), _) => :already_paired(deal.label.row, line.label.row)
-    (:deal_only(deal), some(:unresolved)) => :may_be_paid(deal.label.row, item.possible_rows[0])
-    (:deal_only(deal), some(:outside_quarter)) if deal.amount >= 0 => {
+// Why this deal of the item's can't be called missing. A sale from outside the quarter doesn't pair
+// by its name alone, so its line may still be free.
+fn obstacle(deal: Deal, item: Item, payments: [Payment], decided: Decisions) -> Fault? {
+  if item.source.stated_line() is some(line) {
+    return :already_paired(deal.label.row, line.label.row)
+  }
+
+  match item.hold {
+    some(:unresolved) => :may_be_paid(deal.label.row, item.possible_rows[0])
+    some(:outside_quarter) if deal.amount >= 0 => {
       sale = Identity.of_deal(deal)
       payment = try payments.first_where(free => sale.may_explain(free.identity, decided))
       :may_be_paid(deal.label.row, payment.row)
@@ -90,8 +93,8 @@ pub fn check(items: [Item], decided: Decisions) {
   for accept in decided.all {
     if accept.kind is not :accept { continue }
     for item in items {
-      if not accept.deals.any(deal => item.source.is_for(deal)) { continue }
-      if obstacle(item, payments, decided) is some(fault) {
+      deal = accept.deals.first_where(named => item.source.is_for(named)) else continue
+      if obstacle(deal, item, payments, decided) is some(fault) {
         fail Refusal { row: accept.row, fault }
       }
     }

@@ -211,16 +211,6 @@ pub type Decisions { pub readonly all: List<Decision> = [], aparts: Aparts = Apa
 
 pub fn Decisions.new() -> Decisions { Decisions {} }
 
-fn Decisions.pairs(self) -> List<Decision> { @all.filter(decision => decision.kind is :pair) }
-
-pub spec fn Decisions.pairs_deal(self, deal: Deal) -> Bool {
-  any pair in @all { pair.kind is :pair and pair.deals.has(deal) }
-}
-
-pub spec fn Decisions.pairs_line(self, line: Line) -> Bool {
-  any pair in @all { pair.kind is :pair and pair.lines.has(line) }
-}
-
 pub spec fn Decisions.accepts_deal(self, deal: Deal) -> Bool {
   any accept in @all { accept.kind is :accept and accept.deals.has(deal) }
 }
@@ -232,36 +222,6 @@ pub spec fn Decisions.are_about(self, lines: [Line]) -> Bool {
       if pair.kind is :pair { pair.lines.count_of(line) == lines.count_of(line) }
     }
   }
-}
-
-// The deals that are left for automatic pairing.
-pub fn Decisions.free_deals(self, deals: [Deal]) -> List<Deal> {
-  claim every deal: Deal {
-    result.count_of(deal) == if @pairs_deal(deal) { 0 } else { deals.count_of(deal) }
-  }
-
-  claim every deal in result { not @pairs_deal(deal) }
-  claim if sheets.rows_rise(deals.map(deal => deal.label)) {
-    sheets.rows_rise(result.map(deal => deal.label))
-  }
-
-  pairs = @pairs()
-  deals.filter(deal => not pairs.any(pair => pair.deals.has(deal)))
-}
-
-// The lines that are left for automatic pairing.
-pub fn Decisions.free_lines(self, lines: [Line]) -> List<Line> {
-  claim every line: Line {
-    result.count_of(line) == if @pairs_line(line) { 0 } else { lines.count_of(line) }
-  }
-
-  claim every line in result { not @pairs_line(line) }
-  claim if sheets.rows_rise(lines.map(line => line.label)) {
-    sheets.rows_rise(result.map(line => line.label))
-  }
-
-  pairs = @pairs()
-  lines.filter(line => not pairs.any(pair => pair.lines.has(line)))
 }
 
 // Whether an apart names both rows.

@@ -5,6 +5,7 @@ import time { Date }
 import ./accepts
 import ./decisions { Decisions }
 import ./evidence
+import ./groups { Groups }
 import ./ledgers { Effect, Entry, Ledger }
 import ./money { Amount, Money }
 import ./pairing
@@ -92,7 +93,7 @@ spec fn as_stated(items: [Item], due: [Money?], plan: Plan) -> Ledger {
 }
 
 spec fn listed(item: Item, plan: Plan) -> Money {
-  if item.source is :decided(portion) { return portion.due }
+  if item.source is :grouped(portion) { return portion.due }
   item.source.deal()?.credit(plan) else 0
 }
 
@@ -258,8 +259,9 @@ pub fn explain(
   complaint: Amount?,
   decided: Decisions = Decisions(),
 ) -> Findings {
-  spec free_deals = decided.free_deals(deals)
-  spec free_lines = decided.free_lines(lines)
+  spec grouped = Groups.of(decided)
+  spec free_deals = grouped.free_deals(deals)
+  spec free_lines = grouped.free_lines(lines)
   spec candidates = evidence.find_candidates(free_deals, free_lines, plan, decided)
   spec pairs = pairing.pair_up(free_deals.size, free_lines.size, candidates)
   spec is_numbered = sheets.are_numbered(deals, lines)
@@ -275,13 +277,15 @@ pub fn explain(
   }
 
   claim if succeeds {
-    timeline.has_each_row(result.items, deals, lines, decided) and timeline.is_by_date(result.items)
+    timeline.has_each_row(result.items, deals, lines, grouped) and timeline.is_by_date(result.items)
   }
+
+  claim grouped.include_pairs(decided) and if decided.are_about(lines) { grouped.are_about(lines) }
 
   // Each item is as the pairing left it, except that an accepted deal has no hold.
   claim if succeeds {
     accepts.are_released(built, result.items, decided) and every item in built {
-      item.is_decided(decided) or item.follows(free_deals, free_lines, pairs, plan)
+      item.is_grouped(grouped) or item.follows(free_deals, free_lines, pairs, plan)
     }
   }
 
@@ -297,7 +301,7 @@ pub fn explain(
       or upholds.overlap(decided.all, accepts.release(built, decided)))
   claim if succeeds {
     result.items == accepts.release(built, decided)
-      and timeline.obeys_pairs(result.items, decided, plan)
+      and timeline.obeys_groups(result.items, grouped, plan)
       and timeline.obeys_aparts(result.items, decided)
       and upholds.are_obeyed(decided.all, result.items, result.upheld_by)
   }
@@ -368,6 +372,6 @@ pub fn explain(
   accepts.check(merged, decided)
   items = accepts.release(merged, decided)
   findings = analyze(items, upholds.find(items, decided), plan, complaint)
-  proof accepts_are_obeyed(findings, merged, deals, lines, decided, plan)
+  proof accepts_are_obeyed(findings, merged, deals, lines, grouped, decided, plan)
   findings
 }

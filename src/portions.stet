@@ -1,13 +1,13 @@
-// Divides a decided pair's credit among its lines.
+// Divides a group's credit among its lines.
 part proofs/portions
 
-import ./decisions { Decision }
+import ./groups { Group }
 import ./money { Money }
 import ./plans { Plan }
-import ./sheets { Deal, Line }
+import ./sheets { Line }
 
-// One of a decided pair's `line_count` lines, and what it's due of the credit for all of `deals`.
-pub data Portion { deals: List<Deal>, line: Line, due: Money, line_count: Size }
+// One of a group's lines, and what it's due of the credit for all of the group's deals.
+pub data Portion { group: Frozen<Group>, line: Line, due: Money }
 
 spec fn is_nearer_zero(chosen: Int, a: Int, b: Int) -> Bool {
   (chosen == a or chosen == b) and max(chosen, -chosen) == min(max(a, -a), max(b, -b))
@@ -55,20 +55,23 @@ fn fill(total: Money, lines: [Line]) -> List<Money> {
   dues
 }
 
-// The credit that the deal list gives a pair's deals, in cents.
-pub spec fn total_credit(pair: Decision, plan: Plan) -> Int {
-  pair.deals.sum(deal => deal.credit(plan).units)
+// The credit that the deal list gives a group's deals, in cents.
+pub spec fn total_credit(group: Group, plan: Plan) -> Int {
+  group.deals.sum(deal => deal.credit(plan).units)
 }
 
 // The lines are filled in the order that they're corrected.
-pub fn divide(pair: Decision, plan: Plan) -> List<Portion> {
+pub fn divide(group: Group, plan: Plan) -> List<Portion> {
   claim every line: Line {
-    result.count(portion => portion.line == line) == pair.lines.count_of(line)
+    result.count(portion => portion.line == line) == group.lines.count_of(line)
   }
 
-  claim every portion in result { portion.deals == pair.deals and pair.lines.has(portion.line) }
-  claim if pair.lines.size > 0 {
-    result.sum(portion => portion.due.units) == total_credit(pair, plan)
+  claim every portion in result {
+    portion.group.value == group and group.lines.has(portion.line)
+  }
+
+  claim if group.lines.size > 0 {
+    result.sum(portion => portion.due.units) == total_credit(group, plan)
   }
 
   claim every at in 1..result.size {
@@ -77,25 +80,22 @@ pub fn divide(pair: Decision, plan: Plan) -> List<Portion> {
   }
 
   claim is_filled(
-    total_credit(pair, plan),
+    total_credit(group, plan),
     result.map(portion => portion.line),
     result.map(portion => portion.due),
   )
 
-  lines = pair.lines.sorted_by(line => (line.label.date, line.label.row))
-  total = pair.deals.sum(deal => deal.credit(plan))
-  prove total.units == total_credit(pair, plan)
+  lines = group.lines.sorted_by(line => (line.label.date, line.label.row))
+  total = group.deals.sum(deal => deal.credit(plan))
+  prove total.units == total_credit(group, plan)
   dues = fill(total, lines)
-  divided = List.filled_by(lines.size, at => Portion {
-    deals: pair.deals,
-    line: lines[at],
-    due: dues[at],
-    line_count: lines.size,
-  })
+  shared = Frozen.of(group)
+  divided =
+    List.filled_by(lines.size, at => Portion { group: shared, line: lines[at], due: dues[at] })
 
   prove divided.map(portion => portion.line) == lines
   prove divided.map(portion => portion.due) == dues
   proof same_totals(divided, lines, dues)
-  prove every line: Line { lines.count_of(line) == pair.lines.count_of(line) }
+  prove every line: Line { lines.count_of(line) == group.lines.count_of(line) }
   divided
 }

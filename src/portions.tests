@@ -23,7 +23,7 @@ test "lines are filled by date, and within a day by line number" {
     [sold(0, "A", 50, share: 50)],
     [paid(9, "A", 10), paid(5, "A", 20), paid(5, "A", 20)],
   )
-  divided = divide(files.decide(["pair,2,4 2 3"]).all[0], samples.plan)
+  divided = divide(groups.Groups.of(files.decide(["pair,2,4 2 3"])).all[0], samples.plan)
   expect divided.map(portion => (portion.line.label.row, portion.due.units))
     == [(3, 2000), (4, 500), (2, 0)]
 }

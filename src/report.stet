@@ -50,8 +50,9 @@ fn cause(source: Source, plan: Plan) -> Text {
     :line_only(_) => "not on the deal list"
     _ if source.listed_credit(plan) == source.stated_credit() => "not paid at the plan's rates"
     :both(deal, line) => credit_cause(deal, line, plan)
-    :decided(portion) if portion.deals.size + portion.line_count > 2 => "the amounts differ"
-    :decided(portion) => credit_cause(portion.deals[0], portion.line, plan)
+    :grouped(portion) if portion.group.deals.size + portion.group.lines.size > 2 =>
+      "the amounts differ"
+    :grouped(portion) => credit_cause(portion.group.deals[0], portion.line, plan)
   }
 }
 
@@ -109,7 +110,7 @@ table hold_title(hold: Hold) -> Str {
 
 fn credits(source: Source, plan: Plan) -> Text {
   match source {
-    :both(_, _) | :decided(_) =>
+    :both(_, _) | :grouped(_) =>
       "listed {show(source.listed_credit(plan))}, credited {show(source.stated_credit())}"
     :deal_only(deal) => "listed {show(deal.credit(plan))}"
     :line_only(line) => "credited {show(line.credit)}, paid {show(line.commission)}"

@@ -4,6 +4,7 @@ part proofs/timeline
 
 import ./decisions { Decision, Decisions }
 import ./evidence { Identity }
+import ./groups { Group, Groups }
 import ./money { Money }
 import ./pairing { Candidate, Pairing, Status }
 import ./plans { Plan }
@@ -12,28 +13,28 @@ import ./sheets { Deal, Label, Line }
 
 pub type Source =
   | both(Deal, Line)  // These were paired automatically.
-  | decided(Portion)
+  | grouped(Portion)
   | deal_only(Deal)
   | line_only(Line)
 
-// The item's deal, unless it's in a decided pair.
+// The item's deal, unless it's in a group.
 pub spec fn Source.deal(self) -> Deal? {
   match self {
     :both(deal, _) | :deal_only(deal) => deal
-    :decided(_) | :line_only(_) => none
+    :grouped(_) | :line_only(_) => none
   }
 }
 
 pub spec fn Source.line(self) -> Line? {
   match self {
     :both(_, line) | :line_only(line) => line
-    :decided(portion) => portion.line
+    :grouped(portion) => portion.line
     :deal_only(_) => none
   }
 }
 
 pub spec fn Source.has_deal(self, deal: Deal) -> Bool {
-  @deal() == deal or (self is :decided(portion) and portion.deals.has(deal))
+  @deal() == deal or (self is :grouped(portion) and portion.group.deals.has(deal))
 }
 
 pub spec fn Source.has_either(self, deal: Deal, line: Line) -> Bool {
@@ -48,8 +49,8 @@ pub spec fn Source.is_unlisted_adjustment(self) -> Bool {
 }
 
 spec fn Source.is_refund(self) -> Bool {
-  if self is :decided(portion) {
-    portion.deals.size > 0 and every deal in portion.deals { deal.amount < 0 }
+  if self is :grouped(portion) {
+    portion.group.deals.size > 0 and every deal in portion.group.deals { deal.amount < 0 }
   } else {
     @deal() is some(deal) and deal.amount < 0
   }
@@ -61,7 +62,7 @@ pub fn Source.deals(self) -> List<Deal> {
 
   match self {
     :both(deal, _) | :deal_only(deal) => [deal]
-    :decided(portion) => portion.deals
+    :grouped(portion) => portion.group.deals
     :line_only(_) => []
   }
 }
@@ -71,7 +72,7 @@ pub fn Source.is_for(self, wanted: Deal) -> Bool {
 
   match self {
     :both(deal, _) | :deal_only(deal) => deal == wanted
-    :decided(portion) => portion.deals.has(wanted)
+    :grouped(portion) => portion.group.deals.has(wanted)
     :line_only(_) => false
   }
 }
@@ -81,7 +82,7 @@ pub fn Source.stated_line(self) -> read Line? {
 
   match self {
     :both(_, line) | :line_only(line) => line
-    :decided(portion) => portion.line
+    :grouped(portion) => portion.line
     :deal_only(_) => none
   }
 }
@@ -92,7 +93,7 @@ pub fn Source.label(self) -> read Label {
 
   match self {
     :both(_, line) | :line_only(line) => line.label
-    :decided(portion) => portion.line.label
+    :grouped(portion) => portion.line.label
     :deal_only(deal) => deal.label
   }
 }
@@ -103,7 +104,7 @@ fn Source.identity(self) -> Identity {
 
   match self {
     :both(_, line) | :line_only(line) => Identity.of_line(line)
-    :decided(portion) => Identity.of_line(portion.line)
+    :grouped(portion) => Identity.of_line(portion.line)
     :deal_only(deal) => Identity.of_deal(deal)
   }
 }
@@ -112,7 +113,7 @@ fn Source.identity(self) -> Identity {
 pub fn Source.listed_credit(self, plan: Plan) -> Money {
   match self {
     :both(deal, _) | :deal_only(deal) => deal.credit(plan)
-    :decided(portion) => portion.due
+    :grouped(portion) => portion.due
     :line_only(_) => 0
   }
 }
@@ -121,7 +122,7 @@ pub fn Source.listed_credit(self, plan: Plan) -> Money {
 pub fn Source.stated_credit(self) -> Money {
   match self {
     :both(_, line) | :line_only(line) => line.credit
-    :decided(portion) => portion.line.credit
+    :grouped(portion) => portion.line.credit
     :deal_only(_) => 0
   }
 }
@@ -220,25 +221,23 @@ fn chargeback_labels(
   labels
 }
 
-fn pair_labels(pair: Decision) -> List<Identity> {
-  pair.deals.map(deal => Identity.of_deal(deal)) + pair.lines.map(line => Identity.of_line(line))
+fn identities_of(group: Group) -> List<Identity> {
+  group.deals.map(deal => Identity.of_deal(deal)) + group.lines.map(line => Identity.of_line(line))
 }
 
-// The labels of each decided pair that one of the chargebacks may be for. Its rows are all one
-// sale, so it's enough that any of them is named.
-fn decided_labels(chargebacks: [Identity], decided: Decisions) -> List<Identity> {
+// The labels of each group that one of the chargebacks may be for. Its rows are all one sale, so
+// it's enough that any of them is named.
+fn group_labels(chargebacks: [Identity], grouped: Groups, decided: Decisions) -> List<Identity> {
   claim every label: Identity {
-    result.has(label) == any pair in decided.all {
-      pair.kind is :pair
-        and pair_labels(pair).has(label)
-        and pair_labels(pair).any(own => is_named(own, chargebacks, decided))
+    result.has(label) == any group in grouped.all {
+      identities_of(group).has(label)
+        and identities_of(group).any(own => is_named(own, chargebacks, decided))
     }
   }
 
   var labels = List<Identity>()
-  for pair in decided.all {
-    if pair.kind is not :pair { continue }
-    own = pair_labels(pair)
+  for group in grouped.all {
+    own = identities_of(group)
     if own.any(label => is_named(label, chargebacks, decided)) { labels.extend(own) }
   }
 
@@ -246,9 +245,15 @@ fn decided_labels(chargebacks: [Identity], decided: Decisions) -> List<Identity>
 }
 
 // The labels under which a chargeback holds reductions. `deals` and `lines` are the free ones.
-fn held_labels(deals: [Deal], lines: [Line], pairs: Pairing, decided: Decisions) -> List<Identity> {
+fn held_labels(
+  deals: [Deal],
+  lines: [Line],
+  pairs: Pairing,
+  grouped: Groups,
+  decided: Decisions,
+) -> List<Identity> {
   chargeback_labels(deals, lines, pairs, decided)
-    + decided_labels(unpaired_chargebacks(lines, pairs), decided)
+    + group_labels(unpaired_chargebacks(lines, pairs), grouped, decided)
 }
 
 // Whether a chargeback may already have taken back the credit that a correction would take.
@@ -272,7 +277,7 @@ spec fn Item.respects_chargebacks(
 ) -> Bool {
   opaque
 
-  listed = if @source is :decided(portion) {
+  listed = if @source is :grouped(portion) {
     portion.due.units
   } else {
     @source.deal()?.credit(plan).units else 0
@@ -447,19 +452,18 @@ fn deal_items(
   items
 }
 
-// Whether the item is one of this decided pair's lines, with all of its deals.
-pub spec fn Item.is_of_pair(self, pair: Decision) -> Bool {
-  pair.kind is :pair
-    and @source is :decided(portion)
-    and portion.deals == pair.deals
-    and pair.lines.has(portion.line)
+// Whether the item is one of this group's lines, with all of its deals.
+pub spec fn Item.is_of_group(self, group: Group) -> Bool {
+  @source is :grouped(portion)
+    and portion.group.value == group
+    and group.lines.has(portion.line)
     and @hold is none | some(:adjustment)
 }
 
-// What the deal list gives the pair's lines, in cents.
-pub spec fn due_to(pair: Decision, items: [Item]) -> Int {
+// What the deal list gives the group's lines, in cents.
+pub spec fn due_to(group: Group, items: [Item]) -> Int {
   items.sum(item => {
-    if item.source is :decided(portion) and pair.lines.has(portion.line) {
+    if item.source is :grouped(portion) and group.lines.has(portion.line) {
       portion.due.units
     } else {
       0
@@ -471,66 +475,65 @@ spec fn line_count(line: Line, items: [Item]) -> Int {
   items.count(item => item.source.line() == line)
 }
 
-fn pair_items(
-  pair: Decision,
+fn group_items(
+  group: Group,
   chargebacks: [Identity],
   plan: Plan,
   decided: Decisions,
 ) -> List<Item> {
-  require pair.kind is :pair
   claim every item in result {
-    item.is_of_pair(pair) and item.respects_chargebacks(plan, chargebacks, decided)
+    item.is_of_group(group) and item.respects_chargebacks(plan, chargebacks, decided)
   }
 
-  claim every line: Line { line_count(line, result) == pair.lines.count_of(line) }
-  claim if pair.lines.size > 0 { due_to(pair, result) == portions.total_credit(pair, plan) }
+  claim every line: Line { line_count(line, result) == group.lines.count_of(line) }
+  claim if group.lines.size > 0 { due_to(group, result) == portions.total_credit(group, plan) }
 
   claim every item in result {
-    item.source is :decided(portion) and portions.divide(pair, plan).has(portion)
+    item.source is :grouped(portion) and portions.divide(group, plan).has(portion)
   }
 
-  portions.divide(pair, plan).map(portion => {
-    source = Source.decided(portion)
+  portions.divide(group, plan).map(portion => {
+    source = Source.grouped(portion)
     is_held = may_be_charged_back(source, plan, chargebacks, decided)
     Item { source, hold: if is_held { :adjustment } else { none } }
   })
 }
 
-// Whether `items` has these decisions' pairs and nothing else, each with all of its credit.
-spec fn are_of_pairs(items: [Item], decisions: [Decision], plan: Plan) -> Bool {
+// Whether `items` has these groups and nothing else, each with all of its credit.
+spec fn are_of_groups(items: [Item], all: [Group], plan: Plan) -> Bool {
   opaque
 
   (every item in items {
-    any pair in decisions { item.is_of_pair(pair) }
+    any group in all { item.is_of_group(group) }
   })
-    and every pair in decisions {
-      if pair.kind is :pair {
-        due_to(pair, items) == portions.total_credit(pair, plan)
-          and every line in pair.lines { line_count(line, items) == pair.lines.count_of(line) }
-      }
+    and every group in all {
+      due_to(group, items) == portions.total_credit(group, plan)
+        and every line in group.lines { line_count(line, items) == group.lines.count_of(line) }
     }
 }
 
-fn decided_items(chargebacks: [Identity], plan: Plan, decided: Decisions) -> List<Item> {
-  claim are_of_pairs(result, decided.all, plan)
+fn grouped_items(
+  grouped: Groups,
+  chargebacks: [Identity],
+  plan: Plan,
+  decided: Decisions,
+) -> List<Item> {
+  claim are_of_groups(result, grouped.all, plan)
   claim every item in result {
-    if item.source is :decided(portion) {
-      any pair in decided.all {
-        pair.kind is :pair and portions.divide(pair, plan).has(portion)
-      }
+    if item.source is :grouped(portion) {
+      any group in grouped.all { portions.divide(group, plan).has(portion) }
     }
   }
 
   claim every item in result { item.respects_chargebacks(plan, chargebacks, decided) }
 
   var items = List<Item>()
-  for at, pair in decided.all {
-    // Pairs share no rows, so a later one adds nothing to what an earlier one's lines are due.
-    invariant are_of_pairs(items, decided.all[..at], plan)
+  for at, group in grouped.all {
+    // Groups share no rows, so a later one adds nothing to what an earlier one's lines are due.
+    invariant are_of_groups(items, grouped.all[..at], plan)
 
-    if pair.kind is not :pair { continue }
-    added = pair_items(pair, chargebacks, plan, decided)
-    proof pairs_join(items, added, decided, at, plan)
+    added = group_items(group, chargebacks, plan, decided)
+    proof groups_join(items, added, grouped, at, plan)
     items.append(added)
   }
 
@@ -565,7 +568,7 @@ pub spec fn is_by_date(items: [Item]) -> Bool {
   }
 }
 
-// Whether each of these rows appears exactly once, where none is in a decided pair.
+// Whether each of these rows appears exactly once, where none is in a group.
 spec fn has_just(items: [Item], deals: [Deal], lines: [Line]) -> Bool {
   opaque
 
@@ -577,30 +580,30 @@ spec fn has_just(items: [Item], deals: [Deal], lines: [Line]) -> Bool {
     }
 }
 
-// Whether each line appears exactly once, and so does each deal that's not in a decided pair.
-pub spec fn has_each_row(items: [Item], deals: [Deal], lines: [Line], decided: Decisions) -> Bool {
+// Whether each line appears exactly once, and so does each deal that's not in a group.
+pub spec fn has_each_row(items: [Item], deals: [Deal], lines: [Line], grouped: Groups) -> Bool {
   opaque
 
   (every deal: Deal {
     items.count(item => item.source.deal() == deal)
-      == if decided.pairs_deal(deal) { 0 } else { deals.count_of(deal) }
+      == if grouped.have_deal(deal) { 0 } else { deals.count_of(deal) }
   })
     and every line: Line {
-      if decided.are_about(lines) { line_count(line, items) == lines.count_of(line) }
+      if grouped.are_about(lines) { line_count(line, items) == lines.count_of(line) }
     }
 }
 
-// Whether a decided pair's rows are paired with each other and nothing else, and its lines are due
+// Whether each group's rows are paired with each other and nothing else, and its lines are due
 // exactly its deals' total credit.
-pub spec fn obeys_pairs(items: [Item], decided: Decisions, plan: Plan) -> Bool {
+pub spec fn obeys_groups(items: [Item], grouped: Groups, plan: Plan) -> Bool {
   opaque
 
-  every pair in decided.all {
-    if pair.kind is :pair {
-      due_to(pair, items) == portions.total_credit(pair, plan) and every item in items {
-        if item.source.has_line_of(pair) or item.source.has_deal_of(pair) { item.is_of_pair(pair) }
+  every group in grouped.all {
+    due_to(group, items) == portions.total_credit(group, plan)
+      and (any item in items { item.is_of_group(group) })
+      and every item in items {
+        if item.source.has_row_of(group) { item.is_of_group(group) }
       }
-    }
   }
 }
 
@@ -625,8 +628,12 @@ pub spec fn Source.has_deal_of(self, decision: Decision) -> Bool {
   any deal in decision.deals { @has_deal(deal) }
 }
 
-pub spec fn Item.is_decided(self, decided: Decisions) -> Bool {
-  any pair in decided.all { @is_of_pair(pair) }
+spec fn Source.has_row_of(self, group: Group) -> Bool {
+  (@line() is some(line) and group.lines.has(line)) or any deal in group.deals { @has_deal(deal) }
+}
+
+pub spec fn Item.is_grouped(self, grouped: Groups) -> Bool {
+  any group in grouped.all { @is_of_group(group) }
 }
 
 // Whether the item has the partner that pairing chose, and is unresolved just if pairing left it
@@ -656,19 +663,24 @@ pub fn build(
   plan: Plan,
   decided: Decisions = Decisions(),
 ) -> List<Item> {
-  spec left_deals = decided.free_deals(deals)
-  spec left_lines = decided.free_lines(lines)
+  spec fixed = Groups.of(decided)
+  spec left_deals = fixed.free_deals(deals)
+  spec left_lines = fixed.free_lines(lines)
   spec found = evidence.find_candidates(left_deals, left_lines, plan, decided)
   spec chosen = pairing.pair_up(left_deals.size, left_lines.size, found)
-  claim has_each_row(result, deals, lines, decided)
+  claim has_each_row(result, deals, lines, fixed)
   claim is_by_date(result) and keeps_order_within_days(result)
-  claim obeys_pairs(result, decided, plan) and obeys_aparts(result, decided)
+  claim obeys_groups(result, fixed, plan) and obeys_aparts(result, decided)
   claim every item in result {
-    item.is_decided(decided) or item.follows(left_deals, left_lines, chosen, plan)
+    item.is_grouped(fixed) or item.follows(left_deals, left_lines, chosen, plan)
   }
 
   claim every item in result {
-    item.respects_chargebacks(plan, held_labels(left_deals, left_lines, chosen, decided), decided)
+    item.respects_chargebacks(
+      plan,
+      held_labels(left_deals, left_lines, chosen, fixed, decided),
+      decided,
+    )
   }
 
   claim every item in result {
@@ -685,12 +697,10 @@ pub fn build(
     }
   }
 
-  // Each line of a decided pair is due what dividing that pair gave it.
+  // Each line of a group is due what dividing that group gave it.
   claim every item in result {
-    if item.source is :decided(portion) {
-      any pair in decided.all {
-        pair.kind is :pair and portions.divide(pair, plan).has(portion)
-      }
+    if item.source is :grouped(portion) {
+      any group in fixed.all { portions.divide(group, plan).has(portion) }
     }
   }
 
@@ -705,26 +715,27 @@ pub fn build(
     }
   }
 
-  free_deals = decided.free_deals(deals)
-  free_lines = decided.free_lines(lines)
+  grouped = Groups.of(decided)
+  free_deals = grouped.free_deals(deals)
+  free_lines = grouped.free_lines(lines)
   candidates = evidence.find_candidates(free_deals, free_lines, plan, decided)
   pairs = pairing.pair_up(free_deals.size, free_lines.size, candidates)
-  chargebacks = held_labels(free_deals, free_lines, pairs, decided)
+  chargebacks = held_labels(free_deals, free_lines, pairs, grouped, decided)
   outside = outside_sales(free_deals, pairs, plan)
   rows = possible_rows(candidates, pairs, free_lines)
   stated = line_items(free_deals, free_lines, pairs, chargebacks, outside, plan, decided)
   unstated = deal_items(free_deals, pairs, rows, chargebacks, plan, decided)
   proof halves_join(stated, unstated, free_deals, free_lines, pairs, plan)
   automatic = stated + unstated
-  settled = decided_items(chargebacks, plan, decided)
+  settled = grouped_items(grouped, chargebacks, plan, decided)
   spec first = automatic
   spec second = settled
   items = by_date(automatic + settled)
-  proof rows_join(items, first, second, deals, lines, free_deals, free_lines, decided, plan)
-  proof pairs_are_obeyed(items, first, second, free_deals, free_lines, pairs, decided, plan)
-  proof aparts_are_obeyed(items, free_deals, free_lines, candidates, pairs, decided, plan)
+  proof rows_join(items, first, second, deals, lines, free_deals, free_lines, grouped, plan)
+  proof groups_are_obeyed(items, first, second, free_deals, free_lines, pairs, grouped, plan)
+  proof aparts_are_obeyed(items, free_deals, free_lines, candidates, pairs, grouped, decided, plan)
   prove if sheets.are_numbered(deals, lines) { sheets.are_numbered(free_deals, free_lines) }
-  proof ties_are_held(items, free_deals, free_lines, candidates, pairs, decided, plan)
-  proof adjustments_are_held(items, free_deals, free_lines, candidates, pairs, decided, plan)
+  proof ties_are_held(items, free_deals, free_lines, candidates, pairs, grouped, plan)
+  proof adjustments_are_held(items, free_deals, free_lines, candidates, pairs, grouped, plan)
   items
 }

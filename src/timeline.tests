@@ -9,8 +9,7 @@ fn outline(deals: [Deal], lines: [Line], decisions: [Str] = []) -> Text {
     .map(item => {
       sides = match item.source {
         :both(deal, line) => "{deal.label.customer}={line.label.customer}"
-        :decided(portion) =>
-          "{portion.deals.map(deal => deal.label.customer).join("+")}~{portion.line.label.customer}"
+        :grouped(portion) => "{portion.group.deals.map(deal => deal.label.customer).join("+")}~{portion.line.label.customer}"
         :deal_only(deal) => "{deal.label.customer}="
         :line_only(line) => "={line.label.customer}"
       }

@@ -59,10 +59,13 @@ proof fn accepted_is_alone(
   built: [Item],
   deals: [Deal],
   lines: [Line],
+  grouped: Groups,
   decided: Decisions,
+  plan: Plan,
 ) {
   require deals.has(deal), decided.accepts_deal(deal)
-  require timeline.has_each_row(built, deals, lines, decided)
+  require timeline.has_each_row(built, deals, lines, grouped),
+    timeline.obeys_groups(built, grouped, plan)
   require not accepts.could_pay_twice(built, decided)
   claim any item in built { item.source == Source.deal_only(deal) }
 }
@@ -96,12 +99,14 @@ proof fn accepts_are_obeyed(
   built: [Item],
   deals: [Deal],
   lines: [Line],
+  grouped: Groups,
   decided: Decisions,
   plan: Plan,
 ) {
-  require timeline.has_each_row(built, deals, lines, decided)
+  require timeline.has_each_row(built, deals, lines, grouped),
+    timeline.obeys_groups(built, grouped, plan)
   require every item in built {
-    if item.source is :decided(_) { item.is_decided(decided) }
+    if item.source is :grouped(_) { item.is_grouped(grouped) }
   }
 
   require not accepts.could_pay_twice(built, decided),
@@ -111,7 +116,7 @@ proof fn accepts_are_obeyed(
   claim every deal in deals {
     if decided.accepts_deal(deal) { found.pays_as_missing(deal, plan) }
   } by {
-    accepted_is_alone(deal, built, deals, lines, decided)
+    accepted_is_alone(deal, built, deals, lines, grouped, decided, plan)
 
     prove every at, item in built {
       if item.source == Source.deal_only(deal) { found.pays_as_missing(deal, plan) }

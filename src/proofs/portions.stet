@@ -1,4 +1,4 @@
-// Why a pair's portions have its lines and its credit.
+// Why a group's portions have its lines and its credit.
 part of portions
 
 proof fn same_totals(divided: [Portion], lines: [Line], dues: [Money]) {

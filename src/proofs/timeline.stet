@@ -113,14 +113,14 @@ proof fn ties_are_held(
   lines: [Line],
   candidates: [Candidate],
   pairs: Pairing,
-  decided: Decisions,
+  grouped: Groups,
   plan: Plan,
 ) {
-  require every deal in deals { not decided.pairs_deal(deal) }
-  require every line in lines { not decided.pairs_line(line) }
+  require every deal in deals { not grouped.have_deal(deal) }
+  require every line in lines { not grouped.have_line(line) }
   require pairs.lines.size == lines.size, pairs.deals.size == deals.size, pairs.is_mutual()
   require every item in items {
-    item.is_decided(decided) or item.follows(deals, lines, pairs, plan)
+    item.is_grouped(grouped) or item.follows(deals, lines, pairs, plan)
   }
 
   require every tied in candidates {
@@ -144,12 +144,12 @@ proof fn adjustments_are_held(
   lines: [Line],
   candidates: [Candidate],
   pairs: Pairing,
-  decided: Decisions,
+  grouped: Groups,
   plan: Plan,
 ) {
   require pairs.is_mutual(), pairs.comes_from(candidates)
   require every item in items {
-    item.is_decided(decided) or item.follows(deals, lines, pairs, plan)
+    item.is_grouped(grouped) or item.follows(deals, lines, pairs, plan)
   }
 
   require every found in candidates {
@@ -163,31 +163,28 @@ proof fn adjustments_are_held(
   }
 }
 
-proof fn pairs_join(items: [Item], added: [Item], decided: Decisions, at: Size, plan: Plan) {
-  require at < decided.all.size, decided.all[at].kind is :pair
-  require are_of_pairs(items, decided.all[..at], plan)
-  require every item in added { item.is_of_pair(decided.all[at]) }
+proof fn groups_join(items: [Item], added: [Item], grouped: Groups, at: Size, plan: Plan) {
+  require at < grouped.all.size, are_of_groups(items, grouped.all[..at], plan)
+  require every item in added { item.is_of_group(grouped.all[at]) }
   require every line: Line {
-    line_count(line, added) == decided.all[at].lines.count_of(line)
+    line_count(line, added) == grouped.all[at].lines.count_of(line)
   }
 
-  require due_to(decided.all[at], added) == portions.total_credit(decided.all[at], plan)
-  claim are_of_pairs(items + added, decided.all[..at + 1], plan)
+  require due_to(grouped.all[at], added) == portions.total_credit(grouped.all[at], plan)
+  claim are_of_groups(items + added, grouped.all[..at + 1], plan)
 
-  next = decided.all[at]
-  prove every item in items { not item.source.has_line_of(next) }
+  next = grouped.all[at]
+  prove every item in items { not item.source.has_row_of(next) }
   adds_nothing(next, items)
   prove every i in 0..at {
-    if decided.all[i].kind is :pair {
-      due_to(decided.all[i], added) == 0
-        and every line in decided.all[i].lines { line_count(line, added) == 0 }
-    }
+    due_to(grouped.all[i], added) == 0
+      and every line in grouped.all[i].lines { line_count(line, added) == 0 }
   }
 }
 
-proof fn adds_nothing(pair: Decision, items: [Item]) {
-  claim if every item in items { not item.source.has_line_of(pair) } {
-    due_to(pair, items) == 0 and every line in pair.lines { line_count(line, items) == 0 }
+proof fn adds_nothing(group: Group, items: [Item]) {
+  claim if every item in items { not item.source.has_row_of(group) } {
+    due_to(group, items) == 0 and every line in group.lines { line_count(line, items) == 0 }
   }
 }
 
@@ -199,60 +196,58 @@ proof fn rows_join(
   lines: [Line],
   free_deals: [Deal],
   free_lines: [Line],
-  decided: Decisions,
+  grouped: Groups,
   plan: Plan,
 ) {
   require is_permutation(items, automatic + settled)
-  require has_just(automatic, free_deals, free_lines), are_of_pairs(settled, decided.all, plan)
+  require has_just(automatic, free_deals, free_lines), are_of_groups(settled, grouped.all, plan)
   require every deal: Deal {
-    free_deals.count_of(deal) == if decided.pairs_deal(deal) { 0 } else { deals.count_of(deal) }
+    free_deals.count_of(deal) == if grouped.have_deal(deal) { 0 } else { deals.count_of(deal) }
   }
 
   require every line: Line {
-    free_lines.count_of(line) == if decided.pairs_line(line) { 0 } else { lines.count_of(line) }
+    free_lines.count_of(line) == if grouped.have_line(line) { 0 } else { lines.count_of(line) }
   }
 
-  claim has_each_row(items, deals, lines, decided)
+  claim has_each_row(items, deals, lines, grouped)
 
-  prove every item in settled { item.is_decided(decided) }
+  prove every item in settled { item.is_grouped(grouped) }
 }
 
-proof fn pairs_are_obeyed(
+proof fn groups_are_obeyed(
   items: [Item],
   automatic: [Item],
   settled: [Item],
   deals: [Deal],
   lines: [Line],
   pairs: Pairing,
-  decided: Decisions,
+  grouped: Groups,
   plan: Plan,
 ) {
-  require is_permutation(items, automatic + settled), are_of_pairs(settled, decided.all, plan)
+  require is_permutation(items, automatic + settled), are_of_groups(settled, grouped.all, plan)
   require every item in automatic { item.follows(deals, lines, pairs, plan) }
-  require every deal in deals { not decided.pairs_deal(deal) }
-  require every line in lines { not decided.pairs_line(line) }
-  claim obeys_pairs(items, decided, plan)
+  require every deal in deals { not grouped.have_deal(deal) }
+  require every line in lines { not grouped.have_line(line) }
+  claim obeys_groups(items, grouped, plan)
   claim every item in items {
-    item.is_decided(decided) or item.follows(deals, lines, pairs, plan)
+    item.is_grouped(grouped) or item.follows(deals, lines, pairs, plan)
   }
 
-  prove every item in settled { item.is_decided(decided) }
-  prove every pair in decided.all {
-    if pair.kind is :pair {
-      due_to(pair, items) == portions.total_credit(pair, plan) and every item in items {
-        if item.source.has_line_of(pair) or item.source.has_deal_of(pair) { item.is_of_pair(pair) }
+  prove every item in settled { item.is_grouped(grouped) }
+  prove every group in grouped.all {
+    due_to(group, items) == portions.total_credit(group, plan)
+      and (any item in items { item.is_of_group(group) })
+      and every item in items {
+        if item.source.has_row_of(group) { item.is_of_group(group) }
       }
-    }
   } by {
-    prove every item in automatic {
-      not item.source.has_line_of(pair) and not item.source.has_deal_of(pair)
-    }
-
+    prove every item in automatic { not item.source.has_row_of(group) }
     prove every item in settled {
-      if item.source.has_line_of(pair) or item.source.has_deal_of(pair) { item.is_of_pair(pair) }
+      if item.source.has_row_of(group) { item.is_of_group(group) }
     }
 
-    adds_nothing(pair, automatic)
+    prove line_count(group.lines[0], settled) > 0
+    adds_nothing(group, automatic)
   }
 }
 
@@ -262,12 +257,13 @@ proof fn aparts_are_obeyed(
   lines: [Line],
   candidates: [Candidate],
   pairs: Pairing,
+  grouped: Groups,
   decided: Decisions,
   plan: Plan,
 ) {
-  require pairs.is_mutual(), pairs.comes_from(candidates)
+  require pairs.is_mutual(), pairs.comes_from(candidates), grouped.respect_aparts(decided)
   require every item in items {
-    item.is_decided(decided) or item.follows(deals, lines, pairs, plan)
+    item.is_grouped(grouped) or item.follows(deals, lines, pairs, plan)
   }
 
   require every found in candidates {
