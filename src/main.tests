@@ -1185,3 +1185,38 @@ test "a rightly paid line isn't taken off over a spelling" with scenarios {
 
     """)
 }
+
+test "a chargeback isn't taken twice under a third name" with scenarios {
+  listed = """
+    2026-10-05,Google,10000,,,SO-1
+    2026-10-20,Google,80000,,,SO-2
+    """
+  stated = """
+    2026-10-05,Alphabet,10000,500,SO-1
+    2026-10-20,YouTube,100000,5000,SO-2
+    2026-11-05,Alphabet,-20000,-1000,
+    """
+  check_report(listed, stated, """
+    For 2026-10-01 to 2026-12-31, the statement paid 4,500.00.
+
+      Direct value of corrections  0.00
+      Effect on later deals        0.00
+      Unexplained                  0.00
+      Disputed amount              0.00
+
+    There are no corrections.
+
+    UNEXPLAINED, with no correction made
+
+    Chargebacks and bonuses that only the statement has, and lines they may offset: 0.00
+      2026-10-20 YouTube (deal list line 3, statement line 3): listed 80,000.00, credited 100,000.00
+      2026-11-05 Alphabet (statement line 4): credited -20,000.00, paid -1,000.00
+
+    PAIRS
+
+      Line  Deal list  Date        Line  Statement  Date
+         2  Google     2026-10-05     2  Alphabet   2026-10-05
+         3  Google     2026-10-20     3  YouTube    2026-10-20
+
+    """)
+}
