@@ -265,3 +265,45 @@ test "a chargeback for any row of a decided pair holds reductions under all of i
   expect outline([sold(1, "A", 10)], lines[..2] + [paid(50, "D", -2)], ["pair,2,2 3"])
     == "A~B, A~C, =D adjustment"
 }
+
+// No two of these are similar.
+const aliases = ["Google", "Alphabet", "YouTube", "Waymo", "Fitbit"]
+type Alias = Int where 0 <= it < 5
+
+// A deal of 10 whose lines have more credit. With one line they pair by their ref, unless it's
+// decided.
+data Overpaid { deal: Alias, line: Alias, second_line: Alias?, is_decided: Bool }
+
+fn Overpaid.names(self) -> List<Alias> { [@deal, @line] + [@second_line].filter_map(name => name) }
+
+test "a pair's reduction is held just if a chargeback reaches one of its names, by one link at most" (
+  drawn: [Overpaid; 4],
+  charged: Alias,
+) {
+  var deals = List<Deal>(), rows = List<Text>()
+  var lines: List<Line> = [paid(50, aliases[charged], -2)]
+  for at, order in drawn {
+    deals.push(sold(at, "{aliases[order.deal]}#{at + 1}", 10))
+    var numbers = ""
+    for name in order.names()[1..] {
+      lines.push(paid(at, "{aliases[name]}#{at + 1}", 12))
+      numbers += " {lines.size + 1}"
+    }
+
+    if order.is_decided or order.second_line is not none { rows.push("pair,{at + 2},{numbers}") }
+  }
+
+  held = [charged]
+    + drawn.map(order => order.names()).filter(names => names.has(charged)).flat_map(names => names)
+  files = samples.numbered(deals, lines)
+  for item in build(
+    files.deals,
+    files.lines,
+    samples.plan,
+    files.decide(rows.map(row => row[..])),
+  ) {
+    [deal] = item.source.deals() else continue
+    expect (item.hold is some(:adjustment))
+      == drawn[deal.label.row - 2].names().any(name => held.has(name))
+  }
+}
