@@ -52,8 +52,8 @@ SPEC.md doesn't settle these. Each says what the program does today.
   unless they're already held as unresolved or with the chargebacks and bonuses.
 - A chargeback or a bonus that only the statement has stands, and is shown as unexplained. That
   chargeback's customer has no line lowered and no listed refund added either, since the same credit
-  could be taken twice. Where a pair gives that customer two names or a ref, rows under any of them
-  are held.
+  could be taken twice. Where a pair gives that customer other names or a ref, rows under any of them
+  are held. So is a pair's reduction, if any of its rows in either file is under one of them.
 - A chargeback that's in a tie holds its customer's reductions in the same way, even if the deal list
   has as many refunds as the statement, since nothing shows that it's listed.
 - A line that pays anything with no credit is a bonus, and is never corrected. A deal that has no

@@ -67,6 +67,12 @@ that deal's commission. If it is, fill in the line's credit. If not, record that
 An unpaired line isn't taken off if it's dated outside the quarter, or if it may be the payment for
 an unpaired deal that is. It's held as unexplained, by the rule in [NOTES.md](NOTES.md).
 
+An unpaired chargeback holds its customer's reductions, so that no credit is taken twice. It holds its
+own name and ref, and all those of each pair that has one of them. A pair isn't lowered if any of its
+rows, in either file, is under a held name or ref. The links are followed no further: if Google pairs
+with both Alphabet and YouTube, a chargeback for Alphabet holds both pairs, but not another line for
+YouTube.
+
 Refs are the same if their runs of letters and of digits match in order, ignoring case and each
 number's leading zeros. So SO-0071, so 71 and SO71 are one ref, while 12-3 and 1-23 differ. A row has
 no ref if its letters and digits, run together, are nothing, only zeros, NA, NONE or TBD, in any case.
@@ -190,8 +196,8 @@ Proved about pairing the other rows, given how plausible each pair is:
   off only if each of its plausible deals went to another line.
 - An unpaired chargeback or bonus is held. So is an unpaired deal outside the quarter, unless it's
   accepted.
-- Once a customer is found to have an unpaired chargeback, no correction lowers their credit, except
-  an accepted refund. Finding those customers is only tested.
+- No correction lowers the credit of a row, or of a pair with any row, whose customer is found to have
+  an unpaired chargeback, except an accepted refund. Finding those customers is only tested.
 - An unpaired line isn't taken off if it's dated outside the quarter, or if it may be the payment for
   a sale that's held as outside it. No other line is held for that reason.
 - Within a day, the statement's lines keep their order, and missing deals come after them.

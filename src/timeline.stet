@@ -98,14 +98,13 @@ pub fn Source.label(self) -> read Label {
   }
 }
 
-fn Source.identity(self) -> Identity {
-  claim if @line() is some(line) { result == Identity.of_line(line) }
-  claim if self is :deal_only(deal) { result == Identity.of_deal(deal) }
-
+// Every row of the item's pair, in both files, or else its one row.
+pub fn Source.identities(self) -> List<Identity> {
   match self {
-    :both(_, line) | :line_only(line) => Identity.of_line(line)
-    :grouped(portion) => Identity.of_line(portion.line)
-    :deal_only(deal) => Identity.of_deal(deal)
+    :both(deal, line) => [Identity.of_deal(deal), Identity.of_line(line)]
+    :grouped(portion) => identities_of(portion.group.value)
+    :deal_only(deal) => [Identity.of_deal(deal)]
+    :line_only(line) => [Identity.of_line(line)]
   }
 }
 
@@ -178,6 +177,10 @@ fn is_named(row: Identity, chargebacks: [Identity], decided: Decisions) -> Bool 
   chargebacks.any(chargeback => chargeback.may_share_customer(row, decided))
 }
 
+fn is_any_named(rows: [Identity], chargebacks: [Identity], decided: Decisions) -> Bool {
+  rows.any(row => is_named(row, chargebacks, decided))
+}
+
 // Whether one of the chargebacks may be for the customer that the deal and the line both name.
 fn is_either_named(deal: Deal, line: Line, chargebacks: [Identity], decided: Decisions) -> Bool {
   is_named(Identity.of_deal(deal), chargebacks, decided)
@@ -230,15 +233,14 @@ fn identities_of(group: Group) -> List<Identity> {
 fn group_labels(chargebacks: [Identity], grouped: Groups, decided: Decisions) -> List<Identity> {
   claim every label: Identity {
     result.has(label) == any group in grouped.all {
-      identities_of(group).has(label)
-        and identities_of(group).any(own => is_named(own, chargebacks, decided))
+      identities_of(group).has(label) and is_any_named(identities_of(group), chargebacks, decided)
     }
   }
 
   var labels = List<Identity>()
   for group in grouped.all {
     own = identities_of(group)
-    if own.any(label => is_named(label, chargebacks, decided)) { labels.extend(own) }
+    if is_any_named(own, chargebacks, decided) { labels.extend(own) }
   }
 
   labels
@@ -256,6 +258,8 @@ fn held_labels(
     + group_labels(unpaired_chargebacks(lines, pairs), grouped, decided)
 }
 
+fn Source.is_reduction(self, plan: Plan) -> Bool { @listed_credit(plan) < @stated_credit() }
+
 // Whether a chargeback may already have taken back the credit that a correction would take.
 fn may_be_charged_back(
   source: Source,
@@ -263,8 +267,19 @@ fn may_be_charged_back(
   chargebacks: [Identity],
   decided: Decisions,
 ) -> Bool {
-  if source.listed_credit(plan) >= source.stated_credit() { return false }
-  is_named(source.identity(), chargebacks, decided)
+  source.is_reduction(plan) and is_any_named(source.identities(), chargebacks, decided)
+}
+
+// Whether one of the chargebacks may be for any row of the item's pair, in either file.
+spec fn Source.has_named_row(self, chargebacks: [Identity], decided: Decisions) -> Bool {
+  if self is :grouped(portion) {
+    return (any deal in portion.group.deals {
+      is_named(Identity.of_deal(deal), chargebacks, decided)
+    }) or any line in portion.group.lines { is_named(Identity.of_line(line), chargebacks, decided) }
+  }
+
+  (@deal() is some(deal) and is_named(Identity.of_deal(deal), chargebacks, decided))
+    or (@line() is some(line) and is_named(Identity.of_line(line), chargebacks, decided))
 }
 
 // Whether the item is held if a correction could repeat a chargeback, and isn't held as an
@@ -284,8 +299,7 @@ spec fn Item.respects_chargebacks(
   }
 
   stated = @source.line()?.credit.units else 0
-  could_repeat = listed < stated
-    and any chargeback in chargebacks { chargeback.may_share_customer(@source.identity(), decided) }
+  could_repeat = listed < stated and @source.has_named_row(chargebacks, decided)
   match @hold {
     none => not could_repeat
     some(:adjustment) =>
@@ -492,9 +506,11 @@ fn group_items(
     item.source is :grouped(portion) and portions.divide(group, plan).has(portion)
   }
 
+  // This is the same for each line, and a group may have thousands.
+  is_charged_back = is_any_named(identities_of(group), chargebacks, decided)
   portions.divide(group, plan).map(portion => {
     source = Source.grouped(portion)
-    is_held = may_be_charged_back(source, plan, chargebacks, decided)
+    is_held = is_charged_back and source.is_reduction(plan)
     Item { source, hold: if is_held { :adjustment } else { none } }
   })
 }
