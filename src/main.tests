@@ -1220,3 +1220,89 @@ test "a chargeback isn't taken twice under a third name" with scenarios {
 
     """)
 }
+
+test "an accepted refund can't repeat a chargeback, even an upheld one" with scenarios {
+  listed = """
+    2026-09-30,Acme,-30000,,,
+    2026-10-01,Globex,80000,,,
+    """
+  stated = """
+    2026-10-01,Globex,80000,4000,
+    2026-10-02,Acme,-28000,-1400,
+    """
+  decided = """
+    uphold,,3,A real return
+    accept,2,,The refund was missed last quarter
+    """
+  message = "line 3: deal list line 2 can't be accepted while it could be statement line 3, "
+    + "so pair them instead or record that they're apart"
+  check_decided(listed, stated, decided, refusal("decisions.csv: {message}"))
+}
+
+test "a refund can be accepted past chargebacks that are apart or have other refs" with scenarios {
+  listed = """
+    2026-10-05,Acme,80000,,,
+    2026-11-05,Acme,-10000,,,SO-4
+    """
+  stated = """
+    2026-10-05,Acme,80000,4000,
+    2026-12-20,Acme,-9500,-475,
+    2026-12-22,Acme,-2000,-100,SO-7
+    """
+  decided = """
+    accept,3,,The credit note was checked
+    apart,3,3,Another return
+    """
+  stdout = """
+    For 2026-10-01 to 2026-12-31, the statement paid 3,425.00.
+
+      Direct value of corrections  -500.00
+      Effect on later deals           0.00
+      Unexplained                   575.00
+      Disputed amount                75.00
+
+    CORRECTIONS, each starting from the ones before it
+
+    1. 2026-11-05 Acme: missing from the statement
+       See           deal list line 3
+       Credit        0.00 -> -10,000.00
+       Commission    0.00 -> -500.00
+       Earned as     -(10,000.00 at 5%)
+       Direct value  -500.00
+       Later deals   0.00
+
+    UNEXPLAINED, with no correction made
+
+    Chargebacks and bonuses that only the statement has, and lines they may offset: +575.00
+      2026-12-20 Acme (statement line 3): credited -9,500.00, paid -475.00
+      2026-12-22 Acme (statement line 4): credited -2,000.00, paid -100.00
+
+    DECISIONS
+
+    Line 2, accept: The credit note was checked
+      2026-11-05 Acme (deal list line 3): listed -10,000.00
+
+    Line 3, apart: Another return
+      2026-11-05 Acme (deal list line 3): listed -10,000.00
+      2026-12-20 Acme (statement line 3): credited -9,500.00, paid -475.00
+
+    PAIRS
+
+      Line  Deal list  Date        Line  Statement  Date
+         2  Acme       2026-10-05     2  Acme       2026-10-05
+
+    """
+  check_decided(listed, stated, decided, CommandResult { exit_code: 0, stdout })
+}
+
+test "a refused accept doesn't suggest pairing with a line that has no credit" with scenarios {
+  (listed, stated) = each(
+    ("2026-09-30,Acme,-30000,,,", "2026-12-20,Acme,0,-1400,"),
+    ("2026-09-30,Acme,30000,,,", "2026-10-02,Acme,0,1400,"),
+    ("2026-10-05,Acme,30000,,,", "2026-10-05,Acme,0,1400,\n2026-10-05,Acme,0,1400,"),
+    ("2026-10-05,Acme,30000,,,\n2026-10-05,Acme,30000,,,", "2026-10-05,Acme,0,0,"),
+  )
+  message = "line 2: deal list line 2 can't be accepted while it could be statement line 2, "
+    + "so record that they're apart if it isn't"
+  check_decided(listed, stated, "accept,2,,It was missed", refusal("decisions.csv: {message}"))
+}
