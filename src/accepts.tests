@@ -1,4 +1,5 @@
 import ./samples { paid, sold }
+import ./money
 
 // Each row's name in date order, with its hold if the accepts leave it one.
 fn holds(deals: [sheets.Deal], lines: [Line], rows: [Str]) -> Text {
@@ -74,4 +75,62 @@ test "the first accept that the pairing rules out is named" {
     [paid(0, "A", 100), paid(9, "B", 300)],
     ["accept,4,", "accept,3,", "accept,2,"],
   ) fails Refusal { row: 3, fault: :already_paired(3, 3) }
+}
+
+// No two of these are similar.
+const aliases = ["Google", "Alphabet", "YouTube", "Waymo"]
+type Few = Int where 0 <= it < 4
+
+// Each is a credit and a commission: a chargeback, a deduction, a bonus and a sale.
+const figures: List<(money.Amount, money.Amount)> = [(-70, -3), (0, -3), (0, 3), (70, 3)]
+
+// An unpaired line, which is too late to pair with the refund.
+data Stray { name: Few, kind: Few, has_ref: Bool, is_apart: Bool }
+
+test "a held refund is accepted just if no unpaired line may have taken it back" (
+  strays: [Stray; 3],
+  pairs: [(Few, Few); 2],
+  has_ref: Bool,
+  is_in_quarter: Bool,
+) {
+  var deals: List<sheets.Deal> = [
+    sold(Int(is_in_quarter) - 1, if has_ref { "Google#1" } else { "Google" }, -100),
+  ]
+  var lines = List<Line>(), rows: List<Text> = ["accept,2,"]
+  for at, stray in strays {
+    (credit, commission) = figures[stray.kind]
+    lines.push(
+      paid(
+        60 + at,
+        "{aliases[stray.name]}#{if stray.has_ref { 2 + at } else { 0 }}",
+        credit,
+        commission,
+      )
+    )
+    if stray.is_apart { rows.push("apart,2,{at + 2}") }
+  }
+
+  var names: List<Int> = [0]
+  for at, (listed, stated) in pairs {
+    deals.push(sold(5, "{aliases[listed]}#{10 + at}", 500))
+    lines.push(paid(5, "{aliases[stated]}#{10 + at}", 500, 25))
+    if listed == 0 or stated == 0 { names.extend([listed, stated]) }
+  }
+
+  is_held = not is_in_quarter or strays.any(stray => stray.kind == 0 and names.has(stray.name))
+  first = strays.find_where(stray => {
+    stray.kind < 2
+      and names.has(stray.name)
+      and not stray.is_apart
+      and not (has_ref and stray.has_ref)
+  })
+
+  decided = rows.map(row => row[..])
+  outcome = holds(deals, lines, decided) catch Refusal(refusal) { refusal.message() }
+  if is_held and first is some(at) {
+    expect outcome.contains("could be statement line {at + 2},")
+    expect outcome.contains("pair") == (strays[at].kind == 0)
+  } else {
+    expect outcome.starts_with("Google open")
+  }
 }

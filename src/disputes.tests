@@ -37,6 +37,7 @@ data Drawn { day: Choice, customer: Choice, amount: Choice, extra: Choice }
 const days = [-1, 0, 1, 2, 50]
 const customers = ["Acme", "Acme Europe", "Globex", "Globex#1", "Hooli#1"]
 const amounts: List<Amount> = [-30_000, 0, 30_000, 60_000, 120_000]
+const commissions: List<Amount> = [0, 1_500, 3_000, 4_500, -1_500]
 
 fn Drawn.deal(self) -> Deal {
   months = if @extra >= 3 { 36 } else { 12 }
@@ -45,7 +46,7 @@ fn Drawn.deal(self) -> Deal {
 }
 
 fn Drawn.line(self) -> Line {
-  paid(days[@day], customers[@customer], amounts[@amount], Money(1_500 * @extra))
+  paid(days[@day], customers[@customer], amounts[@amount], commissions[@extra])
 }
 
 // What the sample plan pays on a deal list, worked out from its total alone.
@@ -291,8 +292,8 @@ fn can_be_obeyed(rulings: [Ruling], files: Files) -> Bool {
   are_disjoint(rulings.filter(ruling => ruling.kind is :uphold).map(ruling => ruling.reach(linked)))
 }
 
-// Whether the deal is in a pair or a tie, or is a sale that a free line for its customer may have
-// paid. The drawn customers are related just if they have the same first letter.
+// Whether the deal is in a pair or a tie, or a free line for its customer may have paid it or taken
+// it back. The drawn customers are related just if they have the same first letter.
 fn may_be_paid(row: Int, files: Files, rulings: [Ruling], paired: Findings) -> Bool {
   deal = files.deals[row - 2]
   linked = links(paired)
@@ -302,14 +303,56 @@ fn may_be_paid(row: Int, files: Files, rulings: [Ruling], paired: Findings) -> B
   }
 
   aparts = rulings.filter(ruling => ruling.kind is :apart and ruling.deals.has(row))
-  deal.amount >= 0 and files.lines.any(line => {
-    (ours, theirs) = (deal.label, line.label)
-    (line.credit > 0 or (line.credit == 0 and line.commission != 0))
-      and ours.customer[0] == theirs.customer[0]
-      and time.days_between(ours.date, theirs.date).abs() <= 31
-      and not linked.any(link => link.1 == theirs.row)
-      and not aparts.any(apart => apart.lines.has(theirs.row))
+  free = files.lines.filter(line => {
+    not linked.any(link => link.1 == line.label.row)
+      and not aparts.any(apart => apart.lines.has(line.label.row))
   })
+
+  if deal.amount < 0 {
+    is_held = paired.items.any(item => item.source.is_for(deal) and item.hold is not none)
+    return is_held and free.any(line => {
+      (line.credit < 0 or (line.credit == 0 and line.commission < 0))
+        and are_one_customer(deal, line, files, rulings, linked)
+    })
+  }
+
+  free.any(line => {
+    (line.credit > 0 or (line.credit == 0 and line.commission != 0))
+      and deal.label.customer[0] == line.label.customer[0]
+      and time.days_between(deal.label.date, line.label.date).abs() <= 31
+  })
+}
+
+// Whether a name or a ref links the deal and the line, directly or through the rows of one pair.
+fn are_one_customer(
+  deal: Deal,
+  line: Line,
+  files: Files,
+  rulings: [Ruling],
+  linked: [(Int, Int)],
+) -> Bool {
+  if are_alike(deal.label, line.label, false) { return true }
+  linked.any(link => {
+    pair = Ruling { kind: :pair, deals: [link.0], lines: [] }.reach(linked)
+    deals = pair.deals.map(row => files.deals[row - 2].label)
+    lines = pair.lines.map(row => files.lines[row - 2].label)
+    has_deal = deals.any(other => are_alike(other, deal.label, false))
+      or lines.any(other => are_alike(other, deal.label, are_apart(deal.label, other, rulings)))
+    has_line = lines.any(other => are_alike(other, line.label, false))
+      or deals.any(other => are_alike(other, line.label, are_apart(other, line.label, rulings)))
+    has_deal and has_line
+  })
+}
+
+fn are_alike(a: sheets.Label, b: sheets.Label, is_apart: Bool) -> Bool {
+  a.customer[0] == b.customer[0]
+    or (a.reference is not none and a.reference == b.reference and not is_apart)
+}
+
+fn are_apart(deal: sheets.Label, line: sheets.Label, rulings: [Ruling]) -> Bool {
+  rulings.any(
+    apart => apart.kind is :apart and apart.deals.has(deal.row) and apart.lines.has(line.row)
+  )
 }
 
 fn overlap(ours: [Int], theirs: [Int]) -> Bool { ours.any(row => theirs.has(row)) }
