@@ -1,15 +1,7 @@
 # Notes
 
 ## Open questions
-SPEC.md doesn't settle these. Each says what the program does today.
-
-- **May an accept call a deal missing while an unpaired line could be its payment?** No: that would
-  break rule 4, so the file is refused until the reviewer pairs the two rows or records that they're
-  apart. Upholding the line isn't enough. This covers an unresolved deal (rule 3 too), and a sale
-  outside the quarter that may explain an unpaired sale or bonus, by the 31-day rule below.
-- **Should a chargeback stop an accept of its customer's refund in the same way?** It doesn't, unless
-  the two are paired or in a tie. The refund is added and the chargeback stays unexplained, so if
-  they're really one return, its credit is taken twice.
+None.
 
 ## Rules that must always hold
 1. The corrections, the upheld total and the unexplained remainder add up to the disputed amount, to
@@ -84,7 +76,13 @@ SPEC.md doesn't settle these. Each says what the program does today.
   chargeback. A line of two zeros may be in any pair.
 - A deal outside the quarter doesn't hold a line that it's apart from.
 - An apart stops a chargeback from holding a deal only if a shared ref was all that linked them.
-- An accept lifts its deals' own holds, whether for their dates or for a chargeback.
+- An accept lifts its deals' own holds, whether for their dates or for a chargeback. But it's refused
+  while an unpaired line could be the deal's payment or its chargeback, until the reviewer pairs the
+  two rows or records that they're apart. Upholding the line isn't enough.
+- For a sale outside the quarter, that line is a sale or a bonus that it may explain, by the 31-day
+  rule above. For a held refund, it's any chargeback or deduction for its customer, even one in a tie.
+  A deduction that's held with another deal counts as paired. The earliest such line is named.
+- A refund that isn't held is already missing, so no deduction stops its accept.
 - An accepted deal with no credit leaves UNEXPLAINED, and has no correction, since nothing changes.
 - An uphold changes no other row's pairing or hold. So an upheld chargeback still holds its
   customer's reductions, and the other rows of a tie stay unresolved. A tie isn't a pair, so an

@@ -137,6 +137,9 @@ The file is refused, with the line that's at fault, for:
 - an accept of a deal that was paired automatically, is in a tie, or is a sale outside the quarter
   that may explain an unpaired sale or bonus. That could pay the deal twice, so the message names the
   statement's line. If it's another sale, record that the two are apart;
+- an accept of a held refund while its customer has an unpaired chargeback, or an unpaired deduction
+  with no credit, on any date. The customer is found as for a chargeback's hold, and the message names
+  the line. A line doesn't count if it's apart from the refund or their refs differ;
 - a pair with several rows on both sides, or with a bonus, or that joins a sale to a refund or a
   chargeback;
 - a row in two pairs, a row that two upholds reach, or a deal and a line that are both paired and
@@ -148,8 +151,7 @@ findings that the report is written from. They cover every run that finishes.
 
 They don't show that no sale is paid or taken back twice, since they can't know which rows are really
 one sale. If an order was paid over two lines and one is held or upheld, the other can be raised to
-the order's full credit. An accepted refund can repeat a chargeback. [REVIEWS.md](REVIEWS.md) has
-examples.
+the order's full credit. [REVIEWS.md](REVIEWS.md) has examples.
 
 Proved about the money:
 - The corrections, the upheld total and the unexplained remainder add up to the disputed amount, to

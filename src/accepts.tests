@@ -18,9 +18,9 @@ test "an accept lifts its own deals' holds, and no other" {
   expect holds(deals, [], ["accept,4,"]) == "A outside_quarter, B open, C open"
 }
 
-test "a chargeback doesn't hold an accepted refund, and still holds its other reductions" {
+test "a chargeback that's apart from an accepted refund still holds its other reductions" {
   deals = [sold(each(-1, 0), "A", -100), sold(1, "A", -300)]
-  expect holds(deals, [paid(60, "A", -70, -3)], ["accept,2,"])
+  expect holds(deals, [paid(60, "A", -70, -3)], ["accept,2,", "apart,2,2"])
     == "A open, A adjustment, A adjustment"
 }
 
@@ -46,9 +46,11 @@ test "a deal in a tie can't be accepted until the tie is settled" {
 test "a sale outside the quarter can't be accepted while a free line may be its payment" {
   deals = [sold(-1, "A", 100)]
   lines = [paid(50, "B", 7), each(paid(30, "A", 90, 4), paid(-32, "A", 90, 4), paid(1, "A", 0, 5))]
-  expect holds(deals, lines, [each("uphold,,2", "uphold,,3"), "accept,2,"]) fails Refusal {
-    row: 3,
-    fault: :may_be_paid(2, 3),
+  rows = [each("uphold,,2", "uphold,,3"), "accept,2,"]
+  if lines[1].credit == 0 {
+    expect holds(deals, lines, rows) fails Refusal { row: 3, fault: :may_be_uncredited(2, 3) }
+  } else {
+    expect holds(deals, lines, rows) fails Refusal { row: 3, fault: :may_be_paid(2, 3) }
   }
 
   expect holds(deals, lines, ["accept,2,", "apart,2,3"]).contains("A open")
@@ -63,9 +65,27 @@ test "a line that can't be the sale's payment doesn't stop an accept" {
     == "A open, A adjustment"
 }
 
-test "a refund outside the quarter explains no line, so none stops its accept" {
-  lines = [paid(1, "A", 90, 4), paid(2, "A", -70, -3)]
-  expect holds([sold(-1, "A", -100)], lines, ["accept,2,"]) == "A open, A adjustment, A adjustment"
+test "a refund outside the quarter is stopped by its customer's chargeback, and not by a sale" {
+  deals = [sold(-1, "A", -100)]
+  lines = [paid(1, "A", 90, 4), paid(each(-200, 2, 300), "A", -70, -3)]
+  expect holds(deals, lines, ["accept,2,"]) fails Refusal { row: 2, fault: :may_be_paid(2, 3) }
+  expect holds(deals, lines, ["accept,2,", "apart,2,3"]).contains("A open")
+}
+
+test "a chargeback stops a refund's accept while it's in a tie, and not once it's paired" {
+  deals = [sold(-1, "A", -100), sold(50, "A", -70), sold(52, "A", -70)]
+  lines = [paid(51, "A", -70, -3)]
+  expect holds(deals, lines, ["accept,2,"]) fails Refusal { row: 2, fault: :may_be_paid(2, 2) }
+  expect holds(deals[..2], lines, ["accept,2,"]) == "A open, A open"
+}
+
+test "any two lines of a decided pair can link a refund to a chargeback" {
+  deals = [sold(-1, "A", -100), sold(5, "B", 30)]
+  lines = [paid(5, "A", 20), paid(6, "C", 10), paid(60, "C", -70, -3)]
+  expect holds(deals, lines, ["accept,2,", "pair,3,2 3"]) fails Refusal {
+    row: 2,
+    fault: :may_be_paid(2, 4),
+  }
 }
 
 test "the first accept that the pairing rules out is named" {

@@ -24,6 +24,7 @@ pub type Fault =
   | accepted_and_decided(earlier: Int)
   | already_paired(deal: Int, line: Int)
   | may_be_paid(deal: Int, line: Int)
+  | may_be_uncredited(deal: Int, line: Int)
 
 // Why the file is refused, and the line that's at fault.
 pub data Refusal { row: Int, fault: Fault }
@@ -50,6 +51,9 @@ pub fn Refusal.message(self) -> Text {
     :may_be_paid(deal, line) =>
       "deal list line {deal} can't be accepted while it could be statement line {line}, "
         + "so pair them instead or record that they're apart"
+    :may_be_uncredited(deal, line) =>
+      "deal list line {deal} can't be accepted while it could be statement line {line}, "
+        + "so record that they're apart if it isn't"
   }
 
   "line {@row}: {reason}"

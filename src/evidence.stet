@@ -100,14 +100,19 @@ pub fn Identity.may_share_customer(self, other: Identity, decided: Decisions) ->
     or names.compare(@name, other.name) is not :unrelated
 }
 
+// Whether their references differ, or they're apart.
+pub fn Identity.rules_out(self, other: Identity, decided: Decisions) -> Bool {
+  (@reference is not none and other.reference is not none and @reference != other.reference)
+    or @is_apart_from(other, decided)
+}
+
 const max_days_to_explain = 31
 
 // Whether the line could be the payment for this deal from another quarter, whatever their credits.
 pub fn Identity.may_explain(self, line: Identity, decided: Decisions) -> Bool {
   time.days_between(@date, line.date).abs() <= max_days_to_explain
-    and (@reference is none or line.reference is none or @reference == line.reference)
+    and not @rules_out(line, decided)
     and names.compare(@name, line.name) is not :unrelated
-    and not @is_apart_from(line, decided)
 }
 
 // More days than lie between any two dates, so that a nearer date never outweighs better grounds.
