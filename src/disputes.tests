@@ -505,3 +505,48 @@ test "a held or upheld line earns what it was paid, or else what the plan pays" 
     expect found.earned(at) == if error == 0 { by_plan } else { line.commission }
   }
 }
+
+// An order in two to four parts. Its first part is on the order's day, and the others come later.
+data Split {
+  first: Part,
+  others: OtherParts,
+  is_split_on_list: Bool,
+  is_refund: Bool,
+  has_ref: Bool,
+}
+
+type Part = Int where 1 <= it <= 99
+type OtherParts = List<Part> where 1 <= it.size <= 3
+
+// What else happens to the order's customer.
+type Trouble = nothing | chargeback | bonus | next_quarter | uphold
+
+test "a split order that was rightly paid gets no correction, whatever is held" (
+  split: Split,
+  trouble: Trouble,
+) {
+  name = if split.has_ref { "Initech#1" } else { "Initech" }
+  parts = ([split.first] + split.others).map(
+    part => Money(1_000 * part * if split.is_refund { -1 } else { 1 })
+  )
+  (listed, stated) = if split.is_split_on_list {
+    (parts, List.filled(1, parts.sum()))
+  } else {
+    (List.filled(1, parts.sum()), parts)
+  }
+
+  start = if trouble is :next_quarter { 91 } else { 20 }
+  var deals = List<Deal>(), lines = List<Line>(), sales: Money = 0
+  for at, credit in listed { deals.push(sold(start - at, name, credit)) }
+  for at, credit in stated {
+    lines.push(paid(start + at, name, credit, model_pay(sales + credit) - model_pay(sales)))
+    sales += credit
+  }
+
+  if trouble is :bonus { lines.push(paid(start + 5, name, 0, 250)) }
+  if trouble is :chargeback { lines.push(paid(start + 60, "Initech#9", -7, -0.35)) }
+  rows: List<Str> = if trouble is :uphold { ["uphold,,2"] } else { [] }
+  found = decided_findings(deals, lines, rows)
+  expect found.corrections.is_empty() and found.upheld.is_empty()
+  expect links(found).size == parts.size
+}
