@@ -1,7 +1,13 @@
 # Notes
 
 ## Open questions
-None.
+SPEC.md doesn't settle these. Each says what the program does today.
+
+- **Should rows that share a ref join a pair even where that undoes a chargeback?** They do. A refund
+  of 10,000 with chargebacks of 6,000, 4,000 and 20,000 under its ref is one grown pair, so the third
+  is paid back. Rule 7 is read as covering only a chargeback that's paired with no refund.
+- **Should a split order join if its parts are equally near in date?** It doesn't. Two lines on one
+  day tie for their deal, and only a pair can grow, so they stay unresolved until there's a decision.
 
 ## Rules that must always hold
 1. The corrections, the upheld total and the unexplained remainder add up to the disputed amount, to
@@ -9,8 +15,9 @@ None.
 2. A deal that crosses a quota level is divided at that level, and each part earns its own rate.
 3. A deal with two equally plausible partners stays unresolved and earns no correction, unless a
    decision settles the tie.
-4. No deal is paid twice: it's in at most one pair, a decided pair's lines are due exactly its deals'
-   total credit, and no deal is called missing while a line that could be its partner is still free.
+4. No deal is paid twice: it's in at most one pair, a decided or grown pair's lines are due exactly
+   its deals' total credit, and no deal is called missing while a line that could be its partner is
+   still free.
 5. Corrections are made in date order, and none changes what an earlier deal earns.
 6. A corrected or accepted deal earns just what the plan pays for it.
 7. No correction takes away a bonus, or undoes a chargeback that the deal list has no refund for.
@@ -20,6 +27,7 @@ None.
     figure.
 11. After the corrections, a held or upheld line earns either what it was paid or, to within a cent,
     what the plan pays for its credit.
+12. A split order whose rows joined, and that was rightly paid, gets no correction.
 
 ## Other rules
 - The disputed amount is the shortfall in the complaint, if it's given. Otherwise it's what the plan
@@ -35,8 +43,8 @@ None.
 - A paired deal keeps the statement's date. Within a day, the statement's lines keep their order,
   and missing deals come after them.
 - A line that wasn't paid at the plan's rates is corrected, even if its credit is right.
-- A deal that's dated outside the quarter counts only if it pairs by its ref or its credit, or a
-  decision pairs or accepts it. Otherwise its value is unexplained.
+- A deal that's dated outside the quarter counts only if it pairs by its ref or its credit, joins a
+  pair, or a decision pairs or accepts it. Otherwise its value is unexplained.
 - Every statement line counts, whatever its date.
 - An unpaired line is held, and keeps its credit, if it's dated outside the quarter. So is one within
   31 days of a deal that's held as outside the quarter, isn't a refund and has the same or a similar
@@ -57,6 +65,8 @@ None.
 - A leading The isn't a name's first word, so Limited is part of the name in The Limited Brands.
 - A ref's letters and digits may be in any script. Accents count, and a digit goes by its value.
 - A row of empty cells is skipped, even if it has a placeholder for its ref.
+- Every rule below about a decided pair's credit, causes and holds is also for a grown pair. A decided
+  pair never grows.
 - Rows that share a ref are told apart by their credits, and then by their dates.
 - A row whose best remaining partner is unresolved is unresolved too.
 - Each unexplained group's figure is what taking the deal list at its word would add, after all the

@@ -60,6 +60,17 @@ best first. Among equal grounds, the nearer date wins.
 | similar | differs | 31 |
 | unrelated | fits such a mistake | 3 |
 
+One file may have an order in several parts. So where a pair's credits don't agree, the file whose
+credit is nearer zero is searched for rows that could have paired with the pair's other row, but are
+in no pair or tie and aren't bonuses.
+- If the credits agree with all of them added, they all join the pair.
+- Otherwise, those that share that other row's ref join it, except deals dated outside the quarter.
+- If two pairs would take the same row, neither takes any.
+
+A grown pair is treated like a decided `pair`, below, but isn't listed under DECISIONS. **Any other
+split needs a decision.** Without one its parts are corrected one by one, and if one is held, the
+order can be paid twice.
+
 A bonus comes last of all. It pairs only with a deal that has no other partner, by its ref or by a
 same or similar name within 31 days. Both are then held as unexplained, since the payment could be
 that deal's commission. If it is, fill in the line's credit. If not, record that the two are apart.
@@ -134,9 +145,9 @@ The file is refused, with the line that's at fault, for:
 - a pair or an apart that lacks a deal or a line, or an uphold that names nothing;
 - an accept that names no deal, names a line, or shares a deal with another accept, a pair or an
   uphold;
-- an accept of a deal that was paired automatically, is in a tie, or is a sale outside the quarter
-  that may explain an unpaired sale or bonus. That could pay the deal twice, so the message names the
-  statement's line. If it's another sale, record that the two are apart;
+- an accept of a deal that was paired automatically, joined a pair, is in a tie, or is a sale outside
+  the quarter that may explain an unpaired sale or bonus. That could pay the deal twice, so the message
+  names the statement's line. If it's another sale, record that the two are apart;
 - an accept of a held refund while its customer has an unpaired chargeback, or an unpaired deduction
   with no credit, on any date. The customer is found as for a chargeback's hold, and the message names
   the line. A line doesn't count if it's apart from the refund or their refs differ;

@@ -32,6 +32,13 @@ test "a deal that was paired automatically can't be accepted, even if its line i
   }
 }
 
+test "a deal that joined a pair can't be accepted until it's apart from the line" {
+  deals = [sold(5, "A#1", 60), sold(-1, "A#1", 40)]
+  lines = [paid(5, "A#1", 100, 5)]
+  expect holds(deals, lines, ["accept,3,"]) fails Refusal { row: 2, fault: :already_paired(3, 2) }
+  expect holds(deals, lines, ["accept,3,", "apart,3,2"]) == "A open, A open"
+}
+
 test "a deal in a tie can't be accepted until the tie is settled" {
   deals = [sold(4, "A", 100), sold(6, "A", 100)]
   lines = [paid(50, "B", 7), paid(5, "A", 100, 5)]

@@ -7,6 +7,7 @@ import ./decisions { Decisions }
 import ./evidence
 import ./groups { Groups }
 import ./ledgers { Effect, Entry, Ledger }
+import ./matching
 import ./money { Amount, Money }
 import ./pairing
 import ./plans { Plan }
@@ -259,7 +260,7 @@ pub fn explain(
   complaint: Amount?,
   decided: Decisions = Decisions(),
 ) -> Findings {
-  spec grouped = Groups.of(decided)
+  spec grouped = matching.find(deals, lines, plan, decided).grouped
   spec free_deals = grouped.free_deals(deals)
   spec free_lines = grouped.free_lines(lines)
   spec candidates = evidence.find_candidates(free_deals, free_lines, plan, decided)

@@ -38,8 +38,10 @@ fn possible_credits(deal: Deal, plan: Plan) -> List<Money> {
 }
 
 // A cent's difference is allowed, since the company may round the other way.
+pub fn credits_agree(a: Money, b: Money) -> Bool { (a - b).abs() <= 0.01 }
+
 fn find_reading(possible: [Money], credit: Money) -> Reading? {
-  Reading.all[try possible.find_where(expected => (expected - credit).abs() <= 0.01)]
+  Reading.all[try possible.find_where(expected => credits_agree(expected, credit))]
 }
 
 // Returns the first reading of the deal that gives the line's credit.

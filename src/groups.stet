@@ -1,4 +1,4 @@
-// Pairs that may have several rows on one side, and take no part in automatic pairing.
+// Pairs that may have several rows on one side: the decided ones, and those that grew.
 import ./decisions { Decisions }
 import ./sheets { Deal, Line }
 
@@ -67,6 +67,14 @@ pub fn Groups.of(decided: Decisions) -> Groups {
   }
 
   Groups { all }
+}
+
+pub fn Groups.add(edit self, take group: Group) {
+  proved require group.is_sound()
+  require not @all.any(other => group.shares_row(other))
+  claim @all == old @all + [old group]
+
+  @all.push(group)
 }
 
 pub spec fn Groups.have_deal(self, deal: Deal) -> Bool {

@@ -5,6 +5,7 @@ part proofs/timeline
 import ./decisions { Decision, Decisions }
 import ./evidence { Identity }
 import ./groups { Group, Groups }
+import ./matching { Matching }
 import ./money { Money }
 import ./pairing { Candidate, Pairing, Status }
 import ./plans { Plan }
@@ -13,7 +14,7 @@ import ./sheets { Deal, Label, Line }
 
 pub type Source =
   | both(Deal, Line)  // These were paired automatically.
-  | grouped(Portion)
+  | grouped(Portion)  // This line is in a decided pair, or one that grew.
   | deal_only(Deal)
   | line_only(Line)
 
@@ -679,7 +680,7 @@ pub fn build(
   plan: Plan,
   decided: Decisions = Decisions(),
 ) -> List<Item> {
-  spec fixed = Groups.of(decided)
+  spec fixed = matching.find(deals, lines, plan, decided).grouped
   spec left_deals = fixed.free_deals(deals)
   spec left_lines = fixed.free_lines(lines)
   spec found = evidence.find_candidates(left_deals, left_lines, plan, decided)
@@ -731,11 +732,8 @@ pub fn build(
     }
   }
 
-  grouped = Groups.of(decided)
-  free_deals = grouped.free_deals(deals)
-  free_lines = grouped.free_lines(lines)
-  candidates = evidence.find_candidates(free_deals, free_lines, plan, decided)
-  pairs = pairing.pair_up(free_deals.size, free_lines.size, candidates)
+  Matching { grouped, deals: free_deals, lines: free_lines, candidates, pairs } =
+    matching.find(deals, lines, plan, decided)
   chargebacks = held_labels(free_deals, free_lines, pairs, grouped, decided)
   outside = outside_sales(free_deals, pairs, plan)
   rows = possible_rows(candidates, pairs, free_lines)

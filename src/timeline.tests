@@ -307,3 +307,13 @@ test "a pair's reduction is held just if a chargeback reaches one of its names, 
       == drawn[deal.label.row - 2].names().any(name => held.has(name))
   }
 }
+
+test "a row that joined a pair holds nothing, and a grown pair is held like a decided one" {
+  refunds = [paid(5, "A#1", -6), paid(6, "A#1", -4), paid(9, "A", 7)]
+  expect outline([sold(5, "A#1", -10)], refunds) == "A~A, A~A, =A"
+  expect outline([sold(5, "A#1", 6), sold(-1, "A#1", 4)], [paid(5, "A#1", 10), paid(9, "A#2", 7)])
+    == "A+A~A, =A"
+
+  lines = [paid(5, "B#1", 6), paid(6, "C#1", 6), paid(50, each("A", "B", "C"), -2)]
+  expect outline([sold(5, "A#1", 10)], lines).starts_with("A~B, A~C adjustment, ")
+}
