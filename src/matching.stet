@@ -36,6 +36,8 @@ pub fn find(deals: [Deal], lines: [Line], plan: Plan, decided: Decisions) -> Mat
     first = pair_the_rest(grouped, deals, lines, plan, decided)
     grown = splits.grow(first.deals, first.lines, first.candidates, first.pairs, plan)
     if grown.is_empty() { return first }
+
+    // allow(slow-guard): checking that no row is in two groups costs far less than pairing does.
     for group in take grown { grouped.add(group) }
   }
 

@@ -2,12 +2,25 @@
 import text_search
 import unicode
 
+// A bit for each of some letters. Every deal meets every line, and these rule out most pairs
+// quickly.
+type Mask = u64
+
+fn mask_of(text: Str) -> Mask {
+  var mask: Mask = 0
+  for c in text.chars { mask |= u64(1) << (Int(c) % 64) }
+  mask
+}
+
+// At least this many of the first's letters aren't in the second.
+fn count_missing(ours: Mask, theirs: Mask) -> Int { (ours & ~theirs).count_ones() }
+
 // A name without its case, accents, punctuation or legal form. `letters` is its words run together.
-type Spelling { words: List<List<Char>>, letters: List<Char> }
+type Spelling { words: List<List<Char>>, letters: List<Char>, mask: Mask }
 
 // All of a name's words run together. `skips` has where each minor word, a filler or a legal form,
 // starts and ends. `present` has a bit for each letter, and `needed` for each outside those words.
-type FullName { letters: List<Char>, skips: Map<Size, Size>, present: u64, needed: u64 }
+type FullName { letters: List<Char>, skips: Map<Size, Size>, present: Mask, needed: Mask }
 
 pub type Name { spellings: List<Spelling>, initials: List<List<Char>>, full: FullName }
 
@@ -96,23 +109,26 @@ fn possible_initials(words: [Text]) -> List<List<Char>> {
 }
 
 fn Spelling.new(words: [Text]) -> Spelling {
-  Spelling { words: words.map(word => word.char_list()), letters: words.join("").char_list() }
+  joined = words.join("")
+  Spelling {
+    words: words.map(word => word.char_list()),
+    letters: joined.char_list(),
+    mask: mask_of(joined),
+  }
 }
 
 fn FullName.new(words: [Text]) -> FullName {
   var full = FullName { letters: [], skips: Map(), present: 0, needed: 0 }
   has_name = words.any(word => not is_filler(word))
   for at, word in words {
-    is_minor = has_name and (is_filler(word) or is_added_form(words, at))
     start = full.letters.size
-    for c in word.chars {
-      bit = u64(1) << (Int(c) % 64)
-      full.letters.push(c)
-      full.present |= bit
-      if not is_minor { full.needed |= bit }
+    full.letters.extend(word.char_list())
+    full.present |= mask_of(word)
+    if has_name and (is_filler(word) or is_added_form(words, at)) {
+      full.skips[start] = full.letters.size
+    } else {
+      full.needed |= mask_of(word)
     }
-
-    if is_minor { full.skips[start] = full.letters.size }
   }
 
   full
@@ -145,8 +161,9 @@ pub fn Name.new(customer: Str) -> Name {
 // Whether leaving out some minor words gives both the same letters. Which ones depends on the other
 // name: Pepsi-Co keeps its Co to match PepsiCo, and drops it to match Pepsi.
 fn can_match(a: FullName, b: FullName) -> Bool {
-  // This rules out most names without a search.
-  if (a.needed & ~b.present) != 0 or (b.needed & ~a.present) != 0 { return false }
+  if count_missing(a.needed, b.present) > 0 or count_missing(b.needed, a.present) > 0 {
+    return false
+  }
 
   var open: List<(Int, Int)> = [(0, 0)], seen = Set<(Int, Int)>()
   while open.pop() is some((i, j)) {
@@ -228,7 +245,11 @@ fn differ_by_typo(a: [Char], b: [Char]) -> Bool {
 }
 
 fn are_alike(a: Spelling, b: Spelling) -> Bool {
-  start_alike(a, b) or is_inside(a, b) or is_inside(b, a) or differ_by_typo(a.letters, b.letters)
+  (only_in_a, only_in_b) = (count_missing(a.mask, b.mask), count_missing(b.mask, a.mask))
+  start_alike(a, b)
+    or (only_in_a == 0 and is_inside(a, b))
+    or (only_in_b == 0 and is_inside(b, a))
+    or (only_in_a <= 1 and only_in_b <= 1 and differ_by_typo(a.letters, b.letters))
 }
 
 pub fn compare(a: Name, b: Name) -> Likeness {
