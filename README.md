@@ -102,7 +102,8 @@ The report lists every pair, for you to check. A tie stays unresolved: to settle
 wrong pair, record a decision as below, or give the right two rows the same `ref`, and run it again.
 
 Every deal is compared with every line. 5,000 of each take a few seconds, or up to ten seconds and
-2 GB of memory if they all have the same customer and amount.
+2 GB of memory if they all have the same customer and amount. If a pair grows, the other rows are
+compared again, which can double the time.
 
 ## Recording decisions
 A reviewer learns things that the files don't show. `--decisions PATH` reads them from a third CSV
@@ -161,8 +162,8 @@ The proofs start from the rows, the plan and the decisions as they were read, an
 findings that the report is written from. They cover every run that finishes.
 
 They don't show that no sale is paid or taken back twice, since they can't know which rows are really
-one sale. If an order was paid over two lines and one is held or upheld, the other can be raised to
-the order's full credit. [REVIEWS.md](REVIEWS.md) has examples.
+one sale. That can still happen to a split order whose rows don't join, or to a customer whose names
+aren't linked.
 
 Proved about the money:
 - The corrections, the upheld total and the unexplained remainder add up to the disputed amount, to
@@ -194,10 +195,19 @@ Proved about decisions:
 - An accepted deal is neither held nor upheld. Unless it has no credit, it's corrected as missing, and
   earns just what the plan pays for it. No other row's pairing or hold changes.
 - An accept is refused if it shares a deal with another accept or a pair, or with an uphold that names
-  it. So is one whose deal is in an automatic pair or a tie, or is a sale outside the quarter that may
-  explain an unpaired sale or bonus.
+  it. So is one whose deal is in an automatic pair, a grown pair or a tie, or is a sale outside the
+  quarter that may explain an unpaired sale or bonus. So is one for a held refund, if an unpaired
+  chargeback or deduction is found that it could repeat. Finding that line is only tested.
 
-Proved about pairing the other rows, given how plausible each pair is:
+Proved about split orders:
+- A grown pair's lines are filled like a decided pair's, and its rows are paired with nothing else.
+  That no row joins two pairs is checked on every run.
+- Each of its deals could have paired with each of its lines. None of its rows is a bonus, or was in a
+  tie before the bonuses were paired.
+- If a grown or decided pair's lines have just its deals' total credit, none gets a correction unless
+  its commission differs from what the plan pays on the statement's own running total.
+
+Proved about the rows that are in no decided or grown pair, given how plausible each pair is:
 - Each row of either file is counted exactly once, with at most one partner.
 - Every plausible pair is considered unless its rows are apart, and no other is made. A positive
   amount never pairs with a negative one, nor do different refs. A bonus ranks last, and otherwise a
@@ -220,11 +230,12 @@ Only tested:
   which are placeholders. That includes finding each chargeback's customer, under either file's name,
   and whether a deal outside the quarter is close enough in name, ref and date to explain a line. It
   also includes how an apart changes those two answers.
+- Which rows join a pair, and that their joining changes no other pair or tie except a bonus's.
 - Reading the files and the command line, and accepting every valid plan. The proofs about ties and
   the order within a day rely on the rows' line numbers rising, which is part of this. So is finding
   the rows that a decision's numbers name, each just once, which the proofs about decisions rely on.
-- The other reasons to refuse a decisions file, the line that's named, and that no valid file is
-  refused.
+- The other reasons to refuse a decisions file, the line that's named, the advice that's given, and
+  that no valid file is refused.
 - That the decisions' order changes no figure, and that an uphold changes no other row's hold.
 - The report's text: that it prints the findings' figures and they still add up, the reason that it
   gives for a correction, and the lines that it offers for an unresolved deal.

@@ -3,7 +3,7 @@ import ./customers { Customer }
 import ./decisions { Decisions, Fault, Refusal }
 import ./evidence { Identity }
 import ./sheets { Deal, Line }
-import ./timeline { Item }
+import ./timeline { Item, Source }
 
 // Whether the line is a sale or a bonus.
 spec fn pays(line: Line) -> Bool {
@@ -18,6 +18,8 @@ spec fn takes(line: Line) -> Bool {
 // Whether the item's deal is in a pair or a tie, is a sale from outside the quarter that an
 // unpaired line may have paid, or is a held refund that an unpaired line may have taken back.
 pub spec fn may_be_paid(item: Item, items: [Item], decided: Decisions) -> Bool {
+  require items.size <= 1 << 48
+
   :deal_only(deal) = item.source else return item.source is :both(_, _) | :grouped(_)
   item.hold is some(:unresolved)
     or (item.hold is some(:outside_quarter) and deal.amount >= 0 and any other in items {
@@ -31,19 +33,21 @@ pub spec fn may_be_paid(item: Item, items: [Item], decided: Decisions) -> Bool {
 spec fn may_be_taken(refund: Deal, items: [Item], decided: Decisions) -> Bool {
   opaque
 
-  if items.size > 1 << 48 { return true }
+  require items.size <= 1 << 48
+
   pairs = customers.paired_rows(items)
   ours = Customer(Identity.of_deal(refund), pairs, decided)
   any other in items {
     other.source is :line_only(line)
       and takes(line)
-      and not ours.row.rules_out(Identity.of_line(line), decided)
-      and ours.may_be(Customer(Identity.of_line(line), pairs, decided), decided)
+      and ours.may_repeat(Customer(Identity.of_line(line), pairs, decided), decided)
   }
 }
 
 // Whether an accept names such a deal.
 pub spec fn could_pay_twice(items: [Item], decided: Decisions) -> Bool {
+  require items.size <= 1 << 48
+
   any accept in decided.all {
     accept.kind is :accept and any item in items {
       item.source.has_deal_of(accept) and may_be_paid(item, items, decided)
@@ -91,48 +95,84 @@ fn free_payments(items: [Item]) -> List<Payment> {
 // An unpaired line that could have taken back a refund.
 data Deduction { row: Int, customer: Customer }
 
-fn free_deductions(items: [Item], pairs: [List<Identity>], decided: Decisions) -> List<Deduction> {
-  var deductions = List<Deduction>()
+// All such lines, and the pairs that their customers were found by.
+data Deductions { lines: List<Deduction> = [], pairs: List<List<Identity>> = [] }
+
+spec fn Deductions.are_of(self, items: [Item], decided: Decisions) -> Bool {
+  opaque
+
+  items.size <= 1 << 48
+    and @pairs == customers.paired_rows(items)
+    and (every deduction in @lines {
+      any item in items {
+        item.source is :line_only(line)
+          and takes(line)
+          and identical(deduction.customer, Customer(Identity.of_line(line), @pairs, decided))
+      }
+    })
+    and every item in items {
+      if item.source is :line_only(line) and takes(line) {
+        any deduction in @lines {
+          identical(deduction.customer, Customer(Identity.of_line(line), @pairs, decided))
+        }
+      }
+    }
+}
+
+fn free_deductions(items: [Item], decided: Decisions) -> Deductions {
+  claim result.are_of(items, decided)
+
+  pairs = customers.paired_rows(items)
+  var lines = List<Deduction>()
   for item in items {
     :line_only(line) = item.source else continue
     if line.credit < 0 or (line.is_bonus() and line.commission < 0) {
       customer = Customer(Identity.of_line(line), pairs, decided)
-      deductions.push(Deduction { row: line.label.row, customer })
+      lines.push(Deduction { row: line.label.row, customer })
     }
   }
 
-  deductions
+  Deductions { lines, pairs }
 }
 
-// What an accepted deal is compared with.
-data FreeLines { payments: List<Payment>, deductions: List<Deduction>, pairs: List<List<Identity>> }
-
-// The number of the first line that may already have paid or taken back this unpaired deal. A deal
-// that's held doesn't always pair by its name alone, so its line may still be free.
-fn FreeLines.find(self, deal: Deal, item: Item, decided: Decisions) -> Int? {
-  hold = try item.hold
-  if hold is :unresolved { return item.possible_rows[0] }
-  identity = Identity.of_deal(deal)
-  if deal.amount < 0 {
-    refund = Customer(identity, @pairs, decided)
-    return @deductions.first_where(free => {
-      not identity.rules_out(free.customer.row, decided) and refund.may_be(free.customer, decided)
-    })?.row
+// The number of the first line that may have taken back this refund.
+fn Deductions.find(self, refund: Deal, decided: Decisions) -> Int? {
+  claim every items: List<Item> {
+    if @are_of(items, decided) { (result is not none) == may_be_taken(refund, items, decided) }
   }
 
-  if hold is not :outside_quarter { return none }
-  @payments.first_where(free => identity.may_explain(free.identity, decided))?.row
+  ours = Customer(Identity.of_deal(refund), @pairs, decided)
+  for line in @lines {
+    if ours.may_repeat(line.customer, decided) { return line.row }
+  }
+
+  none
 }
 
-// Why this deal of the item's can't be called missing.
-fn obstacle(deal: Deal, item: Item, items: [Item], free: FreeLines, decided: Decisions) -> Fault? {
-  if item.source.stated_line() is some(line) {
-    return :already_paired(deal.label.row, line.label.row)
+// The number of a line that may already have paid this unpaired deal, or taken it back. A held deal
+// doesn't always pair by its name alone, so its line may still be free.
+fn rival_row(
+  deal: Deal,
+  item: Item,
+  payments: [Payment],
+  deductions: Deductions,
+  decided: Decisions,
+) -> Int? {
+  match try item.hold {
+    :unresolved => item.possible_rows[0]
+    _ if deal.amount < 0 => deductions.find(deal, decided)
+    :outside_quarter => {
+      sale = Identity.of_deal(deal)
+      payments.first_where(free => sale.may_explain(free.identity, decided))?.row
+    }
+    :adjustment => none
   }
+}
 
-  row = try free.find(deal, item, decided)
+// The reviewer is told to pair the two only if the line has a credit.
+fn rival_fault(deal: Deal, row: Int, items: [Item]) -> Fault {
   has_no_credit = items.any(
-    other => other.source is :line_only(line) and line.label.row == row and line.credit == 0
+    item => item.source is :line_only(line) and line.label.row == row and line.credit == 0
   )
   if has_no_credit {
     :may_be_uncredited(deal.label.row, row)
@@ -145,23 +185,28 @@ fn obstacle(deal: Deal, item: Item, items: [Item], free: FreeLines, decided: Dec
 pub fn check(items: [Item], decided: Decisions) {
   claim fails == could_pay_twice(items, decided)
 
-  // Finding each deduction's customer compares it with every pair, which only a refund needs.
+  payments = free_payments(items)
+
+  // Each deduction is compared with every pair, so that's only done if a refund needs it.
   has_refund =
     decided.all.any(accept => accept.kind is :accept and accept.deals.any(deal => deal.amount < 0))
-  pairs = if has_refund { customers.paired_rows(items) } else { [] }
-  free = FreeLines {
-    payments: free_payments(items),
-    deductions: free_deductions(items, pairs, decided),
-    pairs,
-  }
-
+  deductions = if has_refund { free_deductions(items, decided) } else { Deductions {} }
   for accept in decided.all {
     if accept.kind is not :accept { continue }
     for item in items {
       deal = accept.deals.first_where(named => item.source.is_for(named)) else continue
-      if obstacle(deal, item, items, free, decided) is some(fault) {
-        fail Refusal { row: accept.row, fault }
+      if item.source.stated_line() is some(line) {
+        fail Refusal { row: accept.row, fault: :already_paired(deal.label.row, line.label.row) }
       }
+
+      prove item.source == Source.deal_only(deal)
+      prove if deal.amount < 0 { deductions.are_of(items, decided) }
+      if rival_row(deal, item, payments, deductions, decided) is some(row) {
+        prove may_be_paid(item, items, decided)
+        fail Refusal { row: accept.row, fault: rival_fault(deal, row, items) }
+      }
+
+      prove not may_be_paid(item, items, decided)
     }
   }
 }

@@ -21,7 +21,7 @@ pub fn paired_rows(items: [Item]) -> List<List<Identity>> {
 }
 
 // A row, and the positions of the pairs that have its name or its ref.
-pub type Customer { pub readonly row: Identity, pairs: BitSet }
+pub type Customer { row: Identity, pairs: BitSet }
 
 pub fn Customer.new(row: Identity, pairs: [List<Identity>], decided: Decisions) -> Customer {
   var own = BitSet()
@@ -32,6 +32,8 @@ pub fn Customer.new(row: Identity, pairs: [List<Identity>], decided: Decisions) 
   Customer { row, pairs: own }
 }
 
-pub fn Customer.may_be(self, other: Customer, decided: Decisions) -> Bool {
-  @pairs.has_any(other.pairs) or @row.may_share_customer(other.row, decided)
+// Whether the line may have taken back this refund, whatever their dates and credits.
+pub fn Customer.may_repeat(self, line: Customer, decided: Decisions) -> Bool {
+  not @row.rules_out(line.row, decided)
+    and (@pairs.has_any(line.pairs) or @row.may_share_customer(line.row, decided))
 }

@@ -66,13 +66,15 @@ fn Decision.has_mixed_signs(self) -> Bool {
   has_sale and has_return
 }
 
-// Whether the pair has rows on both sides, and no line that the deal list says nothing about.
+// Whether the pair has rows on both sides and no bonus, and joins no sale to a refund or a
+// chargeback.
 pub spec fn Decision.is_sound_pair(self) -> Bool {
   @deals.size > 0 and @lines.size > 0 and every line in @lines {
-    (line.credit != 0 or line.commission == 0)
-      and if line.credit < 0 {
-        every deal in @deals { deal.amount < 0 }
-      }
+    if line.credit == 0 {
+      line.commission == 0
+    } else {
+      every deal in @deals { (deal.amount < 0) == (line.credit < 0) }
+    }
   }
 }
 

@@ -4,13 +4,12 @@ part proofs/disputes
 import time { Date }
 import ./accepts
 import ./decisions { Decisions }
-import ./evidence
 import ./groups { Groups }
 import ./ledgers { Effect, Entry, Ledger }
 import ./matching
 import ./money { Amount, Money }
-import ./pairing
 import ./plans { Plan }
+import ./portions
 import ./sheets { Deal, Line }
 import ./timeline { Hold, Item, Source }
 import ./upholds
@@ -76,6 +75,13 @@ fn open_ledger(items: [Item], due: [Money?], plan: Plan) -> Ledger {
   Ledger { ..stated, entries }
 }
 
+// The statement's own running total before the item at `at`, in cents.
+spec fn stated_sales(items: [Item], at: Int, plan: Plan) -> Int {
+  require 0 <= at <= items.size
+
+  plan.opening_sales.units + items[..at].sum(item => item.source.line()?.credit.units else 0)
+}
+
 // The ledger as the statement has it. This and `listed` are kept apart from the code that they
 // check.
 spec fn as_stated(items: [Item], due: [Money?], plan: Plan) -> Ledger {
@@ -84,9 +90,7 @@ spec fn as_stated(items: [Item], due: [Money?], plan: Plan) -> Ledger {
   entries = range_list(0, items.size).map(at => {
     credit = items[at].source.line()?.credit else 0
     commission = items[at].source.line()?.commission else 0
-    sales =
-      plan.opening_sales.units + items[..at].sum(item => item.source.line()?.credit.units else 0)
-    error = commission.units - plan.rates.pay(sales, credit.units)
+    error = commission.units - plan.rates.pay(stated_sales(items, at, plan), credit.units)
     Entry { credit, commission, is_fixed: due[at] is none and not (-1 <= error <= 1) }
   })
 
@@ -155,6 +159,20 @@ spec fn pays_once(stated: Ledger, corrections: [Effect], due: [Money?]) -> Bool 
     by_plan = stated.pay_at(at, stated.added_before(at, due))
     if due[at] is none {
       gain == 0 or -1 <= entry.commission.units + gain - by_plan <= 1
+    }
+  }
+}
+
+// Whether each correction to a fully credited group is for a line that wasn't paid what the plan
+// pays on the statement's own running total.
+spec fn Findings.leaves_right_splits(self, plan: Plan) -> Bool {
+  opaque
+
+  every effect in @corrections {
+    if @items.get(effect.at)?.source is some(:grouped(portion))
+        and portions.is_fully_credited(portion.group.value, plan) {
+      portion.line.commission.units
+        != plan.rates.pay(stated_sales(@items, effect.at, plan), portion.line.credit.units)
     }
   }
 }
@@ -260,11 +278,12 @@ pub fn explain(
   complaint: Amount?,
   decided: Decisions = Decisions(),
 ) -> Findings {
-  spec grouped = matching.find(deals, lines, plan, decided).grouped
-  spec free_deals = grouped.free_deals(deals)
-  spec free_lines = grouped.free_lines(lines)
-  spec candidates = evidence.find_candidates(free_deals, free_lines, plan, decided)
-  spec pairs = pairing.pair_up(free_deals.size, free_lines.size, candidates)
+  spec matched = matching.find(deals, lines, plan, decided)
+  spec grouped = matched.grouped
+  spec free_deals = matched.deals
+  spec free_lines = matched.lines
+  spec candidates = matched.candidates
+  spec pairs = matched.pairs
   spec is_numbered = sheets.are_numbered(deals, lines)
   spec built = timeline.build(deals, lines, plan, decided)
 
@@ -281,7 +300,11 @@ pub fn explain(
     timeline.has_each_row(result.items, deals, lines, grouped) and timeline.is_by_date(result.items)
   }
 
-  claim grouped.include_pairs(decided) and if decided.are_about(lines) { grouped.are_about(lines) }
+  claim if succeeds {
+    matched.pairs_the_rest(deals, lines, plan, decided)
+      and grouped.include_pairs(decided)
+      and if decided.are_about(lines) { grouped.are_about(lines) }
+  }
 
   // Each item is as the pairing left it, except that an accepted deal has no hold.
   claim if succeeds {
@@ -316,6 +339,9 @@ pub fn explain(
       if decided.accepts_deal(deal) { result.pays_as_missing(deal, plan) }
     }
   }
+
+  // A split order that was rightly paid gets no correction.
+  claim if succeeds { result.leaves_right_splits(plan) }
 
   // No deal is called missing while the statement may have paid it.
   claim if succeeds {
@@ -372,7 +398,9 @@ pub fn explain(
   merged = timeline.build(deals, lines, plan, decided)
   accepts.check(merged, decided)
   items = accepts.release(merged, decided)
+  proof groups_stay_obeyed(merged, items, grouped, decided, plan)
   findings = analyze(items, upholds.find(items, decided), plan, complaint)
   proof accepts_are_obeyed(findings, merged, deals, lines, grouped, decided, plan)
+  proof right_splits_are_left(findings, plan)
   findings
 }

@@ -230,7 +230,8 @@ pub fn find_candidates(
   // one.
   claim has_pairs_before(result, deals, lines, plan, decided, deals.size, 0)
   claim every found in result {
-    if lines[found.line].credit < 0 { deals[found.deal].amount < 0 }
+    lines[found.line].credit == 0
+      or (lines[found.line].credit < 0) == (deals[found.deal].amount < 0)
   }
 
   claim every found in result { not decided.parts(deals[found.deal], lines[found.line]) }

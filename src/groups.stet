@@ -5,13 +5,15 @@ import ./sheets { Deal, Line }
 // These rows are all one sale.
 pub data Group { deals: List<Deal>, lines: List<Line> }
 
-// Whether the group has rows on both sides, and no line that the deal list says nothing about.
+// Whether the group has rows on both sides and no bonus, and joins no sale to a refund or a
+// chargeback.
 pub spec fn Group.is_sound(self) -> Bool {
   @deals.size > 0 and @lines.size > 0 and every line in @lines {
-    (line.credit != 0 or line.commission == 0)
-      and if line.credit < 0 {
-        every deal in @deals { deal.amount < 0 }
-      }
+    if line.credit == 0 {
+      line.commission == 0
+    } else {
+      every deal in @deals { (deal.amount < 0) == (line.credit < 0) }
+    }
   }
 }
 

@@ -18,9 +18,9 @@ fn count_missing(ours: Mask, theirs: Mask) -> Int { (ours & ~theirs).count_ones(
 // A name without its case, accents, punctuation or legal form. `letters` is its words run together.
 type Spelling { words: List<List<Char>>, letters: List<Char>, mask: Mask }
 
-// All of a name's words run together. `skips` has where each minor word, a filler or a legal form,
-// starts and ends. `present` has a bit for each letter, and `needed` for each outside those words.
-type FullName { letters: List<Char>, skips: Map<Size, Size>, present: Mask, needed: Mask }
+// All of a name's words run together. Where a filler or a legal form starts, `skips` has its end.
+// `present` has all of the letters, and `needed` has those of the other words.
+type FullName { letters: List<Char>, skips: List<Size?>, present: Mask, needed: Mask }
 
 pub type Name { spellings: List<Spelling>, initials: List<List<Char>>, full: FullName }
 
@@ -118,11 +118,12 @@ fn Spelling.new(words: [Text]) -> Spelling {
 }
 
 fn FullName.new(words: [Text]) -> FullName {
-  var full = FullName { letters: [], skips: Map(), present: 0, needed: 0 }
+  var full = FullName { letters: [], skips: [], present: 0, needed: 0 }
   has_name = words.any(word => not is_filler(word))
   for at, word in words {
     start = full.letters.size
     full.letters.extend(word.char_list())
+    full.skips.grow_to(full.letters.size, none)
     full.present |= mask_of(word)
     if has_name and (is_filler(word) or is_added_form(words, at)) {
       full.skips[start] = full.letters.size
@@ -158,8 +159,8 @@ pub fn Name.new(customer: Str) -> Name {
   Name { spellings, initials, full: FullName(if words.is_empty() { [visible] } else { words }) }
 }
 
-// Whether leaving out some minor words gives both the same letters. Which ones depends on the other
-// name: Pepsi-Co keeps its Co to match PepsiCo, and drops it to match Pepsi.
+// Whether leaving out some fillers and legal forms gives both the same letters. Which ones depends
+// on the other name: Pepsi-Co keeps its Co to match PepsiCo, and drops it to match Pepsi.
 fn can_match(a: FullName, b: FullName) -> Bool {
   if count_missing(a.needed, b.present) > 0 or count_missing(b.needed, a.present) > 0 {
     return false
@@ -169,8 +170,8 @@ fn can_match(a: FullName, b: FullName) -> Bool {
   while open.pop() is some((i, j)) {
     if i == a.letters.size and j == b.letters.size { return true }
     if a.letters.get(i) == b.letters.get(j) { open.push((i + 1, j + 1)) }
-    if a.skips.get(i) is some(end) and seen.add((end, j)) { open.push((end, j)) }
-    if b.skips.get(j) is some(end) and seen.add((i, end)) { open.push((i, end)) }
+    if a.skips.get(i) is some(some(end)) and seen.add((end, j)) { open.push((end, j)) }
+    if b.skips.get(j) is some(some(end)) and seen.add((i, end)) { open.push((i, end)) }
   }
 
   false

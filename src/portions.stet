@@ -35,9 +35,21 @@ fn fill(total: Money, lines: [Line]) -> List<Money> {
     every due in result { total <= due <= 0 }
   }
 
+  // If the lines have just the right total, each keeps its credit.
+  spec is_exact = total.units == lines.sum(line => line.credit.units)
+    and ((every line in lines { line.credit >= 0 }) or every line in lines { line.credit <= 0 })
+  claim if is_exact {
+    every at, line in lines { result[at] == line.credit }
+  }
+
   var dues = List<Money>(), left = total
   for at, line in lines {
     invariant dues.size == at and left.units == total.units - dues.sum(due => due.units)
+    invariant if is_exact {
+      left.units == lines[at..].sum(later => later.credit.units)
+        and every done in 0..at { dues[done] == lines[done].credit }
+    }
+
     invariant every done in 0..min(at, lines.size - 1) {
       is_nearer_zero(
         dues[done].units,
@@ -60,6 +72,11 @@ pub spec fn total_credit(group: Group, plan: Plan) -> Int {
   group.deals.sum(deal => deal.credit(plan).units)
 }
 
+// Whether the statement gave the group's lines just its deals' total credit.
+pub spec fn is_fully_credited(group: Group, plan: Plan) -> Bool {
+  total_credit(group, plan) == group.lines.sum(line => line.credit.units)
+}
+
 // The lines are filled in the order that they're corrected.
 pub fn divide(group: Group, plan: Plan) -> List<Portion> {
   claim every line: Line {
@@ -72,6 +89,10 @@ pub fn divide(group: Group, plan: Plan) -> List<Portion> {
 
   claim if group.lines.size > 0 {
     result.sum(portion => portion.due.units) == total_credit(group, plan)
+  }
+
+  claim if group.is_sound() and is_fully_credited(group, plan) {
+    every portion in result { portion.due == portion.line.credit }
   }
 
   claim every at in 1..result.size {

@@ -475,6 +475,15 @@ pub spec fn Item.is_of_group(self, group: Group) -> Bool {
     and @hold is none | some(:adjustment)
 }
 
+// Whether the item's line is due just what it has, if it's in a group that was fully credited.
+pub spec fn Item.keeps_full_credit(self, plan: Plan) -> Bool {
+  opaque
+
+  if @source is :grouped(portion) and portions.is_fully_credited(portion.group.value, plan) {
+    portion.due == portion.line.credit
+  }
+}
+
 // What the deal list gives the group's lines, in cents.
 pub spec fn due_to(group: Group, items: [Item]) -> Int {
   items.sum(item => {
@@ -680,11 +689,13 @@ pub fn build(
   plan: Plan,
   decided: Decisions = Decisions(),
 ) -> List<Item> {
-  spec fixed = matching.find(deals, lines, plan, decided).grouped
-  spec left_deals = fixed.free_deals(deals)
-  spec left_lines = fixed.free_lines(lines)
-  spec found = evidence.find_candidates(left_deals, left_lines, plan, decided)
-  spec chosen = pairing.pair_up(left_deals.size, left_lines.size, found)
+  spec matched = matching.find(deals, lines, plan, decided)
+  spec fixed = matched.grouped
+  spec left_deals = matched.deals
+  spec left_lines = matched.lines
+  spec found = matched.candidates
+  spec chosen = matched.pairs
+  claim matching.find(deals, lines, plan, decided) returns _
   claim has_each_row(result, deals, lines, fixed)
   claim is_by_date(result) and keeps_order_within_days(result)
   claim obeys_groups(result, fixed, plan) and obeys_aparts(result, decided)
@@ -720,6 +731,8 @@ pub fn build(
       any group in fixed.all { portions.divide(group, plan).has(portion) }
     }
   }
+
+  claim every item in result { item.keeps_full_credit(plan) }
 
   // Both rows of a candidate that's in a tie are held.
   claim every tied in found {

@@ -39,10 +39,23 @@ proof fn held_lines_are_paid_once(
 
   claim pays_once(stated, corrections, due)
 
-  prove every at in 0..due.size {
-    stated.sales_at(at)
-      == plan.opening_sales.units + items[..at].sum(item => item.source.line()?.credit.units else 0)
+  has_stated_sales(items, due, plan)
+}
+
+proof fn has_stated_sales(items: [Item], due: [Money?], plan: Plan) {
+  require due.size == items.size <= 1 << 48
+  claim every at in 0..items.size {
+    as_stated(items, due, plan).sales_at(at) == stated_sales(items, at, plan)
   }
+}
+
+// Such a line is due the credit that it has, so only its commission could be wrong.
+proof fn right_splits_are_left(found: Findings, plan: Plan) {
+  require found.has_right_corrections(plan),
+    every item in found.items { item.keeps_full_credit(plan) }
+  claim found.leaves_right_splits(plan)
+
+  has_stated_sales(found.items, due_credits(found.items, found.upheld_by, plan), plan)
 }
 
 proof fn splits_in_two(effects: [Effect], upheld_by: [Int?], upheld: [Effect], withheld: [Effect]) {
@@ -66,7 +79,7 @@ proof fn accepted_is_alone(
   require deals.has(deal), decided.accepts_deal(deal)
   require timeline.has_each_row(built, deals, lines, grouped),
     timeline.obeys_groups(built, grouped, plan)
-  require not accepts.could_pay_twice(built, decided)
+  require built.size <= 1 << 48, not accepts.could_pay_twice(built, decided)
   claim any item in built { item.source == Source.deal_only(deal) }
 }
 
@@ -109,7 +122,8 @@ proof fn accepts_are_obeyed(
     if item.source is :grouped(_) { item.is_grouped(grouped) }
   }
 
-  require not accepts.could_pay_twice(built, decided),
+  require built.size <= 1 << 48,
+    not accepts.could_pay_twice(built, decided),
     accepts.are_released(built, found.items, decided)
   require upholds.are_obeyed(decided.all, found.items, found.upheld_by)
   require found.has_right_corrections(plan)
@@ -129,5 +143,23 @@ proof fn accepts_are_obeyed(
     if item.source is :deal_only(_) and item.hold is none {
       not accepts.may_be_paid(built[at], built, decided)
     }
+  }
+}
+
+// An accept lifts no grouped item's hold, and changes no item's rows.
+proof fn groups_stay_obeyed(
+  built: [Item],
+  items: [Item],
+  grouped: Groups,
+  decided: Decisions,
+  plan: Plan,
+) {
+  require timeline.obeys_groups(built, grouped, plan), accepts.are_released(built, items, decided)
+  claim timeline.obeys_groups(items, grouped, plan)
+
+  prove every at, item in built { items[at].source == item.source }
+  prove every group in grouped.all {
+    timeline.due_to(group, items) == timeline.due_to(group, built)
+      and every at, item in built { items[at].is_of_group(group) == item.is_of_group(group) }
   }
 }
