@@ -69,3 +69,46 @@ awk 'BEGIN {
 grep -q '^  Disputed amount  *29,500.00$' report
 grep -q '^  Unexplained  *0.00$' report
 [ "$(grep -c '2026-09-30 .*: missing from the statement' report)" = 2500 ]
+
+# Each of 2,500 orders was paid as 60.00 and 20.00, and its second line is in January.
+awk 'BEGIN {
+  print "date,customer,amount,months,share,ref" > "deals.csv"
+  print "date,customer,credit,commission,ref" > "statement.csv"
+  for (i = 1; i <= 2500; i++) {
+    print "2026-12-20,Customer " i ",80,,,SO-" i > "deals.csv"
+    print "2026-12-21,Customer " i ",60,3,SO-" i > "statement.csv"
+    print "2027-01-02,Customer " i ",20,1,SO-" i > "statement.csv"
+  }
+}'
+"$PROGRAM" --deals deals.csv --statement statement.csv --plan "$example/plan.json" > report
+
+grep -q '^There are no corrections.$' report
+grep -q '^  Disputed amount  *0.00$' report
+[ "$(grep -c '2026-12-20 .* Customer ' report)" = 5000 ]
+
+# Two customers share 2,500 pairs. One has 2,500 chargebacks, and the other 2,500 accepted refunds.
+awk 'BEGIN {
+  print "date,customer,amount,months,share,ref" > "deals.csv"
+  print "date,customer,credit,commission,ref" > "statement.csv"
+  print "decision,deals,lines,reason" > "decisions.csv"
+  for (i = 1; i <= 2500; i++) {
+    customer = i % 2 ? "Acme" : "Globex"
+    print "2026-09-01,Acme,-20,,," > "deals.csv"
+    print "2026-10-05," customer ",80,,,SO-" i > "deals.csv"
+    print "2026-10-05," customer ",80,4,SO-" i > "statement.csv"
+    print "2026-12-30,Globex,-2,-0.10," > "statement.csv"
+    print "accept," 2 * i ",,Missed last quarter" > "decisions.csv"
+  }
+}'
+"$PROGRAM" --deals deals.csv --statement statement.csv --plan "$example/plan.json" \
+  --decisions decisions.csv > report
+
+grep -q '^  Direct value of corrections  *-2,500.00$' report
+
+# One chargeback for the first customer stops them.
+echo '2026-12-31,Acme,-2,-0.10,' >> statement.csv
+code=0
+"$PROGRAM" --deals deals.csv --statement statement.csv --plan "$example/plan.json" \
+  --decisions decisions.csv > report 2> errors || code=$?
+[ "$code" = 1 ]
+grep -q 'could be statement line 5002,' errors
