@@ -62,6 +62,9 @@ fn stated_entry(source: Source) -> Entry {
 // wasn't paid by the plan it's fixed: it may already have the rate that an earlier correction would
 // give it.
 fn open_ledger(items: [Item], due: [Money?], plan: Plan) -> Ledger {
+  require due.size == items.size
+  claim result == as_stated(items, due, plan)
+
   stated = Ledger {
     rates: plan.rates,
     opening_sales: plan.opening_sales,
@@ -246,7 +249,6 @@ pub fn analyze(
   var ledger = open_ledger(items, due, plan)
   paid = ledger.commission()
   spec stated = ledger
-  prove stated.entries == as_stated(items, due, plan).entries
   prove due == due_credits(items, upheld_by, plan)
   corrections = ledger.correct_in_order(due)
   proof held_lines_are_paid_once(stated, ledger, corrections, items, due, plan)

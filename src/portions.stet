@@ -45,6 +45,14 @@ fn fill(total: Money, lines: [Line]) -> List<Money> {
   var dues = List<Money>(), left = total
   for at, line in lines {
     invariant dues.size == at and left.units == total.units - dues.sum(due => due.units)
+    invariant if total >= 0 and every own in lines { own.credit >= 0 } {
+      0 <= left <= total and every given in dues { 0 <= given <= total }
+    }
+
+    invariant if total <= 0 and every own in lines { own.credit <= 0 } {
+      total <= left <= 0 and every given in dues { total <= given <= 0 }
+    }
+
     invariant if is_exact {
       left.units == lines[at..].sum(later => later.credit.units)
         and every done in 0..at { dues[done] == lines[done].credit }
