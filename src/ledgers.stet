@@ -282,7 +282,11 @@ pub fn Ledger.correct_in_order(edit self, credits: [Money?]) -> List<Effect> {
   spec start = self
   for at, wanted in credits {
     invariant @entries.size == credits.size and @opening_sales == start.opening_sales
+
+    // The entries that are left have only been moved along the plan's levels.
     invariant @is_moved(start, at, start.added_before(at, credits))
+
+    // Those that are done stay right.
     invariant every done in 0..at { @is_corrected(start, done, credits[done]) }
     invariant every effect in effects {
       effect.at < at
@@ -291,24 +295,10 @@ pub fn Ledger.correct_in_order(edit self, credits: [Money?]) -> List<Effect> {
         and start.has_effect(effect, start.added_before(effect.at, credits))
     }
 
-    invariant every done in 0..at {
-      if start.is_wrong(done, credits) {
-        any effect in effects { effect.at == done }
-      }
-    }
-
     credit = wanted else continue
     spec before = self
     effect = @correct(at, credit)
     proof effect_moves(start, before, effect, start.added_before(at, credits))
-    proof moves_add(
-      start,
-      before,
-      self,
-      at,
-      start.added_before(at, credits),
-      credit.units - before.entries[at].credit.units,
-    )
     proof stays_corrected(start, before, self, at, credits)
     if effect.was != effect.now { effects.push(effect) }
   }

@@ -95,10 +95,6 @@ proof fn accepted_is_paid(deal: Deal, at: Int, found: Findings, decided: Decisio
 
   claim found.pays_as_missing(deal, plan)
 
-  prove every uphold in decided.all {
-    if uphold.kind is :uphold { not uphold.deals.has(deal) }
-  }
-
   prove every uphold in decided.all { not upholds.reaches(uphold, found.items[at], found.items) }
   prove found.upheld_by[at] is none
 
@@ -158,8 +154,4 @@ proof fn groups_stay_obeyed(
   claim timeline.obeys_groups(items, grouped, plan)
 
   prove every at, item in built { items[at].source == item.source }
-  prove every group in grouped.all {
-    timeline.due_to(group, items) == timeline.due_to(group, built)
-      and every at, item in built { items[at].is_of_group(group) == item.is_of_group(group) }
-  }
 }

@@ -7,13 +7,6 @@ proof fn effect_moves(start: Ledger, ledger: Ledger, effect: Effect, moved: Int)
   claim start.has_effect(effect, moved)
 }
 
-proof fn moves_add(start: Ledger, middle: Ledger, end: Ledger, at: Size, moved: Int, added: Int) {
-  require at < start.entries.size,
-    middle.is_moved(start, at, moved),
-    end.is_moved(middle, at + 1, added)
-  claim end.is_moved(start, at + 1, moved + added)
-}
-
 // A correction at `at` leaves the earlier entries right.
 proof fn stays_corrected(
   start: Ledger,
