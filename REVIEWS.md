@@ -1,4 +1,6 @@
 # Reviews
+Bugs 1 to 4 below have been fixed, except for the names Acme SE and Acme KG, and 東芝 and 株式会社東芝.
+So have the accepted refund, the advice to pair with a bonus, and the upheld line's second rise.
 
 ## 2027-01-09, at 587eb1e
 Every case uses example/plan.json. Deals are `date,customer,amount,months,share,ref`, and lines are
