@@ -1,14 +1,5 @@
 # Notes
 
-## Open questions
-SPEC.md doesn't settle these. Each says what the program does today.
-
-- **Should rows that share a ref join a pair even where that undoes a chargeback?** They do. A refund
-  of 10,000 with chargebacks of 6,000, 4,000 and 20,000 under its ref is one grown pair, so the third
-  is paid back. Rule 7 is read as covering only a chargeback that's paired with no refund.
-- **Should a split order join if its parts are equally near in date?** It doesn't. Two lines on one
-  day tie for their deal, and only a pair can grow, so they stay unresolved until there's a decision.
-
 ## Rules that must always hold
 1. The corrections, the upheld total and the unexplained remainder add up to the disputed amount, to
    the cent.
@@ -20,7 +11,7 @@ SPEC.md doesn't settle these. Each says what the program does today.
    still free.
 5. Corrections are made in date order, and none changes what an earlier deal earns.
 6. A corrected or accepted deal earns just what the plan pays for it.
-7. No correction takes away a bonus, or undoes a chargeback that the deal list has no refund for.
+7. No correction takes away a bonus, or undoes a chargeback that's paired with no listed refund.
 8. No statement line dated outside the quarter is taken off as "not on the deal list".
 9. A placeholder ref gives the same report as an empty one.
 10. Every decision is obeyed, or the file is refused. None is dropped, and their order changes no

@@ -157,6 +157,11 @@ The file is refused, with the line that's at fault, for:
 - a row in two pairs, a row that two upholds reach, or a deal and a line that are both paired and
   apart.
 
+## Known limits
+- Chargebacks that share a listed refund's ref join its pair, even if that pays one back. An `apart`
+  keeps the extra chargeback standing.
+- Parts of an order that are equally near in date tie, and need a `pair`.
+
 ## What's proved, and what's tested
 The proofs start from the rows, the plan and the decisions as they were read, and stop at the
 findings that the report is written from. They cover every run that finishes.

@@ -368,7 +368,7 @@ pub fn explain(
     }
   }
 
-  // No correction takes away a bonus, or undoes a chargeback that the deal list has no refund for.
+  // No correction takes away a bonus, or undoes a chargeback that's paired with no listed refund.
   claim if succeeds {
     every effect in result.corrections {
       not result.items[effect.at].source.is_unlisted_adjustment()
