@@ -16,7 +16,13 @@ fn refusal(message: Str) -> CommandResult {
 
 // Runs the command on these rows of each file, under the example's plan. With no rows in `decided`,
 // it's given no decisions file.
-fn check_run(listed: Str, stated: Str, decided: Str, options: Str, expected: CommandResult) {
+fn check_run(
+  listed: Str,
+  stated: Str,
+  expected: CommandResult,
+  decided: Str = "",
+  options: Str = "",
+) {
   with_example(() => {
     write_file("d", "date,customer,amount,months,share,ref\n{listed}\n")
     write_file("s", "date,customer,credit,commission,ref\n{stated}\n")
@@ -31,12 +37,12 @@ fn check_run(listed: Str, stated: Str, decided: Str, options: Str, expected: Com
 }
 
 pub fn check_report(listed: Str, stated: Str, stdout: Str, decided: Str = "", options: Str = "") {
-  check_run(listed, stated, decided, options, CommandResult { exit_code: 0, stdout })
+  check_run(listed, stated, CommandResult { exit_code: 0, stdout }, decided, options)
 }
 
 // Expects the decisions file to be refused with this message.
 pub fn check_refusal(listed: Str, stated: Str, decided: Str, message: Str) {
-  check_run(listed, stated, decided, "", refusal("decisions.csv: {message}"))
+  check_run(listed, stated, refusal("decisions.csv: {message}"), decided)
 }
 
 // The corrections raise sales from 264,000 to 354,000, which adds 36,000 at 8% and 54,000 at 12%.
@@ -59,6 +65,103 @@ test "a complaint of nothing or less is taken as it's given" with scenarios {
   with_example(() => {
     ran = run_command("{inputs} --disputed {amount}")
     expect ran.stdout.lines()[5].words().list() == ["Disputed", "amount", amount]
+  })
+}
+
+test "opening sales count toward the levels, and a complaint may ask too little" with scenarios {
+  listed = """
+    date,customer,amount,months,share,ref
+    2026-10-05,Acme,30000,,,
+    2026-11-02,Globex,100000,,,
+
+    """
+  stated = """
+    date,customer,credit,commission,ref
+    2026-11-02,Globex,100000,7400,
+
+    """
+  stdout = """
+    For 2026-10-01 to 2026-12-31, the statement paid 7,400.00.
+
+      Direct value of corrections  1,800.00
+      Effect on later deals        1,000.00
+      Unexplained                   -800.00
+      Disputed amount              2,000.00
+
+    CORRECTIONS, each starting from the ones before it
+
+    1. 2026-10-05 Acme: missing from the statement
+       See           deal list line 2
+       Credit        0.00 -> 30,000.00
+       Commission    0.00 -> 1,800.00
+       Earned as     20,000.00 at 5% + 10,000.00 at 8%
+       Direct value  +1,800.00
+       Later deals   +1,000.00
+         2026-11-02 Globex: +1,000.00
+           was 20,000.00 at 5% + 80,000.00 at 8%
+           now 90,000.00 at 8% + 10,000.00 at 12%
+
+    UNEXPLAINED, with no correction made
+
+    The complaint asks for less than the deal list implies: -800.00
+
+    PAIRS
+
+      Line  Deal list  Date        Line  Statement  Date
+         3  Globex     2026-11-02     2  Globex     2026-11-02
+
+    """
+  with_example(() => {
+    write_file("d", listed)
+    write_file("s", stated)
+    write_file("p", plan.replace(`"quota":`, `"opening_sales": 180000, "quota":`))
+    expect run_command("{inputs} --disputed 2000") == CommandResult { exit_code: 0, stdout }
+  })
+}
+
+test "a deal list is read as a spreadsheet exports it" with scenarios {
+  listed = """
+    Customer,Notes,Share,Amount,Months,Date
+    Acme,Renewal,100%,"$12,345.50",12,2026-10-05
+    Globex,,,"(2,000.00)",,2026-11-02
+    ,,,,,
+
+    """
+  stated = """
+    date,customer,credit,commission,ref
+    2026-10-06,Acme,12000,600,
+    2026-11-03,Globex,-2000,-100,
+
+    """
+  stdout = """
+    For 2026-10-01 to 2026-12-31, the statement paid 500.00.
+
+      Direct value of corrections  17.28
+      Effect on later deals         0.00
+      Unexplained                   0.00
+      Disputed amount              17.28
+
+    CORRECTIONS, each starting from the ones before it
+
+    1. 2026-10-06 Acme: the amounts differ
+       See           deal list line 2, statement line 2
+       Credit        12,000.00 -> 12,345.50
+       Commission    600.00 -> 617.28
+       Earned as     12,345.50 at 5%
+       Direct value  +17.28
+       Later deals   0.00
+
+    PAIRS
+
+      Line  Deal list  Date        Line  Statement  Date
+         2  Acme       2026-10-05     2  Acme       2026-10-06
+         3  Globex     2026-11-02     3  Globex     2026-11-03
+
+    """
+  with_example(() => {
+    write_file("d", listed)
+    write_file("s", stated)
+    expect run_command(inputs) == CommandResult { exit_code: 0, stdout }
   })
 }
 
@@ -98,6 +201,12 @@ test "a bad input is named, and no report is printed" with scenarios {
     write_file("p", plan.replace("150", "50"))
     expect run_command(inputs) == refusal("p: each level must be above the one before it")
   })
+}
+
+test "a share of 0.5 is refused as unclear" with scenarios {
+  listed = "2026-10-05,Acme,20000,,0.5,"
+  stated = "2026-10-06,Acme,10000,500,"
+  check_run(listed, stated, refusal("d: line 2: share must be a percentage such as 50%"))
 }
 
 test "a wrong command line exits with 2" with scenarios {

@@ -150,3 +150,44 @@ test "a chargeback isn't taken twice under a third name" with scenarios {
     """
   check_report(listed, stated, stdout)
 }
+
+test "a deal is held with a bonus, and an order's parts on one day tie" with scenarios {
+  listed = """
+    2026-10-05,Acme,20000,,,
+    2026-11-02,Initech,100000,,,SO-1
+    """
+  stated = """
+    2026-10-12,Acme Inc,0,750,
+    2026-11-03,Initech,60000,3000,SO-1
+    2026-11-03,Initech,40000,2000,SO-1
+    """
+  stdout = """
+    For 2026-10-01 to 2026-12-31, the statement paid 5,750.00.
+
+      Direct value of corrections    0.00
+      Effect on later deals          0.00
+      Unexplained                  250.00
+      Disputed amount              250.00
+
+    There are no corrections.
+
+    UNEXPLAINED, with no correction made
+
+    Unresolved between equally plausible partners (a shared ref settles a pair): 0.00
+      2026-11-02 Initech (deal list line 3): listed 100,000.00
+        could be statement line 3 or 4
+      2026-11-03 Initech (statement line 3): credited 60,000.00, paid 3,000.00
+      2026-11-03 Initech (statement line 4): credited 40,000.00, paid 2,000.00
+
+    Chargebacks and bonuses that only the statement has, and lines they may offset: +250.00
+      2026-10-12 Acme Inc (deal list line 2, statement line 2): listed 20,000.00, credited 0.00
+        paid 750.00, which could be a bonus or this deal's commission
+
+    PAIRS
+
+      Line  Deal list  Date        Line  Statement  Date
+         2  Acme       2026-10-05     2  Acme Inc   2026-10-12
+
+    """
+  check_report(listed, stated, stdout)
+}

@@ -226,3 +226,79 @@ test "a rightly paid line isn't taken off over a spelling" with scenarios {
     """
   check_report(listed, stated, stdout)
 }
+
+test "a pair's correction names the mistake, and starts from those before it" with scenarios {
+  listed = """
+    2026-10-05,Acme,80000,,25%,
+    2026-10-19,Globex,240000,36,,
+    2026-11-02,Hooli,50000,,,
+    2026-12-01,Stark,130000,,,
+    """
+  stated = """
+    2026-10-05,Acme,80000,4000,
+    2026-10-19,Globex,80000,4000,
+    2026-11-02,Hooli,25000,1250,
+    2026-12-01,Stark,130000,6500,
+    """
+  stdout = """
+    For 2026-10-01 to 2026-12-31, the statement paid 15,750.00.
+
+      Direct value of corrections  4,300.00
+      Effect on later deals          350.00
+      Unexplained                      0.00
+      Disputed amount              4,650.00
+
+    CORRECTIONS, each starting from the ones before it
+
+    1. 2026-10-05 Acme: shared deal credited in full
+       See           deal list line 2, statement line 2
+       Credit        80,000.00 -> 20,000.00
+       Commission    4,000.00 -> 1,000.00
+       Earned as     20,000.00 at 5%
+       Direct value  -3,000.00
+       Later deals   -2,400.00
+         2026-12-01 Stark: -2,400.00
+           was 15,000.00 at 5% + 100,000.00 at 8% + 15,000.00 at 12%
+           now 75,000.00 at 5% + 55,000.00 at 8%
+
+    2. 2026-10-19 Globex: later years not credited
+       See           deal list line 3, statement line 3
+       Credit        80,000.00 -> 120,000.00
+       Commission    4,000.00 -> 6,000.00
+       Earned as     120,000.00 at 5%
+       Direct value  +2,000.00
+       Later deals   +1,200.00
+         2026-12-01 Stark: +1,200.00
+           was 75,000.00 at 5% + 55,000.00 at 8%
+           now 35,000.00 at 5% + 95,000.00 at 8%
+
+    3. 2026-11-02 Hooli: only half credited
+       See           deal list line 4, statement line 4
+       Credit        25,000.00 -> 50,000.00
+       Commission    1,250.00 -> 2,500.00
+       Earned as     50,000.00 at 5%
+       Direct value  +1,250.00
+       Later deals   +1,550.00
+         2026-12-01 Stark: +1,550.00
+           was 35,000.00 at 5% + 95,000.00 at 8%
+           now 10,000.00 at 5% + 100,000.00 at 8% + 20,000.00 at 12%
+
+    4. 2026-12-01 Stark: not paid at the plan's rates
+       See           deal list line 5, statement line 5
+       Credit        130,000.00 -> 130,000.00
+       Commission    6,850.00 -> 10,900.00
+       Earned as     10,000.00 at 5% + 100,000.00 at 8% + 20,000.00 at 12%
+       Direct value  +4,050.00
+       Later deals   0.00
+
+    PAIRS
+
+      Line  Deal list  Date        Line  Statement  Date
+         2  Acme       2026-10-05     2  Acme       2026-10-05
+         3  Globex     2026-10-19     3  Globex     2026-10-19
+         4  Hooli      2026-11-02     4  Hooli      2026-11-02
+         5  Stark      2026-12-01     5  Stark      2026-12-01
+
+    """
+  check_report(listed, stated, stdout)
+}

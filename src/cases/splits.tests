@@ -171,3 +171,100 @@ test "an uphold reaches all of a split order, and other splits need a decision" 
     """
   check_report(listed, stated, stdout, decided)
 }
+
+test "a line that two orders would take joins neither" with scenarios {
+  listed = """
+    2026-10-05,Acme,50000,,,SO-1
+    2026-10-06,Acme,70000,,,SO-2
+    """
+  stated = """
+    2026-10-05,Acme,40000,2000,SO-1
+    2026-10-06,Acme,60000,3000,SO-2
+    2026-10-20,Acme,10000,500,
+    """
+  stdout = """
+    For 2026-10-01 to 2026-12-31, the statement paid 5,500.00.
+
+      Direct value of corrections  500.00
+      Effect on later deals          0.00
+      Unexplained                    0.00
+      Disputed amount              500.00
+
+    CORRECTIONS, each starting from the ones before it
+
+    1. 2026-10-05 Acme: the amounts differ
+       See           deal list line 2, statement line 2
+       Credit        40,000.00 -> 50,000.00
+       Commission    2,000.00 -> 2,500.00
+       Earned as     50,000.00 at 5%
+       Direct value  +500.00
+       Later deals   0.00
+
+    2. 2026-10-06 Acme: the amounts differ
+       See           deal list line 3, statement line 3
+       Credit        60,000.00 -> 70,000.00
+       Commission    3,000.00 -> 3,500.00
+       Earned as     70,000.00 at 5%
+       Direct value  +500.00
+       Later deals   0.00
+
+    3. 2026-10-20 Acme: not on the deal list
+       See           statement line 4
+       Credit        10,000.00 -> 0.00
+       Commission    500.00 -> 0.00
+       Direct value  -500.00
+       Later deals   0.00
+
+    PAIRS
+
+      Line  Deal list  Date        Line  Statement  Date
+         2  Acme       2026-10-05     2  Acme       2026-10-05
+         3  Acme       2026-10-06     3  Acme       2026-10-06
+
+    """
+  check_report(listed, stated, stdout)
+}
+
+test "an apart keeps an extra chargeback under a refund's ref standing" with scenarios {
+  listed = """
+    2026-10-05,Acme,100000,,,SO-1
+    2026-11-02,Acme,-10000,,,SO-1
+    """
+  stated = """
+    2026-10-05,Acme,100000,5000,SO-1
+    2026-11-02,Acme,-6000,-300,SO-1
+    2026-11-09,Acme,-4000,-200,SO-1
+    2026-12-01,Acme,-20000,-1000,SO-1
+    """
+  decided = "apart,3,5,A later cancellation"
+  stdout = """
+    For 2026-10-01 to 2026-12-31, the statement paid 3,500.00.
+
+      Direct value of corrections      0.00
+      Effect on later deals            0.00
+      Unexplained                  1,000.00
+      Disputed amount              1,000.00
+
+    There are no corrections.
+
+    UNEXPLAINED, with no correction made
+
+    Chargebacks and bonuses that only the statement has, and lines they may offset: +1,000.00
+      2026-12-01 Acme (statement line 5): credited -20,000.00, paid -1,000.00
+
+    DECISIONS
+
+    Line 2, apart: A later cancellation
+      2026-11-02 Acme (deal list line 3): listed -10,000.00
+      2026-12-01 Acme (statement line 5): credited -20,000.00, paid -1,000.00
+
+    PAIRS
+
+      Line  Deal list  Date        Line  Statement  Date
+         2  Acme       2026-10-05     2  Acme       2026-10-05
+         3  Acme       2026-11-02     3  Acme       2026-11-02
+         3  Acme       2026-11-02     4  Acme       2026-11-09
+
+    """
+  check_report(listed, stated, stdout, decided)
+}
