@@ -1,13 +1,12 @@
-import ./samples { paid, sold }
+import ./samples { Quarter, paid, sold }
 import ./money
 
 // Each row's name in date order, with its hold if the accepts leave it one.
 fn holds(deals: [sheets.Deal], lines: [Line], rows: [Str]) -> Text {
-  files = samples.numbered(deals, lines)
-  decided = files.decide(rows)
-  items = timeline.build(files.deals, files.lines, samples.plan, decided)
-  check(items, decided)
-  release(items, decided)
+  quarter = Quarter(deals, lines, rows)
+  items = quarter.items()
+  check(items, quarter.decided)
+  release(items, quarter.decided)
     .map(item => "{item.source.label().customer} {item.hold?.name else "open"}")
     .join(", ")
 }

@@ -1,5 +1,5 @@
 import random
-import ./samples { Files, paid, sold }
+import ./samples { Files, Quarter, paid, sold }
 
 fn findings_of(deals: [Deal], lines: [Line], complaint: Amount? = none) -> Findings {
   explain(deals, lines, samples.plan, complaint)
@@ -163,14 +163,9 @@ test "no credit is taken twice, whichever of its customer's names each row uses"
   expect total(findings_of(deals, lines).corrections) == -100
 }
 
-fn decided_findings(deals: [Deal], lines: [Line], decisions: [Str]) -> Findings {
-  files = samples.numbered(deals, lines)
-  explain(files.deals, files.lines, samples.plan, none, files.decide(decisions))
-}
-
 test "an upheld line isn't corrected, but an earlier correction changes its rate" {
   deals = [sold(0, "A", 90_000), sold(9, "B", 40_000)]
-  found = decided_findings(deals, [paid(9, "B", 20_000, 1_000)], ["uphold,3,"])
+  found = Quarter(deals, [paid(9, "B", 20_000, 1_000)], ["uphold,3,"]).findings()
   expect found.corrections.size == 1 and found.corrections[0].on_later_deals() == 300
   expect total(found.upheld) == 1_600 and found.unexplained() == 0
 }
@@ -183,20 +178,22 @@ test "a held line takes an effect only if it was paid within a cent of the plan"
 
 test "no other row's figure has an effect on a line that keeps what it was paid" {
   deals = [sold(-1, "A", 100_000), sold(9, "B", 20_000)]
-  found = decided_findings(deals, [paid(9, "B", 20_000, 1_600)], ["uphold,3,"])
+  found = Quarter(deals, [paid(9, "B", 20_000, 1_600)], ["uphold,3,"]).findings()
   expect total(found.upheld) == 0 and found.unexplained() == 5_000
 }
 
 test "upheld and held rows are valued in one date order" {
   (day, upheld, unexplained) = each((-1, 2_900, 4_500), (92, 2_000, 5_400))
-  found = decided_findings([sold(day, "A", 90_000), sold(9, "B", 40_000)], [], ["uphold,3,"])
+  found = Quarter([sold(day, "A", 90_000), sold(9, "B", 40_000)], [], ["uphold,3,"]).findings()
   expect total(found.upheld) == Money(upheld) and found.unexplained() == Money(unexplained)
 }
 
 test "an upheld row still holds the rows that it held" {
   lines = [paid(1, "A", 700, 35), paid(9, "A", -200, -10)]
-  expect decided_findings([], lines, ["uphold,,3"]).corrections.is_empty()
-  expect decided_findings([sold(-1, "A", 3_000)], lines[..1], ["uphold,2,"]).corrections.is_empty()
+  expect Quarter([], lines, ["uphold,,3"]).findings().corrections.is_empty()
+  expect Quarter([sold(-1, "A", 3_000)], lines[..1], ["uphold,2,"])
+    .findings().corrections
+    .is_empty()
 }
 
 // A decision's rows are counted round each file, so that any choice names one.
@@ -230,7 +227,7 @@ fn Ruling.text(self) -> Text {
 
 fn ruled_findings(files: Files, rulings: [Ruling]) -> Findings {
   texts = rulings.map(ruling => ruling.text())
-  explain(files.deals, files.lines, samples.plan, none, files.decide(texts.map(text => text[..])))
+  Quarter(files.deals, files.lines, texts.map(text => text[..])).findings()
 }
 
 // Each deal and line that PAIRS would show, by their numbers.
@@ -443,11 +440,8 @@ test "the decisions' order changes no figure" (review: Review, seed: u64) {
 
 test "an accept that the pairing rules out is named ahead of a row that two upholds reach" {
   rows: List<Str> = ["uphold,,2", "uphold,,2", "accept,2,"]
-  expect decided_findings(
-    [sold(0, "A", 100)],
-    [paid(0, "A", 100, 5)],
-    rows,
-  ) fails decisions.Refusal { row: 4, fault: :already_paired(2, 2) }
+  quarter = Quarter([sold(0, "A", 100)], [paid(0, "A", 100, 5)], rows)
+  expect quarter.findings() fails decisions.Refusal { row: 4, fault: :already_paired(2, 2) }
 }
 
 // What the item at `at` earns once all the corrections are made.
@@ -546,7 +540,7 @@ test "a split order that was rightly paid gets no correction, whatever is held" 
   if trouble is :bonus { lines.push(paid(start + 5, name, 0, 250)) }
   if trouble is :chargeback { lines.push(paid(start + 60, "Initech#9", -7, -0.35)) }
   rows: List<Str> = if trouble is :uphold { ["uphold,,2"] } else { [] }
-  found = decided_findings(deals, lines, rows)
+  found = Quarter(deals, lines, rows).findings()
   expect found.corrections.is_empty() and found.upheld.is_empty()
   expect links(found).size == parts.size
 }

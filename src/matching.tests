@@ -1,10 +1,10 @@
 import ./money { Money }
-import ./samples { paid, sold }
+import ./samples { Quarter, paid, sold }
 
 // Each group's deals and lines, by their line numbers, as in "2=2+3".
 fn grown(deals: [Deal], lines: [Line], decisions: [Str] = []) -> Text {
-  files = samples.numbered(deals, lines)
-  find(files.deals, files.lines, samples.plan, files.decide(decisions)).grouped.all
+  Quarter(deals, lines, decisions)
+    .matched().grouped.all
     .map(group => {
       listed = group.deals.map(deal => "{deal.label.row}").join("+")
       "{listed}={group.lines.map(line => "{line.label.row}").join("+")}"
@@ -82,12 +82,12 @@ test "if two pairs would take the same row, neither takes any" {
 }
 
 test "a bonus that a joining deal would have had goes to the next deal" {
-  files = samples.numbered(
+  quarter = Quarter(
     [sold(5, "A#1", 60), sold(9, "A#1", 40), sold(12, "A#2", 7)],
     [paid(5, "A#1", 100), paid(9, "A", 0, 5)],
   )
-  found = find(files.deals, files.lines, samples.plan, Decisions())
-  expect found.deals == files.deals[2..] and found.pairs.deals is [:paired(_)]
+  found = quarter.matched()
+  expect found.deals == quarter.deals[2..] and found.pairs.deals is [:paired(_)]
 }
 
 // There are few choices, so that rows often pair, tie and join.

@@ -1,4 +1,4 @@
-import ./samples { paid, sold }
+import ./samples { Quarter, paid, sold }
 
 fn report_of(
   deals: [Deal],
@@ -6,10 +6,8 @@ fn report_of(
   complaint: money.Amount? = none,
   decisions: [Str] = [],
 ) -> Text {
-  files = samples.numbered(deals, lines)
-  plan = samples.plan
-  decided = files.decide(decisions)
-  write(disputes.explain(files.deals, files.lines, plan, complaint, decided), decided, plan)
+  quarter = Quarter(deals, lines, decisions)
+  write(quarter.findings(complaint), quarter.decided, samples.plan)
 }
 
 test "a correction shows its direct value and each later deal that it changes" {

@@ -1,11 +1,14 @@
-// Short ways to write a plan, deals, lines and decisions in tests.
+// Short ways to write a plan, deals, lines and decisions in tests, and to run each stage on them.
 import time { Date }
 import ./decisions { Decisions }
+import ./disputes { Findings }
+import ./matching { Matching }
 import ./money { Amount, Percent }
 import ./plans { Months, Plan }
 import ./rates { Level, Rates }
 import ./references
 import ./sheets { Deal, Label, Line }
+import ./timeline { Item }
 
 // It pays 5% up to 100,000, then 8% up to 150,000, and then 12%.
 pub const plan = Plan {
@@ -54,4 +57,20 @@ pub fn numbered(take deals: List<Deal>, take lines: List<Line>) -> Files {
 pub fn Files.decide(self, rows: [Str]) -> Decisions {
   text = "decision,deals,lines,reason\n" + rows.map(row => "{row},why\n").join("")
   decisions.parse(text, @deals, @lines)
+}
+
+// A quarter's rows under the sample plan, and the decisions about them.
+pub data Quarter { deals: List<Deal>, lines: List<Line>, decided: Decisions }
+
+// `rows` has the decisions, which name the deals and lines by their line numbers, from 2.
+pub fn Quarter.new(deals: [Deal], lines: [Line], rows: [Str] = []) -> Quarter {
+  files = numbered(deals, lines)
+  Quarter { deals: files.deals, lines: files.lines, decided: files.decide(rows) }
+}
+
+pub fn Quarter.matched(self) -> Matching { matching.find(@deals, @lines, plan, @decided) }
+pub fn Quarter.items(self) -> List<Item> { timeline.build(@deals, @lines, plan, @decided) }
+
+pub fn Quarter.findings(self, complaint: Amount? = none) -> Findings {
+  disputes.explain(@deals, @lines, plan, complaint, @decided)
 }

@@ -1,11 +1,11 @@
 import time
 import ./references
-import ./samples { paid, sold }
+import ./samples { Quarter, paid, sold }
 
-// `decisions` names the rows by their line numbers, which start at 2.
+// Each item as DEAL=LINE, or DEALS~LINE if it's in a group, and then its hold.
 fn outline(deals: [Deal], lines: [Line], decisions: [Str] = []) -> Text {
-  files = samples.numbered(deals, lines)
-  build(files.deals, files.lines, samples.plan, files.decide(decisions))
+  Quarter(deals, lines, decisions)
+    .items()
     .map(item => {
       sides = match item.source {
         :both(deal, line) => "{deal.label.customer}={line.label.customer}"
@@ -295,13 +295,7 @@ test "a pair's reduction is held just if a chargeback reaches one of its names, 
 
   held = [charged]
     + drawn.map(order => order.names()).filter(names => names.has(charged)).flat_map(names => names)
-  files = samples.numbered(deals, lines)
-  for item in build(
-    files.deals,
-    files.lines,
-    samples.plan,
-    files.decide(rows.map(row => row[..])),
-  ) {
+  for item in Quarter(deals, lines, rows.map(row => row[..])).items() {
     [deal] = item.source.deals() else continue
     expect (item.hold is some(:adjustment))
       == drawn[deal.label.row - 2].names().any(name => held.has(name))

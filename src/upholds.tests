@@ -1,9 +1,9 @@
-import ./samples { paid, sold }
+import ./samples { Quarter, paid, sold }
 
 // A is paired with two lines, and B automatically. C is in a tie, and D and E have no partners.
 // Returns each upheld item's name, and the line of its uphold.
 fn upheld(decisions: [Str]) -> Text {
-  files = samples.numbered(
+  quarter = Quarter(
     [sold(0, "A", 30), sold(10, "B", 70), sold(21, "C", 110), sold(30, "D", 170)],
     [
       paid(0, "A1", 20),
@@ -13,11 +13,11 @@ fn upheld(decisions: [Str]) -> Text {
       paid(22, "C West", 110),
       paid(40, "E", 190),
     ],
+    decisions + ["pair,2,2 3"],
   )
-  decided = files.decide(decisions + ["pair,2,2 3"])
-  items = timeline.build(files.deals, files.lines, samples.plan, decided)
+  items = quarter.items()
   var found = List<Text>()
-  for at, by in find(items, decided) {
+  for at, by in find(items, quarter.decided) {
     if by is some(row) { found.push("{items[at].source.label().customer} {row}") }
   }
 
