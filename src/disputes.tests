@@ -1,5 +1,6 @@
-import random
-import ./samples { Files, Quarter, paid, sold }
+import ./models/pay { Drawn, model_commission, model_pay }
+import ./models/rulings { links }
+import ./samples { Quarter, paid, sold }
 
 fn findings_of(deals: [Deal], lines: [Line], complaint: Amount? = none) -> Findings {
   explain(deals, lines, samples.plan, complaint)
@@ -28,43 +29,6 @@ test "opening sales count toward the levels" {
 }
 
 test "there's nothing to dispute in two empty files" { expect findings_of([], []).disputed == 0 }
-
-// There are few choices, so that rows often pair and tie. The amounts are whole dollars under every
-// reading, so that the model needn't round.
-type Choice = Int where 0 <= it < 5
-data Drawn { day: Choice, customer: Choice, amount: Choice, extra: Choice }
-
-const days = [-1, 0, 1, 2, 50]
-const customers = ["Acme", "Acme Europe", "Globex", "Globex#1", "Hooli#1"]
-const amounts: List<Amount> = [-30_000, 0, 30_000, 60_000, 120_000]
-const commissions: List<Amount> = [0, 1_500, 3_000, 4_500, -1_500]
-
-fn Drawn.deal(self) -> Deal {
-  months = if @extra >= 3 { 36 } else { 12 }
-  share: money.Percent = if @extra is 2 | 3 { 50 } else { 100 }
-  sold(days[@day], customers[@customer], amounts[@amount], months, share)
-}
-
-fn Drawn.line(self) -> Line {
-  paid(days[@day], customers[@customer], amounts[@amount], commissions[@extra])
-}
-
-// What the sample plan pays on a deal list, worked out from its total alone.
-fn model_commission(deals: [Deal]) -> Money {
-  var dollars = 0
-  for deal in deals {
-    var credit = deal.amount.units / 100
-    if deal.months == 36 { credit = credit / 3 + credit * 2 / 3 / 4 }
-    dollars += if deal.share == 50 { credit / 2 } else { credit }
-  }
-
-  model_pay(Money(dollars))
-}
-
-fn model_pay(sales: Money) -> Money {
-  dollars = sales.units / 100
-  Money.units(5 * dollars + 3 * max(dollars - 100_000, 0) + 4 * max(dollars - 150_000, 0))
-}
 
 test "the disputed amount is the deal list's commission less the statement's" (
   listed: List<Drawn>,
@@ -196,308 +160,10 @@ test "an upheld row still holds the rows that it held" {
     .is_empty()
 }
 
-// A decision's rows are counted round each file, so that any choice names one.
-data DrawnDecision { kind: decisions.Kind, deals: [u8; 3], lines: [u8; 3], shape: Shape }
-type Shape = Int where 0 <= it < 8
-
-// How many deals and lines a decision names, at most.
-const shapes = [(1, 1), (1, 2), (1, 3), (2, 1), (3, 1), (2, 2), (1, 0), (0, 1)]
-
-// A decision as the model sees it, by its rows' line numbers.
-data Ruling { kind: decisions.Kind, deals: List<Int>, lines: List<Int> }
-
-fn drawn_rows(choices: [u8], row_count: Int) -> List<Int> {
-  if row_count == 0 { return [] }
-  Set.of(choices.map(choice => 2 + Int(choice) % row_count)).keys()
-}
-
-fn DrawnDecision.ruling(self, files: Files) -> Ruling {
-  (deal_count, line_count) = shapes[@shape]
-  Ruling {
-    kind: @kind,
-    deals: drawn_rows(@deals[..deal_count], files.deals.size),
-    lines: drawn_rows(@lines[..line_count], files.lines.size),
-  }
-}
-
-fn Ruling.text(self) -> Text {
-  cells = [@deals, @lines].map(rows => rows.map(row => "{row}").join(" "))
-  "{@kind.name},{cells.join(",")}"
-}
-
-fn ruled_findings(files: Files, rulings: [Ruling]) -> Findings {
-  texts = rulings.map(ruling => ruling.text())
-  Quarter(files.deals, files.lines, texts.map(text => text[..])).findings()
-}
-
-// Each deal and line that PAIRS would show, by their numbers.
-fn links(found: Findings) -> List<(Int, Int)> {
-  found.items.flat_map(item => match item.source.stated_line() {
-    some(line) => item.source.deals().map(deal => (deal.label.row, line.label.row))
-    none => List<(Int, Int)>()
-  })
-}
-
-// The ruling, grown until it has every row of each named row's pair.
-fn Ruling.reach(self, linked: [(Int, Int)]) -> Ruling {
-  var reach = copy self
-  for _ in 0..2 {
-    for (deal, line) in linked {
-      if reach.deals.has(deal) { reach.lines.push_unique(line) }
-      if reach.lines.has(line) { reach.deals.push_unique(deal) }
-    }
-  }
-
-  reach
-}
-
-fn Ruling.is_well_formed(self, files: Files) -> Bool {
-  deals = @deals.map(row => files.deals[row - 2])
-  lines = @lines.map(row => files.lines[row - 2])
-  are_returns = deals.map(deal => deal.amount < 0)
-    + lines.filter(line => line.credit != 0).map(line => line.credit < 0)
-  match @kind {
-    :uphold => deals.size + lines.size > 0
-    :accept => deals.size > 0 and lines.size == 0
-    :apart => min(deals.size, lines.size) > 0
-    :pair => min(deals.size, lines.size) == 1
-      and Set.of(are_returns).size == 1
-      and lines.all(line => line.credit != 0 or line.commission == 0)
-  }
-}
-
-// Whether the file has none of the faults that README.md lists.
-fn can_be_obeyed(rulings: [Ruling], files: Files) -> Bool {
-  if not rulings.all(ruling => ruling.is_well_formed(files)) { return false }
-  pairs = rulings.filter(ruling => ruling.kind is :pair)
-  if not are_disjoint(pairs) { return false }
-  for apart in rulings.filter(ruling => ruling.kind is :apart) {
-    if pairs.any(pair => overlap(pair.deals, apart.deals) and overlap(pair.lines, apart.lines)) {
-      return false
-    }
-  }
-
-  paired = ruled_findings(files, rulings.filter(ruling => ruling.kind is :pair | :apart))
-  for accept in rulings.filter(ruling => ruling.kind is :accept) {
-    if accept.deals.any(row => may_be_paid(row, files, rulings, paired)) { return false }
-    if rulings.count(other => other.kind is not :apart and overlap(other.deals, accept.deals)) > 1 {
-      return false
-    }
-  }
-
-  linked = links(paired)
-  are_disjoint(rulings.filter(ruling => ruling.kind is :uphold).map(ruling => ruling.reach(linked)))
-}
-
-// Whether the deal is in a pair or a tie, or a free line for its customer may have paid it or taken
-// it back. The drawn customers are related just if they have the same first letter.
-fn may_be_paid(row: Int, files: Files, rulings: [Ruling], paired: Findings) -> Bool {
-  deal = files.deals[row - 2]
-  linked = links(paired)
-  if linked.any(link => link.0 == row) { return true }
-  if paired.items.any(item => item.source.is_for(deal) and item.hold is some(:unresolved)) {
-    return true
-  }
-
-  aparts = rulings.filter(ruling => ruling.kind is :apart and ruling.deals.has(row))
-  free = files.lines.filter(line => {
-    not linked.any(link => link.1 == line.label.row)
-      and not aparts.any(apart => apart.lines.has(line.label.row))
-  })
-
-  if deal.amount < 0 {
-    is_held = paired.items.any(item => item.source.is_for(deal) and item.hold is not none)
-    return is_held and free.any(line => {
-      (line.credit < 0 or (line.credit == 0 and line.commission < 0))
-        and are_one_customer(deal, line, files, rulings, linked)
-    })
-  }
-
-  free.any(line => {
-    (line.credit > 0 or (line.credit == 0 and line.commission != 0))
-      and deal.label.customer[0] == line.label.customer[0]
-      and time.days_between(deal.label.date, line.label.date).abs() <= 31
-  })
-}
-
-// Whether a name or a ref links the deal and the line, directly or through the rows of one pair.
-fn are_one_customer(
-  deal: Deal,
-  line: Line,
-  files: Files,
-  rulings: [Ruling],
-  linked: [(Int, Int)],
-) -> Bool {
-  if are_alike(deal.label, line.label, false) { return true }
-  linked.any(link => {
-    pair = Ruling { kind: :pair, deals: [link.0], lines: [] }.reach(linked)
-    deals = pair.deals.map(row => files.deals[row - 2].label)
-    lines = pair.lines.map(row => files.lines[row - 2].label)
-    has_deal = deals.any(other => are_alike(other, deal.label, false))
-      or lines.any(other => are_alike(other, deal.label, are_apart(deal.label, other, rulings)))
-    has_line = lines.any(other => are_alike(other, line.label, false))
-      or deals.any(other => are_alike(other, line.label, are_apart(other, line.label, rulings)))
-    has_deal and has_line
-  })
-}
-
-fn are_alike(a: sheets.Label, b: sheets.Label, is_apart: Bool) -> Bool {
-  a.customer[0] == b.customer[0]
-    or (a.reference is not none and a.reference == b.reference and not is_apart)
-}
-
-fn are_apart(deal: sheets.Label, line: sheets.Label, rulings: [Ruling]) -> Bool {
-  rulings.any(
-    apart => apart.kind is :apart and apart.deals.has(deal.row) and apart.lines.has(line.row)
-  )
-}
-
-fn overlap(ours: [Int], theirs: [Int]) -> Bool { ours.any(row => theirs.has(row)) }
-
-fn are_disjoint(rulings: [Ruling]) -> Bool {
-  rows = rulings.flat_map(ruling => ruling.deals + ruling.lines.map(row => -row))
-  Set.of(rows).size == rows.size
-}
-
-// A quarter with up to six rows a side and eight decisions.
-data Review { listed: SixRows, stated: SixRows, decided: EightDecisions }
-type SixRows = List<Drawn> where it.size <= 6
-type EightDecisions = List<DrawnDecision> where it.size <= 8
-
-fn Review.files(self) -> Files {
-  samples.numbered(@listed.map(drawn => drawn.deal()), @stated.map(drawn => drawn.line()))
-}
-
-// The decisions that the model accepts. The program has to refuse each of the others.
-fn Review.rulings(self) -> List<Ruling> {
-  files = @files()
-  var kept = List<Ruling>()
-  for drawn in @decided {
-    longer = kept + [drawn.ruling(files)]
-    if can_be_obeyed(longer, files) {
-      kept = longer
-    } else {
-      expect ruled_findings(files, longer) fails decisions.Refusal { .. }
-    }
-  }
-
-  kept
-}
-
-fn Ruling.has_row_of(self, item: Item) -> Bool {
-  item.source.deals().any(deal => @deals.has(deal.label.row))
-    or (item.source.stated_line() is some(line) and @lines.has(line.label.row))
-}
-
-fn check_missing(deal: Deal, found: Findings) {
-  at = found.items.find_where(item => item.source.is_for(deal)) else panic("each deal has an item")
-  expect found.items[at].source is :deal_only(_)
-  expect found.items[at].hold is none and found.upheld_by[at] is none
-  expect found.corrections.filter(effect => effect.at == at).sum(effect => effect.added_sales())
-    == deal.credit(samples.plan)
-}
-
-test "every decision is obeyed, or the file is refused" (review: Review) {
-  files = review.files()
-  rulings = review.rulings()
-  found = ruled_findings(files, rulings)
-  linked = links(found)
-  for at, ruling in rulings {
-    named = linked.filter(((deal, line)) => ruling.deals.has(deal) and ruling.lines.has(line))
-    reach = ruling.reach(linked)
-    match ruling.kind {
-      :pair => expect reach == ruling and named.size == ruling.deals.size * ruling.lines.size
-      :apart => expect named.is_empty()
-      :accept => for row in ruling.deals { check_missing(files.deals[row - 2], found) }
-      :uphold => for position, item in found.items {
-        expect (found.upheld_by[position] == at + 2) == reach.has_row_of(item)
-      }
-    }
-  }
-
-  expect found.corrections.all(effect => found.upheld_by[effect.at] is none)
-  expect found.items
-    == ruled_findings(files, rulings.filter(ruling => ruling.kind is not :uphold)).items
-}
-
-test "no decision changes the disputed amount, and the figures add up to it" (review: Review) {
-  files = review.files()
-  found = ruled_findings(files, review.rulings())
-  expect found.disputed == model_commission(files.deals) - files.lines.sum(line => line.commission)
-  expect total(found.corrections) + total(found.upheld) + found.unexplained() == found.disputed
-}
-
-test "the decisions' order changes no figure" (review: Review, seed: u64) {
-  files = review.files()
-  rulings = review.rulings()
-  var shuffled = copy rulings, rng = random.new(seed)
-  rng.shuffle(edit shuffled)
-  (ours, theirs) = (ruled_findings(files, rulings), ruled_findings(files, shuffled))
-  expect Findings { ..ours, upheld_by: theirs.upheld_by } == theirs
-  expect ours.upheld_by.map(by => by.map(row => rulings[row - 2]))
-    == theirs.upheld_by.map(by => by.map(row => shuffled[row - 2]))
-}
-
 test "an accept that the pairing rules out is named ahead of a row that two upholds reach" {
   rows: List<Str> = ["uphold,,2", "uphold,,2", "accept,2,"]
   quarter = Quarter([sold(0, "A", 100)], [paid(0, "A", 100, 5)], rows)
   expect quarter.findings() fails decisions.Refusal { row: 4, fault: :already_paired(2, 2) }
-}
-
-// What the item at `at` earns once all the corrections are made.
-fn Findings.earned(self, at: Size) -> Money {
-  var earned = stated_entry(@items[at].source).commission
-  for effect in @corrections {
-    if effect.at == at { earned += effect.direct() }
-    earned += effect.shifts.filter(shift => shift.at == at).sum(shift => shift.change)
-  }
-
-  earned
-}
-
-// The sales before the item at `at`, once all the corrections are made.
-fn Findings.sales_before(self, at: Size) -> Money {
-  @items[..at].sum(item => item.source.stated_credit())
-    + @corrections.filter(effect => effect.at < at).sum(effect => effect.added_sales())
-}
-
-test "an accepted deal earns what the plan pays, and changes no earlier deal or other hold" (
-  review: Review,
-) {
-  files = review.files()
-  rulings = review.rulings()
-  before = ruled_findings(files, rulings)
-  for deal in files.deals {
-    longer = rulings + [Ruling { kind: :accept, deals: [deal.label.row], lines: [] }]
-    if not can_be_obeyed(longer, files) {
-      expect ruled_findings(files, longer) fails decisions.Refusal { .. }
-      continue
-    }
-
-    after = ruled_findings(files, longer)
-    at = after.items.find_where(item => item.source.is_for(deal)) else panic("it has an item")
-    var items = copy before.items
-    items[at].hold = none
-    expect after.items == items and after.upheld_by == before.upheld_by
-    for earlier in 0..at { expect after.earned(earlier) == before.earned(earlier) }
-
-    sales = before.sales_before(at)
-    expect after.earned(at) == model_pay(sales + deal.credit(samples.plan)) - model_pay(sales)
-    if before.items[at].hold is none { expect after == before }
-  }
-}
-
-test "a held or upheld line earns what it was paid, or else what the plan pays" (review: Review) {
-  found = ruled_findings(review.files(), review.rulings())
-  for at, item in found.items {
-    line = item.source.stated_line() else continue
-    if item.hold is none and found.upheld_by[at] is none { continue }
-    stated_sales = found.items[..at].sum(earlier => earlier.source.stated_credit())
-    error = line.commission - (model_pay(stated_sales + line.credit) - model_pay(stated_sales))
-    sales = found.sales_before(at)
-    by_plan = model_pay(sales + line.credit) - model_pay(sales)
-    expect found.earned(at) == if error == 0 { by_plan } else { line.commission }
-  }
 }
 
 // An order in two to four parts. Its first part is on the order's day, and the others come later.
