@@ -1,23 +1,36 @@
 #!/bin/sh
-# Runs the built program, $PROGRAM, on the example and on a very large quarter.
+# Runs the built program, $PROGRAM, on README.md's examples, on a full disk, and on several quarters
+# of thousands of rows.
 set -e
 example=$(dirname "$0")/../example
 
-"$PROGRAM" --deals "$example/deals.csv" --statement "$example/statement.csv" \
-  --plan "$example/plan.json" --disputed 10,000 > report
+# Usage: dispute DEALS STATEMENT [OPTION]...
+dispute() {
+  deals=$1 statement=$2
+  shift 2
+  "$PROGRAM" --deals "$deals" --statement "$statement" --plan "$example/plan.json" "$@"
+}
+
+dispute_example() { dispute "$example/deals.csv" "$example/statement.csv" "$@"; }
+
+# Usage: fails_with CODE MESSAGE COMMAND...
+fails_with() {
+  expected=$1 message=$2 code=0
+  shift 2
+  "$@" 2> errors || code=$?
+  [ "$code" = "$expected" ]
+  grep -q "$message" errors
+}
+
+dispute_example --disputed 10,000 > report
 diff "$example/report.txt" report
 
-"$PROGRAM" --deals "$example/deals.csv" --statement "$example/statement.csv" \
-  --plan "$example/plan.json" --decisions "$example/decisions.csv" > report
+dispute_example --decisions "$example/decisions.csv" > report
 diff "$example/settled.txt" report
 
 # A report that can't be written must not look like a success.
 if [ -w /dev/full ]; then
-  code=0
-  "$PROGRAM" --deals "$example/deals.csv" --statement "$example/statement.csv" \
-    --plan "$example/plan.json" > /dev/full 2> errors || code=$?
-  [ "$code" = 3 ]
-  grep -q 'the report is incomplete' errors
+  fails_with 3 'the report is incomplete' dispute_example > /dev/full
 fi
 
 # The list has 5,000 deals of 100.00. The statement has every other one, and pays them all at 5%.
@@ -30,7 +43,7 @@ awk 'BEGIN {
     if (i % 2) print date ",CUSTOMER " i " LLC,100,5" > "statement.csv"
   }
 }'
-"$PROGRAM" --deals deals.csv --statement statement.csv --plan "$example/plan.json" > report
+dispute deals.csv statement.csv > report
 
 # The plan pays 10,000 + 8,000 + 24,000 on 500,000, and the statement paid 12,500.
 grep -q '^  Disputed amount  *29,500.00$' report
@@ -46,8 +59,7 @@ awk 'BEGIN {
   print "apart," deals "," second ",Other customers"
   for (i = 3; i <= 5001; i++) print "uphold," i ",,Never signed"
 }' > decisions.csv
-"$PROGRAM" --deals deals.csv --statement statement.csv --plan "$example/plan.json" \
-  --decisions decisions.csv > report
+dispute deals.csv statement.csv --decisions decisions.csv > report
 
 # Only the one deal's 5.00 is left of the 12,500.00 that was paid. The statement's sales were 50,000
 # past the first level, so 3% of that shows as an effect on later deals.
@@ -63,8 +75,7 @@ awk 'BEGIN {
   print "decision,deals,lines,reason"
   for (i = 2; i <= 5000; i += 2) print "accept," i ",,Signed a day early"
 }' > decisions.csv
-"$PROGRAM" --deals early.csv --statement statement.csv --plan "$example/plan.json" \
-  --decisions decisions.csv > report
+dispute early.csv statement.csv --decisions decisions.csv > report
 
 grep -q '^  Disputed amount  *29,500.00$' report
 grep -q '^  Unexplained  *0.00$' report
@@ -80,7 +91,7 @@ awk 'BEGIN {
     print "2027-01-02,Customer " i ",20,1,SO-" i > "statement.csv"
   }
 }'
-"$PROGRAM" --deals deals.csv --statement statement.csv --plan "$example/plan.json" > report
+dispute deals.csv statement.csv > report
 
 grep -q '^There are no corrections.$' report
 grep -q '^  Disputed amount  *0.00$' report
@@ -100,15 +111,11 @@ awk 'BEGIN {
     print "accept," 2 * i ",,Missed last quarter" > "decisions.csv"
   }
 }'
-"$PROGRAM" --deals deals.csv --statement statement.csv --plan "$example/plan.json" \
-  --decisions decisions.csv > report
+dispute deals.csv statement.csv --decisions decisions.csv > report
 
 grep -q '^  Direct value of corrections  *-2,500.00$' report
 
 # One chargeback for the first customer stops them.
 echo '2026-12-31,Acme,-2,-0.10,' >> statement.csv
-code=0
-"$PROGRAM" --deals deals.csv --statement statement.csv --plan "$example/plan.json" \
-  --decisions decisions.csv > report 2> errors || code=$?
-[ "$code" = 1 ]
-grep -q 'could be statement line 5002,' errors
+fails_with 1 'could be statement line 5002,' \
+  dispute deals.csv statement.csv --decisions decisions.csv > report
