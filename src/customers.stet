@@ -34,6 +34,6 @@ pub fn Customer.new(row: Identity, pairs: [List<Identity>], decided: Decisions) 
 
 // Whether the line may have taken back this refund, whatever their dates and credits.
 pub fn Customer.may_repeat(self, line: Customer, decided: Decisions) -> Bool {
-  not @row.rules_out(line.row, decided)
+  not @row.is_other_order(line.row, decided)
     and (@pairs.has_any(line.pairs) or @row.may_share_customer(line.row, decided))
 }

@@ -59,8 +59,8 @@ fn stated_entry(source: Source) -> Entry {
 }
 
 // The statement's ledger. A line that's given no credit in `due` won't be corrected, so if it
-// wasn't paid by the plan it's fixed: it may already have the rate that an earlier correction would
-// give it.
+// wasn't paid by the plan it keeps its commission: it may already have the rate that an earlier
+// correction would give it.
 fn open_ledger(items: [Item], due: [Money?], plan: Plan) -> Ledger {
   require due.size == items.size
   claim result == as_stated(items, due, plan)
@@ -72,7 +72,7 @@ fn open_ledger(items: [Item], due: [Money?], plan: Plan) -> Ledger {
   }
 
   entries = List.filled_by(items.size, at => {
-    Entry { ..stated.entries[at], is_fixed: due[at] is none and stated.is_off_plan(at) }
+    Entry { ..stated.entries[at], keeps_commission: due[at] is none and stated.is_off_plan(at) }
   })
 
   Ledger { ..stated, entries }
@@ -94,7 +94,7 @@ spec fn as_stated(items: [Item], due: [Money?], plan: Plan) -> Ledger {
     credit = items[at].source.line()?.credit else 0
     commission = items[at].source.line()?.commission else 0
     error = commission.units - plan.rates.pay(stated_sales(items, at, plan), credit.units)
-    Entry { credit, commission, is_fixed: due[at] is none and not (-1 <= error <= 1) }
+    Entry { credit, commission, keeps_commission: due[at] is none and not (-1 <= error <= 1) }
   })
 
   Ledger { rates: plan.rates, opening_sales: plan.opening_sales, entries }

@@ -102,8 +102,8 @@ pub fn Identity.may_share_customer(self, other: Identity, decided: Decisions) ->
     or names.compare(@name, other.name) is not :unrelated
 }
 
-// Whether their references differ, or they're apart.
-pub fn Identity.rules_out(self, other: Identity, decided: Decisions) -> Bool {
+// Whether the rows are known to be different orders, since their refs differ or they're apart.
+pub fn Identity.is_other_order(self, other: Identity, decided: Decisions) -> Bool {
   (@reference is not none and other.reference is not none and @reference != other.reference)
     or @is_apart_from(other, decided)
 }
@@ -113,7 +113,7 @@ const max_days_to_explain = 31
 // Whether the line could be the payment for this deal from another quarter, whatever their credits.
 pub fn Identity.may_explain(self, line: Identity, decided: Decisions) -> Bool {
   time.days_between(@date, line.date).abs() <= max_days_to_explain
-    and not @rules_out(line, decided)
+    and not @is_other_order(line, decided)
     and names.compare(@name, line.name) is not :unrelated
 }
 

@@ -1,4 +1,4 @@
-// Pairs that may have several rows on one side: the decided ones, and those that grew.
+// A group is a pair that may have several rows on one side: a decided pair, or a grown one.
 import ./decisions { Decisions }
 import ./sheets { Deal, Line }
 

@@ -4,8 +4,8 @@ part proofs/ledgers
 import ./money { Money }
 import ./rates { Rates }
 
-// A fixed entry keeps its commission when an earlier one is corrected.
-pub data Entry { credit: Money, commission: Money, is_fixed: Bool = false }
+// With `keeps_commission`, correcting an earlier entry has no effect on this one.
+pub data Entry { credit: Money, commission: Money, keeps_commission: Bool = false }
 
 // The entries are in date order. A deal that the statement lacks starts as an entry of zeros.
 pub data Ledger { rates: Rates, opening_sales: Money, entries: List<Entry> }
@@ -67,7 +67,7 @@ pub spec fn Ledger.commission_at(self, at: Int, moved: Int) -> Int {
   require 0 <= at < @entries.size
 
   stated = @entries[at].commission.units
-  if @entries[at].is_fixed { stated } else { stated + @pay_at(at, moved) - @pay_at(at, 0) }
+  if @entries[at].keeps_commission { stated } else { stated + @pay_at(at, moved) - @pay_at(at, 0) }
 }
 
 // Whether `shifts` has just those entries from `first` on whose commission changes when `added`
@@ -106,7 +106,7 @@ spec fn Ledger.is_moved(self, start: Ledger, first: Size, moved: Int) -> Bool {
     and @entries.size == start.entries.size
     and every at in first..@entries.size {
       @entries[at].credit == start.entries[at].credit
-        and @entries[at].is_fixed == start.entries[at].is_fixed
+        and @entries[at].keeps_commission == start.entries[at].keeps_commission
         and @sales_at(at) == start.sales_at(at) + moved
         and @entries[at].commission.units == start.commission_at(at, moved)
     }
@@ -125,8 +125,8 @@ pub fn Ledger.is_off_plan(self, at: Size) -> Bool {
 }
 
 // Moves the entries from `first` on, which started at `sales`, up the plan's levels by
-// `added_sales`. Each that isn't fixed gets the difference that the plan makes, so an error of its
-// own stays for its own correction.
+// `added_sales`. Unless it keeps its commission, each gets the difference that the plan makes, so
+// an error of its own stays for its own correction.
 fn Ledger.shift(edit self, first: Size, sales: Money, added_sales: Money) -> List<Shift> {
   require first <= @entries.size
   proved require sales.units == @sales_at(first)
@@ -134,7 +134,8 @@ fn Ledger.shift(edit self, first: Size, sales: Money, added_sales: Money) -> Lis
   claim @rates == old @rates and @opening_sales == old @opening_sales
   claim @entries.size == old @entries.size and @entries[..first] == (old @entries)[..first]
   claim every at, entry in @entries {
-    entry.credit == (old @entries)[at].credit and entry.is_fixed == (old @entries)[at].is_fixed
+    entry.credit == (old @entries)[at].credit
+      and entry.keeps_commission == (old @entries)[at].keeps_commission
   }
 
   claim every shift in result { shift.at >= first }
@@ -156,7 +157,7 @@ fn Ledger.shift(edit self, first: Size, sales: Money, added_sales: Money) -> Lis
 
     credit = @entries[at].credit
     change = @rates.commission(reached + added_sales, credit) - @rates.commission(reached, credit)
-    if change != 0 and not @entries[at].is_fixed {
+    if change != 0 and not @entries[at].keeps_commission {
       @entries[at].commission += change
       shifts.push(Shift { at, sales: reached, credit, change })
     }
@@ -217,16 +218,16 @@ pub spec fn Ledger.is_wrong(self, at: Int, credits: [Money?]) -> Bool {
 }
 
 // Whether the entry at `at` has `credit` and earns what the plan pays for it. With no `credit`, it
-// has to keep the credit that it had in `start`, and its commission if it's fixed or else its
-// error.
+// has to keep the credit that it had in `start`, and either its commission or its error, as
+// `keeps_commission` says.
 pub spec fn Ledger.is_corrected(self, start: Ledger, at: Int, credit: Money?) -> Bool {
   require 0 <= at < @entries.size == start.entries.size
 
   was = start.entries[at]
-  if credit is none and was.is_fixed { return @entries[at] == was }
+  if credit is none and was.keeps_commission { return @entries[at] == was }
   error = if credit is none { was.commission.units - start.pay_at(at, 0) } else { 0 }
   @entries[at].credit == (credit else was.credit)
-    and @entries[at].is_fixed == was.is_fixed
+    and @entries[at].keeps_commission == was.keeps_commission
     and @entries[at].commission.units == @pay_at(at, 0) + error
 }
 

@@ -65,7 +65,7 @@ pub spec fn Pairing.is_mutual(self) -> Bool {
 }
 
 // One side of the candidate has a partner that's strictly more plausible.
-pub spec fn Pairing.rules_out(self, candidate: Candidate) -> Bool {
+pub spec fn Pairing.outranks(self, candidate: Candidate) -> Bool {
   (@deals.get(candidate.deal) is some(:paired(pair)) and pair.plausibility > candidate.plausibility)
     or (@lines.get(candidate.line) is some(:paired(pair))
       and pair.plausibility > candidate.plausibility)
@@ -83,23 +83,23 @@ pub spec fn Candidate.is_rivaled_by(self, rival: Candidate) -> Bool {
 
 // The candidate was chosen, or lost to a better pair, or has left both of its sides unresolved.
 pub spec fn Pairing.accounts_for(self, candidate: Candidate) -> Bool {
-  @has_pair(candidate) or @rules_out(candidate) or @leaves_open(candidate)
+  @has_pair(candidate) or @outranks(candidate) or @leaves_open(candidate)
 }
 
-pub spec fn Pairing.rules_out_rivals(self, candidate: Candidate, candidates: [Candidate]) -> Bool {
+pub spec fn Pairing.outranks_rivals(self, candidate: Candidate, candidates: [Candidate]) -> Bool {
   every rival in candidates {
-    if rival != candidate and candidate.is_rivaled_by(rival) { @rules_out(rival) }
+    if rival != candidate and candidate.is_rivaled_by(rival) { @outranks(rival) }
   }
 }
 
 // Whether an equally plausible candidate wants one of this one's sides, and no better pair has
 // settled the matter.
 pub spec fn Pairing.is_tied(self, a: Candidate, candidates: [Candidate]) -> Bool {
-  not @rules_out(a) and any b in candidates {
+  not @outranks(a) and any b in candidates {
     a != b
       and (a.deal == b.deal or a.line == b.line)
       and a.plausibility == b.plausibility
-      and not @rules_out(b)
+      and not @outranks(b)
   }
 }
 
@@ -133,7 +133,7 @@ pub fn pair_up(deal_count: Size, line_count: Size, candidates: [Candidate]) -> P
   claim every a in candidates {
     every b in candidates {
       if a != b and (a.deal == b.deal or a.line == b.line) and a.plausibility == b.plausibility {
-        result.deals[a.deal] is :unresolved or result.rules_out(a) or result.rules_out(b)
+        result.deals[a.deal] is :unresolved or result.outranks(a) or result.outranks(b)
       }
     }
   }
@@ -155,7 +155,7 @@ pub fn pair_up(deal_count: Size, line_count: Size, candidates: [Candidate]) -> P
   // No pair is made up, and a candidate is chosen if all of its rivals lost to better pairs.
   claim result.comes_from(candidates)
   claim every a in candidates {
-    if candidates.count_of(a) == 1 and result.rules_out_rivals(a, candidates) { result.has_pair(a) }
+    if candidates.count_of(a) == 1 and result.outranks_rivals(a, candidates) { result.has_pair(a) }
   }
 
   var pairing = Pairing {

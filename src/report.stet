@@ -129,7 +129,7 @@ fn describe(source: Source, plan: Plan) -> Text {
   "  {heading(source)} ({location(source)}): {credits(source, plan)}\n"
 }
 
-fn held_group(hold: Hold, findings: Findings, plan: Plan) -> Text {
+fn held_section(hold: Hold, findings: Findings, plan: Plan) -> Text {
   var items = List<Item>()
   for at, item in findings.items {
     if findings.hold_at(at) == hold { items.push(item) }
@@ -152,7 +152,7 @@ fn held_group(hold: Hold, findings: Findings, plan: Plan) -> Text {
 }
 
 fn unexplained(findings: Findings, plan: Plan) -> Text {
-  var text = Hold.all.map(hold => held_group(hold, findings, plan)).join("")
+  var text = Hold.all.map(hold => held_section(hold, findings, plan)).join("")
   if findings.unsupported != 0 {
     direction = if findings.unsupported > 0 { "more" } else { "less" }
     text += "\nThe complaint asks for {direction} than the deal list implies: "

@@ -201,13 +201,19 @@ pub spec fn is_grown(
         any found in candidates {
           deals.get(found.deal) == deal
             and lines.get(found.line) == line
-            and not is_tied(found, lines, candidates, pairs)
+            and not touches_tie(found, lines, candidates, pairs)
         }
       }
   }
 }
 
-spec fn is_tied(found: Candidate, lines: [Line], candidates: [Candidate], pairs: Pairing) -> Bool {
+// Whether either of the candidate's rows is in a tie, other than one with a bonus.
+spec fn touches_tie(
+  found: Candidate,
+  lines: [Line],
+  candidates: [Candidate],
+  pairs: Pairing,
+) -> Bool {
   any open in candidates {
     (open.deal == found.deal or open.line == found.line)
       and pairs.leaves_open(open)

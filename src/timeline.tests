@@ -132,7 +132,7 @@ test "a pair can be corrected whatever its date, and whatever else is listed nea
     == "A= outside_quarter, A=A"
 }
 
-test "a line at the quarter's edge that's held for another reason stays in that group" {
+test "a line at the quarter's edge that's held for another reason keeps that reason" {
   day = each(-1, 1)
   expect outline([sold(-2, "A", 30)], [paid(day, "A", 7), paid(9, "A", -2)])
     == "A= outside_quarter, =A adjustment, =A adjustment"

@@ -17,7 +17,7 @@ proof fn pays_what_is_owed(ledger: Ledger, items: [Item], plan: Plan, count: Int
   if count > 0 { pays_what_is_owed(ledger, items, plan, count - 1) }
 }
 
-// A line that isn't fixed was within a cent of the plan, and keeps just that error.
+// A line whose commission can change was within a cent of the plan, and keeps just that error.
 proof fn held_lines_are_paid_once(
   stated: Ledger,
   corrected: Ledger,

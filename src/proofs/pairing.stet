@@ -78,7 +78,7 @@ proof fn justified_in_any_order(pairing: Pairing, ranked: [Candidate], candidate
   require every candidate in candidates { pairing.accounts_for(candidate) }
   claim pairing.comes_from(candidates)
   claim every a in candidates {
-    if candidates.count_of(a) == 1 and pairing.rules_out_rivals(a, candidates) {
+    if candidates.count_of(a) == 1 and pairing.outranks_rivals(a, candidates) {
       pairing.has_pair(a)
     }
   }
