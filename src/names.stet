@@ -15,14 +15,25 @@ fn mask_of(text: Str) -> Mask {
 // At least this many of the first's letters aren't in the second.
 fn count_missing(ours: Mask, theirs: Mask) -> Int { (ours & ~theirs).count_ones() }
 
-// A name without its case, accents, punctuation or legal form. `letters` is its words run together.
+// A name as it was typed, and its words without their case, accents or punctuation.
+type Wording { text: Text, words: List<Text> }
+
+// What decides whether two names are the same. `letters` is all of a name's words run together, and
+// where a filler or a legal form starts, `skips` has its end. The other fields only save time.
+type FullName {
+  letters: List<Char> = [],
+  skips: List<Size?> = [],
+  usual: List<Char>,  // `letters` without the fillers, or the legal forms at its end
+  present: Mask = 0,  // all of the letters
+  needed: Mask = 0,   // those that can't be skipped
+}
+
+// One way to write a name, for deciding whether another is similar. It has no fillers and no legal
+// form at its end, unless the name has nothing else, but may have one inside. `letters` is its
+// words run together.
 type Spelling { words: List<List<Char>>, letters: List<Char>, mask: Mask }
 
-// All of a name's words run together. Where a filler or a legal form starts, `skips` has its end.
-// `present` has all of the letters, and `needed` has those of the other words.
-type FullName { letters: List<Char>, skips: List<Size?>, present: Mask, needed: Mask }
-
-pub type Name { spellings: List<Spelling>, initials: List<List<Char>>, full: FullName }
+pub type Name { full: FullName, spellings: List<Spelling>, initials: List<List<Char>> }
 
 pub type Likeness = same | similar | unrelated
 
@@ -92,20 +103,33 @@ fn without_any_forms(words: [Text]) -> List<Text> {
   kept
 }
 
-// Initials may count The, the linking words and the legal forms, as TTD, BoA and BBC do, or leave
-// them out.
-fn possible_initials(words: [Text]) -> List<List<Char>> {
-  var found = List<List<Char>>()
-  for (has_the, has_links) in [(true, true), (true, false), (false, true), (false, false)] {
-    kept = words.filter(
-      word => (has_the or word != "the") and (has_links or not linking_words.has(word))
-    )
-    for counted in [copy kept, without_last_forms(kept), without_any_forms(kept)] {
-      found.push_unique(counted.filter_map(word => word.char_list().first()))
+fn Wording.new(text: Str) -> Wording { Wording { text, words: split_words(text) } }
+
+// The words without the fillers, or the legal forms at the end. There are none if the name is just
+// fillers or punctuation.
+fn Wording.key_words(self) -> List<Text> {
+  without_last_forms(@words.filter(word => not is_filler(word)))
+}
+
+fn Wording.full_name(self) -> FullName {
+  words: List<Text> = if @words.is_empty() { [@text] } else { @words }
+  key_words = @key_words()
+  can_skip = not key_words.is_empty()
+  usual = if can_skip { key_words.join("") } else { words.join("") }
+  var full = FullName { usual: usual.char_list() }
+  for at, word in words {
+    start = full.letters.size
+    full.letters.extend(word.char_list())
+    full.skips.grow_to(full.letters.size, none)
+    full.present |= mask_of(word)
+    if can_skip and (is_filler(word) or is_added_form(words, at)) {
+      full.skips[start] = full.letters.size
+    } else {
+      full.needed |= mask_of(word)
     }
   }
 
-  found
+  full
 }
 
 fn Spelling.new(words: [Text]) -> Spelling {
@@ -117,55 +141,58 @@ fn Spelling.new(words: [Text]) -> Spelling {
   }
 }
 
-fn FullName.new(words: [Text]) -> FullName {
-  var full = FullName { letters: [], skips: [], present: 0, needed: 0 }
-  has_name = words.any(word => not is_filler(word))
-  for at, word in words {
-    start = full.letters.size
-    full.letters.extend(word.char_list())
-    full.skips.grow_to(full.letters.size, none)
-    full.present |= mask_of(word)
-    if has_name and (is_filler(word) or is_added_form(words, at)) {
-      full.skips[start] = full.letters.size
-    } else {
-      full.needed |= mask_of(word)
-    }
-  }
-
-  full
+// A name is spelled both with and without its inner legal forms, since the Co in Acme Co West may
+// be short for Consulting.
+fn Wording.spellings(self) -> List<Spelling> {
+  key_words = @key_words()
+  if key_words.is_empty() { return [Spelling([@text])] }
+  [Spelling(key_words), Spelling(without_any_forms(key_words))]
 }
 
-// A name is spelled both with and without its inner legal forms and its invisible characters, so
-// that ignoring them never loses a match. The Co in Acme Co West may be short for Consulting.
-pub fn Name.new(customer: Str) -> Name {
-  visible = without_invisibles(customer)
-  var spellings = List<Spelling>(), initials = List<List<Char>>()
-  for text in [visible[..], customer] {
-    words = split_words(text)
-    named = without_last_forms(words.filter(word => not is_filler(word)))
-    if named.is_empty() {
-      spellings.push_unique(Spelling([text]))
-      continue
-    }
-
-    spellings.push_unique(Spelling(named))
-    spellings.push_unique(Spelling(without_any_forms(named)))
-    if named.size > 1 {
-      for found in possible_initials(words) { initials.push_unique(found) }
+// Initials may count The, the linking words and the legal forms, as TTD, BoA and BBC do, or leave
+// them out. A name of one key word has none.
+fn Wording.initials(self) -> List<List<Char>> {
+  if @key_words().size <= 1 { return [] }
+  var found = List<List<Char>>()
+  for (has_the, has_links) in [(true, true), (true, false), (false, true), (false, false)] {
+    kept = @words.filter(
+      word => (has_the or word != "the") and (has_links or not linking_words.has(word))
+    )
+    for counted in [copy kept, without_last_forms(kept), without_any_forms(kept)] {
+      found.push(counted.filter_map(word => word.char_list().first()))
     }
   }
 
-  words = split_words(visible)
-  Name { spellings, initials, full: FullName(if words.is_empty() { [visible] } else { words }) }
+  found
+}
+
+fn distinct<T: Equal>(take all: List<T>) -> List<T> {
+  var kept = List<T>()
+  for value in take all { kept.push_unique(value) }
+  kept
+}
+
+pub fn Name.new(customer: Str) -> Name {
+  visible = Wording(without_invisibles(customer))
+  full = visible.full_name()
+
+  // The name is also tried with its invisible characters, so that ignoring them loses no match.
+  wordings: List<Wording> = if visible.text == customer {
+    [visible]
+  } else {
+    [visible, Wording(customer)]
+  }
+
+  Name {
+    full,
+    spellings: distinct(wordings.flat_map(wording => wording.spellings())),
+    initials: distinct(wordings.flat_map(wording => wording.initials())),
+  }
 }
 
 // Whether leaving out some fillers and legal forms gives both the same letters. Which ones depends
 // on the other name: Pepsi-Co keeps its Co to match PepsiCo, and drops it to match Pepsi.
 fn can_match(a: FullName, b: FullName) -> Bool {
-  if count_missing(a.needed, b.present) > 0 or count_missing(b.needed, a.present) > 0 {
-    return false
-  }
-
   var open: List<(Int, Int)> = [(0, 0)], seen = Set<(Int, Int)>()
   while open.pop() is some((i, j)) {
     if i == a.letters.size and j == b.letters.size { return true }
@@ -175,6 +202,14 @@ fn can_match(a: FullName, b: FullName) -> Bool {
   }
 
   false
+}
+
+// Gives the answer of `can_match`, but skips its search for nearly all names.
+fn are_same(a: FullName, b: FullName) -> Bool {
+  if a.usual == b.usual { return true }
+  count_missing(a.needed, b.present) == 0
+    and count_missing(b.needed, a.present) == 0
+    and can_match(a, b)
 }
 
 // Whether `short` is `long` with letters left out after the first, as Mfg is for Manufacturing.
@@ -253,10 +288,12 @@ fn are_alike(a: Spelling, b: Spelling) -> Bool {
     or (only_in_a <= 1 and only_in_b <= 1 and differ_by_typo(a.letters, b.letters))
 }
 
-pub fn compare(a: Name, b: Name) -> Likeness {
-  if a.spellings[0].letters == b.spellings[0].letters or can_match(a.full, b.full) { return :same }
-  is_similar = a.spellings.any(ours => b.spellings.any(theirs => are_alike(ours, theirs)))
+fn are_similar(a: Name, b: Name) -> Bool {
+  a.spellings.any(ours => b.spellings.any(theirs => are_alike(ours, theirs)))
     or is_acronym(a, b)
     or is_acronym(b, a)
-  if is_similar { :similar } else { :unrelated }
+}
+
+pub fn compare(a: Name, b: Name) -> Likeness {
+  if are_same(a.full, b.full) { :same } else if are_similar(a, b) { :similar } else { :unrelated }
 }

@@ -183,3 +183,9 @@ test "names are the same whatever their punctuation, legal forms and invisible c
   expect compare(name, Name(typed(chosen, theirs))) == :same
   expect compare(name, Name("{typed(chosen, theirs)} East")) != :same
 }
+
+test "the shortcuts never change whether two names are the same" (ours: [u8; 3], theirs: [u8; 3]) {
+  a = Name(ours[..each(0..4)].map(drawn => pick(pieces, drawn)).join(each("", " ")))
+  b = Name(theirs[..each(0..4)].map(drawn => pick(pieces, drawn)).join(" "))
+  expect are_same(a.full, b.full) == can_match(a.full, b.full)
+}
