@@ -2,8 +2,8 @@
 import ./customers { Customer }
 import ./decisions { Decisions, Fault, Refusal }
 import ./evidence { Identity }
+import ./items { Item, Source }
 import ./sheets { Deal, Line }
-import ./timeline { Item, Source }
 
 // Whether the line is a sale or a bonus.
 spec fn pays(line: Line) -> Bool {

@@ -2,7 +2,7 @@
 import bitset { BitSet }
 import ./decisions { Decisions }
 import ./evidence { Identity }
-import ./timeline { Item }
+import ./items { Item }
 
 // The rows of each pair, once.
 pub fn paired_rows(items: [Item]) -> List<List<Identity>> {

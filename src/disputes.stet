@@ -5,13 +5,14 @@ import time { Date }
 import ./accepts
 import ./decisions { Decisions }
 import ./groups { Groups }
+import ./items { Hold, Item, Source }
 import ./ledgers { Effect, Entry, Ledger }
 import ./matching
 import ./money { Amount, Money }
 import ./plans { Plan }
 import ./portions
 import ./sheets { Deal, Line }
-import ./timeline { Hold, Item, Source }
+import ./timeline
 import ./upholds
 
 // An effect's `at` is a position in `items`. For each item, `upheld_by` has the line number of the
@@ -311,7 +312,8 @@ pub fn explain(
   // Each item is as the pairing left it, except that an accepted deal has no hold.
   claim if succeeds {
     accepts.are_released(built, result.items, decided) and every item in built {
-      item.is_grouped(grouped) or item.follows(free_deals, free_lines, pairs, plan)
+      timeline.is_grouped(item, grouped)
+        or timeline.follows(item, free_deals, free_lines, pairs, plan)
     }
   }
 

@@ -4,12 +4,12 @@ import unicode
 import ./decisions { Decision, Decisions }
 import ./disputes { Findings }
 import ./evidence
+import ./items { Hold, Item, Source }
 import ./ledgers { Effect }
 import ./money { Money, show, show_change }
 import ./plans { Plan }
 import ./rates { Rates }
 import ./sheets { Deal, Label, Line }
-import ./timeline { Hold, Item, Source }
 
 fn indented(text: Str, depth: Size) -> Text {
   text.lines().map(line => "{" ".repeat(depth)}{line}\n").join("")

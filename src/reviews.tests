@@ -2,12 +2,12 @@
 import random
 import ./decisions
 import ./disputes { Findings, total }
+import ./items { Item }
 import ./models/pay { Drawn, model_commission, model_pay }
 import ./models/rulings { Ruling, can_be_obeyed, links, ruled_findings }
 import ./money { Money }
 import ./samples { Files }
 import ./sheets { Deal }
-import ./timeline { Item }
 
 // A decision's rows are counted round each file, so that any choice names one.
 data DrawnDecision { kind: decisions.Kind, deals: [u8; 3], lines: [u8; 3], shape: Shape }

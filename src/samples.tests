@@ -2,13 +2,14 @@
 import time { Date }
 import ./decisions { Decisions }
 import ./disputes { Findings }
+import ./items { Item }
 import ./matching { Matching }
 import ./money { Amount, Percent }
 import ./plans { Months, Plan }
 import ./rates { Level, Rates }
 import ./references
 import ./sheets { Deal, Label, Line }
-import ./timeline { Item }
+import ./timeline
 
 // It pays 5% up to 100,000, then 8% up to 150,000, and then 12%.
 pub const plan = Plan {

@@ -5,133 +5,13 @@ part proofs/timeline
 import ./decisions { Decision, Decisions }
 import ./evidence { Identity }
 import ./groups { Group, Groups }
+import ./items { Hold, Item, Source, identities_of }
 import ./matching { Matching }
 import ./money { Money }
 import ./pairing { Candidate, Pairing, Status }
 import ./plans { Plan }
 import ./portions { Portion }
 import ./sheets { Deal, Label, Line }
-
-pub type Source =
-  | both(Deal, Line)  // These were paired automatically.
-  | grouped(Portion)  // This line is in a decided pair, or one that grew.
-  | deal_only(Deal)
-  | line_only(Line)
-
-// The item's deal, unless it's in a group.
-pub spec fn Source.deal(self) -> Deal? {
-  match self {
-    :both(deal, _) | :deal_only(deal) => deal
-    :grouped(_) | :line_only(_) => none
-  }
-}
-
-pub spec fn Source.line(self) -> Line? {
-  match self {
-    :both(_, line) | :line_only(line) => line
-    :grouped(portion) => portion.line
-    :deal_only(_) => none
-  }
-}
-
-pub spec fn Source.has_deal(self, deal: Deal) -> Bool {
-  @deal() == deal or (self is :grouped(portion) and portion.group.deals.has(deal))
-}
-
-pub spec fn Source.has_either(self, deal: Deal, line: Line) -> Bool {
-  @has_deal(deal) or @line() == line
-}
-
-// Whether the line is a bonus, or a chargeback with no listed refund as its partner. The deal list
-// then says nothing about what it should have paid.
-pub spec fn Source.is_unlisted_adjustment(self) -> Bool {
-  @line() is some(line)
-    and if line.credit == 0 { line.commission != 0 } else { line.credit < 0 and not @is_refund() }
-}
-
-spec fn Source.is_refund(self) -> Bool {
-  if self is :grouped(portion) {
-    portion.group.deals.size > 0 and every deal in portion.group.deals { deal.amount < 0 }
-  } else {
-    @deal() is some(deal) and deal.amount < 0
-  }
-}
-
-// The deals that the item's credit comes from.
-pub fn Source.deals(self) -> List<Deal> {
-  claim every deal: Deal { result.has(deal) == @has_deal(deal) }
-
-  match self {
-    :both(deal, _) | :deal_only(deal) => [deal]
-    :grouped(portion) => portion.group.deals
-    :line_only(_) => []
-  }
-}
-
-pub fn Source.is_for(self, wanted: Deal) -> Bool {
-  claim result == @has_deal(wanted)
-
-  match self {
-    :both(deal, _) | :deal_only(deal) => deal == wanted
-    :grouped(portion) => portion.group.deals.has(wanted)
-    :line_only(_) => false
-  }
-}
-
-pub fn Source.stated_line(self) -> read Line? {
-  claim result == @line()
-
-  match self {
-    :both(_, line) | :line_only(line) => line
-    :grouped(portion) => portion.line
-    :deal_only(_) => none
-  }
-}
-
-// A pair goes by the statement's date, since that's when the company booked it.
-pub fn Source.label(self) -> read Label {
-  claim result == (@line()?.label else @deal()?.label)
-
-  match self {
-    :both(_, line) | :line_only(line) => line.label
-    :grouped(portion) => portion.line.label
-    :deal_only(deal) => deal.label
-  }
-}
-
-// Every row of the item's pair, in both files, or else its one row.
-pub fn Source.identities(self) -> List<Identity> {
-  match self {
-    :both(deal, line) => [Identity.of_deal(deal), Identity.of_line(line)]
-    :grouped(portion) => identities_of(portion.group.value)
-    :deal_only(deal) => [Identity.of_deal(deal)]
-    :line_only(line) => [Identity.of_line(line)]
-  }
-}
-
-// The credit that the deal list supports.
-pub fn Source.listed_credit(self, plan: Plan) -> Money {
-  match self {
-    :both(deal, _) | :deal_only(deal) => deal.credit(plan)
-    :grouped(portion) => portion.due
-    :line_only(_) => 0
-  }
-}
-
-// The credit that the statement gave.
-pub fn Source.stated_credit(self) -> Money {
-  match self {
-    :both(_, line) | :line_only(line) => line.credit
-    :grouped(portion) => portion.line.credit
-    :deal_only(_) => 0
-  }
-}
-
-// Why an item gets no correction.
-pub type Hold = unresolved | outside_quarter | adjustment
-
-// For an unresolved deal, `possible_rows` has the statement lines that it could be, best first.
-pub data Item { source: Source, hold: Hold?, possible_rows: List<Int> = [] }
 
 fn deal_hold(status: Status, is_in_quarter: Bool) -> Hold? {
   claim (result is some(:unresolved)) == (status is :unresolved)
@@ -225,10 +105,6 @@ fn chargeback_labels(
   labels
 }
 
-fn identities_of(group: Group) -> List<Identity> {
-  group.deals.map(deal => Identity.of_deal(deal)) + group.lines.map(line => Identity.of_line(line))
-}
-
 // The labels of each group that one of the chargebacks may be for. Its rows are all one sale, so
 // it's enough that any of them is named.
 fn group_labels(chargebacks: [Identity], grouped: Groups, decided: Decisions) -> List<Identity> {
@@ -259,8 +135,6 @@ fn held_labels(
     + group_labels(unpaired_chargebacks(lines, pairs), grouped, decided)
 }
 
-fn Source.is_reduction(self, plan: Plan) -> Bool { @listed_credit(plan) < @stated_credit() }
-
 // Whether a chargeback may already have taken back the credit that a correction would take.
 fn may_be_charged_back(
   source: Source,
@@ -272,40 +146,41 @@ fn may_be_charged_back(
 }
 
 // Whether one of the chargebacks may be for any row of the item's pair, in either file.
-spec fn Source.has_named_row(self, chargebacks: [Identity], decided: Decisions) -> Bool {
-  if self is :grouped(portion) {
+spec fn has_named_row(source: Source, chargebacks: [Identity], decided: Decisions) -> Bool {
+  if source is :grouped(portion) {
     return (any deal in portion.group.deals {
       is_named(Identity.of_deal(deal), chargebacks, decided)
     }) or any line in portion.group.lines { is_named(Identity.of_line(line), chargebacks, decided) }
   }
 
-  (@deal() is some(deal) and is_named(Identity.of_deal(deal), chargebacks, decided))
-    or (@line() is some(line) and is_named(Identity.of_line(line), chargebacks, decided))
+  (source.deal() is some(deal) and is_named(Identity.of_deal(deal), chargebacks, decided))
+    or (source.line() is some(line) and is_named(Identity.of_line(line), chargebacks, decided))
 }
 
 // Whether the item is held if a correction could repeat a chargeback, and isn't held as an
 // adjustment otherwise, unless it's a chargeback or a bonus itself.
-spec fn Item.respects_chargebacks(
-  self,
+spec fn respects_chargebacks(
+  item: Item,
   plan: Plan,
   chargebacks: [Identity],
   decided: Decisions,
 ) -> Bool {
   opaque
 
-  listed = if @source is :grouped(portion) {
+  listed = if item.source is :grouped(portion) {
     portion.due.units
   } else {
-    @source.deal()?.credit(plan).units else 0
+    item.source.deal()?.credit(plan).units else 0
   }
 
-  stated = @source.line()?.credit.units else 0
-  could_repeat = listed < stated and @source.has_named_row(chargebacks, decided)
-  match @hold {
+  stated = item.source.line()?.credit.units else 0
+  could_repeat = listed < stated and has_named_row(item.source, chargebacks, decided)
+  match item.hold {
     none => not could_repeat
-    some(:adjustment) =>
-      could_repeat or @source.is_unlisted_adjustment() or (@source is :line_only(_) and stated == 0)
-    some(:outside_quarter) => @source is :deal_only(_) or not could_repeat
+    some(:adjustment) => could_repeat
+      or item.source.is_unlisted_adjustment()
+      or (item.source is :line_only(_) and stated == 0)
+    some(:outside_quarter) => item.source is :deal_only(_) or not could_repeat
     some(:unresolved) => true
   }
 }
@@ -340,13 +215,13 @@ fn may_be_from_outside(line: Line, plan: Plan, outside: [Identity], decided: Dec
 
 // Whether an unpaired line is held if another quarter may account for it, and isn't held as outside
 // the quarter otherwise.
-spec fn Item.respects_quarter(self, plan: Plan, outside: [Identity], decided: Decisions) -> Bool {
+spec fn respects_quarter(item: Item, plan: Plan, outside: [Identity], decided: Decisions) -> Bool {
   opaque
 
-  :line_only(line) = @source else return true
+  :line_only(line) = item.source else return true
   is_accounted_for = not (plan.first_day <= line.label.date <= plan.last_day)
     or any sale in outside { sale.may_explain(Identity.of_line(line), decided) }
-  match @hold {
+  match item.hold {
     none => not is_accounted_for
     some(:outside_quarter) => is_accounted_for
     some(:unresolved | :adjustment) => true
@@ -366,27 +241,27 @@ fn possible_rows(candidates: [Candidate], pairs: Pairing, lines: [Line]) -> List
 }
 
 // Whether `item` is the statement's line at `at`, as the pairing leaves it.
-pub spec fn Item.is_of_line(self, at: Int, deals: [Deal], lines: [Line], pairs: Pairing) -> Bool {
-  0 <= at < lines.size and @source.line() == lines[at] and match pairs.lines.get(at) {
-    some(:paired(pair)) => @source is :both(deal, _)
+pub spec fn is_of_line(item: Item, at: Int, deals: [Deal], lines: [Line], pairs: Pairing) -> Bool {
+  0 <= at < lines.size and item.source.line() == lines[at] and match pairs.lines.get(at) {
+    some(:paired(pair)) => item.source is :both(deal, _)
       and deals.get(pair.deal) == deal
-      and (@hold is some(:adjustment) or (@hold is none and not lines[at].is_bonus()))
-    some(:unresolved) => @source is :line_only(_) and @hold is some(:unresolved)
-    some(:alone) => @source is :line_only(_)
-      and (@hold is some(:adjustment)
-        or (@hold is none | some(:outside_quarter) and lines[at].credit > 0))
+      and (item.hold is some(:adjustment) or (item.hold is none and not lines[at].is_bonus()))
+    some(:unresolved) => item.source is :line_only(_) and item.hold is some(:unresolved)
+    some(:alone) => item.source is :line_only(_)
+      and (item.hold is some(:adjustment)
+        or (item.hold is none | some(:outside_quarter) and lines[at].credit > 0))
     none => false
   }
 }
 
 // Whether `item` is the deal at `at`, which the pairing leaves without a line.
-pub spec fn Item.is_of_deal(self, at: Int, deals: [Deal], pairs: Pairing, plan: Plan) -> Bool {
-  @source is :deal_only(deal) and deals.get(at) == deal and match pairs.deals.get(at) {
-    some(:unresolved) => @hold is some(:unresolved)
+pub spec fn is_of_deal(item: Item, at: Int, deals: [Deal], pairs: Pairing, plan: Plan) -> Bool {
+  item.source is :deal_only(deal) and deals.get(at) == deal and match pairs.deals.get(at) {
+    some(:unresolved) => item.hold is some(:unresolved)
     some(:alone) => if plan.first_day <= deal.label.date <= plan.last_day {
-      @hold is none | some(:adjustment)
+      item.hold is none | some(:adjustment)
     } else {
-      @hold is some(:outside_quarter)
+      item.hold is some(:outside_quarter)
     }
     some(:paired(_)) | none => false
   }
@@ -402,9 +277,9 @@ fn line_items(
   decided: Decisions,
 ) -> List<Item> {
   claim result.size == lines.size
-  claim every item in result { item.respects_quarter(plan, outside, decided) }
-  claim every item in result { item.respects_chargebacks(plan, chargebacks, decided) }
-  claim every at, item in result { item.is_of_line(at, deals, lines, pairs) }
+  claim every item in result { respects_quarter(item, plan, outside, decided) }
+  claim every item in result { respects_chargebacks(item, plan, chargebacks, decided) }
+  claim every at, item in result { is_of_line(item, at, deals, lines, pairs) }
 
   var items = List<Item>()
   for at, line in lines {
@@ -438,9 +313,9 @@ fn deal_items(
   plan: Plan,
   decided: Decisions,
 ) -> List<Item> {
-  claim every item in result { item.respects_chargebacks(plan, chargebacks, decided) }
+  claim every item in result { respects_chargebacks(item, plan, chargebacks, decided) }
   claim every item in result {
-    any at in 0..deals.size { item.is_of_deal(at, deals, pairs, plan) }
+    any at in 0..deals.size { is_of_deal(item, at, deals, pairs, plan) }
   }
 
   claim every deal: Deal {
@@ -451,7 +326,7 @@ fn deal_items(
   var items = List<Item>()
   for at, deal in deals {
     invariant every item in items {
-      any done in 0..at { item.is_of_deal(done, deals, pairs, plan) }
+      any done in 0..at { is_of_deal(item, done, deals, pairs, plan) }
     }
 
     if pairs.deals[at] is :paired(_) { continue }
@@ -468,18 +343,18 @@ fn deal_items(
 }
 
 // Whether the item is one of this group's lines, with all of its deals.
-pub spec fn Item.is_of_group(self, group: Group) -> Bool {
-  @source is :grouped(portion)
+pub spec fn is_of_group(item: Item, group: Group) -> Bool {
+  item.source is :grouped(portion)
     and portion.group.value == group
     and group.lines.has(portion.line)
-    and @hold is none | some(:adjustment)
+    and item.hold is none | some(:adjustment)
 }
 
 // Whether the item's line is due just what it has, if it's in a group that was fully credited.
-pub spec fn Item.keeps_full_credit(self, plan: Plan) -> Bool {
+pub spec fn keeps_full_credit(item: Item, plan: Plan) -> Bool {
   opaque
 
-  if @source is :grouped(portion) and portions.is_fully_credited(portion.group.value, plan) {
+  if item.source is :grouped(portion) and portions.is_fully_credited(portion.group.value, plan) {
     portion.due == portion.line.credit
   }
 }
@@ -506,7 +381,7 @@ fn group_items(
   decided: Decisions,
 ) -> List<Item> {
   claim every item in result {
-    item.is_of_group(group) and item.respects_chargebacks(plan, chargebacks, decided)
+    is_of_group(item, group) and respects_chargebacks(item, plan, chargebacks, decided)
   }
 
   claim every line: Line { line_count(line, result) == group.lines.count_of(line) }
@@ -530,7 +405,7 @@ spec fn are_of_groups(items: [Item], all: [Group], plan: Plan) -> Bool {
   opaque
 
   (every item in items {
-    any group in all { item.is_of_group(group) }
+    any group in all { is_of_group(item, group) }
   })
     and every group in all {
       due_to(group, items) == portions.total_credit(group, plan)
@@ -551,7 +426,7 @@ fn grouped_items(
     }
   }
 
-  claim every item in result { item.respects_chargebacks(plan, chargebacks, decided) }
+  claim every item in result { respects_chargebacks(item, plan, chargebacks, decided) }
 
   var items = List<Item>()
   for at, group in grouped.all {
@@ -567,9 +442,9 @@ fn grouped_items(
 }
 
 // A statement line comes only after the lines above it.
-spec fn Item.may_precede(self, later: Item) -> Bool {
+spec fn may_precede(item: Item, later: Item) -> Bool {
   if later.source.line() is some(second) {
-    @source.line() is some(first) and first.label.row <= second.label.row
+    item.source.line() is some(first) and first.label.row <= second.label.row
   }
 }
 
@@ -580,7 +455,7 @@ spec fn keeps_order_within_days(items: [Item]) -> Bool {
   every j in 0..items.size {
     every i in 0..j {
       if items[i].source.label().date == items[j].source.label().date {
-        items[i].may_precede(items[j])
+        may_precede(items[i], items[j])
       }
     }
   }
@@ -626,9 +501,9 @@ pub spec fn obeys_groups(items: [Item], grouped: Groups, plan: Plan) -> Bool {
 
   every group in grouped.all {
     due_to(group, items) == portions.total_credit(group, plan)
-      and (any item in items { item.is_of_group(group) })
+      and (any item in items { is_of_group(item, group) })
       and every item in items {
-        if item.source.has_row_of(group) { item.is_of_group(group) }
+        if item.source.has_row_of(group) { is_of_group(item, group) }
       }
   }
 }
@@ -646,40 +521,28 @@ pub spec fn obeys_aparts(items: [Item], decided: Decisions) -> Bool {
   }
 }
 
-pub spec fn Source.has_line_of(self, decision: Decision) -> Bool {
-  @line() is some(line) and decision.lines.has(line)
-}
-
-pub spec fn Source.has_deal_of(self, decision: Decision) -> Bool {
-  any deal in decision.deals { @has_deal(deal) }
-}
-
-spec fn Source.has_row_of(self, group: Group) -> Bool {
-  (@line() is some(line) and group.lines.has(line)) or any deal in group.deals { @has_deal(deal) }
-}
-
-pub spec fn Item.is_grouped(self, grouped: Groups) -> Bool {
-  any group in grouped.all { @is_of_group(group) }
+pub spec fn is_grouped(item: Item, grouped: Groups) -> Bool {
+  any group in grouped.all { is_of_group(item, group) }
 }
 
 // Whether the item has the partner that pairing chose, and is unresolved just if pairing left it
 // so.
-pub spec fn Item.follows(self, deals: [Deal], lines: [Line], pairs: Pairing, plan: Plan) -> Bool {
+pub spec fn follows(item: Item, deals: [Deal], lines: [Line], pairs: Pairing, plan: Plan) -> Bool {
   opaque
 
-  (any at in 0..lines.size { @is_of_line(at, deals, lines, pairs) })
-    or any at in 0..deals.size { @is_of_deal(at, deals, pairs, plan) }
+  (any at in 0..lines.size { is_of_line(item, at, deals, lines, pairs) })
+    or any at in 0..deals.size { is_of_deal(item, at, deals, pairs, plan) }
 }
 
-fn Source.order_in_day(self) -> (Bool, Int) {
-  if self is :deal_only(_) { (true, 0) } else { (false, @label().row) }
+fn order_in_day(source: Source) -> (Bool, Int) {
+  if source is :deal_only(_) { (true, 0) } else { (false, source.label().row) }
 }
 
 fn by_date(take items: List<Item>) -> List<Item> {
   claim is_permutation(result, old items) and is_by_date(result)
   claim keeps_order_within_days(result)
 
-  items.sort_by(item => (item.source.label().date, item.source.order_in_day()))
+  items.sort_by(item => (item.source.label().date, order_in_day(item.source)))
   items
 }
 
@@ -700,11 +563,12 @@ pub fn build(
   claim is_by_date(result) and keeps_order_within_days(result)
   claim obeys_groups(result, fixed, plan) and obeys_aparts(result, decided)
   claim every item in result {
-    item.is_grouped(fixed) or item.follows(left_deals, left_lines, chosen, plan)
+    is_grouped(item, fixed) or follows(item, left_deals, left_lines, chosen, plan)
   }
 
   claim every item in result {
-    item.respects_chargebacks(
+    respects_chargebacks(
+      item,
       plan,
       held_labels(left_deals, left_lines, chosen, fixed, decided),
       decided,
@@ -716,7 +580,7 @@ pub fn build(
   }
 
   claim every item in result {
-    item.respects_quarter(plan, outside_sales(left_deals, chosen, plan), decided)
+    respects_quarter(item, plan, outside_sales(left_deals, chosen, plan), decided)
   }
 
   claim every item in result {
@@ -732,7 +596,7 @@ pub fn build(
     }
   }
 
-  claim every item in result { item.keeps_full_credit(plan) }
+  claim every item in result { keeps_full_credit(item, plan) }
 
   // Both rows of a candidate that's in a tie are held.
   claim every tied in found {

@@ -1,7 +1,7 @@
 // Finds the items that the reviewer upheld as the statement has them.
 import ./decisions { Decision, Decisions, Refusal }
+import ./items { Item }
 import ./sheets { Deal }
-import ./timeline { Item }
 
 fn names_line(uphold: Decision, item: Item) -> Bool {
   item.source.stated_line() is some(line) and uphold.lines.has(line)

@@ -52,7 +52,7 @@ proof fn has_stated_sales(items: [Item], due: [Money?], plan: Plan) {
 // Such a line is due the credit that it has, so only its commission could be wrong.
 proof fn right_splits_are_left(found: Findings, plan: Plan) {
   require found.has_right_corrections(plan),
-    every item in found.items { item.keeps_full_credit(plan) }
+    every item in found.items { timeline.keeps_full_credit(item, plan) }
   claim found.leaves_right_splits(plan)
 
   has_stated_sales(found.items, due_credits(found.items, found.upheld_by, plan), plan)
@@ -115,7 +115,7 @@ proof fn accepts_are_obeyed(
   require timeline.has_each_row(built, deals, lines, grouped),
     timeline.obeys_groups(built, grouped, plan)
   require every item in built {
-    if item.source is :grouped(_) { item.is_grouped(grouped) }
+    if item.source is :grouped(_) { timeline.is_grouped(item, grouped) }
   }
 
   require built.size <= 1 << 48,

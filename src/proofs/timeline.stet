@@ -23,7 +23,7 @@ proof fn has_paired_deals(
   require 0 <= count <= items.size == lines.size,
     pairs.lines.size == lines.size,
     pairs.deals.size == deals.size
-  require pairs.is_mutual(), every at, item in items { item.is_of_line(at, deals, lines, pairs) }
+  require pairs.is_mutual(), every at, item in items { is_of_line(item, at, deals, lines, pairs) }
   claim items[..count].count(item => item.source.deal() == deal)
     == range_list(0, deals.size).count(at => is_paired_before(deal, deals, pairs, at, count))
   claim if count == lines.size {
@@ -80,9 +80,9 @@ proof fn halves_join(
   require pairs.lines.size == lines.size == stated.size,
     pairs.deals.size == deals.size,
     pairs.is_mutual()
-  require every at, item in stated { item.is_of_line(at, deals, lines, pairs) }
+  require every at, item in stated { is_of_line(item, at, deals, lines, pairs) }
   require every item in unstated {
-    any at in 0..deals.size { item.is_of_deal(at, deals, pairs, plan) }
+    any at in 0..deals.size { is_of_deal(item, at, deals, pairs, plan) }
   }
 
   require every deal: Deal {
@@ -91,7 +91,7 @@ proof fn halves_join(
   }
 
   claim has_just(stated + unstated, deals, lines)
-  claim every item in stated + unstated { item.follows(deals, lines, pairs, plan) }
+  claim every item in stated + unstated { follows(item, deals, lines, pairs, plan) }
 
   all = stated + unstated
   prove every deal: Deal {
@@ -120,7 +120,7 @@ proof fn ties_are_held(
   require every line in lines { not grouped.have_line(line) }
   require pairs.lines.size == lines.size, pairs.deals.size == deals.size, pairs.is_mutual()
   require every item in items {
-    item.is_grouped(grouped) or item.follows(deals, lines, pairs, plan)
+    is_grouped(item, grouped) or follows(item, deals, lines, pairs, plan)
   }
 
   require every tied in candidates {
@@ -149,7 +149,7 @@ proof fn adjustments_are_held(
 ) {
   require pairs.is_mutual(), pairs.comes_from(candidates)
   require every item in items {
-    item.is_grouped(grouped) or item.follows(deals, lines, pairs, plan)
+    is_grouped(item, grouped) or follows(item, deals, lines, pairs, plan)
   }
 
   require every found in candidates {
@@ -165,7 +165,7 @@ proof fn adjustments_are_held(
 
 proof fn groups_join(items: [Item], added: [Item], grouped: Groups, at: Size, plan: Plan) {
   require at < grouped.all.size, are_of_groups(items, grouped.all[..at], plan)
-  require every item in added { item.is_of_group(grouped.all[at]) }
+  require every item in added { is_of_group(item, grouped.all[at]) }
   require every line: Line {
     line_count(line, added) == grouped.all[at].lines.count_of(line)
   }
@@ -211,7 +211,7 @@ proof fn rows_join(
 
   claim has_each_row(items, deals, lines, grouped)
 
-  prove every item in settled { item.is_grouped(grouped) }
+  prove every item in settled { is_grouped(item, grouped) }
 }
 
 proof fn groups_are_obeyed(
@@ -225,25 +225,25 @@ proof fn groups_are_obeyed(
   plan: Plan,
 ) {
   require is_permutation(items, automatic + settled), are_of_groups(settled, grouped.all, plan)
-  require every item in automatic { item.follows(deals, lines, pairs, plan) }
+  require every item in automatic { follows(item, deals, lines, pairs, plan) }
   require every deal in deals { not grouped.have_deal(deal) }
   require every line in lines { not grouped.have_line(line) }
   claim obeys_groups(items, grouped, plan)
   claim every item in items {
-    item.is_grouped(grouped) or item.follows(deals, lines, pairs, plan)
+    is_grouped(item, grouped) or follows(item, deals, lines, pairs, plan)
   }
 
-  prove every item in settled { item.is_grouped(grouped) }
+  prove every item in settled { is_grouped(item, grouped) }
   prove every group in grouped.all {
     due_to(group, items) == portions.total_credit(group, plan)
-      and (any item in items { item.is_of_group(group) })
+      and (any item in items { is_of_group(item, group) })
       and every item in items {
-        if item.source.has_row_of(group) { item.is_of_group(group) }
+        if item.source.has_row_of(group) { is_of_group(item, group) }
       }
   } by {
     prove every item in automatic { not item.source.has_row_of(group) }
     prove every item in settled {
-      if item.source.has_row_of(group) { item.is_of_group(group) }
+      if item.source.has_row_of(group) { is_of_group(item, group) }
     }
 
     prove line_count(group.lines[0], settled) > 0
@@ -263,7 +263,7 @@ proof fn aparts_are_obeyed(
 ) {
   require pairs.is_mutual(), pairs.comes_from(candidates), grouped.respect_aparts(decided)
   require every item in items {
-    item.is_grouped(grouped) or item.follows(deals, lines, pairs, plan)
+    is_grouped(item, grouped) or follows(item, deals, lines, pairs, plan)
   }
 
   require every found in candidates {
