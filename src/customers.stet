@@ -2,19 +2,49 @@
 import bitset { BitSet }
 import ./decisions { Decisions }
 import ./evidence { Identity }
-import ./items { Item }
+import ./items { Item, has_whole_groups }
+
+// Whether one of `others` has this row's name or its ref.
+pub fn is_named(row: Identity, others: [Identity], decided: Decisions) -> Bool {
+  others.any(other => other.may_share_customer(row, decided))
+}
+
+pub fn is_any_named(rows: [Identity], others: [Identity], decided: Decisions) -> Bool {
+  rows.any(row => is_named(row, others, decided))
+}
+
+// These rows, and those of each pair that has one of their names or refs.
+pub fn aliases(rows: [Identity], pairs: [List<Identity>], decided: Decisions) -> List<Identity> {
+  claim every row: Identity {
+    result.has(row)
+      == (rows.has(row)
+        or any pair in pairs { pair.has(row) and is_any_named(pair, rows, decided) })
+  }
+
+  rows + pairs.filter(pair => is_any_named(pair, rows, decided)).flat_map(pair => pair)
+}
 
 // The rows of each pair, once.
 pub fn paired_rows(items: [Item]) -> List<List<Identity>> {
+  claim every pair in result {
+    any item in items {
+      item.source is :both(_, _) | :grouped(_) and pair == item.source.identities()
+    }
+  }
+
+  claim every item in items {
+    if has_whole_groups(items) and item.source is :both(_, _) | :grouped(_) {
+      result.has(item.source.identities())
+    }
+  }
+
   var pairs = List<List<Identity>>()
-  for item in items {
-    is_first = match item.source {
-      :both(_, _) => true
-      :grouped(portion) => portion.line == portion.group.lines[0]
-      :deal_only(_) | :line_only(_) => false
+  for at, item in items {
+    invariant every done in items[..at] {
+      if done.source.leads_pair() { pairs.has(done.source.identities()) }
     }
 
-    if is_first { pairs.push(item.source.identities()) }
+    if item.source.leads_pair() { pairs.push(item.source.identities()) }
   }
 
   pairs

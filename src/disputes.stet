@@ -5,6 +5,7 @@ import time { Date }
 import ./accepts
 import ./decisions { Decisions }
 import ./groups { Groups }
+import ./holds
 import ./items { Hold, Item, Source }
 import ./ledgers { Effect, Entry, Ledger }
 import ./matching
@@ -283,10 +284,6 @@ pub fn explain(
 ) -> Findings {
   spec matched = matching.find(deals, lines, plan, decided)
   spec grouped = matched.grouped
-  spec free_deals = matched.deals
-  spec free_lines = matched.lines
-  spec candidates = matched.candidates
-  spec pairs = matched.pairs
   spec is_numbered = sheets.are_numbered(deals, lines)
   spec built = timeline.build(deals, lines, plan, decided)
 
@@ -312,8 +309,8 @@ pub fn explain(
   // Each item is as the pairing left it, except that an accepted deal has no hold.
   claim if succeeds {
     accepts.are_released(built, result.items, decided) and every item in built {
-      timeline.is_grouped(item, grouped)
-        or timeline.follows(item, free_deals, free_lines, pairs, plan)
+      (timeline.is_grouped(item, grouped) or timeline.follows(item, matched))
+        and holds.has_fitting_hold(item, plan)
     }
   }
 
@@ -358,12 +355,12 @@ pub fn explain(
 
   // Neither a deal with two equally plausible partners nor those partners get a correction.
   claim if succeeds {
-    every tied in candidates {
+    every tied in matched.candidates {
       every effect in result.corrections {
-        if is_numbered and pairs.is_tied(tied, candidates) {
+        if is_numbered and matched.pairs.is_tied(tied, matched.candidates) {
           not result.items[effect.at].source.has_either(
-            free_deals[tied.deal],
-            free_lines[tied.line],
+            matched.deals[tied.deal],
+            matched.lines[tied.line],
           )
         }
       }

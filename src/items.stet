@@ -107,7 +107,16 @@ pub fn Source.label(self) -> read Label {
   }
 }
 
-pub fn identities_of(group: Group) -> List<Identity> {
+// Whether this is the one item that stands for its pair. A group has an item for each of its lines.
+pub fn Source.leads_pair(self) -> Bool {
+  match self {
+    :both(_, _) => true
+    :grouped(portion) => portion.line == portion.group.lines[0]
+    :deal_only(_) | :line_only(_) => false
+  }
+}
+
+fn identities_of(group: Group) -> List<Identity> {
   group.deals.map(deal => Identity.of_deal(deal)) + group.lines.map(line => Identity.of_line(line))
 }
 
@@ -141,8 +150,23 @@ pub fn Source.stated_credit(self) -> Money {
 
 pub fn Source.is_reduction(self, plan: Plan) -> Bool { @listed_credit(plan) < @stated_credit() }
 
-// Why an item gets no correction.
+// Why an item gets no correction. holds.stet has the rules.
 pub type Hold = unresolved | outside_quarter | adjustment
 
 // For an unresolved deal, `possible_rows` has the statement lines that it could be, best first.
 pub data Item { source: Source, hold: Hold?, possible_rows: List<Int> = [] }
+
+// Whether each group's first line has an item, and is in no other group.
+pub spec fn has_whole_groups(items: [Item]) -> Bool {
+  every item in items {
+    if item.source is :grouped(portion) {
+      portion.group.lines.first() is some(first)
+        and (any other in items { other.source.line() == first })
+        and every other in items {
+          if other.source.line() == first {
+            other.source is :grouped(leader) and leader.group.value == portion.group.value
+          }
+        }
+    }
+  }
+}

@@ -1,6 +1,7 @@
 import time
 import ./references
 import ./samples { Quarter, paid, sold }
+import ./money { Money }
 
 // Each item as DEAL=LINE, or DEALS~LINE if it's in a group, and then its hold.
 fn outline(deals: [Deal], lines: [Line], decisions: [Str] = []) -> Text {

@@ -12,46 +12,41 @@ spec fn is_paired_before(deal: Deal, deals: [Deal], pairs: Pairing, at: Int, cou
   deals.get(at) == deal and pairs.deals.get(at) is some(:paired(pair)) and pair.line < count
 }
 
-proof fn has_paired_deals(
-  items: [Item],
-  deal: Deal,
-  deals: [Deal],
-  lines: [Line],
-  pairs: Pairing,
-  count: Int,
-) {
-  require 0 <= count <= items.size == lines.size,
-    pairs.lines.size == lines.size,
-    pairs.deals.size == deals.size
-  require pairs.is_mutual(), every at, item in items { is_of_line(item, at, deals, lines, pairs) }
+proof fn has_paired_deals(items: [Item], deal: Deal, matched: Matching, count: Int) {
+  require 0 <= count <= items.size == matched.lines.size,
+    matched.pairs.lines.size == matched.lines.size,
+    matched.pairs.deals.size == matched.deals.size
+  require matched.pairs.is_mutual(), every at, item in items { is_of_line(item, at, matched) }
   claim items[..count].count(item => item.source.deal() == deal)
-    == range_list(0, deals.size).count(at => is_paired_before(deal, deals, pairs, at, count))
-  claim if count == lines.size {
-    items.count(item => item.source.deal() == deal) + unpaired_count(deal, deals, pairs, deals.size)
-      == deals.count_of(deal)
+    == range_list(0, matched.deals.size)
+      .count(at => is_paired_before(deal, matched.deals, matched.pairs, at, count))
+  claim if count == matched.lines.size {
+    items.count(item => item.source.deal() == deal)
+        + unpaired_count(deal, matched.deals, matched.pairs, matched.deals.size)
+      == matched.deals.count_of(deal)
   }
 
   decreases count
 
   if count > 0 {
-    has_paired_deals(items, deal, deals, lines, pairs, count - 1)
-    if pairs.lines[count - 1] is :paired(pair) {
+    has_paired_deals(items, deal, matched, count - 1)
+    if matched.pairs.lines[count - 1] is :paired(pair) {
       count_differs_at(
-        range_list(0, deals.size),
+        range_list(0, matched.deals.size),
         pair.deal,
-        at => is_paired_before(deal, deals, pairs, at, count),
-        at => is_paired_before(deal, deals, pairs, at, count - 1),
+        at => is_paired_before(deal, matched.deals, matched.pairs, at, count),
+        at => is_paired_before(deal, matched.deals, matched.pairs, at, count - 1),
       )
     } else {
       count_same(
-        range_list(0, deals.size),
-        at => is_paired_before(deal, deals, pairs, at, count),
-        at => is_paired_before(deal, deals, pairs, at, count - 1),
+        range_list(0, matched.deals.size),
+        at => is_paired_before(deal, matched.deals, matched.pairs, at, count),
+        at => is_paired_before(deal, matched.deals, matched.pairs, at, count - 1),
       )
     }
   }
 
-  is_paired_or_not(deal, deals, pairs, deals.size)
+  is_paired_or_not(deal, matched.deals, matched.pairs, matched.deals.size)
 }
 
 proof fn is_paired_or_not(deal: Deal, deals: [Deal], pairs: Pairing, count: Int) {
@@ -69,93 +64,69 @@ proof fn has_lines(items: [Item], line: Line, lines: [Line]) {
   claim items.count(item => item.source.line() == line) == lines.count_of(line)
 }
 
-proof fn halves_join(
-  stated: [Item],
-  unstated: [Item],
-  deals: [Deal],
-  lines: [Line],
-  pairs: Pairing,
-  plan: Plan,
-) {
-  require pairs.lines.size == lines.size == stated.size,
-    pairs.deals.size == deals.size,
-    pairs.is_mutual()
-  require every at, item in stated { is_of_line(item, at, deals, lines, pairs) }
+proof fn halves_join(stated: [Item], unstated: [Item], matched: Matching) {
+  require matched.pairs.lines.size == matched.lines.size == stated.size,
+    matched.pairs.deals.size == matched.deals.size,
+    matched.pairs.is_mutual()
+  require every at, item in stated { is_of_line(item, at, matched) }
   require every item in unstated {
-    any at in 0..deals.size { is_of_deal(item, at, deals, pairs, plan) }
+    any at in 0..matched.deals.size { is_of_deal(item, at, matched) }
   }
 
   require every deal: Deal {
     unstated.count(item => item.source.deal() == deal)
-      == unpaired_count(deal, deals, pairs, deals.size)
+      == unpaired_count(deal, matched.deals, matched.pairs, matched.deals.size)
   }
 
-  claim has_just(stated + unstated, deals, lines)
-  claim every item in stated + unstated { follows(item, deals, lines, pairs, plan) }
+  claim has_just(stated + unstated, matched.deals, matched.lines)
+  claim every item in stated + unstated { follows(item, matched) }
 
   all = stated + unstated
   prove every deal: Deal {
-    all.count(item => item.source.deal() == deal) == deals.count_of(deal)
+    all.count(item => item.source.deal() == deal) == matched.deals.count_of(deal)
   } by {
-    has_paired_deals(stated, deal, deals, lines, pairs, lines.size)
+    has_paired_deals(stated, deal, matched, matched.lines.size)
   }
 
   prove every line: Line {
-    all.count(item => item.source.line() == line) == lines.count_of(line)
+    all.count(item => item.source.line() == line) == matched.lines.count_of(line)
   } by {
-    has_lines(stated, line, lines)
+    has_lines(stated, line, matched.lines)
   }
 }
 
-proof fn ties_are_held(
-  items: [Item],
-  deals: [Deal],
-  lines: [Line],
-  candidates: [Candidate],
-  pairs: Pairing,
-  grouped: Groups,
-  plan: Plan,
-) {
-  require every deal in deals { not grouped.have_deal(deal) }
-  require every line in lines { not grouped.have_line(line) }
-  require pairs.lines.size == lines.size, pairs.deals.size == deals.size, pairs.is_mutual()
-  require every item in items {
-    is_grouped(item, grouped) or follows(item, deals, lines, pairs, plan)
+proof fn ties_are_held(items: [Item], matched: Matching) {
+  require every deal in matched.deals { not matched.grouped.have_deal(deal) }
+  require every line in matched.lines { not matched.grouped.have_line(line) }
+  require matched.pairs.lines.size == matched.lines.size,
+    matched.pairs.deals.size == matched.deals.size,
+    matched.pairs.is_mutual()
+  require every item in items { is_grouped(item, matched.grouped) or follows(item, matched) }
+
+  require every tied in matched.candidates {
+    if matched.pairs.is_tied(tied, matched.candidates) { matched.pairs.leaves_open(tied) }
   }
 
-  require every tied in candidates {
-    if pairs.is_tied(tied, candidates) { pairs.leaves_open(tied) }
-  }
-
-  claim every tied in candidates {
+  claim every tied in matched.candidates {
     every item in items {
-      if sheets.are_numbered(deals, lines)
-          and pairs.is_tied(tied, candidates)
-          and item.source.has_either(deals[tied.deal], lines[tied.line]) {
+      if sheets.are_numbered(matched.deals, matched.lines)
+          and matched.pairs.is_tied(tied, matched.candidates)
+          and item.source.has_either(matched.deals[tied.deal], matched.lines[tied.line]) {
         item.hold is some(:unresolved)
       }
     }
   }
 }
 
-proof fn adjustments_are_held(
-  items: [Item],
-  deals: [Deal],
-  lines: [Line],
-  candidates: [Candidate],
-  pairs: Pairing,
-  grouped: Groups,
-  plan: Plan,
-) {
-  require pairs.is_mutual(), pairs.comes_from(candidates)
-  require every item in items {
-    is_grouped(item, grouped) or follows(item, deals, lines, pairs, plan)
-  }
+proof fn adjustments_are_held(items: [Item], matched: Matching, plan: Plan) {
+  require matched.pairs.is_mutual(), matched.pairs.comes_from(matched.candidates)
+  require every item in items { is_grouped(item, matched.grouped) or follows(item, matched) }
 
-  require every found in candidates {
-    found.deal < deals.size
-      and found.line < lines.size
-      and if lines[found.line].credit < 0 { deals[found.deal].amount < 0 }
+  require every item in items { holds.has_fitting_hold(item, plan) }
+  require every found in matched.candidates {
+    found.deal < matched.deals.size
+      and found.line < matched.lines.size
+      and if matched.lines[found.line].credit < 0 { matched.deals[found.deal].amount < 0 }
   }
 
   claim every item in items {
@@ -194,47 +165,44 @@ proof fn rows_join(
   settled: [Item],
   deals: [Deal],
   lines: [Line],
-  free_deals: [Deal],
-  free_lines: [Line],
-  grouped: Groups,
+  matched: Matching,
   plan: Plan,
 ) {
   require is_permutation(items, automatic + settled)
-  require has_just(automatic, free_deals, free_lines), are_of_groups(settled, grouped.all, plan)
+  require has_just(automatic, matched.deals, matched.lines),
+    are_of_groups(settled, matched.grouped.all, plan)
   require every deal: Deal {
-    free_deals.count_of(deal) == if grouped.have_deal(deal) { 0 } else { deals.count_of(deal) }
+    matched.deals.count_of(deal)
+      == if matched.grouped.have_deal(deal) { 0 } else { deals.count_of(deal) }
   }
 
   require every line: Line {
-    free_lines.count_of(line) == if grouped.have_line(line) { 0 } else { lines.count_of(line) }
+    matched.lines.count_of(line)
+      == if matched.grouped.have_line(line) { 0 } else { lines.count_of(line) }
   }
 
-  claim has_each_row(items, deals, lines, grouped)
+  claim has_each_row(items, deals, lines, matched.grouped)
 
-  prove every item in settled { is_grouped(item, grouped) }
+  prove every item in settled { is_grouped(item, matched.grouped) }
 }
 
 proof fn groups_are_obeyed(
   items: [Item],
   automatic: [Item],
   settled: [Item],
-  deals: [Deal],
-  lines: [Line],
-  pairs: Pairing,
-  grouped: Groups,
+  matched: Matching,
   plan: Plan,
 ) {
-  require is_permutation(items, automatic + settled), are_of_groups(settled, grouped.all, plan)
-  require every item in automatic { follows(item, deals, lines, pairs, plan) }
-  require every deal in deals { not grouped.have_deal(deal) }
-  require every line in lines { not grouped.have_line(line) }
-  claim obeys_groups(items, grouped, plan)
-  claim every item in items {
-    is_grouped(item, grouped) or follows(item, deals, lines, pairs, plan)
-  }
+  require is_permutation(items, automatic + settled),
+    are_of_groups(settled, matched.grouped.all, plan)
+  require every item in automatic { follows(item, matched) }
+  require every deal in matched.deals { not matched.grouped.have_deal(deal) }
+  require every line in matched.lines { not matched.grouped.have_line(line) }
+  claim obeys_groups(items, matched.grouped, plan)
+  claim every item in items { is_grouped(item, matched.grouped) or follows(item, matched) }
 
-  prove every item in settled { is_grouped(item, grouped) }
-  prove every group in grouped.all {
+  prove every item in settled { is_grouped(item, matched.grouped) }
+  prove every group in matched.grouped.all {
     due_to(group, items) == portions.total_credit(group, plan)
       and (any item in items { is_of_group(item, group) })
       and every item in items {
@@ -251,25 +219,36 @@ proof fn groups_are_obeyed(
   }
 }
 
-proof fn aparts_are_obeyed(
+proof fn groups_are_whole(
   items: [Item],
-  deals: [Deal],
-  lines: [Line],
-  candidates: [Candidate],
-  pairs: Pairing,
-  grouped: Groups,
-  decided: Decisions,
+  automatic: [Item],
+  settled: [Item],
+  matched: Matching,
   plan: Plan,
 ) {
-  require pairs.is_mutual(), pairs.comes_from(candidates), grouped.respect_aparts(decided)
-  require every item in items {
-    is_grouped(item, grouped) or follows(item, deals, lines, pairs, plan)
-  }
+  require is_permutation(items, automatic + settled),
+    are_of_groups(settled, matched.grouped.all, plan)
+  require every item in automatic { follows(item, matched) }
+  require obeys_groups(items, matched.grouped, plan)
+  claim has_whole_groups(items)
 
-  require every found in candidates {
-    found.deal < deals.size
-      and found.line < lines.size
-      and not decided.parts(deals[found.deal], lines[found.line])
+  prove every group in matched.grouped.all {
+    any item in items { item.source.line() == group.lines[0] }
+  } by {
+    prove line_count(group.lines[0], settled) > 0
+  }
+}
+
+proof fn aparts_are_obeyed(items: [Item], matched: Matching, decided: Decisions) {
+  require matched.pairs.is_mutual(),
+    matched.pairs.comes_from(matched.candidates),
+    matched.grouped.respect_aparts(decided)
+  require every item in items { is_grouped(item, matched.grouped) or follows(item, matched) }
+
+  require every found in matched.candidates {
+    found.deal < matched.deals.size
+      and found.line < matched.lines.size
+      and not decided.parts(matched.deals[found.deal], matched.lines[found.line])
   }
 
   claim obeys_aparts(items, decided)
@@ -277,4 +256,18 @@ proof fn aparts_are_obeyed(
   prove every item in items {
     if item.source is :both(deal, line) { not decided.parts(deal, line) }
   }
+}
+
+proof fn stays_merged(
+  before: [Item],
+  after: [Item],
+  deals: [Deal],
+  lines: [Line],
+  matched: Matching,
+  plan: Plan,
+) {
+  require is_merged(before, deals, lines, matched, plan), holds.keep_pairing(before, after)
+  claim is_merged(after, deals, lines, matched, plan)
+
+  prove every at, item in before { after[at].source == item.source }
 }
