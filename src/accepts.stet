@@ -1,5 +1,5 @@
 // Has the deals that the reviewer accepted corrected as missing, unless that could count one twice.
-import ./customers { Customer }
+import ./customers { Customer, Links }
 import ./decisions { Decisions, Fault, Refusal }
 import ./evidence { Identity }
 import ./items { Item, Source }
@@ -30,17 +30,22 @@ pub spec fn may_be_paid(item: Item, items: [Item], decided: Decisions) -> Bool {
     or (item.hold is not none and deal.amount < 0 and may_be_taken(deal, items, decided))
 }
 
+// Whether the line may have taken back this refund, whatever their dates and credits.
+fn may_repeat(refund: Customer, line: Customer, decided: Decisions) -> Bool {
+  not refund.row.is_other_order(line.row, decided) and refund.may_be(line, decided)
+}
+
 spec fn may_be_taken(refund: Deal, items: [Item], decided: Decisions) -> Bool {
   opaque
 
   require items.size <= 1 << 48
 
-  pairs = customers.paired_rows(items)
-  ours = Customer(Identity.of_deal(refund), pairs, decided)
+  links = Links(items)
+  ours = links.customer(Identity.of_deal(refund), decided)
   any other in items {
     other.source is :line_only(line)
       and takes(line)
-      and ours.may_repeat(Customer(Identity.of_line(line), pairs, decided), decided)
+      and may_repeat(ours, links.customer(Identity.of_line(line), decided), decided)
   }
 }
 
@@ -96,24 +101,24 @@ fn free_payments(items: [Item]) -> List<Payment> {
 data Deduction { row: Int, customer: Customer }
 
 // All such lines, and the pairs that their customers were found by.
-data Deductions { lines: List<Deduction> = [], pairs: List<List<Identity>> = [] }
+data Deductions { lines: List<Deduction> = [], links: Links }
 
 spec fn Deductions.are_of(self, items: [Item], decided: Decisions) -> Bool {
   opaque
 
   items.size <= 1 << 48
-    and @pairs == customers.paired_rows(items)
+    and @links == Links(items)
     and (every deduction in @lines {
       any item in items {
         item.source is :line_only(line)
           and takes(line)
-          and identical(deduction.customer, Customer(Identity.of_line(line), @pairs, decided))
+          and identical(deduction.customer, @links.customer(Identity.of_line(line), decided))
       }
     })
     and every item in items {
       if item.source is :line_only(line) and takes(line) {
         any deduction in @lines {
-          identical(deduction.customer, Customer(Identity.of_line(line), @pairs, decided))
+          identical(deduction.customer, @links.customer(Identity.of_line(line), decided))
         }
       }
     }
@@ -122,17 +127,17 @@ spec fn Deductions.are_of(self, items: [Item], decided: Decisions) -> Bool {
 fn free_deductions(items: [Item], decided: Decisions) -> Deductions {
   claim result.are_of(items, decided)
 
-  pairs = customers.paired_rows(items)
+  links = Links(items)
   var lines = List<Deduction>()
   for item in items {
     :line_only(line) = item.source else continue
     if line.credit < 0 or (line.is_bonus() and line.commission < 0) {
-      customer = Customer(Identity.of_line(line), pairs, decided)
+      customer = links.customer(Identity.of_line(line), decided)
       lines.push(Deduction { row: line.label.row, customer })
     }
   }
 
-  Deductions { lines, pairs }
+  Deductions { lines, links }
 }
 
 // The number of the first line that may have taken back this refund.
@@ -141,9 +146,9 @@ fn Deductions.find(self, refund: Deal, decided: Decisions) -> Int? {
     if @are_of(items, decided) { (result is not none) == may_be_taken(refund, items, decided) }
   }
 
-  ours = Customer(Identity.of_deal(refund), @pairs, decided)
+  ours = @links.customer(Identity.of_deal(refund), decided)
   for line in @lines {
-    if ours.may_repeat(line.customer, decided) { return line.row }
+    if may_repeat(ours, line.customer, decided) { return line.row }
   }
 
   none
@@ -190,7 +195,12 @@ pub fn check(items: [Item], decided: Decisions) {
   // Each deduction is compared with every pair, so that's only done if a refund needs it.
   has_refund =
     decided.all.any(accept => accept.kind is :accept and accept.deals.any(deal => deal.amount < 0))
-  deductions = if has_refund { free_deductions(items, decided) } else { Deductions {} }
+  deductions = if has_refund {
+    free_deductions(items, decided)
+  } else {
+    Deductions { links: Links([]) }
+  }
+
   for accept in decided.all {
     if accept.kind is not :accept { continue }
     for item in items {

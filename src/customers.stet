@@ -1,4 +1,5 @@
-// Finds whether two rows may be for one customer, by the links that a chargeback's hold follows.
+// Finds the rows that may be for one customer, which the two files may know by unrelated names.
+// A pair links the names and refs of its rows, but a link is never followed on to a second pair.
 import bitset { BitSet }
 import ./decisions { Decisions }
 import ./evidence { Identity }
@@ -13,20 +14,11 @@ pub fn is_any_named(rows: [Identity], others: [Identity], decided: Decisions) ->
   rows.any(row => is_named(row, others, decided))
 }
 
-// These rows, and those of each pair that has one of their names or refs.
-pub fn aliases(rows: [Identity], pairs: [List<Identity>], decided: Decisions) -> List<Identity> {
-  claim every row: Identity {
-    result.has(row)
-      == (rows.has(row)
-        or any pair in pairs { pair.has(row) and is_any_named(pair, rows, decided) })
-  }
+// The rows of each pair, whether it was paired automatically, was decided or grew.
+pub type Links { pairs: List<List<Identity>> }
 
-  rows + pairs.filter(pair => is_any_named(pair, rows, decided)).flat_map(pair => pair)
-}
-
-// The rows of each pair, once.
-pub fn paired_rows(items: [Item]) -> List<List<Identity>> {
-  claim every pair in result {
+pub fn Links.new(items: [Item]) -> Links {
+  claim every pair in result.pairs {
     any item in items {
       item.source is :both(_, _) | :grouped(_) and pair == item.source.identities()
     }
@@ -34,7 +26,7 @@ pub fn paired_rows(items: [Item]) -> List<List<Identity>> {
 
   claim every item in items {
     if has_whole_groups(items) and item.source is :both(_, _) | :grouped(_) {
-      result.has(item.source.identities())
+      result.pairs.has(item.source.identities())
     }
   }
 
@@ -47,23 +39,46 @@ pub fn paired_rows(items: [Item]) -> List<List<Identity>> {
     if item.source.leads_pair() { pairs.push(item.source.identities()) }
   }
 
-  pairs
+  Links { pairs }
 }
 
-// A row, and the positions of the pairs that have its name or its ref.
-pub type Customer { row: Identity, pairs: BitSet }
+// The positions of the pairs that have the name or the ref of one of these rows.
+fn Links.find_pairs(self, rows: [Identity], decided: Decisions) -> BitSet {
+  claim every at, pair in @pairs { result.has(at) == is_any_named(pair, rows, decided) }
 
-pub fn Customer.new(row: Identity, pairs: [List<Identity>], decided: Decisions) -> Customer {
-  var own = BitSet()
-  for at, pair in pairs {
-    if pair.any(other => row.may_share_customer(other, decided)) { own.add(at) }
+  var found = BitSet()
+  for at, pair in @pairs {
+    if is_any_named(pair, rows, decided) { found.add(at) }
   }
 
-  Customer { row, pairs: own }
+  found
 }
 
-// Whether the line may have taken back this refund, whatever their dates and credits.
-pub fn Customer.may_repeat(self, line: Customer, decided: Decisions) -> Bool {
-  not @row.is_other_order(line.row, decided)
-    and (@pairs.has_any(line.pairs) or @row.may_share_customer(line.row, decided))
+// These rows, and those of their customers' pairs.
+pub fn Links.aliases(self, rows: [Identity], decided: Decisions) -> List<Identity> {
+  claim every row: Identity {
+    result.has(row)
+      == (rows.has(row)
+        or any pair in @pairs { pair.has(row) and is_any_named(pair, rows, decided) })
+  }
+
+  linked = @find_pairs(rows, decided)
+  var aliases = copy rows
+  for at, pair in @pairs {
+    if linked.has(at) { aliases.extend(pair) }
+  }
+
+  aliases
+}
+
+// A row, and its customer's pairs. Comparing two of these is like looking for one row among the
+// other's aliases, but doesn't compare every alias again.
+pub type Customer { pub readonly row: Identity, pairs: BitSet }
+
+pub fn Links.customer(self, row: Identity, decided: Decisions) -> Customer {
+  Customer { row, pairs: @find_pairs([row], decided) }
+}
+
+pub fn Customer.may_be(self, other: Customer, decided: Decisions) -> Bool {
+  @pairs.has_any(other.pairs) or @row.may_share_customer(other.row, decided)
 }

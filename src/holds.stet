@@ -1,6 +1,6 @@
 // Decides which items are held, and why. A held item gets no correction, and its value stays
 // unexplained.
-import ./customers
+import ./customers { Links, is_any_named, is_named }
 import ./decisions { Decisions }
 import ./evidence { Identity }
 import ./items { Hold, Item, Source, has_whole_groups }
@@ -71,7 +71,7 @@ fn Holders.new(items: [Item], plan: Plan, decided: Decisions) -> Holders {
 
 fn Holders.have_chargeback_for(self, source: Source, decided: Decisions) -> Bool {
   if source is :grouped(portion) { return @charged_groups.has(portion.group.lines[0]) }
-  customers.is_any_named(source.identities(), @charged_back, decided)
+  is_any_named(source.identities(), @charged_back, decided)
 }
 
 fn Holders.have_sale_for(self, line: Line, decided: Decisions) -> Bool {
@@ -99,7 +99,7 @@ fn unpaired_chargebacks(items: [Item]) -> List<Identity> {
 
 // The rows under whose names and refs a chargeback holds reductions.
 pub fn charged_back_rows(items: [Item], decided: Decisions) -> List<Identity> {
-  customers.aliases(unpaired_chargebacks(items), customers.paired_rows(items), decided)
+  Links(items).aliases(unpaired_chargebacks(items), decided)
 }
 
 // The first line of each group that has a row under one of these names or refs.
@@ -117,7 +117,7 @@ fn named_groups(items: [Item], rows: [Identity], decided: Decisions) -> Set<Line
   for item in items {
     if item.source is :grouped(portion)
         and item.source.leads_pair()
-        and customers.is_any_named(item.source.identities(), rows, decided) {
+        and is_any_named(item.source.identities(), rows, decided) {
       named.add(portion.line)
     }
   }
@@ -154,16 +154,12 @@ pub fn outside_sales(items: [Item], plan: Plan) -> List<Identity> {
 spec fn has_named_row(source: Source, chargebacks: [Identity], decided: Decisions) -> Bool {
   if source is :grouped(portion) {
     return (any deal in portion.group.deals {
-      customers.is_named(Identity.of_deal(deal), chargebacks, decided)
-    })
-      or any line in portion.group.lines {
-        customers.is_named(Identity.of_line(line), chargebacks, decided)
-      }
+      is_named(Identity.of_deal(deal), chargebacks, decided)
+    }) or any line in portion.group.lines { is_named(Identity.of_line(line), chargebacks, decided) }
   }
 
-  (source.deal() is some(deal) and customers.is_named(Identity.of_deal(deal), chargebacks, decided))
-    or (source.line() is some(line)
-      and customers.is_named(Identity.of_line(line), chargebacks, decided))
+  (source.deal() is some(deal) and is_named(Identity.of_deal(deal), chargebacks, decided))
+    or (source.line() is some(line) and is_named(Identity.of_line(line), chargebacks, decided))
 }
 
 // Whether the item is held if a correction could repeat a chargeback, and isn't held as an
