@@ -44,7 +44,7 @@ test "a deal in a tie can't be accepted until the tie is settled" {
   expect holds(deals, lines, [
     "accept,2,",
     each("uphold,,2", "uphold,3,3", "accept,3,"),
-  ]) fails Refusal { row: 2, fault: :may_be_paid(2, 3) }
+  ]) fails Refusal { row: 2, fault: :may_be_credited(2, 3) }
   expect holds(deals, lines, ["accept,2,", each("apart,2,3", "pair,3,3")])
     == "A open, A open, B open"
 }
@@ -56,7 +56,7 @@ test "a sale outside the quarter can't be accepted while a free line may be its 
   if lines[1].credit == 0 {
     expect holds(deals, lines, rows) fails Refusal { row: 3, fault: :may_be_uncredited(2, 3) }
   } else {
-    expect holds(deals, lines, rows) fails Refusal { row: 3, fault: :may_be_paid(2, 3) }
+    expect holds(deals, lines, rows) fails Refusal { row: 3, fault: :may_be_credited(2, 3) }
   }
 
   expect holds(deals, lines, ["accept,2,", "apart,2,3"]).contains("A open")
@@ -74,14 +74,14 @@ test "a line that can't be the sale's payment doesn't stop an accept" {
 test "a refund outside the quarter is stopped by its customer's chargeback, and not by a sale" {
   deals = [sold(-1, "A", -100)]
   lines = [paid(1, "A", 90, 4), paid(each(-200, 2, 300), "A", -70, -3)]
-  expect holds(deals, lines, ["accept,2,"]) fails Refusal { row: 2, fault: :may_be_paid(2, 3) }
+  expect holds(deals, lines, ["accept,2,"]) fails Refusal { row: 2, fault: :may_be_credited(2, 3) }
   expect holds(deals, lines, ["accept,2,", "apart,2,3"]).contains("A open")
 }
 
 test "a chargeback stops a refund's accept while it's in a tie, and not once it's paired" {
   deals = [sold(-1, "A", -100), sold(50, "A", -70), sold(52, "A", -70)]
   lines = [paid(51, "A", -70, -3)]
-  expect holds(deals, lines, ["accept,2,"]) fails Refusal { row: 2, fault: :may_be_paid(2, 2) }
+  expect holds(deals, lines, ["accept,2,"]) fails Refusal { row: 2, fault: :may_be_credited(2, 2) }
   expect holds(deals[..2], lines, ["accept,2,"]) == "A open, A open"
 }
 
@@ -90,7 +90,7 @@ test "any two lines of a decided pair can link a refund to a chargeback" {
   lines = [paid(5, "A", 20), paid(6, "C", 10), paid(60, "C", -70, -3)]
   expect holds(deals, lines, ["accept,2,", "pair,3,2 3"]) fails Refusal {
     row: 2,
-    fault: :may_be_paid(2, 4),
+    fault: :may_be_credited(2, 4),
   }
 }
 

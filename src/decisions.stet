@@ -23,7 +23,7 @@ pub type Fault =
   | upheld_twice(earlier: Int)
   | accepted_and_decided(earlier: Int)
   | already_paired(deal: Int, line: Int)
-  | may_be_paid(deal: Int, line: Int)
+  | may_be_credited(deal: Int, line: Int)
   | may_be_uncredited(deal: Int, line: Int)
 
 // Why the file is refused, and the line that's at fault.
@@ -48,7 +48,7 @@ pub fn Refusal.message(self) -> Text {
       "an accept shares a deal with another accept, a pair or an uphold, with line {earlier}"
     :already_paired(deal, line) =>
       "deal list line {deal} can't be accepted, since it's paired with statement line {line}"
-    :may_be_paid(deal, line) =>
+    :may_be_credited(deal, line) =>
       "deal list line {deal} can't be accepted while it could be statement line {line}, "
         + "so pair them instead or record that they're apart"
     :may_be_uncredited(deal, line) =>

@@ -320,9 +320,10 @@ pub fn explain(
 
   claim if succeeds { result.pays_held_lines_once(plan) }
 
-  // Every decision is obeyed, unless an accept could pay a deal twice or two upholds reach one row.
+  // Every decision is obeyed, unless an accept could count a deal twice or two upholds reach one
+  // row.
   claim fails
-    == (accepts.could_pay_twice(built, decided)
+    == (accepts.could_count_twice(built, decided)
       or upholds.overlap(decided.all, accepts.release(built, decided)))
   claim if succeeds {
     result.items == accepts.release(built, decided)
@@ -344,11 +345,11 @@ pub fn explain(
   // A split order that was rightly paid gets no correction.
   claim if succeeds { result.leaves_right_splits(plan) }
 
-  // No deal is called missing while the statement may have paid it.
+  // No deal is called missing while the statement may have paid it, or taken it back.
   claim if succeeds {
     every effect in result.corrections {
       if result.items[effect.at].source is :deal_only(_) {
-        not accepts.may_be_paid(built[effect.at], built, decided)
+        not accepts.may_be_counted(built[effect.at], built, decided)
       }
     }
   }

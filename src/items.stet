@@ -111,7 +111,7 @@ pub fn Source.label(self) -> read Label {
 pub fn Source.leads_pair(self) -> Bool {
   match self {
     :both(_, _) => true
-    :grouped(portion) => portion.line == portion.group.lines[0]
+    :grouped(portion) => portion.group.lines.first() == portion.line
     :deal_only(_) | :line_only(_) => false
   }
 }

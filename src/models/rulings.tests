@@ -68,7 +68,7 @@ pub fn can_be_obeyed(rulings: [Ruling], files: Files) -> Bool {
 
   paired = ruled_findings(files, rulings.filter(ruling => ruling.kind is :pair | :apart))
   for accept in rulings.filter(ruling => ruling.kind is :accept) {
-    if accept.deals.any(row => may_be_paid(row, files, rulings, paired)) { return false }
+    if accept.deals.any(row => may_be_counted(row, files, rulings, paired)) { return false }
     if rulings.count(other => other.kind is not :apart and overlap(other.deals, accept.deals)) > 1 {
       return false
     }
@@ -80,7 +80,7 @@ pub fn can_be_obeyed(rulings: [Ruling], files: Files) -> Bool {
 
 // Whether the deal is in a pair or a tie, or a free line for its customer may have paid it or taken
 // it back. The drawn customers are related just if they have the same first letter.
-fn may_be_paid(row: Int, files: Files, rulings: [Ruling], paired: Findings) -> Bool {
+fn may_be_counted(row: Int, files: Files, rulings: [Ruling], paired: Findings) -> Bool {
   deal = files.deals[row - 2]
   linked = links(paired)
   if linked.any(link => link.0 == row) { return true }

@@ -79,7 +79,7 @@ proof fn accepted_is_alone(
   require deals.has(deal), decided.accepts_deal(deal)
   require timeline.has_each_row(built, deals, lines, grouped),
     timeline.obeys_groups(built, grouped, plan)
-  require built.size <= 1 << 48, not accepts.could_pay_twice(built, decided)
+  require built.size <= 1 << 48, not accepts.could_count_twice(built, decided)
   claim any item in built { item.source == Source.deal_only(deal) }
 }
 
@@ -119,7 +119,7 @@ proof fn accepts_are_obeyed(
   }
 
   require built.size <= 1 << 48,
-    not accepts.could_pay_twice(built, decided),
+    not accepts.could_count_twice(built, decided),
     accepts.are_released(built, found.items, decided)
   require upholds.are_obeyed(decided.all, found.items, found.upheld_by)
   require found.has_right_corrections(plan)
@@ -137,7 +137,7 @@ proof fn accepts_are_obeyed(
 
   claim every at, item in found.items {
     if item.source is :deal_only(_) and item.hold is none {
-      not accepts.may_be_paid(built[at], built, decided)
+      not accepts.may_be_counted(built[at], built, decided)
     }
   }
 }
