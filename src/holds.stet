@@ -99,7 +99,8 @@ fn unpaired_chargebacks(items: [Item]) -> List<Identity> {
 
 // The rows under whose names and refs a chargeback holds reductions.
 pub fn charged_back_rows(items: [Item], decided: Decisions) -> List<Identity> {
-  Links(items).aliases(unpaired_chargebacks(items), decided)
+  chargebacks = unpaired_chargebacks(items)
+  if chargebacks.is_empty() { [] } else { Links(items).aliases(chargebacks, decided) }
 }
 
 // The first line of each group that has a row under one of these names or refs.

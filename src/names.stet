@@ -15,8 +15,10 @@ fn mask_of(text: Str) -> Mask {
 // At least this many of the first's letters aren't in the second.
 fn count_missing(ours: Mask, theirs: Mask) -> Int { (ours & ~theirs).count_ones() }
 
-// A name as it was typed, and its words without their case, accents or punctuation.
-type Wording { text: Text, words: List<Text> }
+// A name as it was typed, and its words without their case, accents or punctuation. `key_words`
+// leaves out the fillers, and the legal forms at the end. It's empty if the name is just fillers or
+// punctuation.
+type Wording { text: Text, words: List<Text>, key_words: List<Text> }
 
 // What decides whether two names are the same. `letters` is all of a name's words run together, and
 // where a filler or a legal form starts, `skips` has its end. The other fields only save time.
@@ -103,19 +105,16 @@ fn without_any_forms(words: [Text]) -> List<Text> {
   kept
 }
 
-fn Wording.new(text: Str) -> Wording { Wording { text, words: split_words(text) } }
-
-// The words without the fillers, or the legal forms at the end. There are none if the name is just
-// fillers or punctuation.
-fn Wording.key_words(self) -> List<Text> {
-  without_last_forms(@words.filter(word => not is_filler(word)))
+fn Wording.new(text: Str) -> Wording {
+  words = split_words(text)
+  key_words = without_last_forms(words.filter(word => not is_filler(word)))
+  Wording { text, words, key_words }
 }
 
 fn Wording.full_name(self) -> FullName {
   words: List<Text> = if @words.is_empty() { [@text] } else { @words }
-  key_words = @key_words()
-  can_skip = not key_words.is_empty()
-  usual = if can_skip { key_words.join("") } else { words.join("") }
+  can_skip = not @key_words.is_empty()
+  usual = if can_skip { @key_words.join("") } else { words.join("") }
   var full = FullName { usual: usual.char_list() }
   for at, word in words {
     start = full.letters.size
@@ -144,22 +143,23 @@ fn Spelling.new(words: [Text]) -> Spelling {
 // A name is spelled both with and without its inner legal forms, since the Co in Acme Co West may
 // be short for Consulting.
 fn Wording.spellings(self) -> List<Spelling> {
-  key_words = @key_words()
-  if key_words.is_empty() { return [Spelling([@text])] }
-  [Spelling(key_words), Spelling(without_any_forms(key_words))]
+  if @key_words.is_empty() { return [Spelling([@text])] }
+  [Spelling(@key_words), Spelling(without_any_forms(@key_words))]
 }
+
+fn initial(word: Str) -> Char? { word.bytes.decode_char(0)?.0 }
 
 // Initials may count The, the linking words and the legal forms, as TTD, BoA and BBC do, or leave
 // them out. A name of one key word has none.
 fn Wording.initials(self) -> List<List<Char>> {
-  if @key_words().size <= 1 { return [] }
+  if @key_words.size <= 1 { return [] }
   var found = List<List<Char>>()
   for (has_the, has_links) in [(true, true), (true, false), (false, true), (false, false)] {
     kept = @words.filter(
       word => (has_the or word != "the") and (has_links or not linking_words.has(word))
     )
     for counted in [copy kept, without_last_forms(kept), without_any_forms(kept)] {
-      found.push(counted.filter_map(word => word.char_list().first()))
+      found.push(counted.filter_map(word => initial(word)))
     }
   }
 
