@@ -1,8 +1,12 @@
 # Commission statement disputes
 
-Explains a complaint that a quarter's commission is short. It pairs the salesperson's deal list with
-the company's statement, corrects the discrepancies in date order, and shows each one's direct value,
-its effect on later deals' rates, and whatever is still unexplained.
+This command helps sales operations review a complaint that a quarter's commission is short. It pairs
+the salesperson's *deals* with the *lines* of the company's statement, and corrects the discrepancies
+in date order. Rates rise as sales pass quota levels, so one missing deal can change what later deals
+earn. The report shows each correction's own value, its effect on later deals, and what's unexplained.
+
+## Running it
+It needs a deal list, a statement and a plan, which are described under [The files](#the-files).
 
     stet build
     tmp/main --deals example/deals.csv --statement example/statement.csv \
@@ -20,6 +24,150 @@ That prints [example/report.txt](example/report.txt), which begins:
 `--disputed` is the shortfall in the complaint. Without it, the disputed amount is what the plan pays
 on the whole deal list, less what the statement paid. A negative figure is in the company's favor.
 The exit code is 0 for a report, 1 for a bad file, 2 for a bad command line and 3 for lost output.
+
+## Reading a report
+The figures at the top add up to the disputed amount, and these sections back them up.
+
+**CORRECTIONS** takes the deal list as right wherever the two files differ, reading it by the plan's
+rules. So a correction can also lower the commission, or take off a sale that only the statement has.
+*Credit* is the amount that counts as this person's sales. The example's first correction begins:
+
+    1. 2026-10-14 Initech: missing from the statement
+       See           deal list line 3
+       Credit        0.00 -> 45,000.00
+       Commission    0.00 -> 2,250.00
+       Earned as     45,000.00 at 5%
+       Direct value  +2,250.00
+       Later deals   +1,710.00
+         2026-11-10 Globex Holdings LLC: +1,050.00
+           was 50,000.00 at 5%
+           now 15,000.00 at 5% + 35,000.00 at 8%
+
+Initech earns 2,250.00 itself. It also lifts later deals into higher rates, which adds 1,710.00.
+
+**UNEXPLAINED** lists the rows that are *held*. A row is held when the files don't show which of them
+is right, so it gets no correction. Each heading's figure is what taking the deal list at its word
+would add, after all the corrections. Any gap between the complaint and the deal list comes last.
+There are three reasons for a hold:
+- The row is *unresolved*, because it's in a *tie*. A deal has two equally plausible lines, or a line
+  has two such deals, and the program won't guess.
+- The row has no partner and is dated outside the quarter, or is a line that may have paid such a deal.
+- The row is a *chargeback* (a line with negative credit) that the deal list has no *refund* (a
+  negative deal) for, or a *bonus* (a payment with no credit). A *deduction* (a negative payment with
+  no credit) is treated like a bonus. So that nothing is counted twice, a chargeback also holds any
+  reduction of its customer's credit, and a bonus holds a deal that it may have paid.
+
+**DECISIONS** appears if you've recorded any, as below.
+
+**PAIRS** lists each deal with the line that was taken to be the same sale. Check it, since a wrong
+pair makes a wrong correction. If one file has an order in several parts, each part has a row here.
+
+## Recording decisions
+A reviewer learns things that the files don't show. `--decisions PATH` reads them from a third CSV
+file, so that the evidence needn't be edited. In the example, Umbrella is in a tie and Stark looks
+half credited. [example/decisions.csv](example/decisions.csv) settles both:
+
+    decision,deals,lines,reason
+    pair,6,5,The east office signed this order
+    uphold,,6,A second order that was left off the list
+    uphold,7,,Shared with the west region
+
+    tmp/main --deals example/deals.csv --statement example/statement.csv \
+      --plan example/plan.json --decisions example/decisions.csv
+
+That prints [example/settled.txt](example/settled.txt), which leaves nothing unexplained:
+
+      Direct value of corrections  4,250.00
+      Effect on later deals        2,710.00
+      Upheld as stated               960.00
+      Unexplained                      0.00
+      Disputed amount              7,920.00
+
+`deals` and `lines` have the line numbers that the report prints, separated by spaces. Its DECISIONS
+section spells out the rows under each decision, so check it after either file changes:
+
+    Line 4, uphold, +2,400.00: Shared with the west region
+      2026-12-03 Stark Mfg (deal list line 7): listed 40,000.00
+      2026-12-03 Stark Manufacturing Co (statement line 7): credited 20,000.00, paid 1,600.00
+
+| Decision, in any case | |
+|-|-|
+| `pair` | One deal and one or more lines, or several deals and one line, are the same sale, whatever their names, refs, credits and dates. The deals' credit fills the lines in date order. Each is due its stated credit or what's left, whichever is nearer zero, and the last is due all that's left. Each is then corrected or held like any paired line. |
+| `apart` | None of these deals is any of these lines, as if their refs differed. They may still pair with other rows. |
+| `uphold` | The statement is right about these rows, and about every row of their pairs. They get no correction and aren't unexplained, though an earlier correction can change the rate on a line that was paid by the plan. Its figure is what taking the deal list at its word would add. |
+| `accept` | These deals are owed this quarter, as in `accept,2,,The manager moved it into this quarter`. It names no lines, and applies after pairing. Each deal, even a refund, leaves UNEXPLAINED and is corrected as missing from the statement, on its own date. If it's already missing, this only records the reason. No other row's pairing or hold changes. |
+
+A decisions file that can't be obeyed is [refused](#when-decisions-are-refused).
+
+## Known limits
+The program can't know which rows are really one sale, so it can still pay a sale twice, or take it
+back twice. **A decision can mend each of these:**
+
+| What can happen | What to record |
+|-|-|
+| Chargebacks that share a listed refund's ref join its pair, even if that pays one back. | An `apart` keeps the extra chargeback standing. |
+| Parts of an order that are equally near in date tie, and stay unresolved. | A `pair` joins them. |
+| Other parts that [don't join](#split-orders) are corrected one by one. If one is held, the order can be paid twice. | A `pair` joins them. |
+| One customer's names can look unrelated, as do Google and Alphabet, Acme SE and Acme KG, or 東芝 and 株式会社東芝. Its rows may not pair, and its chargeback can be taken again as a reduction. | A `pair` joins the rows, and an `uphold` stops the reduction. |
+| A deal is called missing though a held line may be its payment, if their credits differ and they're over 31 days apart. | A `pair` joins them. |
+| Next quarter's deal can take this quarter's line if it's nearer in date, leaving the right deal missing. | A `pair` gives the line to the right deal. |
+| An earlier quarter's deal can pair with a new line, by a shared ref or as "only half credited", and be paid again. | An `apart` parts them. Then `uphold` the line if it has no deal of its own. |
+| A small refund can pair with a large chargeback by name alone, and undo most of it. | An `apart` keeps the chargeback standing. |
+| Different customers' rows pair if their credits fit within 3 days, so one's shared refund can halve another's chargeback. | An `apart` parts them. |
+| A deal that's listed twice, on different days, can be paid twice, even under one ref. | An `uphold` of the extra row stops that. |
+| A correction can repeat a fix that was made by hand, as a later bonus or deduction. | An `uphold` of the first line stops that. |
+
+**No decision mends these:**
+- Every line counts toward this quarter's quota, even one from last quarter that's held or upheld.
+  That can raise later deals' rates. To leave such a line out, remove it from the statement.
+- A pair goes by the statement's date. So an accepted deal can change what another earns that was
+  signed before it, but booked after it.
+- Some likely slips are read with no warning, and need fixing in the file. A ref of `pending` is a
+  real ref, which keeps its row from any other ref unless a `pair` joins them. `80.000` is 80.00. In a
+  plan, a rate of `0.05` is 0.05%, and a `quota_percent` of `1.5` is 1.5%. Ditto marks (`"`) on two
+  adjacent rows make one long CSV cell, which hides the second row.
+- Every deal is compared with every line. 5,000 of each take a few seconds, or up to ten seconds and
+  2 GB of memory if they all have the same customer and amount. A split order can double the time.
+
+## What's proved, and what's only tested
+The proofs cover every run that finishes, from the rows as they were read to the figures that the
+report is written from. They take as given how plausible each pair is, and which names are alike.
+
+These are proved:
+- The corrections, the upheld total and the unexplained remainder add up to the disputed amount, to
+  the cent.
+- A deal's credit follows its share and its length. It's divided at each quota level that it crosses,
+  and each part earns its level's rate.
+- Every row with a wrong credit or commission gets one correction, unless it's held or upheld, and no
+  other row does. It then earns just what the plan pays. Corrections go in date order, and each lists
+  just the later deals that it changes, and changes no earlier one.
+- A held or upheld line ends up earning either what it was paid or, within a cent, what the plan pays.
+- Each row is counted once. A pair's lines are due exactly its deals' total credit, and if they have
+  that and were paid at the plan's rates, they get no correction.
+- Among the rows that are in no decided pair or joined split order, a pair is chosen if it's more
+  plausible than all its rivals. Rows in a tie get no correction. A deal is called missing, or a line
+  taken off, only if each of its plausible partners went to another row.
+- No correction is made to a bonus, or to a chargeback that's paired with no listed refund. No unpaired
+  line is taken off if it's dated outside the quarter, or is found to fit a sale that's held as outside.
+- If a customer is found to have an unpaired chargeback, no correction lowers that customer's credit,
+  except an accepted refund.
+- Every decision is obeyed, or the file is refused. An accept is refused if its deal is in a pair or a
+  tie, or is held and an unpaired line is found that it could repeat.
+
+That no row joins two split orders is checked on every run. So is the arithmetic, so an overflow would
+stop the program, and wouldn't give a wrong figure.
+
+These are only tested:
+- How plausible a pair is, which names and refs match, and so which customers and lines are "found"
+  above.
+- Which parts of a split order join, and that their joining changes no other pair or tie but a bonus's.
+- Reading the files and the command line. The proofs rely on this to give each row its own line number,
+  and each decision the rows that it names.
+- That a malformed file is refused with the right message, that no valid one is, and that the largest
+  allowed amounts don't overflow.
+- That the decisions' order changes no figure, and that an uphold changes no other row's hold.
+- The report's text, including each correction's cause, and how it divides the unexplained and upheld
+  totals among their headings.
 
 ## The files
 The CSV files are UTF-8, with a header row. Columns may be in any order, and others are ignored.
@@ -60,30 +208,13 @@ best first. Among equal grounds, the nearer date wins.
 | similar | differs | 31 |
 | unrelated | fits such a mistake | 3 |
 
-One file may have an order in several parts. So where a pair's credits don't agree, the file whose
-credit is nearer zero is searched for rows that could have paired with the pair's other row, but are
-in no pair or tie and aren't bonuses.
-- If the credits agree with all of them added, they all join the pair.
-- Otherwise, those that share that other row's ref join it, except deals dated outside the quarter.
-- If two pairs would take the same row, neither takes any.
-
-A grown pair is treated like a decided `pair`, below, but isn't listed under DECISIONS. **Any other
-split needs a decision.** Without one its parts are corrected one by one, and if one is held, the
-order can be paid twice.
-
 A bonus comes last of all. It pairs only with a deal that has no other partner, by its ref or by a
-same or similar name within 31 days. Both are then held as unexplained, since the payment could be
-that deal's commission. If it is, fill in the line's credit. If not, record that the two are apart.
+same or similar name within 31 days. Both are then held, even if they share a ref, since the payment
+could be that deal's commission. If it is, fill in the line's credit. If not, record that they're apart.
 
-An unpaired line isn't taken off if it's dated outside the quarter, or if it may be the payment for
-an unpaired deal that is. It's held as unexplained, by the rule in [NOTES.md](NOTES.md).
+To settle a tie or fix a wrong pair, record a decision, or give the right two rows the same `ref`.
 
-An unpaired chargeback holds its customer's reductions, so that no credit is taken twice. It holds its
-own name and ref, and all those of each pair that has one of them. A pair isn't lowered if any of its
-rows, in either file, is under a held name or ref. The links are followed no further: if Google pairs
-with both Alphabet and YouTube, a chargeback for Alphabet holds both pairs, but not another line for
-YouTube.
-
+### Refs and names
 Refs are the same if their runs of letters and of digits match in order, ignoring case and each
 number's leading zeros. So SO-0071, so 71 and SO71 are one ref, while 12-3 and 1-23 differ. A row has
 no ref if its letters and digits, run together, are nothing, only zeros, NA, NONE or TBD, in any case.
@@ -95,51 +226,27 @@ PLC, Pte, Pty, SA, SARL and SRL.
 
 Names are similar if one is any run of the other's whole words, its initials, a slight misspelling, or
 an abbreviation of its first words that keeps one of them whole. So Lilly is similar to Eli Lilly and
-Company, and TTD to The Trade Desk, but Chase isn't to Purchase Partners. No rule can know every name:
-names such as Google and Alphabet need a shared ref, or a fitting credit within 3 days.
+Company, and TTD to The Trade Desk, but Chase isn't to Purchase Partners.
 
-The report lists every pair, for you to check. A tie stays unresolved: to settle it, or to fix a
-wrong pair, record a decision as below, or give the right two rows the same `ref`, and run it again.
+### Split orders
+One file may have an order in several parts. So where a pair's credits don't agree, the file whose
+credit is nearer zero is searched for rows that could have paired with the pair's other row, but are
+in no pair or tie and aren't bonuses.
+- If the credits agree with all of them added, they all join the pair.
+- Otherwise, those that share that other row's ref join it, except deals dated outside the quarter.
+- If two pairs would take the same row, neither takes any.
 
-Every deal is compared with every line. 5,000 of each take a few seconds, or up to ten seconds and
-2 GB of memory if they all have the same customer and amount. If a pair grows, the other rows are
-compared again, which can double the time.
+A pair that rows have joined is a *grown pair*. It's treated like a decided `pair`, but isn't listed
+under DECISIONS. Any other split needs a decision.
 
-## Recording decisions
-A reviewer learns things that the files don't show. `--decisions PATH` reads them from a third CSV
-file, so that the evidence needn't be edited. In the example, Umbrella is in a tie and Stark looks
-half credited. [example/decisions.csv](example/decisions.csv) settles both:
+### A chargeback's customer
+An unpaired chargeback holds its customer's reductions, so that no credit is taken twice. It holds its
+own name and ref, and all those of each pair that has one of them. A pair isn't lowered if any of its
+rows, in either file, is under a held name or ref. The links are followed no further: if Google pairs
+with both Alphabet and YouTube, a chargeback for Alphabet holds both pairs, but not another line for
+YouTube.
 
-    decision,deals,lines,reason
-    pair,6,5,The east office signed this order
-    uphold,,6,A second order that was left off the list
-    uphold,7,,Shared with the west region
-
-    tmp/main --deals example/deals.csv --statement example/statement.csv \
-      --plan example/plan.json --decisions example/decisions.csv
-
-That prints [example/settled.txt](example/settled.txt), which leaves nothing unexplained:
-
-      Direct value of corrections  4,250.00
-      Effect on later deals        2,710.00
-      Upheld as stated               960.00
-      Unexplained                      0.00
-      Disputed amount              7,920.00
-
-`deals` and `lines` have the line numbers that the report prints, separated by spaces. Its DECISIONS
-section spells out the rows under each decision, so check it after either file changes:
-
-    Line 4, uphold, +2,400.00: Shared with the west region
-      2026-12-03 Stark Mfg (deal list line 7): listed 40,000.00
-      2026-12-03 Stark Manufacturing Co (statement line 7): credited 20,000.00, paid 1,600.00
-
-| Decision, in any case | |
-|-|-|
-| `pair` | One deal and one or more lines, or several deals and one line, are the same sale, whatever their names, refs, credits and dates. The deals' credit fills the lines in date order. Each is due its stated credit or what's left, whichever is nearer zero, and the last is due all that's left. Each is then corrected or held like any paired line. |
-| `apart` | None of these deals is any of these lines, as if their refs differed. They may still pair with other rows. |
-| `uphold` | The statement is right about these rows, and about every row of their pairs. They get no correction and aren't unexplained, though an earlier correction can change the rate on a line that was paid by the plan. Its figure is what taking the deal list at its word would add. |
-| `accept` | These deals are owed this quarter, as in `accept,2,,The manager moved it into this quarter`. It names no lines, and applies after pairing. Each deal, even a refund, leaves UNEXPLAINED and is corrected as missing from the statement, on its own date. If it's already missing, this only records the reason. No other row's pairing or hold changes. |
-
+## When decisions are refused
 The file is refused, with the line that's at fault, for:
 - an unknown decision, or an empty reason;
 - a number that isn't a row of that file, or is repeated in its cell;
@@ -157,94 +264,22 @@ The file is refused, with the line that's at fault, for:
 - a row in two pairs, a row that two upholds reach, or a deal and a line that are both paired and
   apart.
 
-## Known limits
-- Chargebacks that share a listed refund's ref join its pair, even if that pays one back. An `apart`
-  keeps the extra chargeback standing.
-- Parts of an order that are equally near in date tie, and need a `pair`.
+## Working on the code
+[NOTES.md](NOTES.md) has the rules that must always hold, and the finer ones that this page leaves
+out. A change has to pass `stet prove --thorough` and `stet test --thorough --scripts`.
 
-## What's proved, and what's tested
-The proofs start from the rows, the plan and the decisions as they were read, and stop at the
-findings that the report is written from. They cover every run that finishes.
+Start at `explain` in src/disputes.stet. A run goes through these modules of src/, in order:
 
-They don't show that no sale is paid or taken back twice, since they can't know which rows are really
-one sale. That can still happen to a split order whose rows don't join, or to a customer whose names
-aren't linked.
+| Step | Modules |
+|-|-|
+| Read the files | sheets, plans, decisions |
+| Pair the rows. A `Group` is a decided or grown pair | matching, with evidence, names, pairing, splits and groups |
+| Put them in date order, as `Item`s | timeline, with items and portions |
+| Decide which are held | holds, with customers |
+| Apply the accepts and upholds | accepts, with rivals, and upholds |
+| Make the corrections | disputes, with ledgers and rates |
+| Write the report | report |
 
-Proved about the money:
-- The corrections, the upheld total and the unexplained remainder add up to the disputed amount, to
-  the cent. That's the complaint if there is one, and otherwise what the plan pays on the whole deal
-  list, less what was paid.
-- A deal is divided at each level that it crosses, no cent of it is lost, and each part has its
-  level's rate. Its commission is what those parts earn, rounded once.
-- A deal's credit follows its share and its length, and a level follows its percentage of the quota.
-  Each is rounded to the nearest cent.
-- Every row with a wrong credit or commission gets one correction, unless it's upheld or held as
-  unexplained, and no other row does. A corrected deal earns just what the plan pays for it.
-- A bonus gets no correction, nor does a chargeback unless it's paired with a listed refund. An
-  earlier correction can still change a chargeback's rate, and so what it costs.
-- Corrections are made in date order, and a paired deal goes by the statement's date. Each lists just
-  the later deals whose commission it changes, with the amount that the plan gives, and changes no
-  earlier deal.
-- A held or upheld line that was paid more than a cent from what the plan pays, on the statement's own
-  running total, takes no effect from any correction. So after the corrections, each held or upheld
-  line earns either what it was paid or, to within a cent, what the plan pays for its credit.
-
-Proved about decisions:
-- A decided pair's rows are paired with each other, and with nothing else. Its lines are filled by the
-  rule above, and are due exactly its deals' total credit.
-- None of an apart's deals is paired with any of its lines.
-- An uphold reaches the rows that it names and the rest of their pairs, and no others. They get no
-  correction, and their value is in the upheld total and not in the remainder.
-- A file is refused if it has a row in two pairs, a deal and a line both paired and apart, or a row
-  that two upholds reach.
-- An accepted deal is neither held nor upheld. Unless it has no credit, it's corrected as missing, and
-  earns just what the plan pays for it. No other row's pairing or hold changes.
-- An accept is refused if it shares a deal with another accept or a pair, or with an uphold that names
-  it. So is one whose deal is in an automatic pair, a grown pair or a tie, or is a sale outside the
-  quarter that may explain an unpaired sale or bonus. So is one for a held refund, if an unpaired
-  chargeback or deduction is found that it could repeat. Finding that line is only tested.
-
-Proved about split orders:
-- A grown pair's lines are filled like a decided pair's, and its rows are paired with nothing else.
-  That no row joins two pairs is checked on every run.
-- Each of its deals could have paired with each of its lines. None of its rows is a bonus, or was in a
-  tie before the bonuses were paired.
-- If a grown or decided pair's lines have just its deals' total credit, none gets a correction unless
-  its commission differs from what the plan pays on the statement's own running total.
-
-Proved about the rows that are in no decided or grown pair, given how plausible each pair is:
-- Each row of either file is counted exactly once, with at most one partner.
-- Every plausible pair is considered unless its rows are apart, and no other is made. A positive
-  amount never pairs with a negative one, nor do different refs. A bonus ranks last, and otherwise a
-  shared ref ranks first.
-- A pair is chosen if it's more plausible than all of its rivals.
-- A deal with two equally plausible partners is unresolved, and neither it nor they get a correction,
-  unless a strictly more plausible pair has taken it or one of them. The same goes for a line.
-- A deal is called missing only if each of its plausible lines went to another deal. A line is taken
-  off only if each of its plausible deals went to another line.
-- An unpaired chargeback or bonus is held. So is an unpaired deal outside the quarter, unless it's
-  accepted.
-- No correction lowers the credit of a row, or of a pair with any row, whose customer is found to have
-  an unpaired chargeback, except an accepted refund. Finding those customers is only tested.
-- An unpaired line isn't taken off if it's dated outside the quarter, or if it may be the payment for
-  a sale that's held as outside it. No other line is held for that reason.
-- Within a day, the statement's lines keep their order, and missing deals come after them.
-
-Only tested:
-- Judging how plausible a pair is from its names, credits and dates, which refs are the same, and
-  which are placeholders. That includes finding each chargeback's customer, under either file's name,
-  and whether a deal outside the quarter is close enough in name, ref and date to explain a line. It
-  also includes how an apart changes those two answers.
-- Which rows join a pair, and that their joining changes no other pair or tie except a bonus's.
-- Reading the files and the command line, and accepting every valid plan. The proofs about ties and
-  the order within a day rely on the rows' line numbers rising, which is part of this. So is finding
-  the rows that a decision's numbers name, each just once, which the proofs about decisions rely on.
-- The other reasons to refuse a decisions file, the line that's named, the advice that's given, and
-  that no valid file is refused.
-- That the decisions' order changes no figure, and that an uphold changes no other row's hold.
-- The report's text: that it prints the findings' figures and they still add up, the reason that it
-  gives for a correction, and the lines that it offers for an unresolved deal.
-- How the unexplained remainder is split among the kinds of held rows, and the upheld total among the
-  upholds. That they all add up is proved.
-- That the largest allowed amounts don't overflow. Arithmetic is checked as the program runs, so an
-  overflow would stop it, and wouldn't give a wrong figure.
+Each module's tests are beside it, and share the setup in src/samples.tests. src/cases/ checks whole
+reports, and src/reviews.tests compares random quarters with the models in src/models/. test/run.sh
+runs the built program on this page's examples and on large quarters.
