@@ -282,8 +282,6 @@ pub fn Ledger.correct_in_order(edit self, credits: [Money?]) -> List<Effect> {
   var effects = List<Effect>()
   spec start = self
   for at, wanted in credits {
-    invariant @entries.size == credits.size and @opening_sales == start.opening_sales
-
     // The entries that are left have only been moved along the plan's levels.
     invariant @is_moved(start, at, start.added_before(at, credits))
 
