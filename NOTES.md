@@ -27,30 +27,33 @@ These are the ones that neither SPEC.md nor README.md gives.
 - A row of empty cells is skipped, even if it has a placeholder for its ref.
 - A share of 1 or less, other than 0, needs its % sign, since 0.5 might mean a half.
 - A plan is refused if its levels don't rise, or its rates fall or are outside 0 to 100%.
-- So that the arithmetic is exact, a contract lasts at most 1,200 months, and a file's amounts add up
-  to at most 10^15, ignoring their signs.
+- So that the arithmetic is exact, a contract lasts at most 1,200 months, and a file's amounts add
+  up to at most 10^15, ignoring their signs.
 - A decisions file needs its header, even if it has no decisions. A `ref` column in it is ignored.
 
 ### Pairing
-- A name that's inside another can be abbreviated only if it starts where the other does, so Deere Fin
-  isn't similar to John Deere Financial.
+- A name that's inside another can be abbreviated only if it starts where the other does, so Deere
+  Fin isn't similar to John Deere Financial.
 - A leading The isn't a name's first word, so Limited is part of the name in The Limited Brands.
 - A ref's letters and digits may be in any script. Accents count, and a digit goes by its value.
 - Rows that share a ref are told apart by their credits, and then by their dates.
 - Credits a cent apart agree, and the cent is then corrected.
 - A row whose best remaining partner is unresolved is unresolved too.
-- A deal outside the quarter pairs automatically only by its ref or its credit, or by joining a pair.
-- A sale never pairs with a chargeback, nor a refund with a sale. A deal of no amount is a sale, and a
-  line of two zeros may be in any pair.
+- A deal outside the quarter pairs automatically only by its ref or its credit, or by joining a
+  pair.
+- A sale never pairs with a chargeback, nor a refund with a sale. A deal of no amount is a sale, and
+  a line of two zeros may be in any pair.
 - A decided pair never grows.
 
 ### Holds
-- A sale that's held as outside the quarter holds each unpaired line within 31 days that has the same
-  or a similar name, unless their refs differ or they're apart. These are the lines it "may explain".
-- A line that's unresolved, or held with the chargebacks and bonuses, is shown there even if it could
-  also be held for the quarter's dates. An unpaired line of two zeros is held with the bonuses.
-- A chargeback in a tie counts as unpaired, both for holds and for accepts, even if the deal list has
-  as many refunds as the statement.
+- A sale that's held as outside the quarter holds each unpaired line within 31 days that has the
+  same or a similar name, unless their refs differ or they're apart. These are the lines it "may
+  explain".
+- A line that's unresolved, or held with the chargebacks and bonuses, is shown there even if it
+  could also be held for the quarter's dates. An unpaired line of two zeros is held with the
+  bonuses.
+- A chargeback in a tie counts as unpaired, both for holds and for accepts, even if the deal list
+  has as many refunds as the statement.
 - An apart stops a chargeback from holding a deal only if a shared ref was all that linked them.
 
 ### Corrections
@@ -68,8 +71,10 @@ These are the ones that neither SPEC.md nor README.md gives.
 - An uphold changes no other row's pairing or hold, and an upheld line still stops an accept. A tie
   isn't a pair, so an uphold reaches only those of its rows that it names.
 - A deduction that's held with another deal counts as paired, so it doesn't stop a refund's accept.
-- A refused accept names the most plausible line of its deal's tie, or else the earliest that stops it.
+- A refused accept names the most plausible line of its deal's tie, or else the earliest that stops
+  it.
 - An accepted deal with no credit leaves UNEXPLAINED, and has no correction, since nothing changes.
 - A line break in a reason is printed as a space.
 - Where two decisions clash, the later line is named. Faults that depend on the pairing are reported
-  only if there's no other: the first accept that it rules out, or else a row that two upholds reach.
+  only if there's no other: the first accept that it rules out, or else a row that two upholds
+  reach.

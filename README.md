@@ -1,9 +1,10 @@
 # Commission statement disputes
 
-This command helps sales operations review a complaint that a quarter's commission is short. It pairs
-the salesperson's *deals* with the *lines* of the company's statement, and corrects the discrepancies
-in date order. Rates rise as sales pass quota levels, so one missing deal can change what later deals
-earn. The report shows each correction's own value, its effect on later deals, and what's unexplained.
+This command helps sales operations review a complaint that a quarter's commission is short. It
+pairs the salesperson's *deals* with the *lines* of the company's statement, and corrects the
+discrepancies in date order. Rates rise as sales pass quota levels, so one missing deal can change
+what later deals earn. The report shows each correction's own value, its effect on later deals, and
+what's unexplained.
 
 ## Running it
 It needs a deal list, a statement and a plan, which are described under [The files](#the-files).
@@ -21,16 +22,18 @@ That prints [example/report.txt](example/report.txt), which begins:
       Unexplained                     640.00
       Disputed amount              10,000.00
 
-`--disputed` is the shortfall in the complaint. Without it, the disputed amount is what the plan pays
-on the whole deal list, less what the statement paid. A negative figure is in the company's favor.
-The exit code is 0 for a report, 1 for a bad file, 2 for a bad command line and 3 for lost output.
+`--disputed` is the shortfall in the complaint. Without it, the disputed amount is what the plan
+pays on the whole deal list, less what the statement paid. A negative figure is in the company's
+favor. The exit code is 0 for a report, 1 for a bad file, 2 for a bad command line and 3 for lost
+output.
 
 ## Reading a report
 The figures at the top add up to the disputed amount, and these sections back them up.
 
 **CORRECTIONS** takes the deal list as right wherever the two files differ, reading it by the plan's
-rules. So a correction can also lower the commission, or take off a sale that only the statement has.
-*Credit* is the amount that counts as this person's sales. The example's first correction begins:
+rules. So a correction can also lower the commission, or take off a sale that only the statement
+has. *Credit* is the amount that counts as this person's sales. The example's first correction
+begins:
 
     1. 2026-10-14 Initech: missing from the statement
        See           deal list line 3
@@ -45,17 +48,18 @@ rules. So a correction can also lower the commission, or take off a sale that on
 
 Initech earns 2,250.00 itself. It also lifts later deals into higher rates, which adds 1,710.00.
 
-**UNEXPLAINED** lists the rows that are *held*. A row is held when the files don't show which of them
-is right, so it gets no correction. Each heading's figure is what taking the deal list at its word
-would add, after all the corrections. Any gap between the complaint and the deal list comes last.
-There are three reasons for a hold:
-- The row is *unresolved*, because it's in a *tie*. A deal has two equally plausible lines, or a line
-  has two such deals, and the program won't guess.
-- The row has no partner and is dated outside the quarter, or is a line that may have paid such a deal.
+**UNEXPLAINED** lists the rows that are *held*. A row is held when the files don't show which of
+them is right, so it gets no correction. Each heading's figure is what taking the deal list at its
+word would add, after all the corrections. Any gap between the complaint and the deal list comes
+last. There are three reasons for a hold:
+- The row is *unresolved*, because it's in a *tie*. A deal has two equally plausible lines, or a
+  line has two such deals, and the program won't guess.
+- The row has no partner and is dated outside the quarter, or is a line that may have paid such a
+  deal.
 - The row is a *chargeback* (a line with negative credit) that the deal list has no *refund* (a
-  negative deal) for, or a *bonus* (a payment with no credit). A *deduction* (a negative payment with
-  no credit) is treated like a bonus. So that nothing is counted twice, a chargeback also holds any
-  reduction of its customer's credit, and a bonus holds a deal that it may have paid.
+  negative deal) for, or a *bonus* (a payment with no credit). A *deduction* (a negative payment
+  with no credit) is treated like a bonus. So that nothing is counted twice, a chargeback also holds
+  any reduction of its customer's credit, and a bonus holds a deal that it may have paid.
 
 **DECISIONS** appears if you've recorded any, as below.
 
@@ -123,9 +127,9 @@ back twice. **A decision can mend each of these:**
 - A pair goes by the statement's date. So an accepted deal can change what another earns that was
   signed before it, but booked after it.
 - Some likely slips are read with no warning, and need fixing in the file. A ref of `pending` is a
-  real ref, which keeps its row from any other ref unless a `pair` joins them. `80.000` is 80.00. In a
-  plan, a rate of `0.05` is 0.05%, and a `quota_percent` of `1.5` is 1.5%. Ditto marks (`"`) on two
-  adjacent rows make one long CSV cell, which hides the second row.
+  real ref, which keeps its row from any other ref unless a `pair` joins them. `80.000` is 80.00. In
+  a plan, a rate of `0.05` is 0.05%, and a `quota_percent` of `1.5` is 1.5%. Ditto marks (`"`) on
+  two adjacent rows make one long CSV cell, which hides the second row.
 - Every deal is compared with every line. 5,000 of each take a few seconds, or up to ten seconds and
   2 GB of memory if they all have the same customer and amount. A split order can double the time.
 
@@ -136,38 +140,41 @@ report is written from. They take as given how plausible each pair is, and which
 These are proved:
 - The corrections, the upheld total and the unexplained remainder add up to the disputed amount, to
   the cent.
-- A deal's credit follows its share and its length. It's divided at each quota level that it crosses,
-  and each part earns its level's rate.
-- Every row with a wrong credit or commission gets one correction, unless it's held or upheld, and no
-  other row does. It then earns just what the plan pays. Corrections go in date order, and each lists
-  just the later deals that it changes, and changes no earlier one.
-- A held or upheld line ends up earning either what it was paid or, within a cent, what the plan pays.
+- A deal's credit follows its share and its length. It's divided at each quota level that it
+  crosses, and each part earns its level's rate.
+- Every row with a wrong credit or commission gets one correction, unless it's held or upheld, and
+  no other row does. It then earns just what the plan pays. Corrections go in date order, and each
+  lists just the later deals that it changes, and changes no earlier one.
+- A held or upheld line ends up earning either what it was paid or, within a cent, what the plan
+  pays.
 - Each row is counted once. A pair's lines are due exactly its deals' total credit, and if they have
   that and were paid at the plan's rates, they get no correction.
 - Among the rows that are in no decided pair or joined split order, a pair is chosen if it's more
-  plausible than all its rivals. Rows in a tie get no correction. A deal is called missing, or a line
-  taken off, only if each of its plausible partners went to another row.
-- No correction is made to a bonus, or to a chargeback that's paired with no listed refund. No unpaired
-  line is taken off if it's dated outside the quarter, or is found to fit a sale that's held as outside.
-- If a customer is found to have an unpaired chargeback, no correction lowers that customer's credit,
-  except an accepted refund.
-- Every decision is obeyed, or the file is refused. An accept is refused if its deal is in a pair or a
-  tie, or is held and an unpaired line is found that it could repeat.
+  plausible than all its rivals. Rows in a tie get no correction. A deal is called missing, or a
+  line taken off, only if each of its plausible partners went to another row, or is apart from it.
+- No correction is made to a bonus, or to a chargeback that's paired with no listed refund. No
+  unpaired line is taken off if it's dated outside the quarter, or is found to fit a sale that's
+  held as outside.
+- If a customer is found to have an unpaired chargeback, no correction lowers that customer's
+  credit, except an accepted refund.
+- Every decision is obeyed, or the file is refused. An accept is refused if its deal is in a pair or
+  a tie, or is held and an unpaired line is found that it could repeat.
 
-That no row joins two split orders is checked on every run. So is the arithmetic, so an overflow would
-stop the program, and wouldn't give a wrong figure.
+That no row joins two split orders is checked on every run. So is the arithmetic, so an overflow
+would stop the program, and wouldn't give a wrong figure.
 
 These are only tested:
 - How plausible a pair is, which names and refs match, and so which customers and lines are "found"
   above.
-- Which parts of a split order join, and that their joining changes no other pair or tie but a bonus's.
-- Reading the files and the command line. The proofs rely on this to give each row its own line number,
-  and each decision the rows that it names.
-- That a malformed file is refused with the right message, that no valid one is, and that the largest
-  allowed amounts don't overflow.
+- Which parts of a split order join, and that their joining changes no other pair or tie but a
+  bonus's.
+- Reading the files and the command line. The proofs rely on this to give each row its own line
+  number, and each decision the rows that it names.
+- That a malformed file is refused with the right message, that no valid one is, and that the
+  largest allowed amounts don't overflow.
 - That the decisions' order changes no figure, and that an uphold changes no other row's hold.
-- The report's text, including each correction's cause, and how it divides the unexplained and upheld
-  totals among their headings.
+- The report's text, including each correction's cause, and how it divides the unexplained and
+  upheld totals among their headings.
 
 ## The files
 The CSV files are UTF-8, with a header row. Columns may be in any order, and others are ignored.
@@ -210,23 +217,25 @@ best first. Among equal grounds, the nearer date wins.
 
 A bonus comes last of all. It pairs only with a deal that has no other partner, by its ref or by a
 same or similar name within 31 days. Both are then held, even if they share a ref, since the payment
-could be that deal's commission. If it is, fill in the line's credit. If not, record that they're apart.
+could be that deal's commission. If it is, fill in the line's credit. If not, record that they're
+apart.
 
 To settle a tie or fix a wrong pair, record a decision, or give the right two rows the same `ref`.
 
 ### Refs and names
 Refs are the same if their runs of letters and of digits match in order, ignoring case and each
-number's leading zeros. So SO-0071, so 71 and SO71 are one ref, while 12-3 and 1-23 differ. A row has
-no ref if its letters and digits, run together, are nothing, only zeros, NA, NONE or TBD, in any case.
+number's leading zeros. So SO-0071, so 71 and SO71 are one ref, while 12-3 and 1-23 differ. A row
+has no ref if its letters and digits, run together, are nothing, only zeros, NA, NONE or TBD, in any
+case.
 
 Names are the same if they differ only in case, accents, punctuation, spacing, invisible characters,
 the words The, And and Of, or a legal form that's anywhere after the first word. The legal forms are
 AB, AG, BV, Co, Company, Corp, Corporation, GmbH, Inc, Incorporated, Limited, LLC, LLP, LP, Ltd, NV,
 PLC, Pte, Pty, SA, SARL and SRL.
 
-Names are similar if one is any run of the other's whole words, its initials, a slight misspelling, or
-an abbreviation of its first words that keeps one of them whole. So Lilly is similar to Eli Lilly and
-Company, and TTD to The Trade Desk, but Chase isn't to Purchase Partners.
+Names are similar if one is any run of the other's whole words, its initials, a slight misspelling,
+or an abbreviation of its first words that keeps one of them whole. So Lilly is similar to Eli Lilly
+and Company, and TTD to The Trade Desk, but Chase isn't to Purchase Partners.
 
 ### Split orders
 One file may have an order in several parts. So where a pair's credits don't agree, the file whose
@@ -240,11 +249,11 @@ A pair that rows have joined is a *grown pair*. It's treated like a decided `pai
 under DECISIONS. Any other split needs a decision.
 
 ### A chargeback's customer
-An unpaired chargeback holds its customer's reductions, so that no credit is taken twice. It holds its
-own name and ref, and all those of each pair that has one of them. A pair isn't lowered if any of its
-rows, in either file, is under a held name or ref. The links are followed no further: if Google pairs
-with both Alphabet and YouTube, a chargeback for Alphabet holds both pairs, but not another line for
-YouTube.
+An unpaired chargeback holds its customer's reductions, so that no credit is taken twice: no line is
+lowered or taken off, and no listed refund is added. It holds its own name and ref, and all those of
+each pair that has one of them. A pair isn't lowered if any of its rows, in either file, is under a
+held name or ref. The links are followed no further: if Google pairs with both Alphabet and YouTube,
+a chargeback for Alphabet holds both pairs, but not another line for YouTube.
 
 ## When decisions are refused
 The file is refused, with the line that's at fault, for:
@@ -253,12 +262,12 @@ The file is refused, with the line that's at fault, for:
 - a pair or an apart that lacks a deal or a line, or an uphold that names nothing;
 - an accept that names no deal, names a line, or shares a deal with another accept, a pair or an
   uphold;
-- an accept of a deal that was paired automatically, joined a pair, is in a tie, or is a sale outside
-  the quarter that may explain an unpaired sale or bonus. That could pay the deal twice, so the message
-  names the statement's line. If it's another sale, record that the two are apart;
+- an accept of a deal that was paired automatically, joined a pair, is in a tie, or is a sale
+  outside the quarter that may explain an unpaired sale or bonus. That could pay the deal twice, so
+  the message names the statement's line. If it's another sale, record that the two are apart;
 - an accept of a held refund while its customer has an unpaired chargeback, or an unpaired deduction
-  with no credit, on any date. The customer is found as for a chargeback's hold, and the message names
-  the line. A line doesn't count if it's apart from the refund or their refs differ;
+  with no credit, on any date. The customer is found as for a chargeback's hold, and the message
+  names the line. A line doesn't count if it's apart from the refund or their refs differ;
 - a pair with several rows on both sides, or with a bonus, or that joins a sale to a refund or a
   chargeback;
 - a row in two pairs, a row that two upholds reach, or a deal and a line that are both paired and
