@@ -245,6 +245,9 @@ fn is_inside(short: Spelling, long: Spelling) -> Bool {
 // Whether one name is the start of the other, allowing for abbreviations. One word has to be the
 // same in both, since Meta alone isn't Metal Works.
 fn start_alike(a: Spelling, b: Spelling) -> Bool {
+  // An abbreviation keeps its first letter, which rules out most names quickly.
+  if a.letters.first() != b.letters.first() { return false }
+
   var shares_word = false
   for at in 0..min(a.words.size, b.words.size) {
     if a.words[at] == b.words[at] {
